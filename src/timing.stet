@@ -1,0 +1,89 @@
+// Works out when each track of a playlist is on air. Times are whole seconds since 1970 in UTC, so
+// midnight and clock changes mean nothing here.
+
+pub type Length = Int where 1 <= it <= 86_400
+
+// The seconds from `start` up to `end`, which isn't included.
+pub data Span { start: Int, end: Int } where start < end
+
+// What timing needs to know of a track. The next one starts `overlap` seconds before it ends.
+pub data Cue { length: Length, overlap: Int } where 0 <= overlap < length
+
+// When a track is on air, and when it lets the next one start.
+pub data Slot { on_air: Span, handover: Int }
+
+pub fn Span.overlaps(self, other: Span) -> Bool {
+  claim result == (max(@start, other.start) < min(@end, other.end))
+
+  @start < other.end and other.start < @end
+}
+
+// Times the cues in order, from `from` on. A break fades out the track that's on air, and the next
+// one starts when it's over. Breaks may touch or overlap.
+pub fn time_cues(cues: [Cue], from: Int, breaks: [Span]) -> List<Slot> {
+  proved require in_start_order(breaks)
+
+  claim result.size == cues.size
+  claim every i, slot in result { is_timed(slot, cues[i], due(result, i, from), breaks) }
+
+  // No music is on air during a break, and no track jumps the queue.
+  claim every slot in result {
+    every news in breaks { not slot.on_air.overlaps(news) }
+  }
+
+  claim every i in 1..result.size { result[i - 1].on_air.start < result[i].on_air.start }
+
+  var slots = List<Slot>(), ready = from, passed: Size = 0
+  for cue in cues {
+    invariant passed <= breaks.size and every i in 0..passed { breaks[i].end <= ready }
+
+    slot = time_cue(cue, ready, breaks, edit passed)
+    slots.push(slot)
+    ready = slot.handover
+  }
+
+  slots
+}
+
+// `passed` counts the breaks that are known to be over, so that each is looked at only once.
+fn time_cue(cue: Cue, ready: Int, breaks: [Span], edit passed: Size) -> Slot {
+  proved require in_start_order(breaks)
+  proved require passed <= breaks.size and every i in 0..passed { breaks[i].end <= ready }
+  claim passed <= breaks.size and every i in 0..passed { breaks[i].end <= result.handover }
+  claim every news in breaks { not result.on_air.overlaps(news) }
+
+  var start = ready
+  while passed < breaks.size and breaks[passed].start <= start {
+    start = max(start, breaks[passed].end)
+    passed += 1
+  }
+
+  full_end = start + cue.length
+  end = if breaks.get(passed) is some(next) { min(full_end, next.start) } else { full_end }
+  Slot { on_air: Span { start, end }, handover: min(full_end - cue.overlap, end) }
+}
+
+spec fn in_start_order(breaks: [Span]) -> Bool {
+  every j in 0..breaks.size {
+    every i in 0..j { breaks[i].start <= breaks[j].start }
+  }
+}
+
+// The time from which the track at `index` may start.
+spec fn due(slots: [Slot], index: Int, from: Int) -> Int {
+  if slots.get(index - 1) is some(previous) { previous.handover } else { from }
+}
+
+spec fn is_news(breaks: [Span], second: Int) -> Bool {
+  any news in breaks { news.start <= second < news.end }
+}
+
+// Only the news delays a track or cuts it short.
+spec fn is_timed(slot: Slot, cue: Cue, ready: Int, breaks: [Span]) -> Bool {
+  start = slot.on_air.start
+  end = slot.on_air.end
+  ready <= start
+    and (every second in ready..start { is_news(breaks, second) })
+    and (end == start + cue.length or (end < start + cue.length and is_news(breaks, end)))
+    and slot.handover == min(start + cue.length - cue.overlap, end)
+}
