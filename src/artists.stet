@@ -1,0 +1,73 @@
+// Who performs: the acts that tracks are credited to, and the members of bands and duos.
+import csv
+import graph
+import unicode
+import ./sheets { Sheet }
+
+pub type ArtistId = index of Artists.acts
+
+// A band, a duo or one person.
+pub type Act { name: Text, members: List<ArtistId> = [] }
+
+pub type Artists { acts: List<Act> = [], ids: Map<Text, ArtistId> = Map() }
+
+data MembersRow is csv.Csv { act: Text, members: Text }
+
+pub fn Artists.read(members: Sheet) -> Artists {
+  var artists = Artists {}
+  members.each_row<MembersRow>((row, _) => {
+    sheets.refuse_blank("act", row.act)
+    act = artists.add(row.act)
+    ids = artists.add_all(row.members)
+    if ids.is_empty() { fail sheets.bad_cell("members", row.members, "names nobody") }
+    artists.acts[act].members.append(ids)
+  })
+
+  artists
+}
+
+// Returns the id of each name in a cell, and adds the ones that are new.
+pub fn Artists.add_all(edit self, cell: Str) -> List<ArtistId> {
+  sheets.items(cell).flat_map(split_off_guests).map(name => @add(name))
+}
+
+fn Artists.add(edit self, name: Str) -> ArtistId {
+  key = unicode.name_key(name.words().list().join(" ").replace("’", "'"))
+  if @ids.get(key) is some(known) { return known }
+
+  @acts.push(Act { name })
+  id = ArtistId.at(@acts, @acts.size - 1)
+  @ids[key] = id
+  id
+}
+
+// Libraries often write a guest into the artist's name, as in "Calvin Harris (feat. Rihanna)".
+fn split_off_guests(credit: Str) -> List<Text> {
+  var names = List<Text>(), words = List<Str>(), is_bracketed = false
+  for word in credit.words() {
+    if word.trim_prefix("(").lower_ascii() is "feat." | "ft." | "featuring" {
+      names.push(words.join(" "))
+      words.clear()
+      is_bracketed = word.starts_with("(")
+    } else {
+      words.push(if is_bracketed { word.trim_suffix(")") } else { word })
+    }
+  }
+
+  names.push(words.join(" "))
+  names.filter(name => not name.is_empty())
+}
+
+pub fn Artists.name(self, id: ArtistId) -> Str { @acts[id].name }
+
+// These acts, and then their members, and the members of those.
+pub fn Artists.with_members(self, acts: [ArtistId]) -> List<ArtistId> {
+  graph.reachable(acts, act => @acts[act].members).keys()
+}
+
+test "a guest in an artist's name is split off" {
+  expect split_off_guests(each("A B feat. C D", "A B (Ft. C D)", "A  B featuring C D"))
+    == ["A B", "C D"]
+  name = each("Little Feat", "Was (Not Was)", "Earth, Wind & Fire")
+  expect split_off_guests(name) == [name]
+}

@@ -1,0 +1,56 @@
+import ./samples { library_of, mistakes_of }
+
+fn performers(track: Str, members: [Str] = []) -> List<Text> {
+  library = library_of([track], members)
+  library.tracks[0].performers.map(id => "{library.artists.name(id)}")
+}
+
+test "duet partners and guests appear on a track" {
+  expect performers("t,T,Ann; Bo,Cy; Di,3:00,,") == ["Ann", "Bo", "Cy", "Di"]
+  expect performers("t,T,Ann feat. Cy,cy,3:00,,") == ["Ann", "Cy"]
+}
+
+test "members appear, through a guest band and a band of bands too" {
+  members = ["Giants,Duo; Cy", "Duo,Ann", "DUO,Bo"]
+  expect performers("t,T,Di,Giants,3:00,,", members) == ["Di", "Giants", "Duo", "Cy", "Ann", "Bo"]
+  expect performers("t,T,Ann,,3:00,,", members) == ["Ann"]
+}
+
+test "two names that list each other are one artist" {
+  expect performers("t,T,Ann,,3:00,,", ["Ann,DJ A", "DJ A,Ann"]) == ["Ann", "DJ A"]
+}
+
+test "case, spacing and the kind of apostrophe don't make a new artist" {
+  expect performers("t,T,Sinéad O'Dea,SINÉAD  O’DEA,3:00,,") == ["Sinéad O'Dea"]
+}
+
+test "versions are one song, however they're chained, and a shared title isn't enough" {
+  library = library_of([
+    "remix,R,Cy,,3:00,,LIVE",
+    "live,L,Ann,,3:00,,studio",
+    "studio,Home,Ann,,3:00,,{each("", "studio", "remix")}",
+    "other,Home,Bo,,3:00,,",
+  ])
+  expect library.songs.map(song => song == library.songs[0]) == [true, true, true, false]
+}
+
+test "a credit names the leads and then the guests" {
+  library = library_of(["a,A,Ann,,3:00,,", "b,B,Ann; Bo,Cy,3:00,,"])
+  expect library.tracks.map(track => library.credit(track)) == ["Ann", "Ann + Bo feat. Cy"]
+}
+
+test "mistakes in the library" {
+  rows = [
+    "a,A,Ann,,3:00,,", "A,A,Ann,,3:00,,", "b,B,;,,3:00,,", "c,C,Ann,,3.5,,", "d,D,Ann,,10,10,",
+  ]
+  expect mistakes_of(() => library_of(rows)) == [
+    `library:3: track: "A" is listed twice`,
+    `library:4: artists: ";" names nobody`,
+    `library:5: length: "3.5" isn't a length from a second to a day, such as 3:45`,
+    `library:6: overlap: "10" isn't a whole number of seconds from 0 to 9`,
+  ]
+  expect mistakes_of(() => library_of(["a,A,Ann,,3:00,,z"]))
+    == [`library:2: version_of: "z" isn't in the library`]
+  expect mistakes_of(() => library_of([], [",Ann", "Duo,"]))
+    == ["members:2: act: can't be blank", `members:3: members: "" names nobody`]
+}
