@@ -1,9 +1,12 @@
 // Builds inputs for tests from the rows of their sheets, without the headers.
 import ./library { Library }
 import ./sheets { BadSheet, Sheet }
+import ./stations { Group }
 
 pub const tracks_header = "track,title,artists,guests,length,overlap,version_of"
 pub const members_header = "act,members"
+pub const stations_header = "station,time_zone"
+pub const breaks_header = "station,days,at,length"
 
 pub fn sheet(name: Str, header: Str, rows: [Str]) -> Sheet {
   Sheet { name, text: "{header}\n{rows.join("\n")}\n" }
@@ -16,4 +19,13 @@ pub fn library_of(tracks: [Str], members: [Str] = []) -> Library {
 pub fn mistakes_of<T>(read: fn() -> T fails BadSheet) -> List<Text> {
   _ = read() catch e { return e.messages() }
   []
+}
+
+// A station's row may leave off its last cells, which are then blank.
+pub fn group_of(stations: [Str], breaks: [Str] = []) -> Group {
+  rows = stations.map(row => row + ",".repeat(stations_header.count(",") - row.count(",")))
+  Group.read(
+    sheet("stations", stations_header, [rows.join("\n")]),
+    sheet("breaks", breaks_header, breaks),
+  )
 }

@@ -63,7 +63,7 @@ fn time_cue(cue: Cue, ready: Int, breaks: [Span], edit passed: Size) -> Slot {
   Slot { on_air: Span { start, end }, handover: min(full_end - cue.overlap, end) }
 }
 
-spec fn in_start_order(breaks: [Span]) -> Bool {
+pub spec fn in_start_order(breaks: [Span]) -> Bool {
   every j in 0..breaks.size {
     every i in 0..j { breaks[i].start <= breaks[j].start }
   }

@@ -1,0 +1,41 @@
+// The group's stations, each with its clock, its breaks and its rules.
+import csv
+import unicode
+import ./breaks { FixedBreak }
+import ./sheets { Sheet, bad_cell }
+import ./wall_clock { WallClock }
+
+pub type StationId = index of Group.stations
+
+pub data Station { name: Text, clock: WallClock, breaks: List<FixedBreak> = [] }
+
+pub type Group { pub readonly stations: List<Station> = [], ids: Map<Text, StationId> = Map() }
+
+data StationRow is csv.Csv { station: Text, time_zone: Text }
+
+data BreakRow is csv.Csv { station: Text, days: Text, at: Text, length: Text }
+
+pub fn Group.read(stations: Sheet, fixed_breaks: Sheet) -> Group {
+  var group = Group {}
+  stations.each_row<StationRow>((row, _) => group.add(row))
+  fixed_breaks.each_row<BreakRow>((row, _) => {
+    id = group.find("station", row.station)
+    group.stations[id].breaks.push(FixedBreak.read(row.days, row.at, row.length))
+  })
+
+  group
+}
+
+fn Group.add(edit self, row: StationRow) {
+  sheets.refuse_blank("station", row.station)
+  key = unicode.name_key(row.station)
+  if @ids.has(key) { fail bad_cell("station", row.station, "is listed twice") }
+
+  @stations.push(Station { name: row.station, clock: WallClock.read(row.time_zone) })
+  @ids[key] = StationId.at(@stations, @stations.size - 1)
+}
+
+// Finds the station that's named in a cell of `column`.
+pub fn Group.find(self, column: Str, name: Str) -> StationId {
+  @ids.get(unicode.name_key(name)) else fail bad_cell(column, name, "isn't one of the stations")
+}
