@@ -7,6 +7,7 @@ pub const tracks_header = "track,title,artists,guests,length,overlap,version_of"
 pub const members_header = "act,members"
 pub const stations_header = "station,time_zone"
 pub const breaks_header = "station,days,at,length"
+pub const log_header = "station,start,track,overlap"
 
 pub fn sheet(name: Str, header: Str, rows: [Str]) -> Sheet {
   Sheet { name, text: "{header}\n{rows.join("\n")}\n" }

@@ -1,0 +1,52 @@
+import ./samples { group_of, library_of, log_header, mistakes_of, sheet }
+
+fn playlists_of(rows: [Str]) -> List<Playlist> {
+  read(
+    sheet("log", log_header, rows),
+    group_of(["A,UTC", "B,Europe/London"]),
+    library_of(["t,T,Ann,,3:00,4,"]),
+  )
+}
+
+test "each start begins a playlist, and a row may set its own overlap" {
+  playlists = playlists_of(["A,1970-01-01 0:01,t,", ",,T,0", "a,,t,9", "A,1970-01-02 00:00:05,t,"])
+  expect playlists.map(playlist => playlist.start) == [60, 86_405]
+  expect playlists[0].entries.map(entry => (entry.source.line, entry.cue.overlap))
+    == [(2, 4), (3, 0), (4, 9)]
+}
+
+test "a start in the repeated hour is the first one, unless it has an offset" {
+  playlists = playlists_of(["B,2027-10-31 01:00,t,", "B,2027-10-31 01:00 +00:00,t,"])
+  expect playlists[1].start - playlists[0].start == 3600
+}
+
+test "each mistake in a log is named once" {
+  rows = [
+    ",,t,",
+    ",,t,",
+    "A,2027-01-11,t,",
+    ",,x,",
+    "A,2027-01-11 06:00,t,180",
+    ",,,4",
+    "C,,t,",
+    "B,,t,",
+    "B,,t,",
+    "B,2027-03-28 01:30,t,",
+    "A,9999-12-31 23:59,t,",
+  ]
+  expect mistakes_of(() => playlists_of(rows)) == [
+    "log:2: the first row of a playlist needs a station and a start",
+    `log:4: start: "2027-01-11" isn't a date and a time, such as 2027-01-11 06:00`,
+    `log:5: track: "x" isn't in the library`,
+    `log:6: overlap: "180" isn't a whole number of seconds from 0 to 179`,
+    "log:7: track: can't be blank",
+    `log:8: station: "C" isn't one of the stations`,
+    "log:9: the first row of a playlist needs a station and a start",
+    `log:11: start: "2027-03-28 01:30" is skipped when the clocks go forward`,
+    `log:12: start: "9999-12-31 23:59" isn't in the years 1 to 9998`,
+  ]
+}
+
+test "an empty log can't pass for a clean one" {
+  expect mistakes_of(() => playlists_of([])) == ["log:1: the log has no tracks"]
+}
