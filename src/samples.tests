@@ -23,10 +23,11 @@ pub fn mistakes_of<T>(read: fn() -> T fails BadSheet) -> List<Text> {
 }
 
 // A station's row may leave off its last cells, which are then blank.
-pub fn group_of(stations: [Str], breaks: [Str] = []) -> Group {
+pub fn stations_sheet(stations: [Str]) -> Sheet {
   rows = stations.map(row => row + ",".repeat(stations_header.count(",") - row.count(",")))
-  Group.read(
-    sheet("stations", stations_header, [rows.join("\n")]),
-    sheet("breaks", breaks_header, breaks),
-  )
+  sheet("stations", stations_header, [rows.join("\n")])
+}
+
+pub fn group_of(stations: [Str], breaks: [Str] = []) -> Group {
+  Group.read(stations_sheet(stations), sheet("breaks", breaks_header, breaks))
 }
