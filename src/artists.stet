@@ -65,6 +65,19 @@ pub fn Artists.with_members(self, acts: [ArtistId]) -> List<ArtistId> {
   graph.reachable(acts, act => @acts[act].members).keys()
 }
 
+// Leaves out the members of each act that's earlier in the list, so that a report can name a band
+// without its whole line-up.
+pub fn Artists.without_members(self, acts: [ArtistId]) -> List<ArtistId> {
+  var named = List<ArtistId>(), covered = Set<ArtistId>()
+  for act in acts {
+    if covered.has(act) { continue }
+    named.push(act)
+    covered.extend(@with_members([act]))
+  }
+
+  named
+}
+
 test "a guest in an artist's name is split off" {
   expect split_off_guests(each("A B feat. C D", "A B (Ft. C D)", "A  B featuring C D"))
     == ["A B", "C D"]

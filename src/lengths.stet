@@ -37,6 +37,15 @@ pub fn show(seconds: Size) -> Text {
   }
 }
 
+// Writes 1h 30m or 3m 55s, for a gap, where 1:30 could be either hours or minutes.
+pub fn show_gap(seconds: Size) -> Text {
+  if seconds == 0 { return "0s" }
+  parts = [(seconds / 3600, "h"), (seconds / 60 % 60, "m"), (seconds % 60, "s")]
+  parts.filter(part => part.0 > 0).map(((count, unit)) => "{count}{unit}").join(" ")
+}
+
+expect [0, 59, 3605, 90_060].map(show_gap) == ["0s", "59s", "1h 5s", "25h 1m"]
+
 test "a length is in whole seconds" {
   expect parse(each("225", "3:45", "03:45", "0:03:45")) == 225
   expect parse(each("", "3:5", "3:60", "3.45", "-1", "1:00:00:00", "9223372036854775807:00"))

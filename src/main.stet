@@ -3,6 +3,7 @@ import cli
 import io
 import printf
 import system
+import ./audit
 import ./library { Library }
 import ./report
 import ./schedule { Schedule }
@@ -13,6 +14,7 @@ import ./stations { Group }
 data Options { command: Command }
 
 type Command =
+  | check(Inputs)  // report the plays that break a rule, and exit with 1 if there are any
   | times(Inputs)  // list when each track starts
 
 data Inputs {
@@ -25,6 +27,7 @@ type Logs = List<cli.File> where it.size > 0
 Options is cli.Cli { command as "COMMAND" }
 Inputs is cli.Cli { folder as "FOLDER", logs as "LOG" }
 
+const exit_findings: u8 = 1
 const exit_bad_input: u8 = 2
 const exit_output_lost: u8 = 3
 
@@ -43,6 +46,11 @@ fn Inputs.schedule(self) -> Schedule {
 // Returns what to print, and the exit code.
 fn run(command: Command) -> (Text, u8) {
   match command {
+    :check(inputs) => {
+      schedule = inputs.schedule()
+      findings = audit.findings(schedule)
+      (report.findings(schedule, findings), if findings.is_empty() { 0 } else { exit_findings })
+    }
     :times(inputs) => (report.times(inputs.schedule()), 0)
   }
 }

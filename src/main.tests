@@ -11,7 +11,7 @@ const tracks: [Str] = [
 // Runs a test's commands on a machine that has a group in g/, and these rows in log.csv.
 fn with_log(rows: [Str], scene: fn()) {
   scenarios.run(main, autostart: false, () => {
-    write_file("g/stations.csv", samples.stations_sheet(["Coast,UTC", "Gold,UTC"]).text)
+    write_file("g/stations.csv", samples.stations_sheet(["Coast,UTC,60,180", "Gold,UTC"]).text)
     write_file("g/breaks.csv", sheet("", samples.breaks_header, ["Coast,,*:00,3:00"]).text)
     write_file("g/library.csv", sheet("", samples.tracks_header, tracks).text)
     write_file(
@@ -38,6 +38,32 @@ test "times lists each station's running order" with scenarios {
       }
     },
   )
+}
+
+test "check reports close repeats, and exits with 1" with scenarios {
+  with_log(["Coast,2027-01-11 23:55,sea,", ",,neon,", "Coast,2027-01-12 02:00,live,"], () => {
+    stdout = """
+      Artist too soon: Ann Reed back after 3m 55s (the rule is 1h)
+        Coast  Mon 2027-01-11 23:55:00  log.csv:2  The Tides - Open Sea
+        Coast  Mon 2027-01-11 23:58:55  log.csv:3  Kit Vale feat. Ann Reed - Neon [faded for the news after 1:05]
+
+      Song too soon: Open Sea back after 2h 8m (the rule is 3h)
+        Coast  Mon 2027-01-11 23:55:00  log.csv:2  The Tides - Open Sea
+        Coast  Tue 2027-01-12 02:03:00  log.csv:4  The Tides - Open Sea (Live)
+
+      2 findings in 3 plays.
+
+      """
+    expect run_command("check g log.csv") == CommandResult { exit_code: 1, stdout }
+  })
+}
+
+test "spacing carries from one file to another" with scenarios {
+  with_log(["Coast,2027-01-11 00:10,sea,", "Gold,2027-01-11 09:00,sea,"], () => {
+    expect run_command("check g log.csv") == CommandResult { stdout: "0 findings in 2 plays.\n" }
+    write_file("sunday.csv", "station,start,track\nCoast,2027-01-10 23:50,neon\n")
+    expect run_command("check g log.csv sunday.csv").stdout.contains("Ann Reed back after 20m ")
+  })
 }
 
 test "bad input ends the run with 2, and prints no results" with scenarios {

@@ -1,20 +1,55 @@
 // Words the results for a music scheduler.
+import printf
 import unicode
+import ./audit { Finding }
 import ./lengths
 import ./schedule { Play, Schedule }
-import ./stations { Station, StationId }
 
 // Each station's running order.
-pub fn times(schedule: Schedule) -> Text {
-  var rows = List<List<Text>>()
-  for id: StationId, station in schedule.group.stations {
-    for play in schedule.timeline(id).plays { rows.push(play_row(schedule, station, play)) }
+pub fn times(schedule: Schedule) -> Text { play_table(schedule, schedule.plays()) }
+
+pub fn findings(schedule: Schedule, found: [Finding]) -> Text {
+  var report = ""
+  for finding in found {
+    report.add("{printf.replace_control_chars(headline(schedule, finding))}\n")
+    for row in play_table(schedule, plays_of(finding)).lines() { report.add("  {row}\n") }
+    report.add("\n")
   }
 
-  unicode.format_table(rows, [])
+  report + "{found.size.with_noun("finding")} in {schedule.plays().size.with_noun("play")}.\n"
 }
 
-fn play_row(schedule: Schedule, station: Station, play: Play) -> List<Text> {
+fn headline(schedule: Schedule, finding: Finding) -> Text {
+  first = plays_of(finding)[0]
+  title = schedule.library.tracks[first.track].title
+  rules = schedule.group.stations[first.station].rules
+  match finding {
+    :artist_repeat(earlier, later, artists) => {
+      names = artists.map(id => schedule.library.artists.name(id)).join(" + ")
+      "Artist too soon: {names} {back_after(earlier, later, rules.artist_spacing)}"
+    }
+    :song_repeat(earlier, later) =>
+      "Song too soon: {title} {back_after(earlier, later, rules.song_spacing)}"
+  }
+}
+
+fn back_after(earlier: Play, later: Play, spacing: Size) -> Text {
+  gap = later.on_air.start - earlier.on_air.start
+  "back after {lengths.show_gap(gap)} (the rule is {lengths.show_gap(spacing)})"
+}
+
+fn plays_of(finding: Finding) -> List<Play> {
+  match finding {
+    :artist_repeat(earlier, later, _) | :song_repeat(earlier, later) => [earlier, later]
+  }
+}
+
+fn play_table(schedule: Schedule, plays: [Play]) -> Text {
+  unicode.format_table(plays.map(play => play_row(schedule, play)), [])
+}
+
+fn play_row(schedule: Schedule, play: Play) -> List<Text> {
+  station = schedule.group.stations[play.station]
   track = schedule.library.tracks[play.track]
   heard = play.on_air.end - play.on_air.start
   fade = if heard < track.cue.length {

@@ -11,7 +11,7 @@ import ./wall_clock
 // waits this many seconds would wait forever.
 const endless_wait = 15 * 86_400
 
-pub data Play { track: TrackId, song: SongId, on_air: Span, source: Source }
+pub data Play { station: StationId, track: TrackId, song: SongId, on_air: Span, source: Source }
 
 // A playlist that has to wait, because whole tracks of an earlier one are still to come.
 pub data LateStart { planned: Int, actual: Int, source: Source }
@@ -43,6 +43,9 @@ pub fn Schedule.read(take group: Group, take library: Library, sheets: [Sheet]) 
 
 pub fn Schedule.timeline(self, station: StationId) -> read Timeline { @timelines[Int(station)] }
 
+// Every play, a station at a time.
+pub fn Schedule.plays(self) -> List<Play> { @timelines.flat_map(timeline => timeline.plays) }
+
 // These are most likely two drafts of one list, and nothing says which is meant.
 fn refuse_double_starts(playlists: [Playlist]) {
   var sources = Map<(StationId, Int), Source>()
@@ -68,6 +71,7 @@ fn Timeline.add(edit self, playlist: Playlist, station: Station, library: Librar
 
   for index, entry in playlist.entries {
     @plays.push(Play {
+      station: playlist.station,
       track: entry.track,
       song: library.song(entry.track),
       on_air: slots[index].on_air,

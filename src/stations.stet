@@ -2,16 +2,22 @@
 import csv
 import unicode
 import ./breaks { FixedBreak }
+import ./rules { Rules }
 import ./sheets { Sheet, bad_cell }
 import ./wall_clock { WallClock }
 
 pub type StationId = index of Group.stations
 
-pub data Station { name: Text, clock: WallClock, breaks: List<FixedBreak> = [] }
+pub data Station { name: Text, clock: WallClock, rules: Rules, breaks: List<FixedBreak> = [] }
 
 pub type Group { pub readonly stations: List<Station> = [], ids: Map<Text, StationId> = Map() }
 
-data StationRow is csv.Csv { station: Text, time_zone: Text }
+data StationRow is csv.Csv {
+  station: Text,
+  time_zone: Text,
+  artist_minutes: Text,
+  song_minutes: Text,
+}
 
 data BreakRow is csv.Csv { station: Text, days: Text, at: Text, length: Text }
 
@@ -31,8 +37,20 @@ fn Group.add(edit self, row: StationRow) {
   key = unicode.name_key(row.station)
   if @ids.has(key) { fail bad_cell("station", row.station, "is listed twice") }
 
-  @stations.push(Station { name: row.station, clock: WallClock.read(row.time_zone) })
+  @stations.push(Station {
+    name: row.station,
+    clock: WallClock.read(row.time_zone),
+    rules: row.rules(),
+  })
+
   @ids[key] = StationId.at(@stations, @stations.size - 1)
+}
+
+fn StationRow.rules(self) -> Rules {
+  Rules {
+    artist_spacing: rules.read_spacing("artist_minutes", @artist_minutes),
+    song_spacing: rules.read_spacing("song_minutes", @song_minutes),
+  }
 }
 
 // Finds the station that's named in a cell of `column`.

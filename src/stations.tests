@@ -39,3 +39,9 @@ test "mistakes in the breaks" {
       `breaks:4: at: "*:60" isn't a time, such as 13:00, or *:30 for every hour`,
     ]
 }
+
+test "mistakes in the rules" {
+  cell = each("1:30", "-1", "9223372036854775807")
+  expect mistakes_of(() => group_of(["A,UTC,{cell}"]))
+    == ["stations:2: artist_minutes: \"{cell}\" isn't a number of minutes, such as 90"]
+}

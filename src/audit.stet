@@ -1,0 +1,48 @@
+// Applies each station's rules to a schedule.
+import ./artists { ArtistId }
+import ./library { Library }
+import ./repeats { Appearance }
+import ./schedule { Play, Schedule }
+import ./stations { Station, StationId }
+
+pub type Finding =
+  | artist_repeat(earlier: Play, later: Play, artists: List<ArtistId>)
+  | song_repeat(earlier: Play, later: Play)
+
+pub fn findings(schedule: Schedule) -> List<Finding> {
+  var found = List<Finding>()
+  for id: StationId, station in schedule.group.stations {
+    plays = schedule.timeline(id).plays
+    found += artist_repeats(plays, station, schedule.library)
+    found += song_repeats(plays, station)
+  }
+
+  found
+}
+
+// Two plays make one finding, however many artists they share.
+fn artist_repeats(plays: [Play], station: Station, library: Library) -> List<Finding> {
+  appearances = plays.flat_map(
+    play => library.tracks[play.track].performers.map(subject => Appearance { subject, play })
+  )
+  var artists_by_pair = Map<(Play, Play), List<ArtistId>>()
+  for repeat in repeats.too_soon(appearances, station.rules.artist_spacing) {
+    later = appearances[repeat.later]
+    artists_by_pair.get_or_insert((appearances[repeat.earlier].play, later.play), [])
+      .push(later.subject)
+  }
+
+  artists_by_pair.map(
+    (pair, artists) => Finding.artist_repeat(
+      pair.0,
+      pair.1,
+      library.artists.without_members(artists),
+    )
+  )
+}
+
+fn song_repeats(plays: [Play], station: Station) -> List<Finding> {
+  appearances = plays.map(play => Appearance { subject: play.song, play })
+  repeats.too_soon(appearances, station.rules.song_spacing)
+    .map(repeat => Finding.song_repeat(plays[repeat.earlier], plays[repeat.later]))
+}

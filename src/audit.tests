@@ -1,0 +1,73 @@
+import ./report
+import ./samples { group_of, library_of, log_header, sheet }
+
+const tracks: [Str] = [
+  "ann,Alone,Ann,,3:00,,",
+  "bo,Blue,Bo,,3:00,,",
+  "duet,Both,Ann; Bo,,3:00,,",
+  "guest,Visit,Cy,Ann,3:00,,",
+  "band,Loud,Tides,,3:00,,",
+  "side,Quiet,Ebb,,3:00,,",
+  "cover,Alone Again,Di,,3:00,,ann",
+]
+
+// The report's first line for each finding.
+fn headlines(stations: [Str], rows: [Str], breaks: [Str] = []) -> List<Text> {
+  library = library_of(tracks, ["Tides,Ann; Bo", "Ebb,Bo; Eve"])
+  schedule = Schedule.read(group_of(stations, breaks), library, [sheet("log", log_header, rows)])
+  findings(schedule).map(finding => "{report.findings(schedule, [finding]).lines()[0]}")
+}
+
+// The tracks play back to back, on a station that keeps artists an hour apart.
+fn artist_clashes(codes: [Str]) -> List<Text> {
+  headlines(["A,UTC,60"], ["A,2027-01-11 06:00,{codes.join(",\n,,")},"])
+}
+
+test "spacing is right to the second, across midnight" {
+  expect headlines(["A,UTC,60,60"], ["A,2027-01-11 23:30,ann,", "A,2027-01-12 00:30,ann,"])
+    .is_empty()
+  expect headlines(["A,UTC,60,60"], ["A,2027-01-11 23:30,ann,", "A,2027-01-12 00:29:59,ann,"]) == [
+    "Artist too soon: Ann back after 59m 59s (the rule is 1h)",
+    "Song too soon: Alone back after 59m 59s (the rule is 1h)",
+  ]
+}
+
+test "spacing is in real time when the clocks go forward" {
+  expect headlines(["A,Europe/London,60"], ["A,2027-03-28 00:50,ann,", "A,2027-03-28 02:10,ann,"])
+    == ["Artist too soon: Ann back after 20m (the rule is 1h)"]
+}
+
+test "each station has its own rules and its own plays" {
+  rows = ["A,2027-01-11 06:00,ann,", "B,2027-01-11 06:10,ann,", "B,2027-01-11 06:40,ann,"]
+  expect headlines(["A,UTC,60,60", "B,UTC,30"], rows).is_empty()
+}
+
+test "a guest, a duet partner and a band member each appear" {
+  other = each("guest", "duet", "band")
+  expect artist_clashes(each(["ann", other], [other, "ann"]))
+    == ["Artist too soon: Ann back after 3m (the rule is 1h)"]
+}
+
+test "bands that share a member clash, and two members on their own don't" {
+  expect artist_clashes(["band", "side"]) == ["Artist too soon: Bo back after 3m (the rule is 1h)"]
+  expect artist_clashes(["ann", "bo"]).is_empty()
+}
+
+test "a pair of plays is reported once" {
+  expect artist_clashes(["band", "band"])
+    == ["Artist too soon: Tides back after 3m (the rule is 1h)"]
+  expect artist_clashes(["band", "duet"])
+    == ["Artist too soon: Ann + Bo back after 3m (the rule is 1h)"]
+}
+
+test "a duet can clash with two plays" {
+  expect artist_clashes(["ann", "bo", "duet"]) == [
+    "Artist too soon: Ann back after 6m (the rule is 1h)",
+    "Artist too soon: Bo back after 3m (the rule is 1h)",
+  ]
+}
+
+test "another artist's version is the same song" {
+  expect headlines(["A,UTC,60,60"], ["A,2027-01-11 06:00,ann,", ",,cover,"])
+    == ["Song too soon: Alone back after 3m (the rule is 1h)"]
+}
