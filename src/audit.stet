@@ -1,5 +1,6 @@
 // Applies each station's rules to a schedule.
 import ./artists { ArtistId }
+import ./habits { Hearing }
 import ./library { Library }
 import ./repeats { Appearance }
 import ./schedule { Play, Schedule }
@@ -8,6 +9,7 @@ import ./stations { Station, StationId }
 pub type Finding =
   | artist_repeat(earlier: Play, later: Play, artists: List<ArtistId>)
   | song_repeat(earlier: Play, later: Play)
+  | same_hour(hour: Int, hearings: List<Hearing>)
 
 pub fn findings(schedule: Schedule) -> List<Finding> {
   var found = List<Finding>()
@@ -15,6 +17,7 @@ pub fn findings(schedule: Schedule) -> List<Finding> {
     plays = schedule.timeline(id).plays
     found += artist_repeats(plays, station, schedule.library)
     found += song_repeats(plays, station)
+    found += stuck_in_hours(plays, station)
   }
 
   found
@@ -45,4 +48,18 @@ fn song_repeats(plays: [Play], station: Station) -> List<Finding> {
   appearances = plays.map(play => Appearance { subject: play.song, play })
   repeats.too_soon(appearances, station.rules.song_spacing)
     .map(repeat => Finding.song_repeat(plays[repeat.earlier], plays[repeat.later]))
+}
+
+fn stuck_in_hours(plays: [Play], station: Station) -> List<Finding> {
+  threshold = station.rules.same_hour_days else return []
+  var found = List<Finding>()
+  for (_, hour), in_hour in plays.group_by(
+    play => (play.song, station.clock.hour(play.on_air.start))
+  ) {
+    hearings = in_hour.map(play => Hearing { day: station.clock.day(play.on_air.start), play })
+    stuck = habits.habitual(hearings, threshold)
+    if not stuck.is_empty() { found.push(:same_hour(hour, stuck)) }
+  }
+
+  found
 }

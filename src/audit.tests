@@ -71,3 +71,23 @@ test "another artist's version is the same song" {
   expect headlines(["A,UTC,60,60"], ["A,2027-01-11 06:00,ann,", ",,cover,"])
     == ["Song too soon: Alone back after 3m (the rule is 1h)"]
 }
+
+// A row for each of these days in January 2027, whose 11th is a Monday.
+fn on_days(days: [Int], at: Str, code: Str = "ann") -> Text {
+  days.map(day => "A,2027-01-{day} {at},{code},").join("\n")
+}
+
+test "a song is stuck in an hour, in any of its versions" {
+  rows = [on_days([11], "14:00")[..], on_days([13], "14:59:59", "cover"), on_days([17], "14:30")]
+  expect headlines(["A,UTC,,,3"], rows) == ["Same hour: Alone starts in the 14:00 hour on 3 days"]
+}
+
+test "a second play on one day, another hour and an eighth day don't make a song stuck" {
+  third = each(on_days([13], "14:30"), on_days([14], "13:59:59"), on_days([18], "14:00"))
+  expect headlines(["A,UTC,,,3"], [on_days([11, 13], "14:00"), third]).is_empty()
+}
+
+test "the hour is by the station's clock" {
+  expect headlines(["A,Europe/London,,,2"], ["A,2027-03-27 09:10,ann,", "A,2027-03-28 09:10,ann,"])
+    == ["Same hour: Alone starts in the 09:00 hour on 2 days"]
+}

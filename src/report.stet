@@ -2,6 +2,7 @@
 import printf
 import unicode
 import ./audit { Finding }
+import ./habits { Hearing }
 import ./lengths
 import ./schedule { Play, Schedule }
 
@@ -30,6 +31,8 @@ fn headline(schedule: Schedule, finding: Finding) -> Text {
     }
     :song_repeat(earlier, later) =>
       "Song too soon: {title} {back_after(earlier, later, rules.song_spacing)}"
+    :same_hour(hour, hearings) =>
+      "Same hour: {title} starts in the {hour.zero_pad(2)}:00 hour on {day_count(hearings)} days"
   }
 }
 
@@ -38,9 +41,12 @@ fn back_after(earlier: Play, later: Play, spacing: Size) -> Text {
   "back after {lengths.show_gap(gap)} (the rule is {lengths.show_gap(spacing)})"
 }
 
+fn day_count(hearings: [Hearing]) -> Int { Set.of(hearings.map(hearing => hearing.day)).size }
+
 fn plays_of(finding: Finding) -> List<Play> {
   match finding {
     :artist_repeat(earlier, later, _) | :song_repeat(earlier, later) => [earlier, later]
+    :same_hour(_, hearings) => hearings.map(hearing => hearing.play)
   }
 }
 

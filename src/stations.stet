@@ -17,6 +17,7 @@ data StationRow is csv.Csv {
   time_zone: Text,
   artist_minutes: Text,
   song_minutes: Text,
+  same_hour_days: Text,
 }
 
 data BreakRow is csv.Csv { station: Text, days: Text, at: Text, length: Text }
@@ -50,6 +51,7 @@ fn StationRow.rules(self) -> Rules {
   Rules {
     artist_spacing: rules.read_spacing("artist_minutes", @artist_minutes),
     song_spacing: rules.read_spacing("song_minutes", @song_minutes),
+    same_hour_days: rules.read_day_count("same_hour_days", @same_hour_days),
   }
 }
 

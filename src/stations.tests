@@ -45,3 +45,9 @@ test "mistakes in the rules" {
   expect mistakes_of(() => group_of(["A,UTC,{cell}"]))
     == ["stations:2: artist_minutes: \"{cell}\" isn't a number of minutes, such as 90"]
 }
+
+test "a count of days is from 2 to 7" {
+  cell = each("1", "8")
+  expect mistakes_of(() => group_of(["A,UTC,,,{cell}"]))
+    == ["stations:2: same_hour_days: \"{cell}\" isn't a number of days from 2 to 7"]
+}
