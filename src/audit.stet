@@ -10,6 +10,7 @@ pub type Finding =
   | artist_repeat(earlier: Play, later: Play, artists: List<ArtistId>)
   | song_repeat(earlier: Play, later: Play)
   | same_hour(hour: Int, hearings: List<Hearing>)
+  | commute(hearings: List<Hearing>)
 
 pub fn findings(schedule: Schedule) -> List<Finding> {
   var found = List<Finding>()
@@ -18,6 +19,7 @@ pub fn findings(schedule: Schedule) -> List<Finding> {
     found += artist_repeats(plays, station, schedule.library)
     found += song_repeats(plays, station)
     found += stuck_in_hours(plays, station)
+    found += stuck_in_commute(plays, station)
   }
 
   found
@@ -59,6 +61,18 @@ fn stuck_in_hours(plays: [Play], station: Station) -> List<Finding> {
     hearings = in_hour.map(play => Hearing { day: station.clock.day(play.on_air.start), play })
     stuck = habits.habitual(hearings, threshold)
     if not stuck.is_empty() { found.push(:same_hour(hour, stuck)) }
+  }
+
+  found
+}
+
+fn stuck_in_commute(plays: [Play], station: Station) -> List<Finding> {
+  commute = station.rules.commute else return []
+  heard = plays.flat_map(play => commute.hearings(play, station.clock))
+  var found = List<Finding>()
+  for _, hearings in heard.group_by(hearing => hearing.play.song) {
+    stuck = habits.habitual(hearings, commute.mornings)
+    if not stuck.is_empty() { found.push(:commute(stuck)) }
   }
 
   found

@@ -91,3 +91,33 @@ test "the hour is by the station's clock" {
   expect headlines(["A,Europe/London,,,2"], ["A,2027-03-27 09:10,ann,", "A,2027-03-28 09:10,ann,"])
     == ["Same hour: Alone starts in the 09:00 hour on 2 days"]
 }
+
+const commuter_station: Str = "A,UTC,,,,7:30-8:30"
+
+test "a commuter hears a song every morning, if only for a second" {
+  friday = on_days([15], each("07:27:01", "08:29:59"), "cover")
+  expect headlines([commuter_station], [on_days([11, 12, 13, 14], "08:00"), friday])
+    == ["Commute: Alone is heard on 5 mornings"]
+}
+
+test "one morning without the song is enough, and a Saturday doesn't make up for it" {
+  fifth = each(on_days([15], "07:27:00"), on_days([15], "08:30:00"), on_days([16], "08:00"))
+  expect headlines([commuter_station], [on_days([11, 12, 13, 14], "08:00"), fifth]).is_empty()
+}
+
+test "mornings in a row carry across a weekend" {
+  expect headlines([commuter_station], [on_days([13, 14, 15, 18, 19], "08:00")])
+    == ["Commute: Alone is heard on 5 mornings"]
+}
+
+test "a station can choose its commute days, and how many it takes" {
+  expect headlines(["{commuter_station},sun-thu,2"], [on_days([10, 12, 15], "08:00")])
+    == ["Commute: Alone is heard on 2 mornings"]
+}
+
+test "a commute whose start is skipped begins when the clocks go forward" {
+  rows = ["A,2027-03-27 01:40,ann,", "A,2027-03-28 02:00,ann,"]
+  expect headlines(["A,Europe/London,,,,1:30-2:10,sat-sun"], rows)
+    == ["Commute: Alone is heard on 2 mornings"]
+  expect headlines(["A,Europe/London,,,,1:30-2:00,sat-sun"], rows).is_empty()
+}

@@ -33,6 +33,7 @@ fn headline(schedule: Schedule, finding: Finding) -> Text {
       "Song too soon: {title} {back_after(earlier, later, rules.song_spacing)}"
     :same_hour(hour, hearings) =>
       "Same hour: {title} starts in the {hour.zero_pad(2)}:00 hour on {day_count(hearings)} days"
+    :commute(hearings) => "Commute: {title} is heard on {day_count(hearings)} mornings"
   }
 }
 
@@ -46,7 +47,7 @@ fn day_count(hearings: [Hearing]) -> Int { Set.of(hearings.map(hearing => hearin
 fn plays_of(finding: Finding) -> List<Play> {
   match finding {
     :artist_repeat(earlier, later, _) | :song_repeat(earlier, later) => [earlier, later]
-    :same_hour(_, hearings) => hearings.map(hearing => hearing.play)
+    :same_hour(_, hearings) | :commute(hearings) => hearings.map(hearing => hearing.play)
   }
 }
 

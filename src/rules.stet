@@ -1,4 +1,5 @@
 // A station's rotation rules, and how each is read from its cell.
+import ./commutes { Commute }
 import ./sheets { bad_cell }
 
 // On how many days in a week it takes for a song to be reported.
@@ -10,6 +11,7 @@ pub data Rules {
   song_spacing: Size,
 
   same_hour_days: DayCount?,
+  commute: Commute?,
 }
 
 // Reads minutes, and returns seconds.

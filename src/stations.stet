@@ -2,6 +2,7 @@
 import csv
 import unicode
 import ./breaks { FixedBreak }
+import ./commutes { Commute }
 import ./rules { Rules }
 import ./sheets { Sheet, bad_cell }
 import ./wall_clock { WallClock }
@@ -18,6 +19,9 @@ data StationRow is csv.Csv {
   artist_minutes: Text,
   song_minutes: Text,
   same_hour_days: Text,
+  commute: Text,
+  commute_days: Text,
+  commute_mornings: Text,
 }
 
 data BreakRow is csv.Csv { station: Text, days: Text, at: Text, length: Text }
@@ -52,6 +56,7 @@ fn StationRow.rules(self) -> Rules {
     artist_spacing: rules.read_spacing("artist_minutes", @artist_minutes),
     song_spacing: rules.read_spacing("song_minutes", @song_minutes),
     same_hour_days: rules.read_day_count("same_hour_days", @same_hour_days),
+    commute: Commute.read(@commute, @commute_days, @commute_mornings),
   }
 }
 

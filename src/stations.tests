@@ -51,3 +51,13 @@ test "a count of days is from 2 to 7" {
   expect mistakes_of(() => group_of(["A,UTC,,,{cell}"]))
     == ["stations:2: same_hour_days: \"{cell}\" isn't a number of days from 2 to 7"]
 }
+
+test "a commute rule that could never report anything is refused" {
+  rows = ["A,UTC,,,,9:00-7:00", "B,UTC,,,,,,3", "C,UTC,,,,7:00-9:00,mon", "D,UTC,,,,7:00-9:00,,6"]
+  expect mistakes_of(() => group_of(rows)) == [
+    `stations:2: commute: "9:00-7:00" isn't a part of one day, such as 07:00-09:00`,
+    `stations:3: commute: "" isn't a part of one day, such as 07:00-09:00`,
+    `stations:4: commute_days: "mon" is only one day`,
+    `stations:5: commute_mornings: "6" is more than the 5 commute days`,
+  ]
+}

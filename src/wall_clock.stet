@@ -36,13 +36,27 @@ pub fn WallClock.show(self, instant: Int) -> Text {
   @zone.format(if is_repeated { "%a %F %T %Z" } else { "%a %F %T" }, Moment.from_seconds(instant))
 }
 
+fn WallClock.resolve(self, day: Day, at: time.TimeOfDay) -> zone.LocalResult {
+  @zone.to_moment(zone.LocalTime { date: time.Date.from_day_number(day), time: at })
+}
+
 // When the clock shows this time. On the day that it changes, that may be twice or never.
 pub fn WallClock.instants(self, day: Day, at: time.TimeOfDay) -> List<Int> {
-  match @zone.to_moment(zone.LocalTime { date: time.Date.from_day_number(day), time: at }) {
+  match @resolve(day, at) {
     :unique(only) => [only.seconds()]
     :ambiguous(first, second) => [first.seconds(), second.seconds()]
     :skipped(_, _) => []
   }
+}
+
+// When the clock first shows this time, or jumps over it.
+pub fn WallClock.first_reaches(self, day: Day, at: time.TimeOfDay) -> Int {
+  moment = match @resolve(day, at) {
+    :unique(first) | :ambiguous(first, _) => first
+    :skipped(before, _) => @zone.next_change(before) else panic("only a clock change skips a time")
+  }
+
+  moment.seconds()
 }
 
 // Reads a playlist's start, such as "2027-01-11 06:00".
@@ -85,6 +99,8 @@ fn parse_weekdays(text: Str) -> Weekdays? {
 
   if chosen.is_empty() { none } else { Weekdays { chosen } }
 }
+
+pub fn Weekdays.count(self) -> Int { @chosen.size }
 
 pub fn Weekdays.has(self, day: Day) -> Bool {
   @chosen.has(Weekday.all[time.Date.from_day_number(day).weekday() - 1])
