@@ -4,6 +4,7 @@ import ./habits { Hearing }
 import ./library { Library }
 import ./repeats { Appearance }
 import ./schedule { Play, Schedule }
+import ./sisters { Clash }
 import ./stations { Station, StationId }
 
 pub type Finding =
@@ -11,6 +12,7 @@ pub type Finding =
   | song_repeat(earlier: Play, later: Play)
   | same_hour(hour: Int, hearings: List<Hearing>)
   | commute(hearings: List<Hearing>)
+  | simultaneous(Clash)
 
 pub fn findings(schedule: Schedule) -> List<Finding> {
   var found = List<Finding>()
@@ -22,7 +24,7 @@ pub fn findings(schedule: Schedule) -> List<Finding> {
     found += stuck_in_commute(plays, station)
   }
 
-  found
+  found + simultaneous_plays(schedule)
 }
 
 // Two plays make one finding, however many artists they share.
@@ -76,4 +78,14 @@ fn stuck_in_commute(plays: [Play], station: Station) -> List<Finding> {
   }
 
   found
+}
+
+fn simultaneous_plays(schedule: Schedule) -> List<Finding> {
+  var clashes = List<Clash>()
+  for (station, sister) in schedule.group.sisters {
+    clashes += sisters.clashes(schedule.timeline(station).plays, schedule.timeline(sister).plays)
+  }
+
+  clashes.sort_by_int(clash => clash.second.on_air.start)
+  clashes.map(clash => Finding.simultaneous(clash))
 }

@@ -121,3 +121,29 @@ test "a commute whose start is skipped begins when the clocks go forward" {
     == ["Commute: Alone is heard on 2 mornings"]
   expect headlines(["A,Europe/London,,,,1:30-2:00,sat-sun"], rows).is_empty()
 }
+
+test "sister stations clash while both have a song on air, whichever names the other" {
+  (of_a, of_b) = each(("B", ""), ("", "A"), ("B", "A"))
+  stations = ["A,UTC,,,,,,,{of_a}", "B,UTC,,,,,,,{of_b}"]
+  (at, shared) = each(("23:57:00", ""), ("23:57:01", "1s"), ("23:59:59", "2m 59s"))
+  found =
+    headlines([stations[0], stations[1]], ["A,2027-01-12 00:00,ann,", "B,2027-01-11 {at},cover,"])
+  expect found.join("")
+    == if shared.is_empty() {
+      ""
+    } else {
+      "Simultaneous: Alone Again is on two stations for {shared}"
+    }
+}
+
+test "plays that start together are reported once, across time zones" {
+  stations: [Str] = ["A,Europe/London,,,,,,,B", "B,Europe/Paris"]
+  expect headlines(stations, ["A,2027-01-11 06:00,ann,", "B,2027-01-11 06:00,ann,"]).is_empty()
+  expect headlines(stations, ["A,2027-01-11 06:00,ann,", "B,2027-01-11 07:00,ann,"])
+    == ["Simultaneous: Alone is on two stations for 3m"]
+}
+
+test "two stations that only share a sister don't clash" {
+  stations: [Str] = ["A,UTC", "B,UTC", "C,UTC,,,,,,,A; B"]
+  expect headlines(stations, ["A,2027-01-11 06:00,ann,", "B,2027-01-11 06:00,ann,"]).is_empty()
+}

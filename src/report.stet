@@ -34,6 +34,8 @@ fn headline(schedule: Schedule, finding: Finding) -> Text {
     :same_hour(hour, hearings) =>
       "Same hour: {title} starts in the {hour.zero_pad(2)}:00 hour on {day_count(hearings)} days"
     :commute(hearings) => "Commute: {title} is heard on {day_count(hearings)} mornings"
+    :simultaneous(clash) =>
+      "Simultaneous: {title} is on two stations for {lengths.show_gap(clash.seconds())}"
   }
 }
 
@@ -48,6 +50,7 @@ fn plays_of(finding: Finding) -> List<Play> {
   match finding {
     :artist_repeat(earlier, later, _) | :song_repeat(earlier, later) => [earlier, later]
     :same_hour(_, hearings) | :commute(hearings) => hearings.map(hearing => hearing.play)
+    :simultaneous(clash) => [clash.first, clash.second]
   }
 }
 

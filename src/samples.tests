@@ -5,7 +5,7 @@ import ./stations { Group }
 
 pub const tracks_header = "track,title,artists,guests,length,overlap,version_of"
 pub const members_header = "act,members"
-pub const stations_header = "station,time_zone,artist_minutes,song_minutes,same_hour_days,commute,commute_days,commute_mornings"
+pub const stations_header = "station,time_zone,artist_minutes,song_minutes,same_hour_days,commute,commute_days,commute_mornings,shares_audience_with"
 pub const breaks_header = "station,days,at,length"
 pub const log_header = "station,start,track,overlap"
 

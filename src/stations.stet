@@ -11,7 +11,13 @@ pub type StationId = index of Group.stations
 
 pub data Station { name: Text, clock: WallClock, rules: Rules, breaks: List<FixedBreak> = [] }
 
-pub type Group { pub readonly stations: List<Station> = [], ids: Map<Text, StationId> = Map() }
+pub type Group {
+  pub readonly stations: List<Station> = [],
+  ids: Map<Text, StationId> = Map(),
+
+  // Each pair of stations that share an audience, with the lower id first.
+  pub readonly sisters: Set<(StationId, StationId)> = Set(),
+}
 
 data StationRow is csv.Csv {
   station: Text,
@@ -22,6 +28,7 @@ data StationRow is csv.Csv {
   commute: Text,
   commute_days: Text,
   commute_mornings: Text,
+  shares_audience_with: Text,
 }
 
 data BreakRow is csv.Csv { station: Text, days: Text, at: Text, length: Text }
@@ -29,6 +36,7 @@ data BreakRow is csv.Csv { station: Text, days: Text, at: Text, length: Text }
 pub fn Group.read(stations: Sheet, fixed_breaks: Sheet) -> Group {
   var group = Group {}
   stations.each_row<StationRow>((row, _) => group.add(row))
+  stations.each_row<StationRow>((row, _) => group.link_sisters(row))
   fixed_breaks.each_row<BreakRow>((row, _) => {
     id = group.find("station", row.station)
     group.stations[id].breaks.push(FixedBreak.read(row.days, row.at, row.length))
@@ -49,6 +57,18 @@ fn Group.add(edit self, row: StationRow) {
   })
 
   @ids[key] = StationId.at(@stations, @stations.size - 1)
+}
+
+fn Group.link_sisters(edit self, row: StationRow) {
+  station = @find("station", row.station)
+  for name in sheets.items(row.shares_audience_with) {
+    sister = @find("shares_audience_with", name)
+    if sister == station {
+      fail bad_cell("shares_audience_with", name, "is this station")
+    }
+
+    @sisters.add(if station < sister { (station, sister) } else { (sister, station) })
+  }
 }
 
 fn StationRow.rules(self) -> Rules {

@@ -61,3 +61,10 @@ test "a commute rule that could never report anything is refused" {
     `stations:5: commute_mornings: "6" is more than the 5 commute days`,
   ]
 }
+
+test "a sister has to be another station" {
+  expect mistakes_of(() => group_of(["A,UTC,,,,,,,a", "B,UTC,,,,,,,A; C"])) == [
+    `stations:2: shares_audience_with: "a" is this station`,
+    `stations:3: shares_audience_with: "C" isn't one of the stations`,
+  ]
+}
