@@ -60,6 +60,10 @@ fn split_off_guests(credit: Str) -> List<Text> {
 
 pub fn Artists.name(self, id: ArtistId) -> Str { @acts[id].name }
 
+pub fn Artists.bands(self) -> List<ArtistId> {
+  @ids.values().filter(id => not @acts[id].members.is_empty())
+}
+
 // These acts, and then their members, and the members of those.
 pub fn Artists.with_members(self, acts: [ArtistId]) -> List<ArtistId> {
   graph.reachable(acts, act => @acts[act].members).keys()

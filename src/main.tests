@@ -51,6 +51,7 @@ test "check reports close repeats, and exits with 1" with scenarios {
         Coast  Mon 2027-01-11 23:55:00  log.csv:2  The Tides - Open Sea
         Coast  Tue 2027-01-12 02:03:00  log.csv:4  The Tides - Open Sea (Live)
 
+      Note: Gold has no log, so it wasn't checked.
       2 findings in 3 plays.
 
       """
@@ -63,6 +64,20 @@ test "spacing carries from one file to another" with scenarios {
     expect run_command("check g log.csv") == CommandResult { stdout: "0 findings in 2 plays.\n" }
     write_file("sunday.csv", "station,start,track\nCoast,2027-01-10 23:50,neon\n")
     expect run_command("check g log.csv sunday.csv").stdout.contains("Ann Reed back after 20m ")
+  })
+}
+
+test "doubtful inputs get a note, which isn't a finding" with scenarios {
+  with_log(["Gold,2027-01-11 06:00,sea,", ",,neon,", "Gold,2027-01-11 06:01,live,"], () => {
+    write_file("g/members.csv", "act,members\nTides,Ann Reed\n")
+    stdout = """
+      Note: Coast has no log, so it wasn't checked.
+      Note: log.csv:4 starts 5m 53s late, because an earlier playlist overruns.
+      Note: Tides has members but no tracks. Is it spelled differently in the library?
+      0 findings in 3 plays.
+
+      """
+    expect run_command("check g log.csv") == CommandResult { stdout }
   })
 }
 

@@ -5,6 +5,7 @@ import ./audit { Finding }
 import ./habits { Hearing }
 import ./lengths
 import ./schedule { Play, Schedule }
+import ./stations { StationId }
 
 // Each station's running order.
 pub fn times(schedule: Schedule) -> Text { play_table(schedule, schedule.plays()) }
@@ -17,7 +18,31 @@ pub fn findings(schedule: Schedule, found: [Finding]) -> Text {
     report.add("\n")
   }
 
+  for note in notes(schedule) { report.add("Note: {printf.replace_control_chars(note)}\n") }
   report + "{found.size.with_noun("finding")} in {schedule.plays().size.with_noun("play")}.\n"
+}
+
+// Signs that the inputs aren't what the scheduler meant, though they break no rule.
+fn notes(schedule: Schedule) -> List<Text> {
+  var found = List<Text>()
+  for id: StationId, station in schedule.group.stations {
+    timeline = schedule.timeline(id)
+    if timeline.plays.is_empty() {
+      found.push("{station.name} has no log, so it wasn't checked.")
+    }
+
+    for late in timeline.late_starts {
+      delay = lengths.show_gap(late.actual - late.planned)
+      found.push("{late.source.show()} starts {delay} late, because an earlier playlist overruns.")
+    }
+  }
+
+  for band in schedule.library.unheard_bands() {
+    name = schedule.library.artists.name(band)
+    found.push("{name} has members but no tracks. Is it spelled differently in the library?")
+  }
+
+  found
 }
 
 fn headline(schedule: Schedule, finding: Finding) -> Text {
