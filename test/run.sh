@@ -18,6 +18,21 @@ expect_text() {
   grep -qF -- "$2" "$1" || { echo "expected '$2' in $1, but got: $(cat "$1")"; exit 1; }
 }
 
+cp -R "$(dirname "$0")/../example/." .
+expect_exit 1 "$PROGRAM" check . week.csv
+diff report.txt out
+
+head -n 2 week.csv > monday.csv
+expect_exit 0 "$PROGRAM" check . monday.csv
+expect_text out '0 findings in 1 play.'
+
+expect_exit 0 "$PROGRAM" times . week.csv
+expect_text out 'Tue 2027-01-12 00:03:00  week.csv:6'
+
+printf 'station,start,track\nCoast,2027-01-11 06:00,caf\351\n' > latin1.csv
+expect_exit 2 "$PROGRAM" check . latin1.csv
+expect_text err 'UTF-8'
+
 expect_exit 2 "$PROGRAM" times missing missing.csv
 expect_text err 'no such file or folder'
 

@@ -1,0 +1,2 @@
+act,members
+The Tides,Ann Reed; Bo Lund
