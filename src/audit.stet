@@ -3,7 +3,7 @@ import ./artists { ArtistId }
 import ./habits { Hearing }
 import ./library { Library }
 import ./repeats { Appearance }
-import ./schedule { Play, Schedule }
+import ./schedule { Play, Schedule, in_time_order }
 import ./sisters { Clash }
 import ./stations { Station, StationId }
 
@@ -29,9 +29,9 @@ pub fn findings(schedule: Schedule) -> List<Finding> {
 
 // Two plays make one finding, however many artists they share.
 fn artist_repeats(plays: [Play], station: Station, library: Library) -> List<Finding> {
-  appearances = plays.flat_map(
-    play => library.tracks[play.track].performers.map(subject => Appearance { subject, play })
-  )
+  proved require in_time_order(plays)
+
+  appearances = artist_appearances(plays, library)
   var artists_by_pair = Map<(Play, Play), List<ArtistId>>()
   for repeat in repeats.too_soon(appearances, station.rules.artist_spacing) {
     later = appearances[repeat.later]
@@ -48,7 +48,28 @@ fn artist_repeats(plays: [Play], station: Station, library: Library) -> List<Fin
   )
 }
 
+fn artist_appearances(plays: [Play], library: Library) -> List<Appearance<ArtistId>> {
+  proved require in_time_order(plays)
+  claim repeats.in_time_order(result)
+
+  var appearances = List<Appearance<ArtistId>>()
+  for index, play in plays {
+    invariant every seen in appearances {
+      every next in index..plays.size { seen.play.on_air.start <= plays[next].on_air.start }
+    }
+
+    appearances += library.tracks[play.track].performers.map(subject => Appearance {
+      subject,
+      play,
+    })
+  }
+
+  appearances
+}
+
 fn song_repeats(plays: [Play], station: Station) -> List<Finding> {
+  proved require in_time_order(plays)
+
   appearances = plays.map(play => Appearance { subject: play.song, play })
   repeats.too_soon(appearances, station.rules.song_spacing)
     .map(repeat => Finding.song_repeat(plays[repeat.earlier], plays[repeat.later]))

@@ -12,8 +12,28 @@ pub fn too_soon<Subject: Key + Copy + Owned>(
   appearances: [Appearance<Subject>],
   spacing: Int,
 ) -> List<Repeat> {
+  proved require in_time_order(appearances)
+
+  // Nothing that keeps the spacing is reported.
+  claim every repeat in result {
+    repeat.earlier < repeat.later < appearances.size
+      and is_too_soon(appearances[repeat.earlier], appearances[repeat.later], spacing)
+  }
+
+  // Nothing that's too close to any earlier appearance is missed.
+  claim every later in 0..appearances.size {
+    every earlier in 0..later {
+      if is_too_soon(appearances[earlier], appearances[later], spacing) {
+        any repeat in result { repeat.later == later }
+      }
+    }
+  }
+
   var repeats = List<Repeat>(), latest = Map<Subject, Size>()
   for later, appearance in appearances {
+    invariant every subject, at in latest { at < later and appearances[at].subject == subject }
+    invariant every i in 0..later { latest.get(appearances[i].subject) is some(at) and i <= at }
+
     if latest.get(appearance.subject) is some(earlier)
         and appearance.play.on_air.start - appearances[earlier].play.on_air.start < spacing {
       repeats.push(Repeat { earlier, later })
@@ -23,4 +43,20 @@ pub fn too_soon<Subject: Key + Copy + Owned>(
   }
 
   repeats
+}
+
+spec fn is_too_soon<Subject: Key>(
+  earlier: Appearance<Subject>,
+  later: Appearance<Subject>,
+  spacing: Int,
+) -> Bool {
+  earlier.subject == later.subject and later.play.on_air.start < earlier.play.on_air.start + spacing
+}
+
+pub spec fn in_time_order<Subject>(appearances: [Appearance<Subject>]) -> Bool {
+  every j in 0..appearances.size {
+    every i in 0..j {
+      appearances[i].play.on_air.start <= appearances[j].play.on_air.start
+    }
+  }
 }

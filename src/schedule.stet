@@ -21,6 +21,14 @@ pub type Timeline {
   pub readonly late_starts: List<LateStart> = [],
   handover: Int? = none,  // When the last play lets another start.
 }
+  claim in_time_order(@plays)
+  claim every play in @plays { @handover is some(ready) and play.on_air.start < ready }
+
+pub spec fn in_time_order(plays: [Play]) -> Bool {
+  every j in 0..plays.size {
+    every i in 0..j { plays[i].on_air.start < plays[j].on_air.start }
+  }
+}
 
 pub type Schedule {
   pub readonly group: Group,

@@ -3,16 +3,44 @@ import ./schedule { Play }
 
 pub data Clash { first: Play, second: Play }
 
-// Each station's plays have to be in time order.
 pub fn clashes(ours: [Play], theirs: [Play]) -> List<Clash> {
-  var found = List<Clash>()
-  for first in ours {
-    for second in joining(first, theirs, first.on_air.start) { found.push(Clash { first, second }) }
+  proved require schedule.in_time_order(ours) and schedule.in_time_order(theirs)
+
+  // Each clash is real, and is between the two stations.
+  claim every clash in result {
+    is_heard_together(clash.first, clash.second)
+      and ((ours.has(clash.first) and theirs.has(clash.second))
+        or (theirs.has(clash.first) and ours.has(clash.second)))
   }
 
-  // Plays that start in the same second were found above.
-  for first in theirs {
-    for second in joining(first, ours, first.on_air.start + 1) {
+  // None is missed.
+  claim every our in ours {
+    every their in theirs {
+      if is_heard_together(our, their) {
+        result.has(Clash { first: our, second: their })
+          or result.has(Clash { first: their, second: our })
+      }
+    }
+  }
+
+  // Plays that start in the same second belong to the first list only.
+  led_by(ours, theirs, head_start: 0) + led_by(theirs, ours, head_start: 1)
+}
+
+// The clashes in which the leader starts at least `head_start` seconds before the follower.
+fn led_by(leaders: [Play], followers: [Play], head_start: Int) -> List<Clash> {
+  proved require schedule.in_time_order(followers)
+  claim every first in leaders {
+    every second in followers {
+      if joins(second, first, first.on_air.start + head_start) {
+        result.has(Clash { first, second })
+      }
+    }
+  }
+
+  var found = List<Clash>()
+  for first in leaders {
+    for second in joining(first, followers, first.on_air.start + head_start) {
       found.push(Clash { first, second })
     }
   }
@@ -22,6 +50,12 @@ pub fn clashes(ours: [Play], theirs: [Play]) -> List<Clash> {
 
 // The other plays of this song that start while it's on air, at `from` or later.
 fn joining(play: Play, others: [Play], from: Int) -> List<Play> {
+  proved require schedule.in_time_order(others)
+  claim every other in result { others.has(other) and joins(other, play, from) }
+  claim every other in others {
+    if joins(other, play, from) { result.has(other) }
+  }
+
   later = others[others.partition_point(other => other.on_air.start < from)..]
   during = later[..later.partition_point(other => other.on_air.start < play.on_air.end)]
   during.filter(other => other.song == play.song)
@@ -29,4 +63,12 @@ fn joining(play: Play, others: [Play], from: Int) -> List<Play> {
 
 pub fn Clash.seconds(self) -> Int {
   min(@first.on_air.end, @second.on_air.end) - @second.on_air.start
+}
+
+spec fn is_heard_together(a: Play, b: Play) -> Bool {
+  a.song == b.song and a.on_air.overlaps(b.on_air)
+}
+
+spec fn joins(other: Play, play: Play, from: Int) -> Bool {
+  other.song == play.song and from <= other.on_air.start < play.on_air.end
 }
