@@ -18,6 +18,8 @@ pub fn habitual(hearings: [Hearing], threshold: Int) -> List<Hearing> {
   }
 
   days = Set.of(hearings.map(hearing => hearing.day))
+
+  // The set has the same days as the hearings, so every week counts the same in both.
   prove every first: Int { days_in_week(first, days) == days_heard(first, hearings) }
   prove every hearing in hearings {
     is_crowded(hearing.day, days, threshold) == is_habit(hearing.day, hearings, threshold)

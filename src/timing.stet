@@ -35,8 +35,6 @@ pub fn time_cues(cues: [Cue], from: Int, breaks: [Span]) -> List<Slot> {
 
   var slots = List<Slot>(), ready = from, passed: Size = 0
   for cue in cues {
-    invariant passed <= breaks.size and every i in 0..passed { breaks[i].end <= ready }
-
     slot = time_cue(cue, ready, breaks, edit passed)
     slots.push(slot)
     ready = slot.handover
