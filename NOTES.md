@@ -26,3 +26,33 @@ SPEC.md leaves these open. Each is followed by what the program does today.
 6. Stations that share an audience are reported whenever they have one song on air in the same
    second, and no others are.
 7. A row that can't be understood is never skipped: the run stops, and names its file and line.
+
+## Other rules
+- A repeat is reported against the latest earlier play of that artist or song. Two plays make one
+  artist finding, however many artists they share, and may make a song finding as well.
+- Two bands that share a member clash. A member may be an act with members of its own, and two acts
+  that list each other are one artist under two names.
+- Only `version_of` makes two tracks one song, through any chain of links. A shared title doesn't.
+- Codes and names match in any case. Artists' names also ignore extra spaces and curly apostrophes.
+  Accents and a leading "The" count.
+- A name is split at `;`, `feat.`, `ft.` and `featuring`, but never at `&` or a comma. Titles aren't
+  searched for guests.
+- A song has one finding for each hour that it's stuck in, and one for the commute, even over
+  several weeks. Seven days in a row may span a weekend.
+- Findings come by station, and then simultaneous plays come in time order.
+- `check` adds a note, which doesn't change the exit code, for a station with no log, an act with
+  members but no tracks, and a playlist that waits for a whole track of an earlier one.
+- Playlists air in order of their starts, whichever files they're in. Two with the same station and
+  start are refused, and so is a log with no tracks.
+- Breaks may touch or overlap. If they leave no time for music, the station's log is refused.
+- Spacing is in real time when the clocks change. A break airs each time the clock shows its time,
+  so twice in a repeated hour and never in a skipped one.
+- A `start` in a skipped hour is refused. One in a repeated hour means the first, unless it has an
+  offset, as in `2027-10-31 01:00 +00:00`. A commute starts and ends when the clock first reaches
+  those times.
+- A commute can't cross midnight, and is on at least two days. A count of days is from 2 to 7.
+- A track or a break lasts from a second to a day, an overlap is shorter than its track, and logs
+  lie in the years 1 to 9998.
+- A file's cells may be separated by commas, semicolons, tabs or bars, as its header shows. Blank
+  rows are ignored. A run lists the bad rows of the first file that has any, up to any break in its
+  CSV form.
