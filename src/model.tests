@@ -1,51 +1,12 @@
-// Compares the checker with a slow model, which plays each station a second at a time and then
-// looks at every pair of plays. The model calls none of the program's code.
-import time
-import ./audit { Finding }
-import ./samples { group_of, library_of, log_header, sheet }
-import ./schedule { Schedule }
+// Compares what the command prints with a slow model, which plays each station a second at a time
+// and then looks at every pair of plays. The model calls none of the program's code.
+import server/scenarios { CommandResult, run_command }
+import ./main
+import ./plans { Channel, Plan, Row, day, hour }
 
-const hour = 3600
-const day = 86_400
-const monday = 1_799_625_600  // 2027-01-11 00:00 in UTC. The model counts from here.
-const members: [Str] = ["Two,Ann; Bo"]
+const weekday_names: [Str] = ["Mon", "Tue", "Wed", "Thu", "Fri", "Sat", "Sun"]
 
-// `artists` has the initial of each person and band that appears, worked out by hand.
-table Tune | credit: Str | version_of: Str | length: Int | song: Int | artists: Str {
-  ann      | "Ann,"      | ""              | 240         | 1         | "A"
-  cover    | "Cy,"       | "ann"           | 600         | 1         | "C"
-  remix    | "Di,Bo"     | "cover"         | 61          | 1         | "DB"
-  band     | "Two,"      | ""              | 299         | 2         | "TAB"
-  duet     | "Cy; Di,"   | ""              | 180         | 3         | "CD"
-}
-
-// Playlists start just before an hour, the commute or midnight.
-table Show | at: Int {
-  early    | 6 * hour + 3300
-  late     | 7 * hour + 3360
-  night    | 23 * hour + 3000
-}
-
-type Channel = one | two
-type DayNumber = Int where 0 <= it <= 8
-type Overlap = Int where 0 <= it <= 60
-type Minute = Int where 0 <= it <= 59
-type NewsLength = Int where 1 <= it <= 900
-type Threshold = Int where 2 <= it <= 4
-type Spacing = Int where 0 <= it <= 1500
-type Rows = List<(Tune, Overlap)> where 1 <= it.size <= 6
-type Bulletins = List<(Minute, NewsLength)> where it.size <= 3
-
-data Plan {
-  playlists: Map<(Channel, DayNumber, Show), Rows>,
-  news: Bulletins,  // Every hour, on the first channel.
-  artist_minutes: Spacing,
-  song_minutes: Spacing,
-  same_hour_days: Threshold,
-  mornings: Threshold,
-}
-
-data Aired { channel: Channel, tune: Tune, line: Int, start: Int, end: Int }
+data Aired { row: Row, start: Int, end: Int }
 
 fn Plan.is_news(self, channel: Channel, second: Int) -> Bool {
   channel == :one
@@ -53,136 +14,183 @@ fn Plan.is_news(self, channel: Channel, second: Int) -> Bool {
 }
 
 fn Plan.air(self, channel: Channel) -> List<Aired> {
-  var queue = List<(Int, Int, Tune, Int)>(), next_line = 2
-  for (owner, day_number, show), rows in @playlists {
-    for (tune, overlap) in rows {
-      if owner == channel {
-        queue.push((day_number * day + show.at, next_line, tune, overlap))
-      }
-
-      next_line += 1
-    }
-  }
-
   var aired = List<Aired>(), now = 0
-  for (not_before, line, tune, overlap) in queue.sorted_by(item => item.0) {
-    now = max(now, not_before)
+  for row in @rows().filter(row => row.channel == channel).sorted_by(row => row.planned) {
+    now = max(now, row.planned)
     while @is_news(channel, now) { now += 1 }
     var end = now
-    while end < now + tune.length and not @is_news(channel, end) { end += 1 }
-    aired.push(Aired { channel, tune, line, start: now, end })
-    now = min(end, now + tune.length - overlap)
+    while end < now + row.tune.length and not @is_news(channel, end) { end += 1 }
+    aired.push(Aired { row, start: now, end })
+    now = min(end, now + row.tune.length - row.overlap)
   }
 
   aired
 }
 
+// Such as "1h 5s".
+fn gap(seconds: Int) -> Text {
+  var parts = List<Text>()
+  if seconds >= hour { parts.push("{seconds / hour}h") }
+  if seconds % hour >= 60 { parts.push("{seconds % hour / 60}m") }
+  if seconds % 60 > 0 or seconds == 0 { parts.push("{seconds % 60}s") }
+  parts.join(" ")
+}
+
+fn line(play: Aired) -> Text {
+  tune = play.row.tune
+  when = "{weekday_names[play.start / day % 7]} {plans.date_and_time(play.start)}"
+  heard = play.end - play.start
+  fade = " [faded for the news after {heard / 60}:{(heard % 60).zero_pad(2)}]"
+  "{play.row.channel.name} {when} {play.row.place} {tune.shown} - {tune.name}"
+    + if heard < tune.length { fade } else { "" }
+}
+
+fn finding(headline: Str, plays: [Aired]) -> Text { "{headline}\n{plays.map(line).join("\n")}" }
+
+fn repeat(subject: Str, earlier: Aired, later: Aired, minutes: Int) -> List<Text> {
+  apart = later.start - earlier.start
+  if apart >= minutes * 60 { return [] }
+  [finding("{subject} back after {gap(apart)} (the rule is {gap(minutes * 60)})", [earlier, later])]
+}
+
 fn Plan.repeats(self, aired: [Aired]) -> List<Text> {
-  var found = Set<Text>()
+  var found = List<Text>()
   for index, play in aired {
-    for artist in play.tune.artists.bytes {
-      before =
-        aired[..index].last_where(other => other.tune.artists.bytes.has(artist)) else continue
-      if play.start - before.start < @artist_minutes * 60 {
-        found.add("artist {before.line} {play.line}")
+    for at, before in aired[..index] {
+      between = aired[at + 1..index]
+      shared = play.row.tune.artists.words().filter(
+        artist => before.row.tune.artists.contains(artist)
+          and not between.any(other => other.row.tune.artists.contains(artist))
+      )
+
+      if not shared.is_empty() {
+        names = if shared[0] == "Two" { "Two" } else { shared.join(" + ") }
+        found += repeat("Artist too soon: {names}", before, play, @artist_minutes)
+      }
+
+      song = play.row.tune.song
+      if before.row.tune.song == song and not between.any(other => other.row.tune.song == song) {
+        found += repeat("Song too soon: {before.row.tune.name}", before, play, @song_minutes)
       }
     }
-
-    before = aired[..index].last_where(other => other.tune.song == play.tune.song) else continue
-    if play.start - before.start < @song_minutes * 60 {
-      found.add("song {before.line} {play.line}")
-    }
-  }
-
-  found.keys()
-}
-
-fn habit(label: Str, plays: [Aired], threshold: Int) -> List<Text> {
-  var lines = Set<Int>()
-  for first in -7..14 {
-    week = plays.filter(play => first <= play.start / day < first + 7)
-    if Set.of(week.map(play => play.start / day)).size >= threshold {
-      lines.extend(week.map(play => play.line))
-    }
-  }
-
-  if lines.is_empty() { [] } else { ["{label} {lines.keys()}"] }
-}
-
-fn Plan.habits(self, aired: [Aired]) -> List<Text> {
-  var found = List<Text>()
-  for song in 1..=3 {
-    plays = aired.filter(play => play.tune.song == song)
-    for clock_hour in 0..24 {
-      in_hour = plays.filter(play => play.start % day / hour == clock_hour)
-      found += habit("hour {clock_hour}", in_hour, @same_hour_days)
-    }
-
-    on_weekdays = plays.filter(play => play.start / day % 7 < 5)
-    heard = on_weekdays.filter(play => play.start % day < 8 * hour and play.end % day > 7 * hour)
-    found += habit("commute", heard, @mornings)
   }
 
   found
 }
 
-fn Plan.expected(self) -> List<Text> {
-  (one, two) = (@air(:one), @air(:two))
-  var facts = (one + two).map(play => "play {play.line} {play.start} {play.end}")
-  facts += @repeats(one) + @repeats(two) + @habits(one) + @habits(two)
-  for ours in one {
-    for theirs in two {
-      if ours.tune.song == theirs.tune.song
-          and ours.start < theirs.end
-          and theirs.start < ours.end {
-        facts.push("together {[ours.line, theirs.line].sorted()}")
-      }
+// Keeps the plays, each with its day, that are in a week with enough different days.
+fn habit(heard: [(Int, Aired)], threshold: Int) -> List<(Int, Aired)> {
+  var crowded = Set<Int>()
+  for first in -8..15 {
+    days = Set.of(heard.map(item => item.0).filter(on => first <= on < first + 7))
+    if days.size >= threshold { crowded.add_all(days) }
+  }
+
+  heard.filter(item => crowded.has(item.0))
+}
+
+fn Plan.habits(self, aired: [Aired]) -> List<Text> {
+  var found = List<Text>()
+  for song in 1..=3 {
+    plays = aired.filter(play => play.row.tune.song == song).map(play => (play.start / day, play))
+    for clock_hour in 0..24 {
+      stuck = habit(plays.filter(item => item.1.start % day / hour == clock_hour), @same_hour_days)
+      (_, first) = stuck.first() else continue
+      days = Set.of(stuck.map(item => item.0)).size
+      when = "in the {clock_hour.zero_pad(2)}:00 hour on {days} days"
+      found.push(
+        finding("Same hour: {first.row.tune.name} starts {when}", stuck.map(item => item.1))
+      )
+    }
+
+    heard = plays.filter(
+      ((on, play)) => on % 7 < 5 and play.start % day < 8 * hour and play.end % day > 7 * hour
+    )
+
+    stuck = habit(heard, @mornings)
+    (_, first) = stuck.first() else continue
+    days = Set.of(stuck.map(item => item.0)).size
+    headline = "Commute: {first.row.tune.name} is heard on {days} mornings"
+    found.push(finding(headline, stuck.map(item => item.1)))
+  }
+
+  found
+}
+
+// Each finding, with the second from which both stations have the song.
+fn clashes(ours: [Aired], theirs: [Aired]) -> List<(Text, Int)> {
+  var found = List<(Text, Int)>()
+  for our in ours {
+    for their in theirs {
+      (from, until) = (max(our.start, their.start), min(our.end, their.end))
+      if our.row.tune.song != their.row.tune.song or from >= until { continue }
+      pair = [our, their].sorted_by(play => play.start)
+      headline = "Simultaneous: {pair[0].row.tune.name} is on two stations for {gap(until - from)}"
+      found.push((finding(headline, pair), from))
     }
   }
 
-  facts.sorted()
+  found
 }
 
-fn Plan.schedule(self) -> Schedule {
-  rules = "UTC,{@artist_minutes},{@song_minutes},{@same_hour_days},7:00-8:00,,{@mornings}"
-  breaks = @news.map(((minute, length)) => "one,,*:{minute.zero_pad(2)},{length}")
-  tracks = Tune.all.map(tune => "{tune.name},Title,{tune.credit},{tune.length},,{tune.version_of}")
-  var log = ""
-  for (channel, day_number, show), rows in @playlists {
-    start = Moment.from_seconds(monday + day_number * day + show.at)
-    log.add("{channel.name},{time.date(start)} {time.time_of_day(start)}")
-    log.add(rows.map(((tune, overlap)) => ",{tune.name},{overlap}\n").join(","))
+fn notes(channel: Channel, aired: [Aired]) -> List<Text> {
+  if aired.is_empty() {
+    return ["Note: {channel.name} has no log, so it wasn't checked."]
   }
 
-  Schedule.read(
-    group_of(["one,{rules},two", "two,{rules},"], [breaks.join("\n")]),
-    library_of([tracks.join("\n")], members),
-    [sheet("log", log_header, [log])],
-  )
-}
-
-fn fact_of(finding: Finding) -> Text {
-  match finding {
-    :artist_repeat(earlier, later, _) => "artist {earlier.source.line} {later.source.line}"
-    :song_repeat(earlier, later) => "song {earlier.source.line} {later.source.line}"
-    :same_hour(at, hearings) => "hour {at} {hearings.map(hearing => hearing.play.source.line)}"
-    :commute(hearings) => "commute {hearings.map(hearing => hearing.play.source.line)}"
-    :simultaneous(clash) =>
-      "together {[clash.first.source.line, clash.second.source.line].sorted()}"
+  var found = List<Text>()
+  for index in 1..aired.size {
+    (before, play) = (aired[index - 1], aired[index])
+    if before.row.planned < play.row.planned <= before.start {
+      late = "starts {gap(play.start - play.row.planned)} late"
+      found.push("Note: {play.row.place} {late}, because an earlier playlist overruns.")
+    }
   }
+
+  found
 }
 
-fn Plan.actual(self) -> List<Text> {
-  schedule = @schedule()
-  plays = schedule.plays()
-    .map(play => "play {play.source.line} {play.on_air.start - monday} {play.on_air.end - monday}")
-  (plays + audit.findings(schedule).map(fact_of)).sorted()
-}
+// `findings` gives each one's rank. They're printed by rank, and in any order within one.
+data Expected { times: List<Text>, findings: List<(Text, (Int, Int))>, ending: List<Text> }
 
-test "every time and every finding matches the model" (plan: Plan) {
-  if plan.playlists.is_empty() {
-    expect samples.mistakes_of(() => plan.actual()) == ["log:1: the log has no tracks"]
-  } else {
-    expect plan.actual() == plan.expected()
+fn Plan.expected(self) -> Expected {
+  aired = Channel.all.map(channel => @air(channel))
+  var findings = List<(Text, (Int, Int))>(), ending = List<Text>()
+  for index, plays in aired {
+    findings += (@repeats(plays) + @habits(plays)).map(text => (text, (0, index)))
+    ending += notes(Channel.all[index], plays)
   }
+
+  findings += clashes(aired[0], aired[1]).map(((text, from)) => (text, (1, from)))
+  ending.push("{findings.size.with_noun("finding")} in {@rows().size.with_noun("play")}.")
+  Expected { times: aired.flat_map(plays => plays.map(line)), findings, ending }
+}
+
+// The model doesn't line up its columns. The examples in main.tests check that.
+fn unpadded(output: Str) -> List<Text> { output.lines().map(text => text.words().list().join(" ")) }
+
+fn expect_as_modeled(plan: Plan) {
+  arguments = plan.write_files()
+  (times, check) = (run_command("times {arguments}"), run_command("check {arguments}"))
+  if plan.rows().is_empty() {
+    stderr = "rotation: first.csv:1: the log has no tracks\n"
+    expect times == CommandResult { exit_code: 2, stderr } and check == times
+    return
+  }
+
+  expected = plan.expected()
+  expect (times.exit_code, times.stderr) == (0, "")
+  expect unpadded(times.stdout) == expected.times
+
+  var findings = check.stdout.split_text("\n\n").map(block => unpadded(block).join("\n"))
+  expect (check.exit_code, check.stderr) == (if expected.findings.is_empty() { 0 } else { 1 }, "")
+  expect findings.pop() == expected.ending.join("\n")
+  expect findings.sorted() == expected.findings.map(item => item.0).sorted()
+
+  ranks = Map.of_pairs(expected.findings)
+  expect findings.map(text => ranks[text]).is_sorted()
+}
+
+test "both commands print what the model does" (plan: Plan) with scenarios {
+  scenarios.run(main.main, autostart: false, () => expect_as_modeled(plan))
 }
