@@ -2,11 +2,39 @@
 // and then looks at every pair of plays. The model calls none of the program's code.
 import server/scenarios { CommandResult, run_command }
 import ./main
-import ./plans { Channel, Plan, Row, day, hour }
+import ./plans { Act, Channel, Plan, Recording, Row, Tune, day, hour }
 
 const weekday_names: [Str] = ["Mon", "Tue", "Wed", "Thu", "Fri", "Sat", "Sun"]
 
-data Aired { row: Row, start: Int, end: Int }
+data Aired { row: Row, recording: Recording, song: Tune, artists: List<Act>, start: Int, end: Int }
+
+// The acts, and then each member of an act that's already in the list.
+fn Plan.line_up(self, acts: [Act]) -> List<Act> {
+  var found = List<Act>(), next = 0
+  for act in acts { _ = found.push_unique(act) }
+  while next < found.size {
+    for (act, member) in @members {
+      if act == found[next] { _ = found.push_unique(member) }
+    }
+
+    next += 1
+  }
+
+  found
+}
+
+// A song goes by the first of its versions.
+fn Plan.song(self, tune: Tune) -> Tune {
+  var versions = Set.of([tune])
+  for _ in Tune.all {
+    for other in Tune.all {
+      original = @recording(other).version_of else continue
+      if versions.has(other) or versions.has(original) { versions.extend([other, original]) }
+    }
+  }
+
+  Tune.all.filter(other => versions.has(other))[0]
+}
 
 fn Plan.is_news(self, channel: Channel, second: Int) -> Bool {
   channel == :one
@@ -19,9 +47,12 @@ fn Plan.air(self, channel: Channel) -> List<Aired> {
     now = max(now, row.planned)
     while @is_news(channel, now) { now += 1 }
     var end = now
-    while end < now + row.tune.length and not @is_news(channel, end) { end += 1 }
-    aired.push(Aired { row, start: now, end })
-    now = min(end, now + row.tune.length - row.overlap)
+    recording = @recording(row.tune)
+    while end < now + recording.length and not @is_news(channel, end) { end += 1 }
+    artists = @line_up(recording.leads + recording.guests)
+    aired.push(Aired { row, recording, song: @song(row.tune), artists, start: now, end })
+    overlap = row.overlap else recording.fit(recording.overlap) else 0
+    now = min(end, now + recording.length - overlap)
   }
 
   aired
@@ -36,13 +67,22 @@ fn gap(seconds: Int) -> Text {
   parts.join(" ")
 }
 
+fn names(acts: [Act]) -> Text { acts.map(act => act.name).join(" + ") }
+
+fn credit(recording: Recording) -> Text {
+  if recording.billing == :own_column and not recording.guests.is_empty() {
+    "{names(recording.leads)} feat. {names(recording.guests)}"
+  } else {
+    names(recording.leads + recording.guests)
+  }
+}
+
 fn line(play: Aired) -> Text {
-  tune = play.row.tune
   when = "{weekday_names[play.start / day % 7]} {plans.date_and_time(play.start)}"
   heard = play.end - play.start
   fade = " [faded for the news after {heard / 60}:{(heard % 60).zero_pad(2)}]"
-  "{play.row.channel.name} {when} {play.row.place} {tune.shown} - {tune.name}"
-    + if heard < tune.length { fade } else { "" }
+  "{play.row.channel.name} {when} {play.row.place} {credit(play.recording)} - {play.row.tune.name}"
+    + if heard < play.recording.length { fade } else { "" }
 }
 
 fn finding(headline: Str, plays: [Aired]) -> Text { "{headline}\n{plays.map(line).join("\n")}" }
@@ -58,18 +98,17 @@ fn Plan.repeats(self, aired: [Aired]) -> List<Text> {
   for index, play in aired {
     for at, before in aired[..index] {
       between = aired[at + 1..index]
-      shared = play.row.tune.artists.words().filter(
-        artist => before.row.tune.artists.contains(artist)
-          and not between.any(other => other.row.tune.artists.contains(artist))
+      shared = play.artists.filter(
+        act => before.artists.has(act) and not between.any(other => other.artists.has(act))
       )
 
+      // A band is named without its members.
+      named = shared.filter(act => not @line_up(shared[..shared.find(act) else 0]).has(act))
       if not shared.is_empty() {
-        names = if shared[0] == "Two" { "Two" } else { shared.join(" + ") }
-        found += repeat("Artist too soon: {names}", before, play, @artist_minutes)
+        found += repeat("Artist too soon: {names(named)}", before, play, @artist_minutes)
       }
 
-      song = play.row.tune.song
-      if before.row.tune.song == song and not between.any(other => other.row.tune.song == song) {
+      if before.song == play.song and not between.any(other => other.song == play.song) {
         found += repeat("Song too soon: {before.row.tune.name}", before, play, @song_minutes)
       }
     }
@@ -91,8 +130,8 @@ fn habit(heard: [(Int, Aired)], threshold: Int) -> List<(Int, Aired)> {
 
 fn Plan.habits(self, aired: [Aired]) -> List<Text> {
   var found = List<Text>()
-  for song in 1..=3 {
-    plays = aired.filter(play => play.row.tune.song == song).map(play => (play.start / day, play))
+  for song in Tune.all {
+    plays = aired.filter(play => play.song == song).map(play => (play.start / day, play))
     for clock_hour in 0..24 {
       stuck = habit(plays.filter(item => item.1.start % day / hour == clock_hour), @same_hour_days)
       (_, first) = stuck.first() else continue
@@ -123,7 +162,7 @@ fn clashes(ours: [Aired], theirs: [Aired]) -> List<(Text, Int)> {
   for our in ours {
     for their in theirs {
       (from, until) = (max(our.start, their.start), min(our.end, their.end))
-      if our.row.tune.song != their.row.tune.song or from >= until { continue }
+      if our.song != their.song or from >= until { continue }
       pair = [our, their].sorted_by(play => play.start)
       headline = "Simultaneous: {pair[0].row.tune.name} is on two stations for {gap(until - from)}"
       found.push((finding(headline, pair), from))
@@ -150,6 +189,16 @@ fn notes(channel: Channel, aired: [Aired]) -> List<Text> {
   found
 }
 
+fn Plan.unheard_bands(self) -> List<Text> {
+  heard = @line_up(@recordings.flat_map(recording => recording.leads + recording.guests))
+  listed = Set.of(@members.flat_map(((act, member)) => [act, member])).keys()
+  listed
+    .filter(act => @members.any(pair => pair.0 == act) and not heard.has(act))
+    .map(
+      act => "Note: {act.name} has members but no tracks. Is it spelled differently in the library?"
+    )
+}
+
 // `findings` gives each one's rank. They're printed by rank, and in any order within one.
 data Expected { times: List<Text>, findings: List<(Text, (Int, Int))>, ending: List<Text> }
 
@@ -162,6 +211,7 @@ fn Plan.expected(self) -> Expected {
   }
 
   findings += clashes(aired[0], aired[1]).map(((text, from)) => (text, (1, from)))
+  ending += @unheard_bands()
   ending.push("{findings.size.with_noun("finding")} in {@rows().size.with_noun("play")}.")
   Expected { times: aired.flat_map(plays => plays.map(line)), findings, ending }
 }

@@ -7,14 +7,25 @@ pub const hour = 3600
 pub const day = 86_400
 const monday = 1_799_625_600  // 2027-01-11 00:00 in UTC. A plan's times count from here.
 
-// `artists` has each person and band that appears, worked out by hand.
-pub table Tune | credit: Str | shown: Str | version_of: Str | length: Int | song: Int
-    | artists: Str {
-  ann   | "Ann,"    | "Ann"         | ""      | 240 | 1 | "Ann"
-  cover | "Cy,"     | "Cy"          | "ann"   | 600 | 1 | "Cy"
-  remix | "Di,Bo"   | "Di feat. Bo" | "cover" | 61  | 1 | "Di Bo"
-  band  | "Two,"    | "Two"         | ""      | 299 | 2 | "Two Ann Bo"
-  duet  | "Cy; Di," | "Cy + Di"     | ""      | 180 | 3 | "Cy Di"
+// There are few of each, so that tracks often have an artist or a song in common.
+pub type Tune = sea | neon | home | kite | rain
+pub type Act = ann | bo | cy | di | duo | tides
+
+type Leads = List<Act> where 1 <= it.size <= 2
+type Guests = List<Act> where it.size <= 2
+type TrackLength = Int where 1 <= it <= 900
+type Memberships = List<(Act, Act)> where it.size <= 4
+
+// Where a library names a track's guests.
+pub type Billing = own_column | after_feat
+
+pub data Recording {
+  leads: Leads,
+  guests: Guests,
+  billing: Billing,
+  length: TrackLength,
+  overlap: Overlap?,
+  version_of: Tune?,
 }
 
 // Playlists start just before an hour, the commute or midnight.
@@ -32,10 +43,12 @@ type Minute = Int where 0 <= it <= 59
 type NewsLength = Int where 1 <= it <= 900
 type Threshold = Int where 2 <= it <= 4
 type Spacing = Int where 0 <= it <= 1500
-type Rows = List<(Tune, Overlap)> where 1 <= it.size <= 6
+type Rows = List<(Tune, Overlap?)> where 1 <= it.size <= 6
 type Bulletins = List<(Minute, NewsLength)> where it.size <= 3
 
 pub data Plan {
+  recordings: [Recording; 5],  // One for each Tune.
+  members: Memberships,        // An act, and one of its members.
   playlists: Map<(Channel, DayNumber, Show), (LogFile, Rows)>,
   news: Bulletins,  // Every hour, on the first channel.
   artist_minutes: Spacing,
@@ -44,14 +57,20 @@ pub data Plan {
   mornings: Threshold,
 }
 
+pub fn Plan.recording(self, tune: Tune) -> read Recording { @recordings[Int(tune)] }
+
+// An overlap has to be shorter than its track.
+pub fn Recording.fit(self, overlap: Int?) -> Int? { min(try overlap, @length - 1) }
+
 // A row of a log. `planned` is its playlist's start, and `place` is such as "first.csv:2".
-pub data Row { channel: Channel, planned: Int, tune: Tune, overlap: Int, place: Text }
+pub data Row { channel: Channel, planned: Int, tune: Tune, overlap: Int?, place: Text }
 
 fn Plan.rows_in(self, file: LogFile) -> List<Row> {
   var rows = List<Row>()
   for (channel, day_number, show), (owner, tunes) in @playlists {
     if owner != file { continue }
-    for (tune, overlap) in tunes {
+    for (tune, wanted) in tunes {
+      overlap = @recording(tune).fit(wanted)
       place = "{file.name}.csv:{rows.size + 2}"
       rows.push(Row { channel, planned: day_number * day + show.at, tune, overlap, place })
     }
@@ -69,12 +88,29 @@ pub fn date_and_time(second: Int) -> Text {
   "{time.date(moment)} {time_of_day.map(part => part.zero_pad(2)).join(":")}"
 }
 
+fn cell(number: Int?) -> Text {
+  if number is some(value) { "{value}" } else { "" }
+}
+
+fn Recording.line(self, tune: Tune) -> Text {
+  leads = @leads.map(act => act.name).join("; ")
+  guests = @guests.map(act => act.name).join("; ")
+  credit = match @billing {
+    _ if guests.is_empty() => "{leads},"
+    :own_column => "{leads},{guests}"
+    :after_feat => "{leads} feat. {guests},"
+  }
+
+  original = if @version_of is some(other) { other.name.upper_ascii() } else { "" }
+  "{tune.name},{tune.name},{credit},{@length},{cell(@fit(@overlap))},{original}"
+}
+
 fn log_lines(rows: [Row]) -> List<Text> {
   var lines = List<Text>()
   for playlist in rows.chunks_by(row => (row.channel, row.planned)) {
     for index, row in playlist {
       heading = if index == 0 { "{row.channel.name},{date_and_time(row.planned)}" } else { "," }
-      lines.push("{heading},{row.tune.name},{row.overlap}")
+      lines.push("{heading},{row.tune.name},{cell(row.overlap)}")
     }
   }
 
@@ -89,13 +125,13 @@ fn write_sheet(path: Str, header: Str, lines: [Text]) {
 pub fn Plan.write_files(self) -> Text {
   rules = "UTC,{@artist_minutes},{@song_minutes},{@same_hour_days},7:00-8:00,,{@mornings}"
   breaks = @news.map(((minute, length)) => "one,,*:{minute.zero_pad(2)},{length}")
-  tracks =
-    Tune.all.map(tune => "{tune.name},{tune.name},{tune.credit},{tune.length},,{tune.version_of}")
+  tracks = Tune.all.map(tune => @recording(tune).line(tune))
+  members = @members.map(((act, member)) => "{act.name},{member.name}")
 
   write_sheet("g/stations.csv", samples.stations_header, ["one,{rules},two", "two,{rules},"])
   write_sheet("g/breaks.csv", samples.breaks_header, breaks)
   write_sheet("g/library.csv", samples.tracks_header, tracks)
-  write_sheet("g/members.csv", samples.members_header, ["Two,Ann; Bo"])
+  write_sheet("g/members.csv", samples.members_header, members)
 
   // A log with no rows is left out, unless the plan has none at all.
   used = LogFile.all.filter(file => not @rows_in(file).is_empty())
