@@ -1,12 +1,19 @@
 // Compares what the command prints with a slow model, which plays each station a second at a time
 // and then looks at every pair of plays. The model calls none of the program's code.
 import server/scenarios { CommandResult, run_command }
+import ./clocks { Place, Season, day, hour }
 import ./main
-import ./plans { Act, Channel, Plan, Recording, Row, Tune, day, hour }
+import ./plans { Act, Bulletin, Channel, Commute, Mark, Plan, Recording, Row, Station, Tune }
 
-const weekday_names: [Str] = ["Mon", "Tue", "Wed", "Thu", "Fri", "Sat", "Sun"]
-
-data Aired { row: Row, recording: Recording, song: Tune, artists: List<Act>, start: Int, end: Int }
+data Aired {
+  row: Row,
+  place: Place,
+  recording: Recording,
+  song: Tune,
+  artists: List<Act>,
+  start: Int,
+  end: Int,
+}
 
 // The acts, and then each member of an act that's already in the list.
 fn Plan.line_up(self, acts: [Act]) -> List<Act> {
@@ -36,21 +43,34 @@ fn Plan.song(self, tune: Tune) -> Tune {
   Tune.all.filter(other => versions.has(other))[0]
 }
 
-fn Plan.is_news(self, channel: Channel, second: Int) -> Bool {
-  channel == :one
-    and @news.any(((minute, length)) => (second - minute * 60).floor_mod(hour) < length)
+// Looks back to when the clock last showed the bulletin's time, in winter time and in summer time.
+fn Bulletin.is_on(self, place: Place, second: Int) -> Bool {
+  (at, period, length) = match @recurrence {
+    :hourly(minute, seconds) => (minute * 60, hour, Int(seconds))
+    :daily(mark, seconds) => (mark.at, day, Int(seconds))
+  }
+
+  [place.winter, place.summer].any(offset => {
+    start = second - (second + offset - at) % period
+    second < start + length
+      and place.reading(start) == start + offset
+      and (@days?.has(clocks.weekday(start + offset)) else true)
+  })
 }
 
+fn Station.is_news(self, second: Int) -> Bool { @news.any(news => news.is_on(@place, second)) }
+
 fn Plan.air(self, channel: Channel) -> List<Aired> {
+  station = @station(channel)
   var aired = List<Aired>(), now = 0
   for row in @rows().filter(row => row.channel == channel).sorted_by(row => row.planned) {
     now = max(now, row.planned)
-    while @is_news(channel, now) { now += 1 }
+    while station.is_news(now) { now += 1 }
     var end = now
     recording = @recording(row.tune)
-    while end < now + recording.length and not @is_news(channel, end) { end += 1 }
-    artists = @line_up(recording.leads + recording.guests)
-    aired.push(Aired { row, recording, song: @song(row.tune), artists, start: now, end })
+    while end < now + recording.length and not station.is_news(end) { end += 1 }
+    (song, artists) = (@song(row.tune), @line_up(recording.leads + recording.guests))
+    aired.push(Aired { row, place: station.place, recording, song, artists, start: now, end })
     overlap = row.overlap else recording.fit(recording.overlap) else 0
     now = min(end, now + recording.length - overlap)
   }
@@ -78,10 +98,10 @@ fn credit(recording: Recording) -> Text {
 }
 
 fn line(play: Aired) -> Text {
-  when = "{weekday_names[play.start / day % 7]} {plans.date_and_time(play.start)}"
+  when = play.place.printed(play.start)
   heard = play.end - play.start
   fade = " [faded for the news after {heard / 60}:{(heard % 60).zero_pad(2)}]"
-  "{play.row.channel.name} {when} {play.row.place} {credit(play.recording)} - {play.row.tune.name}"
+  "{play.row.channel.name} {when} {play.row.source} {credit(play.recording)} - {play.row.tune.name}"
     + if heard < play.recording.length { fade } else { "" }
 }
 
@@ -93,7 +113,7 @@ fn repeat(subject: Str, earlier: Aired, later: Aired, minutes: Int) -> List<Text
   [finding("{subject} back after {gap(apart)} (the rule is {gap(minutes * 60)})", [earlier, later])]
 }
 
-fn Plan.repeats(self, aired: [Aired]) -> List<Text> {
+fn Plan.repeats(self, station: Station, aired: [Aired]) -> List<Text> {
   var found = List<Text>()
   for index, play in aired {
     for at, before in aired[..index] {
@@ -105,11 +125,21 @@ fn Plan.repeats(self, aired: [Aired]) -> List<Text> {
       // A band is named without its members.
       named = shared.filter(act => not @line_up(shared[..shared.find(act) else 0]).has(act))
       if not shared.is_empty() {
-        found += repeat("Artist too soon: {names(named)}", before, play, @artist_minutes)
+        found += repeat(
+          "Artist too soon: {names(named)}",
+          before,
+          play,
+          station.artist_minutes else 0,
+        )
       }
 
       if before.song == play.song and not between.any(other => other.song == play.song) {
-        found += repeat("Song too soon: {before.row.tune.name}", before, play, @song_minutes)
+        found += repeat(
+          "Song too soon: {before.row.tune.name}",
+          before,
+          play,
+          station.song_minutes else 0,
+        )
       }
     }
   }
@@ -120,7 +150,7 @@ fn Plan.repeats(self, aired: [Aired]) -> List<Text> {
 // Keeps the plays, each with its day, that are in a week with enough different days.
 fn habit(heard: [(Int, Aired)], threshold: Int) -> List<(Int, Aired)> {
   var crowded = Set<Int>()
-  for first in -8..15 {
+  for (first, _) in heard {
     days = Set.of(heard.map(item => item.0).filter(on => first <= on < first + 7))
     if days.size >= threshold { crowded.add_all(days) }
   }
@@ -128,28 +158,48 @@ fn habit(heard: [(Int, Aired)], threshold: Int) -> List<(Int, Aired)> {
   heard.filter(item => crowded.has(item.0))
 }
 
-fn Plan.habits(self, aired: [Aired]) -> List<Text> {
+fn day_count(heard: [(Int, Aired)]) -> Int { Set.of(heard.map(item => item.0)).size }
+
+fn Station.stuck_in_hours(self, aired: [Aired]) -> List<Text> {
+  threshold = @same_hour_days else return []
   var found = List<Text>()
   for song in Tune.all {
-    plays = aired.filter(play => play.song == song).map(play => (play.start / day, play))
+    plays = aired.filter(play => play.song == song)
     for clock_hour in 0..24 {
-      stuck = habit(plays.filter(item => item.1.start % day / hour == clock_hour), @same_hour_days)
+      in_hour = plays.filter(play => @place.reading(play.start) % day / hour == clock_hour)
+      stuck = habit(in_hour.map(play => (@place.reading(play.start) / day, play)), threshold)
       (_, first) = stuck.first() else continue
-      days = Set.of(stuck.map(item => item.0)).size
-      when = "in the {clock_hour.zero_pad(2)}:00 hour on {days} days"
-      found.push(
-        finding("Same hour: {first.row.tune.name} starts {when}", stuck.map(item => item.1))
-      )
+      when = "in the {clock_hour.zero_pad(2)}:00 hour on {day_count(stuck)} days"
+      headline = "Same hour: {first.row.tune.name} starts {when}"
+      found.push(finding(headline, stuck.map(item => item.1)))
     }
+  }
 
-    heard = plays.filter(
-      ((on, play)) => on % 7 < 5 and play.start % day < 8 * hour and play.end % day > 7 * hour
-    )
+  found
+}
 
-    stuck = habit(heard, @mornings)
+// The days on which a commuter hears some second of the play.
+fn Commute.days_heard(self, play: Aired) -> List<Int> {
+  weekdays = @weekdays()
+  var days = List<Int>()
+  for second in play.start..play.end {
+    reading = play.place.furthest_reading(second)
+    if @from.at <= reading % day < @until.at and weekdays.has(clocks.weekday(reading)) {
+      _ = days.push_unique(reading / day)
+    }
+  }
+
+  days
+}
+
+fn Station.stuck_in_commute(self, aired: [Aired]) -> List<Text> {
+  commute = @commute else return []
+  heard = aired.flat_map(play => commute.days_heard(play).map(on => (on, play)))
+  var found = List<Text>()
+  for song in Tune.all {
+    stuck = habit(heard.filter(item => item.1.song == song), commute.threshold())
     (_, first) = stuck.first() else continue
-    days = Set.of(stuck.map(item => item.0)).size
-    headline = "Commute: {first.row.tune.name} is heard on {days} mornings"
+    headline = "Commute: {first.row.tune.name} is heard on {day_count(stuck)} mornings"
     found.push(finding(headline, stuck.map(item => item.1)))
   }
 
@@ -182,7 +232,7 @@ fn notes(channel: Channel, aired: [Aired]) -> List<Text> {
     (before, play) = (aired[index - 1], aired[index])
     if before.row.planned < play.row.planned <= before.start {
       late = "starts {gap(play.start - play.row.planned)} late"
-      found.push("Note: {play.row.place} {late}, because an earlier playlist overruns.")
+      found.push("Note: {play.row.source} {late}, because an earlier playlist overruns.")
     }
   }
 
@@ -206,11 +256,19 @@ fn Plan.expected(self) -> Expected {
   aired = Channel.all.map(channel => @air(channel))
   var findings = List<(Text, (Int, Int))>(), ending = List<Text>()
   for index, plays in aired {
-    findings += (@repeats(plays) + @habits(plays)).map(text => (text, (0, index)))
+    station = @stations[index]
+    findings += (
+      @repeats(station, plays) + station.stuck_in_hours(plays) + station.stuck_in_commute(plays)
+    ).map(text => (text, (0, index)))
     ending += notes(Channel.all[index], plays)
+    for other in index + 1..aired.size {
+      if station.sisters.has(Channel.all[other])
+          or @stations[other].sisters.has(Channel.all[index]) {
+        findings += clashes(plays, aired[other]).map(((text, from)) => (text, (1, from)))
+      }
+    }
   }
 
-  findings += clashes(aired[0], aired[1]).map(((text, from)) => (text, (1, from)))
   ending += @unheard_bands()
   ending.push("{findings.size.with_noun("finding")} in {@rows().size.with_noun("play")}.")
   Expected { times: aired.flat_map(plays => plays.map(line)), findings, ending }
@@ -242,5 +300,20 @@ fn expect_as_modeled(plan: Plan) {
 }
 
 test "both commands print what the model does" (plan: Plan) with scenarios {
+  scenarios.run(main.main, autostart: false, () => expect_as_modeled(plan))
+}
+
+// Generated plans seldom have a habit in the very hour that the clocks change.
+test "commutes around midnight and clock changes match the model" with scenarios {
+  (from, until) = each(
+    (Mark.midnight, Mark.half_past_one),
+    (:one, :half_past_one),
+    (:half_past_one, :half_past_two),
+    (:half_past_two, :five),
+    (:nine, :half_past_eleven),
+    (:half_past_eleven, :last_minute),
+  )
+
+  plan = plans.overnight(each(Season.all), each(Place.all), from, until)
   scenarios.run(main.main, autostart: false, () => expect_as_modeled(plan))
 }

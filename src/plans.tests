@@ -1,11 +1,7 @@
 // A generated radio group with its logs, and the files that a scheduler would write for it.
-import time
 import server/scenarios { write_file }
+import ./clocks { Place, Season, Weekday, day, hour }
 import ./samples { sheet }
-
-pub const hour = 3600
-pub const day = 86_400
-const monday = 1_799_625_600  // 2027-01-11 00:00 in UTC. A plan's times count from here.
 
 // There are few of each, so that tracks often have an artist or a song in common.
 pub type Tune = sea | neon | home | kite | rain
@@ -28,51 +24,109 @@ pub data Recording {
   version_of: Tune?,
 }
 
-// Playlists start just before an hour, the commute or midnight.
-table Show | at: Int {
-  early    | 6 * hour + 3300
-  late     | 7 * hour + 3360
-  night    | 23 * hour + 3000
-}
+pub type Channel = one | two | three
 
-pub type Channel = one | two
-type LogFile = first | second
-type DayNumber = Int where 0 <= it <= 8
 type Overlap = Int where 0 <= it <= 60
 type Minute = Int where 0 <= it <= 59
-type NewsLength = Int where 1 <= it <= 900
-type Threshold = Int where 2 <= it <= 4
+type HourlyLength = Int where 1 <= it <= 900
+type DailyLength = Int where 1 <= it <= 7200
+type Threshold = Int where 2 <= it <= 7
 type Spacing = Int where 0 <= it <= 1500
-type Rows = List<(Tune, Overlap?)> where 1 <= it.size <= 6
-type Bulletins = List<(Minute, NewsLength)> where it.size <= 3
+type Days = Set<Weekday> where it.size >= 1
+type CommuteDays = Set<Weekday> where it.size >= 2
+type Bulletins = List<Bulletin> where it.size <= 3
+
+// Times on a station's own clock, which fall near the shows and in the hours that clocks change.
+pub table Mark     | at: Int {
+  midnight         | 0
+  one              | hour
+  half_past_one    | hour + 1800
+  two              | 2 * hour
+  half_past_two    | 2 * hour + 1800
+  five             | 5 * hour
+  seven            | 7 * hour
+  eight            | 8 * hour
+  nine             | 9 * hour
+  half_past_twelve | 12 * hour + 1800
+  half_past_eleven | 23 * hour + 1800
+  last_minute      | day - 60
+}
+
+pub type Recurrence = hourly(Minute, HourlyLength) | daily(Mark, DailyLength)
+pub data Bulletin { recurrence: Recurrence, days: Days? }
+
+pub data Commute { from: Mark, until: Mark, days: CommuteDays?, mornings: Threshold? }
+  where Int(from) < Int(until)
+
+pub data Station {
+  place: Place,
+  artist_minutes: Spacing?,
+  song_minutes: Spacing?,
+  same_hour_days: Threshold?,
+  commute: Commute?,
+  news: Bulletins,
+  sisters: Set<Channel>,
+}
+
+// When playlists start, in UTC: around midnight, the clock change and the morning commute.
+table Show      | at: Int {
+  before_change | 3300
+  after_change  | hour + 1500
+  early         | 6 * hour + 3300
+  seven         | 7 * hour
+  late          | 7 * hour + 3360
+  night         | 23 * hour + 3000
+}
+
+type LogFile = first | second
+type DayNumber = Int where -4 <= it <= 4  // From the season's Sunday.
+type Airings = List<(Channel, DayNumber)> where 1 <= it.size <= 8
+type Tunes = List<(Tune, Overlap?)> where 1 <= it.size <= 6
+
+// One list that airs several times, which makes habits and clashes likely.
+data Playlist { show: Show, airings: Airings, file: LogFile, tunes: Tunes }
+type Playlists = List<Playlist> where it.size <= 6
 
 pub data Plan {
+  season: Season,
+  stations: [Station; 3],      // One for each Channel.
   recordings: [Recording; 5],  // One for each Tune.
   members: Memberships,        // An act, and one of its members.
-  playlists: Map<(Channel, DayNumber, Show), (LogFile, Rows)>,
-  news: Bulletins,  // Every hour, on the first channel.
-  artist_minutes: Spacing,
-  song_minutes: Spacing,
-  same_hour_days: Threshold,
-  mornings: Threshold,
+  playlists: Playlists,
 }
+
+pub fn Plan.station(self, channel: Channel) -> read Station { @stations[Int(channel)] }
+
+pub fn Commute.weekdays(self) -> Set<Weekday> { @days else Set.of(Weekday.all[..5]) }
+
+// A commute can't ask for more mornings than it has.
+pub fn Commute.threshold(self) -> Int { min(@mornings else 7, @weekdays().size) }
 
 pub fn Plan.recording(self, tune: Tune) -> read Recording { @recordings[Int(tune)] }
 
 // An overlap has to be shorter than its track.
 pub fn Recording.fit(self, overlap: Int?) -> Int? { min(try overlap, @length - 1) }
 
-// A row of a log. `planned` is its playlist's start, and `place` is such as "first.csv:2".
-pub data Row { channel: Channel, planned: Int, tune: Tune, overlap: Int?, place: Text }
+// A row of a log. `planned` is its playlist's start, and `source` is such as "first.csv:2".
+pub data Row { channel: Channel, planned: Int, tune: Tune, overlap: Int?, source: Text }
 
 fn Plan.rows_in(self, file: LogFile) -> List<Row> {
-  var rows = List<Row>()
-  for (channel, day_number, show), (owner, tunes) in @playlists {
-    if owner != file { continue }
-    for (tune, wanted) in tunes {
-      overlap = @recording(tune).fit(wanted)
-      place = "{file.name}.csv:{rows.size + 2}"
-      rows.push(Row { channel, planned: day_number * day + show.at, tune, overlap, place })
+  var rows = List<Row>(), taken = Set<(Channel, Int)>()
+  for playlist in @playlists {
+    for (channel, day_number) in playlist.airings {
+      // A station can't have two playlists with one start.
+      planned = @season.sunday + day_number * day + playlist.show.at
+      if not taken.add((channel, planned)) or playlist.file != file { continue }
+      for (tune, wanted) in playlist.tunes {
+        overlap = @recording(tune).fit(wanted)
+        rows.push(Row {
+          channel,
+          planned,
+          tune,
+          overlap,
+          source: "{file.name}.csv:{rows.size + 2}",
+        })
+      }
     }
   }
 
@@ -81,15 +135,30 @@ fn Plan.rows_in(self, file: LogFile) -> List<Row> {
 
 pub fn Plan.rows(self) -> List<Row> { LogFile.all.flat_map(file => @rows_in(file)) }
 
-// Such as "2027-01-11 06:55:00".
-pub fn date_and_time(second: Int) -> Text {
-  moment = Moment.from_seconds(monday + second)
-  time_of_day = [second.floor_mod(day) / hour, second.floor_mod(hour) / 60, second.floor_mod(60)]
-  "{time.date(moment)} {time_of_day.map(part => part.zero_pad(2)).join(":")}"
-}
-
 fn cell(number: Int?) -> Text {
   if number is some(value) { "{value}" } else { "" }
+}
+
+fn days_cell(days: Set<Weekday>?) -> Text { (days else Set()).map(one => one.name).join("; ") }
+
+fn Commute.cells(self) -> Text {
+  times = "{clocks.time_of_day(@from.at)}-{clocks.time_of_day(@until.at)}"
+  "{times},{days_cell(@days)},{cell(@mornings.map(_ => @threshold()))}"
+}
+
+fn Station.line(self, channel: Channel) -> Text {
+  rules = [cell(@artist_minutes), cell(@song_minutes), cell(@same_hour_days)].join(",")
+  sisters = @sisters.filter(other => other != channel).map(other => other.name).join("; ")
+  "{channel.name},{@place.zone},{rules},{@commute?.cells() else ",,"},{sisters}"
+}
+
+fn Bulletin.line(self, channel: Channel) -> Text {
+  at_and_length = match @recurrence {
+    :hourly(minute, length) => "*:{minute.zero_pad(2)},{length}"
+    :daily(mark, length) => "{clocks.time_of_day(mark.at)},{length}"
+  }
+
+  "{channel.name},{days_cell(@days)},{at_and_length}"
 }
 
 fn Recording.line(self, tune: Tune) -> Text {
@@ -105,11 +174,12 @@ fn Recording.line(self, tune: Tune) -> Text {
   "{tune.name},{tune.name},{credit},{@length},{cell(@fit(@overlap))},{original}"
 }
 
-fn log_lines(rows: [Row]) -> List<Text> {
+fn Plan.log_lines(self, rows: [Row]) -> List<Text> {
   var lines = List<Text>()
   for playlist in rows.chunks_by(row => (row.channel, row.planned)) {
     for index, row in playlist {
-      heading = if index == 0 { "{row.channel.name},{date_and_time(row.planned)}" } else { "," }
+      start = @station(row.channel).place.written(row.planned)
+      heading = if index == 0 { "{row.channel.name},{start}" } else { "," }
       lines.push("{heading},{row.tune.name},{cell(row.overlap)}")
     }
   }
@@ -123,12 +193,12 @@ fn write_sheet(path: Str, header: Str, lines: [Text]) {
 
 // Puts the plan's files on the simulated machine, and returns the arguments that name them.
 pub fn Plan.write_files(self) -> Text {
-  rules = "UTC,{@artist_minutes},{@song_minutes},{@same_hour_days},7:00-8:00,,{@mornings}"
-  breaks = @news.map(((minute, length)) => "one,,*:{minute.zero_pad(2)},{length}")
+  stations = Channel.all.map(channel => @station(channel).line(channel))
+  breaks = Channel.all.flat_map(channel => @station(channel).news.map(news => news.line(channel)))
   tracks = Tune.all.map(tune => @recording(tune).line(tune))
   members = @members.map(((act, member)) => "{act.name},{member.name}")
 
-  write_sheet("g/stations.csv", samples.stations_header, ["one,{rules},two", "two,{rules},"])
+  write_sheet("g/stations.csv", samples.stations_header, stations)
   write_sheet("g/breaks.csv", samples.breaks_header, breaks)
   write_sheet("g/library.csv", samples.tracks_header, tracks)
   write_sheet("g/members.csv", samples.members_header, members)
@@ -137,9 +207,47 @@ pub fn Plan.write_files(self) -> Text {
   used = LogFile.all.filter(file => not @rows_in(file).is_empty())
   var arguments = "g"
   for file in if used.is_empty() { [LogFile.first] } else { used } {
-    write_sheet("{file.name}.csv", samples.log_header, log_lines(@rows_in(file)))
+    write_sheet("{file.name}.csv", samples.log_header, @log_lines(@rows_in(file)))
     arguments.add(" {file.name}.csv")
   }
 
   arguments
+}
+
+// One station that plays one song through the nights on either side of the season's Sunday.
+pub fn overnight(season: Season, place: Place, from: Mark, until: Mark) -> Plan {
+  commute = Commute { from, until, days: Set.of(Weekday.all), mornings: 2 }
+  station = Station {
+    place,
+    artist_minutes: none,
+    song_minutes: none,
+    same_hour_days: 2,
+    commute,
+    news: [],
+    sisters: Set(),
+  }
+
+  recording = Recording {
+    leads: [:ann],
+    guests: [],
+    billing: :own_column,
+    length: 900,
+    overlap: none,
+    version_of: none,
+  }
+
+  playlists = [Show.night, :before_change].map(show => Playlist {
+    show,
+    airings: [(:one, -1), (:one, 0), (:one, 1)],
+    file: :first,
+    tunes: List.filled(6, (Tune.sea, none)),
+  })
+
+  Plan {
+    season,
+    stations: [station, station, station],
+    recordings: [recording, recording, recording, recording, recording],
+    members: [],
+    playlists,
+  }
 }

@@ -33,6 +33,11 @@ test "waiting for a whole track is a late start" {
   ) == [(4, 350)]
 }
 
+test "a playlist is late even if the other's last track starts in the same second" {
+  schedule = schedule_of(["A,2027-01-11 23:56:05,t,", ",,t,", "A,2027-01-12 00:00,t,"])
+  expect schedule.timelines[0].late_starts.map(late => late.actual - late.planned) == [235]
+}
+
 test "breaks can hold a playlist up for days" {
   expect starts(
     ["A,2027-01-11 06:00,t,", ",,t,"],
