@@ -33,10 +33,11 @@ SPEC.md leaves these open. Each is followed by what the program does today.
 - Two bands that share a member clash. A member may be an act with members of its own, and two acts
   that list each other are one artist under two names.
 - Only `version_of` makes two tracks one song, through any chain of links. A shared title doesn't.
-- Codes and names match in any case. Artists' names also ignore extra spaces and curly apostrophes.
-  Accents and a leading "The" count.
-- A name is split at `;`, `feat.`, `ft.` and `featuring`, but never at `&` or a comma. Titles aren't
-  searched for guests.
+- Codes and names match in any case. Artists' names also ignore extra or no-break spaces, and curly
+  apostrophes. Accents and a leading "The" count.
+- A name is split at `;`, `feat.`, `ft.` and `featuring`, but never at `&` or a comma. Guests may be
+  in round or square brackets, and any text after those is another name. Titles aren't searched for
+  guests.
 - A song has one finding for each hour that it's stuck in, and one for the commute, even over
   several weeks. Seven days in a row may span a weekend.
 - Findings come by station, and then simultaneous plays come in time order.

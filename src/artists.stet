@@ -2,6 +2,7 @@
 import csv
 import graph
 import unicode
+import ./credits
 import ./sheets { Sheet }
 
 pub type ArtistId = index of Artists.acts
@@ -28,34 +29,17 @@ pub fn Artists.read(members: Sheet) -> Artists {
 
 // Returns the id of each name in a cell, and adds the ones that are new.
 pub fn Artists.add_all(edit self, cell: Str) -> List<ArtistId> {
-  sheets.items(cell).flat_map(split_off_guests).map(name => @add(name))
+  credits.names(cell).map(name => @add(name))
 }
 
 fn Artists.add(edit self, name: Str) -> ArtistId {
-  key = unicode.name_key(name.words().list().join(" ").replace("’", "'"))
+  key = unicode.name_key(credits.tidy(name).replace("’", "'"))
   if @ids.get(key) is some(known) { return known }
 
   @acts.push(Act { name })
   id = ArtistId.at(@acts, @acts.size - 1)
   @ids[key] = id
   id
-}
-
-// Libraries often write a guest into the artist's name, as in "Calvin Harris (feat. Rihanna)".
-fn split_off_guests(credit: Str) -> List<Text> {
-  var names = List<Text>(), words = List<Str>(), is_bracketed = false
-  for word in credit.words() {
-    if word.trim_prefix("(").lower_ascii() is "feat." | "ft." | "featuring" {
-      names.push(words.join(" "))
-      words.clear()
-      is_bracketed = word.starts_with("(")
-    } else {
-      words.push(if is_bracketed { word.trim_suffix(")") } else { word })
-    }
-  }
-
-  names.push(words.join(" "))
-  names.filter(name => not name.is_empty())
 }
 
 pub fn Artists.name(self, id: ArtistId) -> Str { @acts[id].name }
@@ -80,11 +64,4 @@ pub fn Artists.without_members(self, acts: [ArtistId]) -> List<ArtistId> {
   }
 
   named
-}
-
-test "a guest in an artist's name is split off" {
-  expect split_off_guests(each("A B feat. C D", "A B (Ft. C D)", "A  B featuring C D"))
-    == ["A B", "C D"]
-  name = each("Little Feat", "Was (Not Was)", "Earth, Wind & Fire")
-  expect split_off_guests(name) == [name]
 }

@@ -22,6 +22,7 @@ test "two names that list each other are one artist" {
 
 test "case, spacing and the kind of apostrophe don't make a new artist" {
   expect performers("t,T,Sinéad O'Dea,SINÉAD  O’DEA,3:00,,") == ["Sinéad O'Dea"]
+  expect performers("t,T,The Duo,,3:00,,", ["The\u{a0}Duo,Ann"]).has("Ann")
 }
 
 test "versions are one song, however they're chained, and a shared title isn't enough" {

@@ -13,7 +13,7 @@ type TrackLength = Int where 1 <= it <= 900
 type Memberships = List<(Act, Act)> where it.size <= 4
 
 // Where a library names a track's guests.
-pub type Billing = own_column | after_feat
+pub type Billing = own_column | after_feat | in_brackets
 
 pub data Recording {
   leads: Leads,
@@ -168,6 +168,7 @@ fn Recording.line(self, tune: Tune) -> Text {
     _ if guests.is_empty() => "{leads},"
     :own_column => "{leads},{guests}"
     :after_feat => "{leads} feat. {guests},"
+    :in_brackets => "{leads} (Ft. {guests}),"
   }
 
   original = if @version_of is some(other) { other.name.upper_ascii() } else { "" }
