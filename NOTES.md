@@ -56,4 +56,5 @@ SPEC.md leaves these open. Each is followed by what the program does today.
   lie in the years 1 to 9998.
 - A file's cells may be separated by commas, semicolons, tabs or bars, as its header shows. Blank
   rows are ignored. A run lists the bad rows of the first file that has any, up to any break in its
-  CSV form.
+  CSV form. If it isn't UTF-8, only the first such line is named. `version_of` and
+  `shares_audience_with` are looked up once the rest of their file is right.

@@ -31,6 +31,7 @@ pub fn read(log: Sheet, group: Group, library: Library) -> List<Playlist> {
       is_under_bad_start = false
     }
 
+    if is_under_bad_start and not row.station.is_empty() { _ = group.find("station", row.station) }
     entry = read_entry(row, source, library)
     if not is_under_bad_start { playlists[playlists.size - 1].entries.push(entry) }
   })

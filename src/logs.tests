@@ -47,6 +47,13 @@ test "each mistake in a log is named once" {
   ]
 }
 
+test "an unknown station is named under a bad start too" {
+  expect mistakes_of(() => playlists_of(["C,2027-01-11 06:00,t,", "D,,t,"])) == [
+    `log:2: station: "C" isn't one of the stations`,
+    `log:3: station: "D" isn't one of the stations`,
+  ]
+}
+
 test "an empty log can't pass for a clean one" {
   expect mistakes_of(() => playlists_of([])) == ["log:1: the log has no tracks"]
 }

@@ -31,7 +31,7 @@ const exit_findings: u8 = 1
 const exit_bad_input: u8 = 2
 const exit_output_lost: u8 = 3
 
-fn read_sheet(path: Path, name: Str) -> Sheet { Sheet { name, text: io.read_text(path) } }
+fn read_sheet(path: Path, name: Str) -> Sheet { Sheet.decode(name, io.read(path)) }
 
 fn Inputs.sheet(self, name: Str) -> Sheet {
   read_sheet("{@folder.path()}/{name}", "{@folder.text().trim_suffix("/")}/{name}")

@@ -1,7 +1,7 @@
 // A generated radio group with its logs, and the files that a scheduler would write for it.
 import server/scenarios { write_file }
 import ./clocks { Place, Season, Weekday, day, hour }
-import ./samples { sheet }
+import ./samples
 
 // There are few of each, so that tracks often have an artist or a song in common.
 pub type Tune = sea | neon | home | kite | rain
@@ -188,28 +188,40 @@ fn Plan.log_lines(self, rows: [Row]) -> List<Text> {
   lines
 }
 
-fn write_sheet(path: Str, header: Str, lines: [Text]) {
-  write_file(path, sheet(path, header, [lines.join("\n")]).text)
+// A CSV file's name and lines, of which the first is the header.
+pub data File { name: Text, lines: List<Text> }
+
+fn file_of(name: Str, header: Str, rows: List<Text>) -> File {
+  File { name, lines: ["{header}"] + rows }
 }
 
-// Puts the plan's files on the simulated machine, and returns the arguments that name them.
-pub fn Plan.write_files(self) -> Text {
+pub fn Plan.files(self) -> List<File> {
   stations = Channel.all.map(channel => @station(channel).line(channel))
   breaks = Channel.all.flat_map(channel => @station(channel).news.map(news => news.line(channel)))
   tracks = Tune.all.map(tune => @recording(tune).line(tune))
   members = @members.map(((act, member)) => "{act.name},{member.name}")
-
-  write_sheet("g/stations.csv", samples.stations_header, stations)
-  write_sheet("g/breaks.csv", samples.breaks_header, breaks)
-  write_sheet("g/library.csv", samples.tracks_header, tracks)
-  write_sheet("g/members.csv", samples.members_header, members)
+  var files: List<File> = [
+    file_of("g/stations.csv", samples.stations_header, stations),
+    file_of("g/breaks.csv", samples.breaks_header, breaks),
+    file_of("g/library.csv", samples.tracks_header, tracks),
+    file_of("g/members.csv", samples.members_header, members),
+  ]
 
   // A log with no rows is left out, unless the plan has none at all.
-  used = LogFile.all.filter(file => not @rows_in(file).is_empty())
+  used = LogFile.all.filter(log => not @rows_in(log).is_empty())
+  for log in if used.is_empty() { [LogFile.first] } else { used } {
+    files.push(file_of("{log.name}.csv", samples.log_header, @log_lines(@rows_in(log))))
+  }
+
+  files
+}
+
+// Puts the plan's files on the simulated machine, and returns the arguments that name them.
+pub fn Plan.write_files(self) -> Text {
   var arguments = "g"
-  for file in if used.is_empty() { [LogFile.first] } else { used } {
-    write_sheet("{file.name}.csv", samples.log_header, @log_lines(@rows_in(file)))
-    arguments.add(" {file.name}.csv")
+  for file in @files() {
+    write_file(file.name, "{file.lines.join("\n")}\n")
+    if not file.name.starts_with("g/") { arguments.add(" {file.name}") }
   }
 
   arguments

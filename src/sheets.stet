@@ -4,6 +4,13 @@ import csv
 // A CSV file, and what messages call it.
 pub data Sheet { name: Text, text: Text }
 
+pub fn Sheet.decode(name: Str, contents: [u8]) -> Sheet {
+  if contents.utf8() is some(text) { return Sheet { name, text } }
+  index = contents.split('\n').list().find_where(line => line.utf8() is none)
+    else panic("a line break is never part of another character")
+  fail BadSheet { name, mistakes: [(index + 1, "this line isn't UTF-8")] }
+}
+
 // Why one row can't be used.
 pub data BadRow { message: Text }
 
@@ -33,15 +40,17 @@ pub fn Sheet.each_row<T: csv.Csv + Owned>(
   handle: fn(T, Int) fails BadRow,
 ) {
   var mistakes = List<(Int, Text)>()
+  separator = separator_of(@text)
+  text = with_blank_rows_emptied(@text, separator)
   {
-    var reader = csv.named_reader(@text, separator_of(@text))
+    var reader = csv.named_reader(text, separator)
     reader.rename_columns(name => name.trim().lower_ascii())
     missing =
       csv.column_names<T>().filter(name => not reader.names.has(name) and not optional.has(name))
     if not missing.is_empty() {
       fail BadSheet {
         name: @name,
-        mistakes: missing.map(name => (1, "there's no column called {name}")),
+        mistakes: missing.map(name => (reader.line, "there's no column called {name}")),
       }
     }
 
@@ -67,10 +76,21 @@ pub fn Sheet.each_row<T: csv.Csv + Owned>(
   if not mistakes.is_empty() { fail BadSheet { name: @name, mistakes } }
 }
 
+// The CSV reader skips empty lines, but would refuse a blank row that has too few cells.
+fn with_blank_rows_emptied(text: Str, separator: csv.Separator) -> Text {
+  var emptied = ""
+  for line in text.split('\n') {
+    if not line.split(separator).all(cell => cell.is_blank()) { emptied.add(line) }
+    emptied.push('\n')
+  }
+
+  emptied
+}
+
 // Only the header is asked, since the cells below it hold lists with semicolons.
 fn separator_of(text: Str) -> csv.Separator {
-  (header, _) = text.trim_start().cut('\n')
-  csv.guess_separator(header)
+  header = text.split('\n').first_where(line => line.bytes.any(byte => byte.is_letter()))
+  csv.guess_separator(header else "")
 }
 
 // Splits a cell such as "Elton John; Kiki Dee".

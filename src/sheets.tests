@@ -29,6 +29,23 @@ test "a missing column is a mistake, even with no rows" {
   expect read_pets(each("", "nmae,kind")) == ["pets.csv:1: there's no column called name"]
 }
 
+test "a missing column is named on the header's line" {
+  expect read_pets("\n \nnmae,kind\nRex,dog") == ["pets.csv:3: there's no column called name"]
+}
+
+test "a blank row is ignored whatever its number of cells, but a lone semicolon isn't blank" {
+  expect read_pets(";\nname;kind\n \n;;;\nRex;dog") == ["5 Rex/dog"]
+  expect read_pets("name,kind\n;")
+    == ["pets.csv:2: a row has a different number of cells than the header"]
+}
+
+test "the first line that isn't UTF-8 is named" {
+  expect Sheet.decode("pets.csv", concat(["name\nZoë\nZo", [0xeb], "\n", [0xff]])) fails BadSheet {
+    mistakes: [(3, "this line isn't UTF-8")],
+    ..,
+  }
+}
+
 test "a stray comma is a mistake" {
   expect read_pets("name,kind\nRex, Jr,dog")
     == ["pets.csv:2: a row has a different number of cells than the header"]

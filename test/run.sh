@@ -31,7 +31,7 @@ expect_text out 'Tue 2027-01-12 00:03:00  week.csv:6'
 
 printf 'station,start,track\nCoast,2027-01-11 06:00,caf\351\n' > latin1.csv
 expect_exit 2 "$PROGRAM" check . latin1.csv
-expect_text err 'UTF-8'
+expect_text err "latin1.csv:2: this line isn't UTF-8"
 
 expect_exit 2 "$PROGRAM" times missing missing.csv
 expect_text err 'no such file or folder'
