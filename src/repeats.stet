@@ -29,6 +29,17 @@ pub fn too_soon<Subject: Key + Copy + Owned>(
     }
   }
 
+  // Each is reported once, against the latest appearance of its subject before it.
+  claim every j in 0..result.size {
+    every i in 0..j { result[i].later < result[j].later }
+  }
+
+  claim every repeat in result {
+    every between in repeat.earlier + 1..repeat.later {
+      appearances[between].subject != appearances[repeat.later].subject
+    }
+  }
+
   var repeats = List<Repeat>(), latest = Map<Subject, Size>()
   for later, appearance in appearances {
     invariant every subject, at in latest { at < later and appearances[at].subject == subject }

@@ -23,13 +23,24 @@ pub fn clashes(ours: [Play], theirs: [Play]) -> List<Clash> {
     }
   }
 
+  // A pair is reported once, with the play that starts first in front.
+  claim every clash in result { clash.first.on_air.start <= clash.second.on_air.start }
+  claim if ours.all(our => not theirs.has(our)) { has_each_pair_once(result) }
+
   // Plays that start in the same second belong to the first list only.
   led_by(ours, theirs, head_start: 0) + led_by(theirs, ours, head_start: 1)
 }
 
 // The clashes in which the leader starts at least `head_start` seconds before the follower.
 fn led_by(leaders: [Play], followers: [Play], head_start: Int) -> List<Clash> {
-  proved require schedule.in_time_order(followers)
+  proved require schedule.in_time_order(leaders) and schedule.in_time_order(followers)
+  claim every clash in result {
+    leaders.has(clash.first)
+      and followers.has(clash.second)
+      and joins(clash.second, clash.first, clash.first.on_air.start + head_start)
+  }
+
+  claim result.all_distinct(clash => clash)
   claim every first in leaders {
     every second in followers {
       if joins(second, first, first.on_air.start + head_start) {
@@ -39,10 +50,13 @@ fn led_by(leaders: [Play], followers: [Play], head_start: Int) -> List<Clash> {
   }
 
   var found = List<Clash>()
-  for first in leaders {
-    for second in joining(first, followers, first.on_air.start + head_start) {
-      found.push(Clash { first, second })
+  for index, first in leaders {
+    invariant every clash in found {
+      every next in index..leaders.size { clash.first.on_air.start < leaders[next].on_air.start }
     }
+
+    found += joining(first, followers, first.on_air.start + head_start)
+      .map(second => Clash { first, second })
   }
 
   found
@@ -52,6 +66,7 @@ fn led_by(leaders: [Play], followers: [Play], head_start: Int) -> List<Clash> {
 fn joining(play: Play, others: [Play], from: Int) -> List<Play> {
   proved require schedule.in_time_order(others)
   claim every other in result { others.has(other) and joins(other, play, from) }
+  claim schedule.in_time_order(result)
   claim every other in others {
     if joins(other, play, from) { result.has(other) }
   }
@@ -65,7 +80,17 @@ pub fn Clash.seconds(self) -> Int {
   min(@first.on_air.end, @second.on_air.end) - @second.on_air.start
 }
 
-spec fn is_heard_together(a: Play, b: Play) -> Bool {
+pub spec fn is_same_pair(a: Clash, b: Clash) -> Bool {
+  a == b or (a.first == b.second and a.second == b.first)
+}
+
+pub spec fn has_each_pair_once(found: [Clash]) -> Bool {
+  every j in 0..found.size {
+    every i in 0..j { not is_same_pair(found[i], found[j]) }
+  }
+}
+
+pub spec fn is_heard_together(a: Play, b: Play) -> Bool {
   a.song == b.song and a.on_air.overlaps(b.on_air)
 }
 
