@@ -29,6 +29,8 @@ pub fn Artists.read(members: Sheet) -> Artists {
 
 // Returns the id of each name in a cell, and adds the ones that are new.
 pub fn Artists.add_all(edit self, cell: Str) -> List<ArtistId> {
+  claim every act: ArtistId { @members_of(act) == (old self).members_of(act) }
+
   credits.names(cell).map(name => @add(name))
 }
 
@@ -48,14 +50,44 @@ pub fn Artists.bands(self) -> List<ArtistId> {
   @ids.values().filter(id => not @acts[id].members.is_empty())
 }
 
+fn Artists.members(self, act: ArtistId) -> List<ArtistId> {
+  claim result == @members_of(act)
+
+  @acts[act].members
+}
+
 // These acts, and then their members, and the members of those.
 pub fn Artists.with_members(self, acts: [ArtistId]) -> List<ArtistId> {
-  graph.reachable(acts, act => @acts[act].members).keys()
+  claim @is_line_up(result, acts)
+
+  performers = graph.reachable(acts, act => @members(act)).keys()
+  prove every act in performers { @members(act) == @members_of(act) }
+  performers
+}
+
+pub spec fn Artists.members_of(self, act: ArtistId) -> [ArtistId] {
+  if @acts.get(Int(act)) is some(found) { found.members } else { [] }
+}
+
+// Whether `performers` has the credited acts and their members at any depth, each once, and nobody
+// else.
+pub spec fn Artists.is_line_up(self, performers: [ArtistId], credited: [ArtistId]) -> Bool {
+  (every act in credited { performers.has(act) })
+    and (every act in performers {
+      every member in @members_of(act) { performers.has(member) }
+    })
+    and (every at, act in performers {
+      credited.has(act) or any earlier in 0..at { @members_of(performers[earlier]).has(act) }
+    })
+    and performers.all_distinct(act => act)
 }
 
 // Leaves out the members of each act that's earlier in the list, so that a report can name a band
 // without its whole line-up.
 pub fn Artists.without_members(self, acts: [ArtistId]) -> List<ArtistId> {
+  claim every act in result { acts.has(act) }
+  claim result.is_empty() == acts.is_empty()
+
   var named = List<ArtistId>(), covered = Set<ArtistId>()
   for act in acts {
     if covered.has(act) { continue }

@@ -27,6 +27,11 @@ pub type Library {
   ids: Map<Text, TrackId> = Map(),
   songs: List<SongId> = [],  // One for each track.
 }
+  claim every track in @tracks {
+    @artists.is_line_up(track.performers, track.leads + track.guests)
+  }
+
+data VersionLink { version: TrackId, original: TrackId }
 
 data TrackRow is csv.Csv {
   track: Text,
@@ -43,15 +48,61 @@ pub fn Library.read(tracks: Sheet, members: Sheet) -> Library {
   tracks.each_row<TrackRow>((row, _) => library.add(row))
 
   // This takes a second pass, since a version may be listed above its original.
-  var versions = graph.UnionFind.new()
+  var links = List<VersionLink>()
   tracks.each_row<TrackRow>((row, _) => {
     if row.version_of.is_empty() { return }
     original = library.find("version_of", row.version_of)
-    _ = versions.union(Int(library.find("track", row.track)), Int(original))
+    links.push(VersionLink { version: library.find("track", row.track), original })
   })
 
-  library.songs = versions.labels(library.tracks.size).map(label => SongId(label))
+  library.songs = link_versions(library.tracks.size, links)
   library
+}
+
+// Returns each track's song.
+fn link_versions(track_count: Size, links: [VersionLink]) -> List<SongId> {
+  require every link in links {
+    Int(link.version) < track_count and Int(link.original) < track_count
+  }
+
+  claim result.size == track_count and keeps_together(result, links)
+
+  // Only a chain of links makes two tracks one song, since no grouping that keeps the links can
+  // part them.
+  claim every grouping: List<SongId> {
+    if grouping.size == track_count and keeps_together(grouping, links) {
+      every a in 0..track_count {
+        every b in 0..track_count {
+          if result[a] == result[b] { grouping[a] == grouping[b] }
+        }
+      }
+    }
+  }
+
+  var versions = graph.UnionFind.new()
+  for index, link in links {
+    invariant every done in links[..index] {
+      versions.smallest_in_set(Int(done.version)) == versions.smallest_in_set(Int(done.original))
+    }
+
+    invariant every grouping: List<SongId> {
+      if keeps_together(grouping, links) {
+        every track in 0..track_count {
+          grouping.get(versions.smallest_in_set(track)) == grouping.get(track)
+        }
+      }
+    }
+
+    _ = versions.union(Int(link.version), Int(link.original))
+  }
+
+  versions.labels(track_count).map(label => SongId(label))
+}
+
+spec fn keeps_together(songs: [SongId], links: [VersionLink]) -> Bool {
+  every link in links {
+    songs.get(Int(link.version)) == songs.get(Int(link.original))
+  }
 }
 
 fn Library.add(edit self, row: TrackRow) {
