@@ -1,4 +1,6 @@
 // Applies each station's rules to a schedule.
+part audit_spec
+
 import ./artists { ArtistId }
 import ./habits { Hearing }
 import ./library { Library }
@@ -30,6 +32,53 @@ pub fn findings(schedule: Schedule) -> List<Finding> {
 // Two plays make one finding, however many artists they share.
 fn artist_repeats(plays: [Play], station: Station, library: Library) -> List<Finding> {
   proved require in_time_order(plays)
+  claim every finding in result { is_artist_repeat(finding, plays, station, library) }
+  claim has_artist_repeats(result, plays, station, library)
+  claim flags_close_artists(result, plays, station, library)
+  claim has_no_duplicates(result)
+
+  returning_artists(plays, station, library).map(
+    (pair, artists) => Finding.artist_repeat(
+      pair.0,
+      pair.1,
+      library.artists.without_members(artists),
+    )
+  )
+}
+
+// The artists who return too soon, by their earlier play and their later one.
+fn returning_artists(
+  plays: [Play],
+  station: Station,
+  library: Library,
+) -> Map<(Play, Play), List<ArtistId>> {
+  proved require in_time_order(plays)
+  claim every pair, artists in result {
+    not artists.is_empty() and every artist in artists {
+      artist_returns(artist, pair.0, pair.1, plays, station, library)
+    }
+  }
+
+  claim every earlier in plays {
+    every later in plays {
+      every artist in library.performers(later.track) {
+        if artist_returns(artist, earlier, later, plays, station, library) {
+          result.has((earlier, later))
+        }
+      }
+    }
+  }
+
+  claim every earlier in plays {
+    every later in plays {
+      every artist in library.performers(later.track) {
+        if appears(artist, earlier, library)
+            and is_within(earlier, later, station.rules.artist_spacing) {
+          any pair, _ in result { pair.1 == later }
+        }
+      }
+    }
+  }
 
   appearances = artist_appearances(plays, library)
   var artists_by_pair = Map<(Play, Play), List<ArtistId>>()
@@ -39,23 +88,26 @@ fn artist_repeats(plays: [Play], station: Station, library: Library) -> List<Fin
       .push(later.subject)
   }
 
-  artists_by_pair.map(
-    (pair, artists) => Finding.artist_repeat(
-      pair.0,
-      pair.1,
-      library.artists.without_members(artists),
-    )
-  )
+  artists_by_pair
 }
 
 fn artist_appearances(plays: [Play], library: Library) -> List<Appearance<ArtistId>> {
   proved require in_time_order(plays)
   claim repeats.in_time_order(result)
+  claim every seen in result {
+    plays.has(seen.play) and library.performers(seen.play.track).has(seen.subject)
+  }
+
+  claim every play in plays {
+    every subject in library.performers(play.track) { result.has(Appearance { subject, play }) }
+  }
+
+  claim result.all_distinct(seen => seen)
 
   var appearances = List<Appearance<ArtistId>>()
   for index, play in plays {
     invariant every seen in appearances {
-      every next in index..plays.size { seen.play.on_air.start <= plays[next].on_air.start }
+      every next in index..plays.size { seen.play.on_air.start < plays[next].on_air.start }
     }
 
     appearances += library.tracks[play.track].performers.map(subject => Appearance {
@@ -69,6 +121,10 @@ fn artist_appearances(plays: [Play], library: Library) -> List<Appearance<Artist
 
 fn song_repeats(plays: [Play], station: Station) -> List<Finding> {
   proved require in_time_order(plays)
+  claim every finding in result { is_song_repeat(finding, plays, station) }
+  claim has_song_repeats(result, plays, station)
+  claim flags_close_songs(result, plays, station)
+  claim has_no_duplicates(result)
 
   appearances = plays.map(play => Appearance { subject: play.song, play })
   repeats.too_soon(appearances, station.rules.song_spacing)

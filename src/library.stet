@@ -128,6 +128,12 @@ pub fn Library.find(self, column: Str, code: Str) -> TrackId {
 
 pub fn Library.song(self, track: TrackId) -> SongId { @songs[Int(track)] }
 
+pub spec fn Library.performers(self, track: TrackId) -> [ArtistId] {
+  claim result.all_distinct(act => act)
+
+  if @tracks.get(Int(track)) is some(found) { found.performers } else { [] }
+}
+
 // The acts that have members but appear on no track, as happens when a name is spelled two ways.
 pub fn Library.unheard_bands(self) -> List<ArtistId> {
   heard = Set.of(@tracks.flat_map(track => track.performers))

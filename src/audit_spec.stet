@@ -1,0 +1,137 @@
+// What each finding means, in terms of a station's plays. Only claims use these, and the searches
+// must never share code with them.
+part of audit
+
+spec fn is_within(earlier: Play, later: Play, spacing: Int) -> Bool {
+  earlier.on_air.start < later.on_air.start < earlier.on_air.start + spacing
+}
+
+spec fn is_between(play: Play, earlier: Play, later: Play) -> Bool {
+  earlier.on_air.start < play.on_air.start < later.on_air.start
+}
+
+spec fn appears(artist: ArtistId, play: Play, library: Library) -> Bool {
+  library.performers(play.track).has(artist)
+}
+
+// Whether `later` is the artist's next play after `earlier`, and comes too soon.
+spec fn artist_returns(
+  artist: ArtistId,
+  earlier: Play,
+  later: Play,
+  plays: [Play],
+  station: Station,
+  library: Library,
+) -> Bool {
+  plays.has(earlier)
+    and plays.has(later)
+    and appears(artist, earlier, library)
+    and appears(artist, later, library)
+    and is_within(earlier, later, station.rules.artist_spacing)
+    and every play in plays {
+      not (is_between(play, earlier, later) and appears(artist, play, library))
+    }
+}
+
+spec fn is_artist_repeat(
+  finding: Finding,
+  plays: [Play],
+  station: Station,
+  library: Library,
+) -> Bool {
+  finding is :artist_repeat(earlier, later, artists)
+    and not artists.is_empty()
+    and every artist in artists {
+      artist_returns(artist, earlier, later, plays, station, library)
+    }
+}
+
+spec fn has_artist_repeats(
+  found: [Finding],
+  plays: [Play],
+  station: Station,
+  library: Library,
+) -> Bool {
+  every earlier in plays {
+    every later in plays {
+      every artist in library.performers(later.track) {
+        if artist_returns(artist, earlier, later, plays, station, library) {
+          any finding in found {
+            finding is :artist_repeat(a, b, _) and a == earlier and b == later
+          }
+        }
+      }
+    }
+  }
+}
+
+// Whether `later` is the song's next play after `earlier`, and comes too soon.
+spec fn song_returns(earlier: Play, later: Play, plays: [Play], station: Station) -> Bool {
+  plays.has(earlier)
+    and plays.has(later)
+    and earlier.song == later.song
+    and is_within(earlier, later, station.rules.song_spacing)
+    and every play in plays {
+      not (is_between(play, earlier, later) and play.song == later.song)
+    }
+}
+
+spec fn is_song_repeat(finding: Finding, plays: [Play], station: Station) -> Bool {
+  finding is :song_repeat(earlier, later) and song_returns(earlier, later, plays, station)
+}
+
+spec fn has_song_repeats(found: [Finding], plays: [Play], station: Station) -> Bool {
+  every earlier in plays {
+    every later in plays {
+      if song_returns(earlier, later, plays, station) { found.has(:song_repeat(earlier, later)) }
+    }
+  }
+}
+
+// The harm, whichever play a finding blames: a listener hears an artist twice within the spacing,
+// and the second play goes unflagged.
+spec fn flags_close_artists(
+  found: [Finding],
+  plays: [Play],
+  station: Station,
+  library: Library,
+) -> Bool {
+  every earlier in plays {
+    every later in plays {
+      every artist in library.performers(later.track) {
+        if appears(artist, earlier, library)
+            and is_within(earlier, later, station.rules.artist_spacing) {
+          any finding in found {
+            finding is :artist_repeat(_, flagged, _) and flagged == later
+          }
+        }
+      }
+    }
+  }
+}
+
+// The same, for a song.
+spec fn flags_close_songs(found: [Finding], plays: [Play], station: Station) -> Bool {
+  every earlier in plays {
+    every later in plays {
+      if earlier.song == later.song and is_within(earlier, later, station.rules.song_spacing) {
+        any finding in found { finding is :song_repeat(_, flagged) and flagged == later }
+      }
+    }
+  }
+}
+
+spec fn is_duplicate(a: Finding, b: Finding) -> Bool {
+  match (a, b) {
+    (:artist_repeat(earlier, later, _), :artist_repeat(other_earlier, other_later, _)) =>
+      earlier == other_earlier and later == other_later
+    (:song_repeat(_, later), :song_repeat(_, other_later)) => later == other_later
+    _ => false
+  }
+}
+
+spec fn has_no_duplicates(found: [Finding]) -> Bool {
+  every j in 0..found.size {
+    every i in 0..j { not is_duplicate(found[i], found[j]) }
+  }
+}
