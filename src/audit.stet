@@ -3,7 +3,7 @@ part audit_spec
 
 import ./artists { ArtistId }
 import ./habits { Hearing }
-import ./library { Library }
+import ./library { Library, SongId }
 import ./repeats { Appearance }
 import ./schedule { Play, Schedule, in_time_order }
 import ./sisters { Clash }
@@ -132,13 +132,50 @@ fn song_repeats(plays: [Play], station: Station) -> List<Finding> {
 }
 
 fn stuck_in_hours(plays: [Play], station: Station) -> List<Finding> {
+  claim every finding in result { is_same_hour(finding, plays, station) }
+  claim has_same_hours(result, plays, station)
+  claim has_no_duplicates(result)
+
   threshold = station.rules.same_hour_days else return []
+  by_hour = plays.group_by(play => (play.song, station.clock.hour(play.on_air.start)))
   var found = List<Finding>()
-  for (_, hour), in_hour in plays.group_by(
-    play => (play.song, station.clock.hour(play.on_air.start))
-  ) {
+  for (song, hour), in_hour in by_hour {
+    invariant every finding in found { is_same_hour(finding, plays, station) }
+    invariant every finding in found {
+      finding is :same_hour(at, hearings) and every other, _ in by_hour {
+        if _rest.has(other) { other.0 != hearings[0].play.song or other.1 != at }
+      }
+    }
+
+    invariant has_no_duplicates(found)
+    invariant every play in plays {
+      if is_stuck_in_hour(play, plays, station)
+          and not _rest.has((play.song, station.clock.hour(play.on_air.start))) {
+        any finding in found {
+          finding is :same_hour(_, hearings) and hearings.any(hearing => hearing.play == play)
+        }
+      }
+    }
+
+    prove in_hour
+      == plays.filter(play => play.song == song and station.clock.hour(play.on_air.start) == hour)
     hearings = in_hour.map(play => Hearing { day: station.clock.day(play.on_air.start), play })
+    prove hearings == hour_hearings(song, hour, plays, station)
     stuck = habits.habitual(hearings, threshold)
+    prove every hearing in stuck {
+      plays.has(hearing.play)
+        and hearing.play.song == song
+        and hearing.day == station.clock.day(hearing.play.on_air.start)
+        and hour == station.clock.hour(hearing.play.on_air.start)
+    }
+
+    prove every hearing in stuck { is_stuck_in_hour(hearing.play, plays, station) }
+    prove every play in in_hour {
+      if is_stuck_in_hour(play, plays, station) {
+        stuck.has(Hearing { day: station.clock.day(play.on_air.start), play })
+      }
+    }
+
     if not stuck.is_empty() { found.push(:same_hour(hour, stuck)) }
   }
 
@@ -146,11 +183,36 @@ fn stuck_in_hours(plays: [Play], station: Station) -> List<Finding> {
 }
 
 fn stuck_in_commute(plays: [Play], station: Station) -> List<Finding> {
+  claim every finding in result { is_commute(finding, plays, station) }
+  claim has_commutes(result, plays, station)
+  claim has_no_duplicates(result)
+
   commute = station.rules.commute else return []
   heard = plays.flat_map(play => commute.hearings(play, station.clock))
+  prove heard == commute_hearings(plays, station)
+  prove every hearing in heard { plays.has(hearing.play) }
+  by_song = heard.group_by(hearing => hearing.play.song)
   var found = List<Finding>()
-  for _, hearings in heard.group_by(hearing => hearing.play.song) {
+  for song, hearings in by_song {
+    invariant every finding in found { is_commute(finding, plays, station) }
+    invariant every finding in found {
+      finding is :commute(stuck) and not _rest.has(stuck[0].play.song)
+    }
+
+    invariant has_no_duplicates(found)
+    invariant every hearing in heard {
+      if is_stuck_in_commute(hearing, plays, station) and not _rest.has(hearing.play.song) {
+        any finding in found { finding is :commute(stuck) and stuck.has(hearing) }
+      }
+    }
+
+    prove hearings == heard.filter(hearing => hearing.play.song == song)
     stuck = habits.habitual(hearings, commute.mornings)
+    prove every hearing in stuck { heard.has(hearing) and hearing.play.song == song }
+    prove every hearing in hearings {
+      stuck.has(hearing) == is_stuck_in_commute(hearing, plays, station)
+    }
+
     if not stuck.is_empty() { found.push(:commute(stuck)) }
   }
 

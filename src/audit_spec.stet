@@ -121,11 +121,84 @@ spec fn flags_close_songs(found: [Finding], plays: [Play], station: Station) -> 
   }
 }
 
+// The plays of a song that start in one hour of the clock, each with its day.
+spec fn hour_hearings(song: SongId, hour: Int, plays: [Play], station: Station) -> [Hearing] {
+  plays
+    .filter(play => play.song == song and station.clock.hour(play.on_air.start) == hour)
+    .map(play => Hearing { day: station.clock.day(play.on_air.start), play })
+}
+
+// Whether the play's song starts in the play's hour on enough days, in some week that has the play.
+spec fn is_stuck_in_hour(play: Play, plays: [Play], station: Station) -> Bool {
+  alike = hour_hearings(play.song, station.clock.hour(play.on_air.start), plays, station)
+  station.rules.same_hour_days is some(threshold)
+    and habits.is_habit(station.clock.day(play.on_air.start), alike, threshold)
+}
+
+spec fn is_same_hour(finding: Finding, plays: [Play], station: Station) -> Bool {
+  finding is :same_hour(hour, hearings) and not hearings.is_empty() and every hearing in hearings {
+    plays.has(hearing.play)
+      and hearing.play.song == hearings[0].play.song
+      and hearing.day == station.clock.day(hearing.play.on_air.start)
+      and hour == station.clock.hour(hearing.play.on_air.start)
+      and is_stuck_in_hour(hearing.play, plays, station)
+  }
+}
+
+spec fn has_same_hours(found: [Finding], plays: [Play], station: Station) -> Bool {
+  every play in plays {
+    if is_stuck_in_hour(play, plays, station) {
+      any finding in found {
+        finding is :same_hour(_, hearings) and hearings.any(hearing => hearing.play == play)
+      }
+    }
+  }
+}
+
+// All that the station's commuters hear.
+spec fn commute_hearings(plays: [Play], station: Station) -> [Hearing] {
+  commute = station.rules.commute else return []
+  plays.flat_map(play => commute.hearings(play, station.clock))
+}
+
+// Whether commuters hear the song on enough mornings, in some week that has this hearing.
+spec fn is_stuck_in_commute(hearing: Hearing, plays: [Play], station: Station) -> Bool {
+  of_song = commute_hearings(plays, station).filter(other => other.play.song == hearing.play.song)
+  station.rules.commute is some(commute) and habits.is_habit(hearing.day, of_song, commute.mornings)
+}
+
+spec fn is_commute(finding: Finding, plays: [Play], station: Station) -> Bool {
+  finding is :commute(hearings) and not hearings.is_empty() and every hearing in hearings {
+    plays.has(hearing.play)
+      and hearing.play.song == hearings[0].play.song
+      and commute_hearings(plays, station).has(hearing)
+      and is_stuck_in_commute(hearing, plays, station)
+  }
+}
+
+spec fn has_commutes(found: [Finding], plays: [Play], station: Station) -> Bool {
+  every hearing in commute_hearings(plays, station) {
+    if is_stuck_in_commute(hearing, plays, station) {
+      any finding in found { finding is :commute(hearings) and hearings.has(hearing) }
+    }
+  }
+}
+
+spec fn is_same_song_and_station(a: [Hearing], b: [Hearing]) -> Bool {
+  a.first() is some(one)
+    and b.first() is some(other)
+    and one.play.song == other.play.song
+    and one.play.station == other.play.station
+}
+
 spec fn is_duplicate(a: Finding, b: Finding) -> Bool {
   match (a, b) {
     (:artist_repeat(earlier, later, _), :artist_repeat(other_earlier, other_later, _)) =>
       earlier == other_earlier and later == other_later
     (:song_repeat(_, later), :song_repeat(_, other_later)) => later == other_later
+    (:same_hour(hour, hearings), :same_hour(other_hour, others)) =>
+      hour == other_hour and is_same_song_and_station(hearings, others)
+    (:commute(hearings), :commute(others)) => is_same_song_and_station(hearings, others)
     _ => false
   }
 }

@@ -44,6 +44,8 @@ fn parse_times(text: Str) -> (time.TimeOfDay, time.TimeOfDay)? {
 
 // A commuter hears a play if any second of it falls in that day's commute.
 pub fn Commute.hearings(self, play: Play, clock: WallClock) -> List<Hearing> {
+  claim every hearing in result { hearing.play == play }
+
   var hearings = List<Hearing>()
   for day in clock.day(play.on_air.start)..=clock.day(play.on_air.end) {
     if @on(day, clock) is some(trip) and trip.overlaps(play.on_air) {

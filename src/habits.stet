@@ -49,7 +49,7 @@ fn count_in_week(first: Day, days: Set<Day>) -> Int {
   count
 }
 
-spec fn is_habit(day: Day, hearings: [Hearing], threshold: Int) -> Bool {
+pub spec fn is_habit(day: Day, hearings: [Hearing], threshold: Int) -> Bool {
   any first in day - 6..=day { days_heard(first, hearings) >= threshold }
 }
 

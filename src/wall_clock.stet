@@ -27,7 +27,7 @@ fn WallClock.local(self, instant: Int) -> zone.LocalTime {
 
 pub fn WallClock.day(self, instant: Int) -> Day { @local(instant).date.day_number() }
 
-pub fn WallClock.hour(self, instant: Int) -> time.Hour { @local(instant).time.hour }
+pub fn WallClock.hour(self, instant: Int) -> Int { @local(instant).time.hour }
 
 // Such as "Mon 2027-01-11 06:00:00".
 pub fn WallClock.show(self, instant: Int) -> Text {
