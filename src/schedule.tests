@@ -45,6 +45,16 @@ test "breaks can hold a playlist up for days" {
   ) == ["Sun 2027-01-17 00:00:00", "Sun 2027-01-24 00:00:00"]
 }
 
+test "a day-long break holds up its last second, in the zones furthest from UTC" {
+  zone = each("Pacific/Kiritimati", "Etc/GMT+12")
+  (at, before) = each(("00:00:01", "00:00:00"), ("23:59:59", "23:59:58"))
+  group = group_of(["A,{zone}"], ["A,sun,{at},24:00:00"])
+  log = sheet("log", log_header, ["A,2027-01-11 {before},t,"])
+  schedule = Schedule.read(group, library_of(["t,T,Ann,,4:00,5,"]), [log])
+  expect schedule.group.stations[0].clock.show(schedule.plays()[0].on_air.start)
+    == "Mon 2027-01-11 {at}"
+}
+
 test "playlists that can't be timed are refused" {
   row = "A,2027-01-11 06:00,t,"
   expect mistakes_of(() => starts([row, row]))

@@ -72,7 +72,7 @@ spec fn due(slots: [Slot], index: Int, from: Int) -> Int {
   if slots.get(index - 1) is some(previous) { previous.handover } else { from }
 }
 
-spec fn is_news(breaks: [Span], second: Int) -> Bool {
+pub spec fn is_news(breaks: [Span], second: Int) -> Bool {
   any news in breaks { news.start <= second < news.end }
 }
 

@@ -42,11 +42,19 @@ fn WallClock.resolve(self, day: Day, at: time.TimeOfDay) -> zone.LocalResult {
 
 // When the clock shows this time. On the day that it changes, that may be twice or never.
 pub fn WallClock.instants(self, day: Day, at: time.TimeOfDay) -> List<Int> {
-  match @resolve(day, at) {
+  claim every instant in result { (day - 1) * 86_400 < instant < (day + 2) * 86_400 }
+
+  found: List<Int> = match @resolve(day, at) {
     :unique(only) => [only.seconds()]
     :ambiguous(first, second) => [first.seconds(), second.seconds()]
     :skipped(_, _) => []
   }
+
+  if not found.all(instant => (day - 1) * 86_400 < instant < (day + 2) * 86_400) {
+    panic("no time zone is as much as a day from UTC")
+  }
+
+  found
 }
 
 // When the clock first shows this time, or jumps over it.
@@ -104,6 +112,18 @@ pub fn Weekdays.count(self) -> Int { @chosen.size }
 
 pub fn Weekdays.has(self, day: Day) -> Bool {
   @chosen.has(Weekday.all[time.Date.from_day_number(day).weekday() - 1])
+}
+
+// The proof that no break is missed rests on this. Rules after 2050 only repeat earlier ones.
+test "no time zone is ever as much as a day from UTC" {
+  for name in tzdata.names() {
+    clock = WallClock.read(name)
+    var moment = time.parse("0001-01-01T00:00:00Z") else panic("that's a time")
+    while time.date(moment).year <= 2050 {
+      expect clock.zone.offset_at(moment).seconds.abs() < 86_400
+      moment = clock.zone.next_change(moment) else break
+    }
+  }
 }
 
 test "days of the week" {
