@@ -91,6 +91,8 @@ spec fn FixedBreak.starts(self, day: Day, instant: Int, clock: WallClock) -> Boo
 
 // Whether any airing of these breaks, on any day at all, covers this second.
 pub spec fn is_on_air(second: Int, breaks: [FixedBreak], clock: WallClock) -> Bool {
+  opaque
+
   any fixed in breaks {
     any day: time.DayNumber {
       any start: Int {

@@ -128,6 +128,8 @@ pub fn Library.find(self, column: Str, code: Str) -> TrackId {
 
 pub fn Library.song(self, track: TrackId) -> SongId { @songs[Int(track)] }
 
+pub spec fn Library.song_of(self, track: TrackId) -> SongId? { @songs.get(Int(track)) }
+
 pub spec fn Library.performers(self, track: TrackId) -> [ArtistId] {
   claim result.all_distinct(act => act)
 

@@ -1,10 +1,12 @@
 // Joins each station's playlists into one timeline of plays, which is what the checks look at.
+part schedule_spec
+
 import ./breaks
 import ./library { Library, SongId, TrackId }
-import ./logs { Playlist, Source }
+import ./logs { Entry, Playlist, Source }
 import ./sheets { Sheet }
 import ./stations { Group, Station, StationId }
-import ./timing { Slot, Span }
+import ./timing { Cue, Slot, Span }
 import ./wall_clock
 
 // Breaks repeat weekly, and a clock change can hide one week's gap between them. So a track that
@@ -35,14 +37,44 @@ pub type Schedule {
   pub readonly library: Library,
   timelines: List<Timeline>,  // One for each station.
 }
+  claim @timelines.size == @group.stations.size
+  claim every at, timeline in @timelines {
+    every play in timeline.plays { Int(play.station) == at }
+  }
 
 pub fn Schedule.read(take group: Group, take library: Library, sheets: [Sheet]) -> Schedule {
-  var playlists = sheets.flat_map(log => logs.read(log, group, library))
+  playlists = sheets.flat_map(log => logs.read(log, group, library))
   refuse_double_starts(playlists)
+  Schedule.join(group, library, playlists)
+}
+
+fn Schedule.join(
+  take group: Group,
+  take library: Library,
+  take playlists: List<Playlist>,
+) -> Schedule {
+  // Every row becomes one play on its own station, and playlists air in order of their starts.
+  claim if succeeds {
+    any ordered: List<Playlist> {
+      is_permutation(ordered, old playlists)
+        and ordered.sorted((a, b) => a.start < b.start)
+        and result.airs(ordered)
+    }
+  }
+
+  claim if succeeds {
+    identical(result.group, old group) and identical(result.library, old library)
+  }
+
   playlists.sort_by_int(playlist => playlist.start)
 
   var timelines = List.filled(group.stations.size, Timeline {})
-  for playlist in playlists {
+  for done, playlist in playlists {
+    invariant timelines.size == group.stations.size
+    invariant every at, timeline in timelines {
+      timeline.airs(rows_for(at, playlists[..done]), group.stations[at], library)
+    }
+
     timelines[Int(playlist.station)].add(playlist, group.stations[playlist.station], library)
   }
 
@@ -68,6 +100,14 @@ fn refuse_double_starts(playlists: [Playlist]) {
 }
 
 fn Timeline.add(edit self, playlist: Playlist, station: Station, library: Library) {
+  claim every rows: List<Row> {
+    if succeeds and (old self).airs(rows, station, library) {
+      @airs(rows + rows_in(playlist), station, library)
+    }
+  }
+
+  claim every play in @plays { (old @plays).has(play) or play.station == playlist.station }
+
   slots = time_playlist(playlist, max(playlist.start, @handover else playlist.start), station)
   if @plays.last() is some(last) and last.on_air.start >= playlist.start {
     @late_starts.push(LateStart {
@@ -93,6 +133,15 @@ fn Timeline.add(edit self, playlist: Playlist, station: Station, library: Librar
 // Which breaks matter depends on when the playlist ends, and that depends on the breaks. So this
 // looks further and further ahead until the playlist fits.
 fn time_playlist(playlist: Playlist, from: Int, station: Station) -> List<Slot> {
+  claim if succeeds { result.size == playlist.entries.size }
+  claim if succeeds {
+    every index, slot in result {
+      is_timed(slot.on_air, playlist.entries[index].cue, timing.due(result, index, from), station)
+        and slot.handover == handover(slot.on_air, playlist.entries[index].cue)
+        and from <= slot.on_air.start
+    }
+  }
+
   cues = playlist.entries.map(entry => entry.cue)
   var period = Span { start: from, end: from + 3600 + cues.sum(cue => Int(cue.length)) }
   loop {
@@ -100,7 +149,16 @@ fn time_playlist(playlist: Playlist, from: Int, station: Station) -> List<Slot> 
       fail playlist.source.mistake("this playlist runs too near the end of the year 9998")
     }
 
-    slots = timing.time_cues(cues, from, breaks.around(period, station.breaks, station.clock))
+    news = breaks.around(period, station.breaks, station.clock)
+    prove every second: Int {
+      if timing.is_news(news, second) { is_news(second, station) }
+    }
+
+    slots = timing.time_cues(cues, from, news)
+    prove every slot in slots {
+      every second in slot.on_air.start..slot.on_air.end { not timing.is_news(news, second) }
+    }
+
     if waits_forever(slots, from) {
       fail playlist.source.mistake("the breaks on {station.name} leave no time for music")
     }

@@ -33,6 +33,8 @@ pub fn time_cues(cues: [Cue], from: Int, breaks: [Span]) -> List<Slot> {
 
   claim every i in 1..result.size { result[i - 1].on_air.start < result[i].on_air.start }
 
+  claim every slot in result { from <= slot.on_air.start < slot.handover }
+
   var slots = List<Slot>(), ready = from, passed: Size = 0
   for cue in cues {
     slot = time_cue(cue, ready, breaks, edit passed)
@@ -68,7 +70,7 @@ pub spec fn in_start_order(breaks: [Span]) -> Bool {
 }
 
 // The time from which the track at `index` may start.
-spec fn due(slots: [Slot], index: Int, from: Int) -> Int {
+pub spec fn due(slots: [Slot], index: Int, from: Int) -> Int {
   if slots.get(index - 1) is some(previous) { previous.handover } else { from }
 }
 
