@@ -1,5 +1,5 @@
 // Applies each station's rules to a schedule.
-part audit_spec
+part audit_spec, audit_proofs
 
 import ./artists { ArtistId }
 import ./habits { Hearing }
@@ -17,16 +17,73 @@ pub type Finding =
   | simultaneous(Clash)
 
 pub fn findings(schedule: Schedule) -> List<Finding> {
-  var found = List<Finding>()
-  for id: StationId, station in schedule.group.stations {
-    plays = schedule.timeline(id).plays
-    found += artist_repeats(plays, station, schedule.library)
-    found += song_repeats(plays, station)
-    found += stuck_in_hours(plays, station)
-    found += stuck_in_commute(plays, station)
+  // Nothing is reported without cause, nothing is missed, and nothing is reported twice.
+  claim every finding in result {
+    is_simultaneous(finding, schedule) or any at, station in schedule.group.stations {
+      breaks_a_rule(finding, schedule.plays_on(at), station, schedule.library)
+    }
   }
 
-  found + simultaneous_plays(schedule)
+  claim every at, station in schedule.group.stations {
+    has_broken_rules(result, schedule.plays_on(at), station, schedule.library)
+  }
+
+  claim has_simultaneous_plays(result, schedule)
+  claim has_no_duplicates(result)
+
+  var found = List<Finding>()
+  for id: StationId, station in schedule.group.stations {
+    invariant every at in 0..Int(id) {
+      has_broken_rules(found, schedule.plays_on(at), schedule.group.stations[at], schedule.library)
+    }
+
+    invariant has_no_duplicates(found)
+    invariant every finding in found { 0 <= station_of(finding) < Int(id) }
+
+    more = station_findings(schedule.timeline(id).plays, station, schedule.library)
+    prove every finding in more { station_of(finding) == Int(id) }
+    proof joining_adds_no_duplicates(found, more)
+    prove every at in 0..Int(id) + 1 {
+      has_broken_rules(
+        found + more,
+        schedule.plays_on(at),
+        schedule.group.stations[at],
+        schedule.library,
+      )
+    } by {
+      joining_keeps_broken_rules(
+        found,
+        more,
+        schedule.plays_on(at),
+        schedule.group.stations[at],
+        schedule.library,
+      )
+    }
+
+    found += more
+  }
+
+  together = simultaneous_plays(schedule)
+  proof joining_adds_no_duplicates(found, together)
+  prove every at, station in schedule.group.stations {
+    has_broken_rules(found + together, schedule.plays_on(at), station, schedule.library)
+  } by {
+    joining_keeps_broken_rules(found, together, schedule.plays_on(at), station, schedule.library)
+  }
+
+  found + together
+}
+
+fn station_findings(plays: [Play], station: Station, library: Library) -> List<Finding> {
+  proved require in_time_order(plays)
+  claim every finding in result { breaks_a_rule(finding, plays, station, library) }
+  claim has_broken_rules(result, plays, station, library)
+  claim has_no_duplicates(result)
+
+  artist_repeats(plays, station, library)
+    + song_repeats(plays, station)
+    + stuck_in_hours(plays, station)
+    + stuck_in_commute(plays, station)
 }
 
 // Two plays make one finding, however many artists they share.
@@ -220,11 +277,47 @@ fn stuck_in_commute(plays: [Play], station: Station) -> List<Finding> {
 }
 
 fn simultaneous_plays(schedule: Schedule) -> List<Finding> {
-  var clashes = List<Clash>()
-  for (station, sister) in schedule.group.sisters {
-    clashes += sisters.clashes(schedule.timeline(station).plays, schedule.timeline(sister).plays)
+  claim every finding in result { is_simultaneous(finding, schedule) }
+  claim has_simultaneous_plays(result, schedule)
+  claim has_no_duplicates(result)
+
+  var clashes = sister_clashes(schedule)
+  spec unsorted = clashes
+  clashes.sort_by_int(clash => clash.second.on_air.start)
+  proof permutation_distinct(clashes, unsorted, clash => plays_by_station(clash))
+  prove every clash in unsorted { clashes.has(clash) }
+  found = clashes.map(clash => Finding.simultaneous(clash))
+  prove every clash in clashes { found.has(:simultaneous(clash)) }
+  found
+}
+
+fn sister_clashes(schedule: Schedule) -> List<Clash> {
+  claim every clash in result { is_simultaneous(:simultaneous(clash), schedule) }
+  claim every pair in schedule.group.sisters {
+    sisters.has_every_clash(result, schedule.plays_on(Int(pair.0)), schedule.plays_on(Int(pair.1)))
   }
 
-  clashes.sort_by_int(clash => clash.second.on_air.start)
-  clashes.map(clash => Finding.simultaneous(clash))
+  claim result.all_distinct(clash => plays_by_station(clash))
+
+  var clashes = List<Clash>()
+  for (station, sister) in schedule.group.sisters {
+    invariant every clash in clashes { not _rest.has(stations_of(clash)) }
+    invariant every pair in schedule.group.sisters {
+      _rest.has(pair)
+        or sisters.has_every_clash(
+          clashes,
+          schedule.plays_on(Int(pair.0)),
+          schedule.plays_on(Int(pair.1)),
+        )
+    }
+
+    more = sisters.clashes(schedule.timeline(station).plays, schedule.timeline(sister).plays)
+    prove station < sister
+    prove every clash in more { stations_of(clash) == (station, sister) }
+    prove sisters.has_each_pair_once(more)
+    prove more.all_distinct(clash => plays_by_station(clash))
+    clashes += more
+  }
+
+  clashes
 }

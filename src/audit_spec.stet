@@ -191,6 +191,50 @@ spec fn is_same_song_and_station(a: [Hearing], b: [Hearing]) -> Bool {
     and one.play.station == other.play.station
 }
 
+spec fn breaks_a_rule(finding: Finding, plays: [Play], station: Station, library: Library) -> Bool {
+  is_artist_repeat(finding, plays, station, library)
+    or is_song_repeat(finding, plays, station)
+    or is_same_hour(finding, plays, station)
+    or is_commute(finding, plays, station)
+}
+
+spec fn has_broken_rules(
+  found: [Finding],
+  plays: [Play],
+  station: Station,
+  library: Library,
+) -> Bool {
+  has_artist_repeats(found, plays, station, library)
+    and flags_close_artists(found, plays, station, library)
+    and has_song_repeats(found, plays, station)
+    and flags_close_songs(found, plays, station)
+    and has_same_hours(found, plays, station)
+    and has_commutes(found, plays, station)
+}
+
+spec fn is_simultaneous(finding: Finding, schedule: Schedule) -> Bool {
+  finding is :simultaneous(clash)
+    and sisters.is_heard_together(clash.first, clash.second)
+    and clash.first.on_air.start <= clash.second.on_air.start
+    and schedule.plays_on(Int(clash.first.station)).has(clash.first)
+    and schedule.plays_on(Int(clash.second.station)).has(clash.second)
+    and (schedule.group.sisters.has((clash.first.station, clash.second.station))
+      or schedule.group.sisters.has((clash.second.station, clash.first.station)))
+}
+
+spec fn has_simultaneous_plays(found: [Finding], schedule: Schedule) -> Bool {
+  every pair in schedule.group.sisters {
+    every our in schedule.plays_on(Int(pair.0)) {
+      every their in schedule.plays_on(Int(pair.1)) {
+        if sisters.is_heard_together(our, their) {
+          found.has(:simultaneous(Clash { first: our, second: their }))
+            or found.has(:simultaneous(Clash { first: their, second: our }))
+        }
+      }
+    }
+  }
+}
+
 spec fn is_duplicate(a: Finding, b: Finding) -> Bool {
   match (a, b) {
     (:artist_repeat(earlier, later, _), :artist_repeat(other_earlier, other_later, _)) =>
@@ -199,6 +243,7 @@ spec fn is_duplicate(a: Finding, b: Finding) -> Bool {
     (:same_hour(hour, hearings), :same_hour(other_hour, others)) =>
       hour == other_hour and is_same_song_and_station(hearings, others)
     (:commute(hearings), :commute(others)) => is_same_song_and_station(hearings, others)
+    (:simultaneous(clash), :simultaneous(other)) => sisters.is_same_pair(clash, other)
     _ => false
   }
 }

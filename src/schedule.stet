@@ -83,6 +83,12 @@ fn Schedule.join(
 
 pub fn Schedule.timeline(self, station: StationId) -> read Timeline { @timelines[Int(station)] }
 
+pub spec fn Schedule.plays_on(self, station: Int) -> [Play] {
+  claim every play in result { Int(play.station) == station }
+
+  if @timelines.get(station) is some(timeline) { timeline.plays } else { [] }
+}
+
 // Every play, a station at a time.
 pub fn Schedule.plays(self) -> List<Play> { @timelines.flat_map(timeline => timeline.plays) }
 

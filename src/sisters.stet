@@ -14,14 +14,7 @@ pub fn clashes(ours: [Play], theirs: [Play]) -> List<Clash> {
   }
 
   // None is missed.
-  claim every our in ours {
-    every their in theirs {
-      if is_heard_together(our, their) {
-        result.has(Clash { first: our, second: their })
-          or result.has(Clash { first: their, second: our })
-      }
-    }
-  }
+  claim has_every_clash(result, ours, theirs)
 
   // A pair is reported once, with the play that starts first in front.
   claim every clash in result { clash.first.on_air.start <= clash.second.on_air.start }
@@ -78,6 +71,17 @@ fn joining(play: Play, others: [Play], from: Int) -> List<Play> {
 
 pub fn Clash.seconds(self) -> Int {
   min(@first.on_air.end, @second.on_air.end) - @second.on_air.start
+}
+
+pub spec fn has_every_clash(found: [Clash], ours: [Play], theirs: [Play]) -> Bool {
+  every our in ours {
+    every their in theirs {
+      if is_heard_together(our, their) {
+        found.has(Clash { first: our, second: their })
+          or found.has(Clash { first: their, second: our })
+      }
+    }
+  }
 }
 
 pub spec fn is_same_pair(a: Clash, b: Clash) -> Bool {

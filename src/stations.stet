@@ -18,6 +18,7 @@ pub type Group {
   // Each pair of stations that share an audience, with the lower id first.
   pub readonly sisters: Set<(StationId, StationId)> = Set(),
 }
+  claim every pair in @sisters { pair.0 < pair.1 }
 
 data StationRow is csv.Csv {
   station: Text,

@@ -1,0 +1,50 @@
+// Steps in the proof that joining the stations' findings loses none and repeats none.
+part of audit
+
+proof fn joining_keeps_broken_rules(
+  a: [Finding],
+  b: [Finding],
+  plays: [Play],
+  station: Station,
+  library: Library,
+) {
+  require has_broken_rules(a, plays, station, library)
+    or has_broken_rules(b, plays, station, library)
+  claim has_broken_rules(a + b, plays, station, library)
+}
+
+// The station whose rule is broken, or -1 if the finding is about two.
+spec fn station_of(finding: Finding) -> Int {
+  match finding {
+    :artist_repeat(_, later, _) | :song_repeat(_, later) => Int(later.station)
+    :same_hour(_, hearings) | :commute(hearings) => if hearings.first() is some(first) {
+      Int(first.play.station)
+    } else {
+      -1
+    }
+    :simultaneous(_) => -1
+  }
+}
+
+proof fn joining_adds_no_duplicates(a: [Finding], b: [Finding]) {
+  require has_no_duplicates(a), has_no_duplicates(b)
+  require every one in a {
+    every other in b { station_of(one) != station_of(other) }
+  }
+
+  claim has_no_duplicates(a + b)
+}
+
+spec fn stations_of(clash: Clash) -> (StationId, StationId) {
+  (one, other) = (clash.first.station, clash.second.station)
+  if one < other { (one, other) } else { (other, one) }
+}
+
+// A clash's two plays, in an order that doesn't depend on which starts first.
+spec fn plays_by_station(clash: Clash) -> (Play, Play) {
+  if clash.first.station < clash.second.station {
+    (clash.first, clash.second)
+  } else {
+    (clash.second, clash.first)
+  }
+}
