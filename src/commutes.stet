@@ -44,7 +44,10 @@ fn parse_times(text: Str) -> (time.TimeOfDay, time.TimeOfDay)? {
 
 // A commuter hears a play if any second of it falls in that day's commute.
 pub fn Commute.hearings(self, play: Play, clock: WallClock) -> List<Hearing> {
-  claim every hearing in result { hearing.play == play }
+  claim every hearing in result { hearing.play == play and @is_heard(play, hearing.day, clock) }
+  claim every day in clock.day(play.on_air.start)..=clock.day(play.on_air.end) {
+    if @is_heard(play, day, clock) { result.has(Hearing { day, play }) }
+  }
 
   var hearings = List<Hearing>()
   for day in clock.day(play.on_air.start)..=clock.day(play.on_air.end) {
@@ -54,6 +57,12 @@ pub fn Commute.hearings(self, play: Play, clock: WallClock) -> List<Hearing> {
   }
 
   hearings
+}
+
+spec fn Commute.is_heard(self, play: Play, day: Day, clock: WallClock) -> Bool {
+  @days.has(day)
+    and max(play.on_air.start, clock.first_reaches(day, @from))
+      < min(play.on_air.end, clock.first_reaches(day, @until))
 }
 
 // Returns none on a day off, or if a clock change skips the whole commute.

@@ -39,41 +39,59 @@ pub fn Sheet.each_row<T: csv.Csv + Owned>(
   optional: [Str] = [],
   handle: fn(T, Int) fails BadRow,
 ) {
-  var mistakes = List<(Int, Text)>()
   separator = separator_of(@text)
-  text = with_blank_rows_emptied(@text, separator)
+  mistakes = read_rows<T>(with_blank_rows_emptied(@text, separator), separator, optional, handle)
+  if not mistakes.is_empty() { fail BadSheet { name: @name, mistakes } }
+}
+
+// Returns the mistakes, each with its line.
+fn read_rows<T: csv.Csv + Owned>(
+  text: Str,
+  separator: csv.Separator,
+  optional: [Str],
+  handle: fn(T, Int) fails BadRow,
+) -> List<(Int, Text)> {
+  // With no mistakes, the text was read to its end and no row was refused.
+  claim if result.is_empty() { pass_on never failed and last csv.Reader.next returned false }
+
+  var mistakes = List<(Int, Text)>()
   {
     var reader = csv.named_reader(text, separator)
     reader.rename_columns(name => name.trim().lower_ascii())
     missing =
       csv.column_names<T>().filter(name => not reader.names.has(name) and not optional.has(name))
     if not missing.is_empty() {
-      fail BadSheet {
-        name: @name,
-        mistakes: missing.map(name => (reader.line, "there's no column called {name}")),
-      }
+      return missing.map(name => (reader.line, "there's no column called {name}"))
     }
 
     options = csv.RecordOptions { allow_missing: optional, trim_cells: true }
     while reader.next() {
+      invariant if mistakes.is_empty() { pass_on never failed }
+
       if reader.row.all(cell => cell.is_blank()) { continue }
-      handle(reader.decode<T>(options), reader.line) catch e {
-        mistakes.push(
-          (
-            reader.line,
-            match e {
-              BadRow(row) => row.message
-              csv.RecordError(cell) => "{cell.column}: {cell.message}"
-            },
-          )
-        )
+      pass_on<T>(reader, options, handle) catch e {
+        message = match e {
+          BadRow(row) => row.message
+          csv.RecordError(cell) => "{cell.column}: {cell.message}"
+        }
+
+        mistakes.push((reader.line, message))
       }
     }
   } catch csv.ParseError(e) {
     mistakes.push((e.line, "{e.kind.message()}"))
   }
 
-  if not mistakes.is_empty() { fail BadSheet { name: @name, mistakes } }
+  mistakes
+}
+
+// A claim can't name a closure's calls, so they go through here.
+fn pass_on<T: csv.Csv + Owned>(
+  reader: csv.Reader,
+  options: csv.RecordOptions,
+  handle: fn(T, Int) fails BadRow,
+) {
+  handle(reader.decode<T>(options), reader.line)
 }
 
 // The CSV reader skips empty lines, but would refuse a blank row that has too few cells.
