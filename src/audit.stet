@@ -24,53 +24,27 @@ pub fn findings(schedule: Schedule) -> List<Finding> {
     }
   }
 
-  claim every at, station in schedule.group.stations {
-    has_broken_rules(result, schedule.plays_on(at), station, schedule.library)
-  }
-
+  claim every at in 0..schedule.group.stations.size { covers_station(result, at, schedule) }
   claim has_simultaneous_plays(result, schedule)
   claim has_no_duplicates(result)
 
   var found = List<Finding>()
   for id: StationId, station in schedule.group.stations {
-    invariant every at in 0..Int(id) {
-      has_broken_rules(found, schedule.plays_on(at), schedule.group.stations[at], schedule.library)
-    }
-
+    invariant every at in 0..Int(id) { covers_station(found, at, schedule) }
     invariant has_no_duplicates(found)
     invariant every finding in found { 0 <= station_of(finding) < Int(id) }
 
     more = station_findings(schedule.timeline(id).plays, station, schedule.library)
     prove every finding in more { station_of(finding) == Int(id) }
+    prove covers_station(more, Int(id), schedule)
     proof joining_adds_no_duplicates(found, more)
-    prove every at in 0..Int(id) + 1 {
-      has_broken_rules(
-        found + more,
-        schedule.plays_on(at),
-        schedule.group.stations[at],
-        schedule.library,
-      )
-    } by {
-      joining_keeps_broken_rules(
-        found,
-        more,
-        schedule.plays_on(at),
-        schedule.group.stations[at],
-        schedule.library,
-      )
-    }
-
+    proof joining_keeps_coverage(found, more, schedule)
     found += more
   }
 
   together = simultaneous_plays(schedule)
   proof joining_adds_no_duplicates(found, together)
-  prove every at, station in schedule.group.stations {
-    has_broken_rules(found + together, schedule.plays_on(at), station, schedule.library)
-  } by {
-    joining_keeps_broken_rules(found, together, schedule.plays_on(at), station, schedule.library)
-  }
-
+  proof joining_keeps_coverage(found, together, schedule)
   found + together
 }
 

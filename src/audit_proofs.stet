@@ -1,16 +1,12 @@
 // Steps in the proof that joining the stations' findings loses none and repeats none.
 part of audit
 
-proof fn joining_keeps_broken_rules(
-  a: [Finding],
-  b: [Finding],
-  plays: [Play],
-  station: Station,
-  library: Library,
-) {
-  require has_broken_rules(a, plays, station, library)
-    or has_broken_rules(b, plays, station, library)
-  claim has_broken_rules(a + b, plays, station, library)
+proof fn joining_keeps_coverage(a: [Finding], b: [Finding], schedule: Schedule) {
+  claim every at: Int {
+    if covers_station(a, at, schedule) or covers_station(b, at, schedule) {
+      covers_station(a + b, at, schedule)
+    }
+  }
 }
 
 // The station whose rule is broken, or -1 if the finding is about two.

@@ -130,9 +130,9 @@ spec fn hour_hearings(song: SongId, hour: Int, plays: [Play], station: Station) 
 
 // Whether the play's song starts in the play's hour on enough days, in some week that has the play.
 spec fn is_stuck_in_hour(play: Play, plays: [Play], station: Station) -> Bool {
+  threshold = station.rules.same_hour_days else return false
   alike = hour_hearings(play.song, station.clock.hour(play.on_air.start), plays, station)
-  station.rules.same_hour_days is some(threshold)
-    and habits.is_habit(station.clock.day(play.on_air.start), alike, threshold)
+  habits.is_habit(station.clock.day(play.on_air.start), alike, threshold)
 }
 
 spec fn is_same_hour(finding: Finding, plays: [Play], station: Station) -> Bool {
@@ -210,6 +210,11 @@ spec fn has_broken_rules(
     and flags_close_songs(found, plays, station)
     and has_same_hours(found, plays, station)
     and has_commutes(found, plays, station)
+}
+
+spec fn covers_station(found: [Finding], at: Int, schedule: Schedule) -> Bool {
+  schedule.group.stations.get(at) is some(station)
+    and has_broken_rules(found, schedule.plays_on(at), station, schedule.library)
 }
 
 spec fn is_simultaneous(finding: Finding, schedule: Schedule) -> Bool {

@@ -70,7 +70,6 @@ fn Schedule.join(
 
   var timelines = List.filled(group.stations.size, Timeline {})
   for done, playlist in playlists {
-    invariant timelines.size == group.stations.size
     invariant every at, timeline in timelines {
       timeline.airs(rows_for(at, playlists[..done]), group.stations[at], library)
     }
@@ -156,15 +155,7 @@ fn time_playlist(playlist: Playlist, from: Int, station: Station) -> List<Slot> 
     }
 
     news = breaks.around(period, station.breaks, station.clock)
-    prove every second: Int {
-      if timing.is_news(news, second) { is_news(second, station) }
-    }
-
     slots = timing.time_cues(cues, from, news)
-    prove every slot in slots {
-      every second in slot.on_air.start..slot.on_air.end { not timing.is_news(news, second) }
-    }
-
     if waits_forever(slots, from) {
       fail playlist.source.mistake("the breaks on {station.name} leave no time for music")
     }

@@ -43,11 +43,7 @@ fn led_by(leaders: [Play], followers: [Play], head_start: Int) -> List<Clash> {
   }
 
   var found = List<Clash>()
-  for index, first in leaders {
-    invariant every clash in found {
-      every next in index..leaders.size { clash.first.on_air.start < leaders[next].on_air.start }
-    }
-
+  for first in leaders {
     found += joining(first, followers, first.on_air.start + head_start)
       .map(second => Clash { first, second })
   }
