@@ -31,13 +31,17 @@ pub fn findings(schedule: Schedule) -> List<Finding> {
   var found = List<Finding>()
   for id: StationId, station in schedule.group.stations {
     invariant every at in 0..Int(id) { covers_station(found, at, schedule) }
+
+    // Findings on different stations can't be duplicates.
     invariant has_no_duplicates(found)
     invariant every finding in found { 0 <= station_of(finding) < Int(id) }
 
     more = station_findings(schedule.timeline(id).plays, station, schedule.library)
     prove every finding in more { station_of(finding) == Int(id) }
-    prove covers_station(more, Int(id), schedule)
     proof joining_adds_no_duplicates(found, more)
+
+    // This station's findings cover it, and adding them loses nothing for the earlier ones.
+    prove covers_station(more, Int(id), schedule)
     proof joining_keeps_coverage(found, more, schedule)
     found += more
   }
@@ -136,11 +140,7 @@ fn artist_appearances(plays: [Play], library: Library) -> List<Appearance<Artist
   claim result.all_distinct(seen => seen)
 
   var appearances = List<Appearance<ArtistId>>()
-  for index, play in plays {
-    invariant every seen in appearances {
-      every next in index..plays.size { seen.play.on_air.start < plays[next].on_air.start }
-    }
-
+  for play in plays {
     appearances += library.tracks[play.track].performers.map(subject => Appearance {
       subject,
       play,
@@ -171,6 +171,7 @@ fn stuck_in_hours(plays: [Play], station: Station) -> List<Finding> {
   by_hour = plays.group_by(play => (play.song, station.clock.hour(play.on_air.start)))
   var found = List<Finding>()
   for (song, hour), in_hour in by_hour {
+    // The findings so far are all sound, and are those of the groups that are done.
     invariant every finding in found { is_same_hour(finding, plays, station) }
     invariant every finding in found {
       finding is :same_hour(at, hearings) and every other, _ in by_hour {
@@ -191,22 +192,10 @@ fn stuck_in_hours(plays: [Play], station: Station) -> List<Finding> {
     prove in_hour
       == plays.filter(play => play.song == song and station.clock.hour(play.on_air.start) == hour)
     hearings = in_hour.map(play => Hearing { day: station.clock.day(play.on_air.start), play })
+
+    // The group is the very list that the claims count days in.
     prove hearings == hour_hearings(song, hour, plays, station)
     stuck = habits.habitual(hearings, threshold)
-    prove every hearing in stuck {
-      plays.has(hearing.play)
-        and hearing.play.song == song
-        and hearing.day == station.clock.day(hearing.play.on_air.start)
-        and hour == station.clock.hour(hearing.play.on_air.start)
-    }
-
-    prove every hearing in stuck { is_stuck_in_hour(hearing.play, plays, station) }
-    prove every play in in_hour {
-      if is_stuck_in_hour(play, plays, station) {
-        stuck.has(Hearing { day: station.clock.day(play.on_air.start), play })
-      }
-    }
-
     if not stuck.is_empty() { found.push(:same_hour(hour, stuck)) }
   }
 
@@ -220,30 +209,22 @@ fn stuck_in_commute(plays: [Play], station: Station) -> List<Finding> {
 
   commute = station.rules.commute else return []
   heard = plays.flat_map(play => commute.hearings(play, station.clock))
-  prove heard == commute_hearings(plays, station)
   prove every hearing in heard { plays.has(hearing.play) }
   by_song = heard.group_by(hearing => hearing.play.song)
   var found = List<Finding>()
-  for song, hearings in by_song {
+  for _, hearings in by_song {
     invariant every finding in found { is_commute(finding, plays, station) }
     invariant every finding in found {
       finding is :commute(stuck) and not _rest.has(stuck[0].play.song)
     }
 
-    invariant has_no_duplicates(found)
     invariant every hearing in heard {
       if is_stuck_in_commute(hearing, plays, station) and not _rest.has(hearing.play.song) {
         any finding in found { finding is :commute(stuck) and stuck.has(hearing) }
       }
     }
 
-    prove hearings == heard.filter(hearing => hearing.play.song == song)
     stuck = habits.habitual(hearings, commute.mornings)
-    prove every hearing in stuck { heard.has(hearing) and hearing.play.song == song }
-    prove every hearing in hearings {
-      stuck.has(hearing) == is_stuck_in_commute(hearing, plays, station)
-    }
-
     if not stuck.is_empty() { found.push(:commute(stuck)) }
   }
 
@@ -256,13 +237,8 @@ fn simultaneous_plays(schedule: Schedule) -> List<Finding> {
   claim has_no_duplicates(result)
 
   var clashes = sister_clashes(schedule)
-  spec unsorted = clashes
   clashes.sort_by_int(clash => clash.second.on_air.start)
-  proof permutation_distinct(clashes, unsorted, clash => plays_by_station(clash))
-  prove every clash in unsorted { clashes.has(clash) }
-  found = clashes.map(clash => Finding.simultaneous(clash))
-  prove every clash in clashes { found.has(:simultaneous(clash)) }
-  found
+  clashes.map(clash => Finding.simultaneous(clash))
 }
 
 fn sister_clashes(schedule: Schedule) -> List<Clash> {
@@ -276,21 +252,8 @@ fn sister_clashes(schedule: Schedule) -> List<Clash> {
   var clashes = List<Clash>()
   for (station, sister) in schedule.group.sisters {
     invariant every clash in clashes { not _rest.has(stations_of(clash)) }
-    invariant every pair in schedule.group.sisters {
-      _rest.has(pair)
-        or sisters.has_every_clash(
-          clashes,
-          schedule.plays_on(Int(pair.0)),
-          schedule.plays_on(Int(pair.1)),
-        )
-    }
 
-    more = sisters.clashes(schedule.timeline(station).plays, schedule.timeline(sister).plays)
-    prove station < sister
-    prove every clash in more { stations_of(clash) == (station, sister) }
-    prove sisters.has_each_pair_once(more)
-    prove more.all_distinct(clash => plays_by_station(clash))
-    clashes += more
+    clashes += sisters.clashes(schedule.timeline(station).plays, schedule.timeline(sister).plays)
   }
 
   clashes
