@@ -36,5 +36,11 @@ expect_text err "latin1.csv:2: this line isn't UTF-8"
 expect_exit 2 "$PROGRAM" times missing missing.csv
 expect_text err 'no such file or folder'
 
+# A report that's lost mustn't pass for a clean one.
+if [ -w /dev/full ]; then
+  expect_exit 3 sh -c '"$PROGRAM" check . monday.csv > /dev/full'
+  expect_text err 'the output is incomplete'
+fi
+
 expect_exit 0 "$PROGRAM" --help
 expect_text out usage
