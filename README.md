@@ -69,19 +69,47 @@ The group's folder has the other four files.
 appears whenever the act does.
 
 ## What's proved, and what's tested
-These are proved for all inputs:
-- Given a playlist and the breaks around it, each track gets one start, in order. It's the second
-  when the track before hands over, unless the news delays it. Only the news cuts a track short,
-  and no music is timed over the news.
-- Given a station's appearances of artists or songs, each one that comes too soon after another is
-  found, and no pair that keeps the spacing is.
-- Given the days on which a song is heard in an hour or a commute, the plays that are found are
-  exactly those in a week with enough such days.
-- Given two stations' plays, the pairs that are found are exactly those with one song on air in the
-  same second.
+These are proved for all inputs, from the point where the files have been read into stations, tracks
+and playlists, up to the list of findings:
+- **Start times.** Each row of a playlist becomes exactly one play on its station, in order, and
+  playlists air in order of their starts. A track starts when the one before hands over, or at its
+  playlist's start if that's later, and waits only for the news. Only the news cuts it short, and
+  no music is timed over any airing of the station's breaks.
+- **Who appears.** A track's performers are its leads, its guests and their members at any depth,
+  and nobody else.
+- **Versions.** Given the `version_of` links, two tracks are one song exactly when a chain of links
+  joins them.
+- **Repeats.** An artist or a song that comes back within its station's spacing is always found,
+  against its latest earlier play. One that keeps the spacing never is. An artist finding names at
+  least one artist, and only ones who came back too soon.
+- **Habits.** A play is in a same-hour or commute finding exactly when it's in a week with enough
+  such days for its song, by its station's rule. It's in a commute if they share a second, on a
+  commute day from the one on which it starts to the one on which it ends.
+- **Sister stations.** Two plays are found exactly when their stations share an audience, and have
+  one song on air in the same second.
+- **No finding comes twice.**
 
-What feeds those steps and follows them is only tested: reading the files, linking guests, members
-and versions, local days and hours, placing the breaks, joining playlists, choosing each station's
-rules and sisters, and the report. Besides examples, generated logs are compared with a model that
-plays them a second at a time. Clock changes have examples only. A script runs 200,000 plays on 20
-stations, which takes under a second.
+It's also proved that a pass over a CSV file finds no mistakes only if it reached the file's end and
+no row was refused.
+
+The proofs take a station's clock as given: which day and hour it shows, and when it shows a break's
+or a commute's time. They also need it to be less than a day from UTC. That's checked whenever a
+break is placed, and tested for every time zone. They say nothing of a run that's refused, so they
+don't show that good logs are accepted.
+
+These are only tested:
+- Reading cells: names and guests, members, links, lengths, times, rules and sisters, and sorting a
+  log's rows into playlists.
+- Clocks, days of the week and clock changes.
+- Which inputs are refused, and the file and line that are named.
+- The printed report, with its order, its notes and the exit code, and that an artist finding names
+  every artist who came back, or their band.
+
+Besides examples, there are two tests on generated groups. A group has five tracks, up to two logs,
+and three stations with their own rules, breaks and sisters. Each station is in one of five time
+zones, and the logs may run across either of a year's clock changes.
+- src/model.tests compares what both commands print with a model that plays each station a second
+  at a time.
+- src/mistakes.tests spoils rows in each of the files, and expects the run to stop and name them.
+
+A script runs 200,000 plays on 20 stations, which takes under a second.
