@@ -20,6 +20,13 @@ test "a start in the repeated hour is the first one, unless it has an offset" {
   expect playlists[1].start - playlists[0].start == 3600
 }
 
+test "a show's hours, or another clock's offset, don't move a start" {
+  start = each("2027-01-11 06:00-10:00", "2027-07-12 06:00 +00:00", "2027-03-28 01:30 +00:00")
+  expect mistakes_of(() => playlists_of(["B,{start},t,"])) == [
+    "log:2: start: \"{start}\" ends in an offset from UTC that isn't the station's at that time",
+  ]
+}
+
 test "each mistake in a log is named once" {
   rows = [
     ",,t,",
