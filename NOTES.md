@@ -49,8 +49,8 @@ SPEC.md leaves these open. Each is followed by what the program does today.
 - Spacing is in real time when the clocks change. A break airs each time the clock shows its time,
   so twice in a repeated hour and never in a skipped one.
 - A `start` in a skipped hour is refused. One in a repeated hour means the first, unless it has an
-  offset, as in `2027-10-31 01:00 +00:00`. A commute starts and ends when the clock first reaches
-  those times.
+  offset, as in `2027-10-31 01:00 +00:00`. An offset has to be the station's own at that time. A
+  commute starts and ends when the clock first reaches those times.
 - A commute can't cross midnight, and is on at least two days. A count of days is from 2 to 7.
 - A track or a break lasts from a second to a day, an overlap is shorter than its track, and logs
   lie in the years 1 to 9998.

@@ -71,10 +71,22 @@ pub fn WallClock.first_reaches(self, day: Day, at: time.TimeOfDay) -> Int {
 pub fn WallClock.read_start(self, cell: Str) -> Int {
   for pattern in ["%F %R", "%F %T", "%F %R %z", "%F %T %z"] {
     parsed = zone.parse(pattern, cell) else continue
-    return match parsed.moment_in(@zone) {
-      :unique(first) | :ambiguous(first, _) => first.seconds()
+    start = match parsed.moment_in(@zone) {
+      :unique(first) | :ambiguous(first, _) => first
       :skipped(_, _) => fail bad_cell("start", cell, "is skipped when the clocks go forward")
     }
+
+    // An offset only says which pass of a repeated hour is meant. A show's hours, "06:00-10:00",
+    // look like one too.
+    if parsed.offset is some(offset) and offset != @zone.offset_at(start).seconds {
+      fail bad_cell(
+        "start",
+        cell,
+        "ends in an offset from UTC that isn't the station's at that time",
+      )
+    }
+
+    return start.seconds()
   }
 
   fail bad_cell("start", cell, "isn't a date and a time, such as 2027-01-11 06:00")
