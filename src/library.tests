@@ -25,6 +25,12 @@ test "case, spacing and the kind of apostrophe don't make a new artist" {
   expect performers("t,T,The Duo,,3:00,,", ["The\u{a0}Duo,Ann"]).has("Ann")
 }
 
+test "an opening apostrophe, a typeset hyphen or an invisible mark doesn't make a new artist" {
+  expect performers("t,T,'Til Dawn,‘Til Dawn,3:00,,") == ["'Til Dawn"]
+  expect performers("t,T,Jo-Z,Jo\u{2010}Z,3:00,,") == ["Jo-Z"]
+  expect performers("t,T,Ann,Ann\u{200e},3:00,,") == ["Ann"]
+}
+
 test "versions are one song, however they're chained, and a shared title isn't enough" {
   library = library_of([
     "remix,R,Cy,,3:00,,LIVE",
