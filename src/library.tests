@@ -1,3 +1,4 @@
+import random
 import ./samples { library_of, mistakes_of }
 
 fn performers(track: Str, members: [Str] = []) -> List<Text> {
@@ -29,6 +30,35 @@ test "an opening apostrophe, a typeset hyphen or an invisible mark doesn't make 
   expect performers("t,T,'Til Dawn,‘Til Dawn,3:00,,") == ["'Til Dawn"]
   expect performers("t,T,Jo-Z,Jo\u{2010}Z,3:00,,") == ["Jo-Z"]
   expect performers("t,T,Ann,Ann\u{200e},3:00,,") == ["Ann"]
+}
+
+// Writes the text as a word processor or a web page might. The seed chooses how.
+fn typeset(text: Str, seed: Int) -> Text {
+  unseen: [Str] = ["\u{ad}", "\u{200b}", "\u{200e}", "\u{202c}", "\u{2060}", "\u{fe0f}", "\u{feff}"]
+  var rng = random.new(seed), written = ""
+  for character in text.chars {
+    forms: List<Text> = match character {
+      '\'' => ["'", "‘", "’", "ʼ"]
+      '"' => [`""`, "“", "”"]
+      '-' => ["-", "\u{2010}", "\u{2011}", "–"]
+      ' ' => [" ", "  ", "\u{a0}", "\u{2009}", "\u{202f}", " \u{200b} "]
+      'é' => ["é", "É", "e\u{301}"]
+      _ => ["{character}", "{character}".upper_ascii()]
+    }
+
+    written.add(forms[rng.below(forms.size)])
+    if rng.below(4) == 0 { written.add(unseen[rng.below(unseen.size)]) }
+  }
+
+  written
+}
+
+test "a name is one artist however it's typeset, in every column" (seeds: [Int; 4]) {
+  (band, singer) = ("'Til Mid-Day", `Zoé "Z" O'Dea`)
+  credit = typeset("{band} feat. {singer}", seeds[0])
+  members = "\"{typeset(band, seeds[1])}\",\"{typeset(singer, seeds[2])}; Bo\""
+  found = performers("t,T,\"{credit}\",\"{typeset(singer, seeds[3])}\",3:00,,", [members])
+  expect found.size == 3 and found[2] == "Bo"
 }
 
 test "versions are one song, however they're chained, and a shared title isn't enough" {
