@@ -33,8 +33,8 @@ SPEC.md leaves these open. Each is followed by what the program does today.
 - Two bands that share a member clash. A member may be an act with members of its own, and two acts
   that list each other are one artist under two names.
 - Only `version_of` makes two tracks one song, through any chain of links. A shared title doesn't.
-- Codes and names match in any case. Artists' names also ignore extra or no-break spaces, and curly
-  apostrophes. Accents and a leading "The" count.
+- Codes and names match in any case. Artists' names also ignore extra or no-break spaces, invisible
+  marks, and the style of apostrophes, quotes and hyphens. Accents and a leading "The" count.
 - A name is split at `;`, `feat.`, `ft.` and `featuring`, but never at `&` or a comma. Guests may be
   in round or square brackets, and any text after those is another name. Titles aren't searched for
   guests.

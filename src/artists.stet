@@ -1,9 +1,9 @@
 // Who performs: the acts that tracks are credited to, and the members of bands and duos.
 import csv
 import graph
-import unicode
 import ./credits
 import ./sheets { Sheet }
+import ./spelling
 
 pub type ArtistId = index of Artists.acts
 
@@ -35,7 +35,7 @@ pub fn Artists.add_all(edit self, cell: Str) -> List<ArtistId> {
 }
 
 fn Artists.add(edit self, name: Str) -> ArtistId {
-  key = unicode.name_key(credits.tidy(name).replace("’", "'"))
+  key = spelling.key(name)
   if @ids.get(key) is some(known) { return known }
 
   @acts.push(Act { name })

@@ -1,6 +1,6 @@
 // Finds the names in a cell. Libraries often write guests into an artist's name, as in
 // "Calvin Harris (feat. Rihanna)".
-import unicode
+import ./spelling { tidy }
 
 pub fn names(cell: Str) -> List<Text> {
   credit = tidy(cell)
@@ -39,9 +39,6 @@ fn guest_word_size(text: [u8]) -> Size {
 
   0
 }
-
-// Puts one plain space between words. Text that's pasted from a web page often has no-break spaces.
-pub fn tidy(text: Str) -> Text { unicode.words(text).join(" ") }
 
 test "a guest in an artist's name is split off" {
   credit = each(
