@@ -1,3 +1,5 @@
+import random
+
 test "a guest in an artist's name is split off" {
   credit = each(
     "A B feat. C D",
@@ -28,6 +30,56 @@ test "a remark beside the guests isn't an artist, and hides nobody" {
 test "what joins guests to a name is no part of either" {
   expect names(each("A, feat. B", "A,feat. B", "A - featuring: B")) == ["A", "B"]
   expect names("A (feat. B) & C") == ["A", "B", "C"]
+}
+
+// Most of these have punctuation or words of their own that could be taken for part of the credit.
+table Performer       | written: Str {
+  plain               | "Ann Reed"
+  listed              | "Earth, Wind & Fire"
+  ends_in_bracket     | "Was (Not Was)"
+  starts_with_bracket | "(hed) p.e."
+  marks               | "!!!"
+  signs               | "+/-"
+  ampersand           | "&ME"
+  andy                | "Andy Holland"
+  feat                | "Little Feat"
+}
+
+type Performers = List<Performer> where 1 <= it.size <= 2
+
+// Writes these acts in one of the ways that a library might. The seed chooses which.
+fn credit_of(leads: Str, guests: Str, partner: Str?, seed: Int) -> Text {
+  var rng = random.new(seed)
+  word = pick(edit rng, ["feat. ", "Ft.", "FEATURING ", "featuring: ", "feat.: "])
+  if partner is none and rng.below(3) == 0 {
+    return "{leads}{pick(edit rng, [" ", ", ", ",", "; ", " - ", " – ", " / "])}{word}{guests}"
+  }
+
+  inside = "{pick(edit rng, ["", " ", "Live ", "Club Mix, "])}{word}{guests}"
+  bracket = pick(edit rng, [" ({inside})", "({inside})", ", ({inside})", " [{inside}]"])
+  remark = pick(edit rng, ["", " (Live)", "[Edit]", " (Live (2011)) [Edit]"])
+  ending = if partner is some(name) {
+    "{pick(edit rng, ["; ", " & ", ", ", " and ", ", And ", " + ", " / ", " ft. "])}{name}"
+  } else {
+    pick(edit rng, ["", ".", " - Live", " – Radio Edit"])
+  }
+
+  "{leads}{bracket}{remark}{ending}"
+}
+
+fn pick(edit rng: random.Rng, choices: List<Text>) -> Text { choices[rng.below(choices.size)] }
+
+test "a credit gives the acts that it was written for, and no others" (
+  leads: Performers,
+  guests: Performers,
+  partner: Performer?,
+  seed: Int,
+) {
+  (lead_names, guest_names) = (leads.map(act => act.written), guests.map(act => act.written))
+  credit = credit_of(lead_names.join("; "), guest_names.join("; "), partner?.written, seed)
+  var expected = lead_names + guest_names
+  if partner is some(act) { expected.push(act.written) }
+  expect names(credit) == expected.map(name => "{name}")
 }
 
 test "any cell gives tidy names" (cell: Text) {
