@@ -35,9 +35,10 @@ SPEC.md leaves these open. Each is followed by what the program does today.
 - Only `version_of` makes two tracks one song, through any chain of links. A shared title doesn't.
 - Codes and names match in any case. Artists' names also ignore extra or no-break spaces, invisible
   marks, and the style of apostrophes, quotes and hyphens. Accents and a leading "The" count.
-- A name is split at `;`, `feat.`, `ft.` and `featuring`, but never at `&` or a comma. Guests may be
-  in round or square brackets, and any text after those is another name. Titles aren't searched for
-  guests.
+- A name is split at `;`, `feat.`, `ft.` and `featuring`, and after guests in round or square
+  brackets. A comma, `&`, `+`, `/` or "and" before the guest word, or after that bracket, is dropped.
+- Beside bracketed guests, a remark isn't a name. That's text before the guest word in their
+  bracket, in the brackets that follow it, or after a dash: `A (Live feat. B) [Edit] - 2011`.
 - A song has one finding for each hour that it's stuck in, and one for the commute, even over
   several weeks. Seven days in a row may span a weekend.
 - Findings come by station, and then simultaneous plays come in time order.

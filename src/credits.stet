@@ -2,40 +2,103 @@
 // "Calvin Harris (feat. Rihanna)".
 import ./spelling { tidy }
 
+// These only count as whole words, since "&ME" and "+44" are acts.
+const joining_words: [Str] = ["&", "+", "/", "and"]
+const dashes: [Str] = ["-", "–", "—"]
+
+// Where a credit is cut. Its two ends count as semicolons.
+type Cut = semicolon | guest_word | end_of_guests
+
+data Piece { before: Cut, text: Str, after: Cut }
+
 pub fn names(cell: Str) -> List<Text> {
   credit = tidy(cell)
-  var found = List<Str>(), name_start = 0, at = 0
-  var brackets = List<Bool>()  // For each one that's open, whether it holds guests.
-  while at < credit.size {
-    separator_size = match credit[at] {
-      ';' => 1
-      '(' | '[' => {
-        holds_guests = guest_word_size(credit.bytes[at + 1..].trim_start()) > 0
-        brackets.push(holds_guests)
-        if holds_guests { 1 } else { 0 }
-      }
-      ')' | ']' => if brackets.pop() == true { 1 } else { 0 }
-      _ if at == name_start or credit[at - 1] == ' ' => guest_word_size(credit.bytes[at..])
-      _ => 0
-    }
-
-    if separator_size > 0 {
-      found.push(credit[name_start..at])
-      name_start = at + separator_size
-    }
-
-    at += max(separator_size, 1)
-  }
-
-  found.push(credit[name_start..])
-  found.filter(name => not name.is_blank()).map(name => "{name.trim()}")
+  pieces(credit).map(piece => piece.name()).filter(name => not name.is_empty())
 }
 
-// The size of the "feat.", "ft." or "featuring" that the text starts with, or else 0.
-fn guest_word_size(text: [u8]) -> Size {
-  for word in ["feat.", "ft.", "featuring "] {
+fn pieces(credit: Str) -> List<Piece> {
+  var found = List<Piece>(), before = Cut.semicolon, start = 0, at = 0
+
+  // Of the brackets that are open: how many hold guests, and where the others are.
+  var guest_brackets = 0, other_brackets = List<Int>()
+  while at < credit.size {
+    var cut: Cut? = none, end = at, size = 1
+    match credit[at] {
+      ';' => cut = :semicolon
+      '(' | '[' => other_brackets.push(at)
+      ')' | ']' => if other_brackets.pop() is none and guest_brackets > 0 {
+        guest_brackets -= 1
+        cut = :end_of_guests
+      }
+      _ if at > start and credit[at - 1] is not ' ' | ',' | '(' | '[' => {}
+      _ => if guest_word_size(credit.bytes[at..]) is some(word_size) {
+        // The name ends at the bracket, which leaves out the remark in "Ann (Live feat. Bo)".
+        end = other_brackets.first_where(opened => opened >= start) else at
+        guest_brackets += other_brackets.size
+        other_brackets.clear()
+        cut = :guest_word
+        size = word_size
+      }
+    }
+
+    at += size
+    if cut is some(after) {
+      found.push(Piece { before, text: credit[start..end], after })
+      (before, start) = (after, at)
+    }
+  }
+
+  found.push(Piece { before, text: credit[start..], after: :semicolon })
+  found
+}
+
+// The size of the "feat.", "ft." or "featuring" that the text starts with.
+fn guest_word_size(text: [u8]) -> Size? {
+  for word in ["feat.:", "feat.", "ft.:", "ft.", "featuring:", "featuring "] {
     if text.first_items(word.size).equals_no_case_ascii(word) { return word.size }
   }
 
-  0
+  none
+}
+
+// This is empty if the piece names nobody.
+fn Piece.name(self) -> Text {
+  name = if @before == :end_of_guests { name_after_guests(@text) } else { @text.trim() }
+  if @after == :guest_word { name_before_guests(name) } else { name }
+}
+
+// Finds "Ann" in "Ann," or "Ann -".
+fn name_before_guests(text: Str) -> Str {
+  (rest, last_word) = text.cut_last(' ')
+  is_joined = last_word is some(word) and (is_joining_word(word) or dashes.has(word))
+  (if is_joined { rest } else { text }).trim_suffix(",").trim()
+}
+
+// Finds "Cy" in " (Live) & Cy", and nobody in " - Live".
+fn name_after_guests(text: Str) -> Str {
+  name = past_remarks(text).trim()
+  (first_word, rest) = name.cut(' ')
+  if dashes.has(first_word) { return "" }
+  if is_joining_word(first_word) { rest else "" } else { name }
+}
+
+// Skips the brackets and the punctuation that the text starts with. A name that follows a comma
+// keeps a bracket of its own, as "(hed) p.e." does.
+fn past_remarks(text: Str) -> Str {
+  var depth = 0, after_comma: Int? = none
+  for at, byte in text.bytes {
+    match byte {
+      '(' | '[' => depth += 1
+      ')' | ']' => if depth > 0 { depth -= 1 }
+      ',' => if depth == 0 { after_comma = at + 1 }
+      ' ' | '.' => {}
+      _ => if depth == 0 { return text[(after_comma else at)..] }
+    }
+  }
+
+  ""
+}
+
+fn is_joining_word(word: Str) -> Bool {
+  joining_words.any(joining => word.equals_no_case_ascii(joining))
 }

@@ -30,6 +30,7 @@ test "a remark beside the guests isn't an artist, and hides nobody" {
 test "what joins guests to a name is no part of either" {
   expect names(each("A, feat. B", "A,feat. B", "A - featuring: B")) == ["A", "B"]
   expect names("A (feat. B) & C") == ["A", "B", "C"]
+  expect names("A (feat. B), (hed) p.e.") == ["A", "B", "(hed) p.e."]
 }
 
 // Most of these have punctuation or words of their own that could be taken for part of the credit.
@@ -84,4 +85,12 @@ test "a credit gives the acts that it was written for, and no others" (
 
 test "any cell gives tidy names" (cell: Text) {
   expect names(cell).all(name => not name.is_empty() and name == tidy(name) and not name.has(';'))
+}
+
+test "brackets and guest words in any order lose no guest" (seed: Int) {
+  var rng = random.new(seed)
+  jumble = List.filled_by(rng.below(12), _ => pick(edit rng, [
+    "(", ")", "[", "]", " ", ";", ",", "-", "&", "É", "ft.",
+  ]))
+  expect names("{jumble.join("")} feat. Bo").last() == "Bo"
 }
