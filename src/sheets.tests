@@ -20,6 +20,20 @@ test "a sheet is read as a spreadsheet saves it" {
   expect read_pets("name\na;b;c\nd;e;f") == ["2 a;b;c/", "3 d;e;f/"]
 }
 
+test "a no-break space in a heading doesn't lose its column" {
+  expect read_pets("name,kind\u{a0}\nRex,dog") == ["2 Rex/dog"]
+}
+
+test "other columns are ignored, whatever their headings" {
+  others = each("note;note", " ; ", "a, b, c, d, e, f;g", "\"vet's\nname\";age")
+  expect read_pets("{others};name;kind\n;;Rex;dog") == ["{2 + others.count("\n")} Rex/dog"]
+}
+
+test "a blank row may be quoted, and a line inside a cell isn't a row" {
+  expect read_pets("\"\",\"\"\nname,kind\n\"\"\nRex,dog") == ["4 Rex/dog"]
+  expect read_pets("name;kind\n\"Rex\n;\nTom\";dog") == ["2 Rex\n;\nTom/dog"]
+}
+
 test "every bad row is named" {
   expect read_pets("name,kind\n,cat\nRex,dog\n,fish")
     == ["pets.csv:2: name: can't be blank", "pets.csv:4: name: can't be blank"]
