@@ -17,6 +17,11 @@ test "members appear, through a guest band and a band of bands too" {
   expect performers("t,T,Ann,,3:00,,", members) == ["Ann"]
 }
 
+test "every member of a large band appears" {
+  singers = List.filled_by(40, number => "Singer {number}")
+  expect performers("t,T,Choir,,3:00,,", ["Choir,{singers.join("; ")}"])[1..] == singers
+}
+
 test "two names that list each other are one artist" {
   expect performers("t,T,Ann,,3:00,,", ["Ann,DJ A", "DJ A,Ann"]) == ["Ann", "DJ A"]
 }

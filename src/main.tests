@@ -67,6 +67,18 @@ test "spacing carries from one file to another" with scenarios {
   })
 }
 
+test "a week may come as a log for each day" with scenarios {
+  with_log([], () => {
+    var logs = ""
+    for day in 11..=17 {
+      write_file("{day}.csv", "station,start,track\nGold,2027-01-{day} 09:00,sea\n")
+      logs.add(" {day}.csv")
+    }
+
+    expect run_command("check g{logs}").stdout.ends_with("0 findings in 7 plays.\n")
+  })
+}
+
 test "doubtful inputs get a note, which isn't a finding" with scenarios {
   with_log(["Gold,2027-01-11 06:00,sea,", ",,neon,", "Gold,2027-01-11 06:01,live,"], () => {
     write_file("g/members.csv", "act,members\nTides,Ann Reed\n")
