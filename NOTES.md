@@ -4,7 +4,8 @@
 SPEC.md leaves these open. Each is followed by what the program does today.
 
 - **What happens to a song that runs into the news?** The news is fixed, so the song is faded out.
-  It counts as a play, however little of it was heard.
+  It counts as a play, however little of it was heard. So if a track with a 5-second overlap ends
+  right on the news, the next one is used up in those 5 seconds. It could be held back instead.
 - **What happens when a playlist runs past the start of the next?** The next one waits, and no track
   is dropped. A station whose playout drops spare tracks has to leave them out of its logs.
 - **Is spacing measured from the start or the end of the earlier song?** From start to start.
@@ -12,6 +13,17 @@ SPEC.md leaves these open. Each is followed by what the program does today.
   and joins versions "for repeats", but a listener who changes station hears the same song.
 - **How far does a band link its members?** A band's track is an appearance by each member. A
   member's solo track isn't one by the band, so two members' solo tracks don't clash.
+- **How does the real library write its credits?** Where text could be one act's name, it's taken
+  as one. So B's repeats go unreported for `A & B`, `A feat. B & C`, `A feat. B, C`, `A ft B`,
+  `A (with B)`, `A feat. B (Live)`, and a title such as `Neon (feat. B)`, unless `guests` or
+  members.csv names B. Splitting more would break up "Earth, Wind & Fire". The other way round,
+  "10 Ft. Pole" is read as two acts, and `A (feat. B) Live` as three.
+- **Can a track be hours long?** Yes, so a `3:45` that a spreadsheet saved as `3:45:00` is taken at
+  its word, and holds up what follows with no note. A longest length would catch that.
+- **Should one run list every bad row?** It lists those of the first file that has any, and looks up
+  `version_of` and `shares_audience_with` only once the rest of their file is right.
+- **May the group's files be links to another folder?** No, they're refused with "access is denied".
+  Allowing that would let the program read files that its command line doesn't name.
 
 ## Rules that must always hold
 1. Every track in a log gets one start time, in the order listed, and right to the second: when the
@@ -55,7 +67,7 @@ SPEC.md leaves these open. Each is followed by what the program does today.
 - A commute can't cross midnight, and is on at least two days. A count of days is from 2 to 7.
 - A track or a break lasts from a second to a day, an overlap is shorter than its track, and logs
   lie in the years 1 to 9998.
-- A file's cells may be separated by commas, semicolons, tabs or bars, as its header shows. Blank
-  rows are ignored. A run lists the bad rows of the first file that has any, up to any break in its
-  CSV form. If it isn't UTF-8, only the first such line is named. `version_of` and
-  `shares_audience_with` are looked up once the rest of their file is right.
+- A file's cells may be separated by commas, semicolons, tabs or bars, as its header shows. Headings
+  match as artists' names do, and a column that's used can't be there twice. Blank rows are ignored.
+  Bad rows are listed up to any break in the file's CSV form. If it isn't UTF-8, only the first such
+  line is named.

@@ -17,12 +17,14 @@ Each finding names the rows to edit:
       Coast  Tue 2027-01-12 00:03:00  example/week.csv:6  Kit Vale feat. Ann Reed - Neon
 
 To check Monday against the days before it, name last week's log too. The exit code is 0 if nothing
-is found, 1 for findings, 2 for a mistake in the input, and 3 if the output couldn't be written.
+is found, 1 for findings, 2 for a mistake in the input, and 3 if the output couldn't be written. A
+pipe that's closed early, as by `| head`, gives 141.
 
 ## The files
 They're CSV in UTF-8, with a header row, and example/ has one of each. Every column below has to be
-there, except a log's `overlap`. Other columns are ignored. A list in a cell has semicolons, as in
-`Jun Sato; Ida Moss`. A length is written `225`, `3:45` or `0:03:45`.
+there, except a log's `overlap`. Other columns are ignored, and so is that one if it's misspelled. A
+list in a cell has semicolons, as in `Jun Sato; Ida Moss`. A length is written `225`, `3:45` or
+`0:03:45`.
 
 **A log** has a row for each play, in order.
 
@@ -61,7 +63,7 @@ The group's folder has the other four files.
 | Column | Holds |
 |-|-|
 | `track`, `title`, `length` | Its code, title and length. |
-| `artists`, `guests` | Lists of names. List both halves of a duet. `A feat. B` is read as two names. |
+| `artists`, `guests` | Lists of names. List both halves of a duet. `A feat. B` is read as two names, but `B & C` and `B, C` are one. |
 | `overlap` | How many seconds before its end the next track starts. Blank is 0. |
 | `version_of` | The code of any other version of the song, or blank. |
 
@@ -98,6 +100,8 @@ break is placed, and tested for every time zone. They say nothing of a run that'
 don't show that good logs are accepted.
 
 These are only tested:
+- Finding a file's header and columns, and that every row that isn't blank is used.
+- Which spellings are one artist.
 - Reading cells: names and guests, members, links, lengths, times, rules and sisters, and sorting a
   log's rows into playlists.
 - Clocks, days of the week and clock changes.
@@ -111,5 +115,7 @@ zones, and the logs may run across either of a year's clock changes.
 - src/model.tests compares what both commands print with a model that plays each station a second
   at a time.
 - src/mistakes.tests spoils rows in each of the files, and expects the run to stop and name them.
+
+Smaller tests generate credits, ways to typeset a name, and layouts of a CSV file.
 
 A script runs 200,000 plays on 20 stations, which takes under a second.
