@@ -117,3 +117,59 @@ test "a reader that goes away ends the tool with 141" with scenarios {
     expect process.wait_for_exit(1m) == 141
   })
 }
+
+// Runs a command on these rows, for one station that keeps artists an hour apart.
+fn expect_run(
+  command: Str,
+  library: [Str],
+  log: [Str],
+  expected: CommandResult,
+  members: [Str] = [],
+  breaks: [Str] = [],
+) {
+  scenarios.run(main, autostart: false, () => {
+    write_file("g/stations.csv", samples.stations_sheet(["Coast,Europe/London,60,180"]).text)
+    write_file("g/breaks.csv", sheet("", samples.breaks_header, breaks).text)
+    write_file("g/library.csv", sheet("", samples.tracks_header, library).text)
+    write_file("g/members.csv", sheet("", samples.members_header, members).text)
+    write_file("week.csv", sheet("", "station,start,track", log).text)
+    expect run_command("{command} g week.csv") == expected
+  })
+}
+
+test "a guest in a title's brackets appears, and the rest of a title names nobody" with scenarios {
+  library: [Str] = [
+    "sea,Open Sea,Ann Reed,,4:00,,",
+    "neon,Neon (feat. Ann Reed),Kit Vale,,3:00,,",
+    "six,Six Ft. Under (Live),Otto Fenn,,3:00,,",
+    "ten,Ten Ft. Under (Live),Mara Osei,,3:00,,",
+  ]
+  log: [Str] = ["Coast,2027-01-11 06:10,sea", ",,neon", ",,six", ",,ten"]
+  stdout = """
+    Artist too soon: Ann Reed back after 4m (the rule is 1h)
+      Coast  Mon 2027-01-11 06:10:00  week.csv:2  Ann Reed - Open Sea
+      Coast  Mon 2027-01-11 06:14:00  week.csv:3  Kit Vale - Neon (feat. Ann Reed)
+
+    1 finding in 4 plays.
+
+    """
+  expect_run("check", library, log, CommandResult { exit_code: 1, stdout })
+}
+
+test "a title's guests may follow a remark, and are a list as in any cell" with scenarios {
+  library: [Str] = [
+    "neon,Neon [Edit FT. Ida Moss; Bo Lund] (Live),Kit Vale,,3:00,,",
+    "sea,Open Sea,The Tides,,4:00,,",
+  ]
+  log: [Str] = ["Coast,2027-01-11 06:10,neon", ",,sea"]
+  stdout = """
+    Artist too soon: Bo Lund back after 3m (the rule is 1h)
+      Coast  Mon 2027-01-11 06:10:00  week.csv:2  Kit Vale - Neon [Edit FT. Ida Moss; Bo Lund] (Live)
+      Coast  Mon 2027-01-11 06:13:00  week.csv:3  The Tides - Open Sea
+
+    1 finding in 2 plays.
+
+    """
+  members: [Str] = ["The Tides,Ann Reed; Bo Lund"]
+  expect_run("check", library, log, CommandResult { exit_code: 1, stdout }, members)
+}
