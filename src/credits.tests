@@ -1,4 +1,5 @@
 import random
+import ./samples { library_of }
 
 test "a guest in an artist's name is split off" {
   credit = each(
@@ -93,4 +94,36 @@ test "brackets and guest words in any order lose no guest" (seed: Int) {
     "(", ")", "[", "]", " ", ";", ",", "-", "&", "É", "ft.",
   ]))
   expect names("{jumble.join("")} feat. Bo").last() == "Bo"
+}
+
+// Who appears on a track by Kit that has this title.
+fn performers_with(title: Str) -> List<Text> {
+  library = library_of(["t,\"{title}\",Kit,,3:00,,"])
+  library.tracks[0].performers.map(id => "{library.artists.name(id)}")
+}
+
+// Part of a title that names nobody, though it may look as if it does.
+fn filler(edit rng: random.Rng) -> Text {
+  pick(edit rng, [
+    "", " (Live)", "[Edit]", " (Live (2011))", " Six Ft. Under", " feat. Bo", " (Soft. Mix)",
+    " (12ft. Wall)", " (Kräft. Mix)", " (Little Feat)", " (with Bo)", " & Bo", " :)",
+  ])
+}
+
+type GuestLists = List<Performers> where it.size <= 2
+
+test "a title gives the guests in its brackets, and nobody else" (lists: GuestLists, seed: Int) {
+  var rng = random.new(seed), title = "Neon", expected: List<Text> = ["Kit"]
+  for index, guests in lists {
+    remark = pick(edit rng, ["", " ", "Live ", "Live\u{a0}", "Live/", "Mix,", "Live (2011) "])
+    word = pick(edit rng, ["feat. ", "Ft.", "FEATURING ", "featuring: "])
+    list = guests.map(act => act.written).join(pick(edit rng, ["; ", " ft. "]))
+    (opening, closing) = [(" (", ")"), ("[", "]"), (" [Mix (", ") Edit]")][rng.below(3)]
+    title.add("{filler(edit rng)}{opening}{remark}{word}{list}")
+    is_left_open = index == lists.size - 1 and rng.below(3) == 0
+    if not is_left_open { title.add("{closing}{filler(edit rng)}") }
+    for act in guests { _ = expected.push_unique(act.written) }
+  }
+
+  expect performers_with(title) == expected
 }

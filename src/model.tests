@@ -90,18 +90,21 @@ fn gap(seconds: Int) -> Text {
 fn names(acts: [Act]) -> Text { acts.map(act => act.name).join(" + ") }
 
 fn credit(recording: Recording) -> Text {
-  if recording.billing == :own_column and not recording.guests.is_empty() {
-    "{names(recording.leads)} feat. {names(recording.guests)}"
-  } else {
-    names(recording.leads + recording.guests)
+  match recording.billing {
+    _ if recording.guests.is_empty() => names(recording.leads)
+    :own_column => "{names(recording.leads)} feat. {names(recording.guests)}"
+    :after_feat | :in_brackets => names(recording.leads + recording.guests)
+    :in_title => names(recording.leads)
   }
 }
+
+fn Aired.title(self) -> Text { @recording.title(@row.tune) }
 
 fn line(play: Aired) -> Text {
   when = play.place.printed(play.start)
   heard = play.end - play.start
   fade = " [faded for the news after {heard / 60}:{(heard % 60).zero_pad(2)}]"
-  "{play.row.channel.name} {when} {play.row.source} {credit(play.recording)} - {play.row.tune.name}"
+  "{play.row.channel.name} {when} {play.row.source} {credit(play.recording)} - {play.title()}"
     + if heard < play.recording.length { fade } else { "" }
 }
 
@@ -135,7 +138,7 @@ fn Plan.repeats(self, station: Station, aired: [Aired]) -> List<Text> {
 
       if before.song == play.song and not between.any(other => other.song == play.song) {
         found += repeat(
-          "Song too soon: {before.row.tune.name}",
+          "Song too soon: {before.title()}",
           before,
           play,
           station.song_minutes else 0,
@@ -170,7 +173,7 @@ fn Station.stuck_in_hours(self, aired: [Aired]) -> List<Text> {
       stuck = habit(in_hour.map(play => (@place.reading(play.start) / day, play)), threshold)
       (_, first) = stuck.first() else continue
       when = "in the {clock_hour.zero_pad(2)}:00 hour on {day_count(stuck)} days"
-      headline = "Same hour: {first.row.tune.name} starts {when}"
+      headline = "Same hour: {first.title()} starts {when}"
       found.push(finding(headline, stuck.map(item => item.1)))
     }
   }
@@ -199,7 +202,7 @@ fn Station.stuck_in_commute(self, aired: [Aired]) -> List<Text> {
   for song in Tune.all {
     stuck = habit(heard.filter(item => item.1.song == song), commute.threshold())
     (_, first) = stuck.first() else continue
-    headline = "Commute: {first.row.tune.name} is heard on {day_count(stuck)} mornings"
+    headline = "Commute: {first.title()} is heard on {day_count(stuck)} mornings"
     found.push(finding(headline, stuck.map(item => item.1)))
   }
 
@@ -214,7 +217,7 @@ fn clashes(ours: [Aired], theirs: [Aired]) -> List<(Text, Int)> {
       (from, until) = (max(our.start, their.start), min(our.end, their.end))
       if our.song != their.song or from >= until { continue }
       pair = [our, their].sorted_by(play => play.start)
-      headline = "Simultaneous: {pair[0].row.tune.name} is on two stations for {gap(until - from)}"
+      headline = "Simultaneous: {pair[0].title()} is on two stations for {gap(until - from)}"
       found.push((finding(headline, pair), from))
     }
   }

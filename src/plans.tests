@@ -13,7 +13,7 @@ type TrackLength = Int where 1 <= it <= 900
 type Memberships = List<(Act, Act)> where it.size <= 4
 
 // Where a library names a track's guests.
-pub type Billing = own_column | after_feat | in_brackets
+pub type Billing = own_column | after_feat | in_brackets | in_title
 
 pub data Recording {
   leads: Leads,
@@ -161,6 +161,11 @@ fn Bulletin.line(self, channel: Channel) -> Text {
   "{channel.name},{days_cell(@days)},{at_and_length}"
 }
 
+pub fn Recording.title(self, tune: Tune) -> Text {
+  if @billing != :in_title or @guests.is_empty() { return tune.name }
+  "{tune.name} (feat. {@guests.map(act => act.name).join("; ")})"
+}
+
 fn Recording.line(self, tune: Tune) -> Text {
   leads = @leads.map(act => act.name).join("; ")
   guests = @guests.map(act => act.name).join("; ")
@@ -169,10 +174,11 @@ fn Recording.line(self, tune: Tune) -> Text {
     :own_column => "{leads},{guests}"
     :after_feat => "{leads} feat. {guests},"
     :in_brackets => "{leads} (Ft. {guests}),"
+    :in_title => "{leads},"
   }
 
   original = if @version_of is some(other) { other.name.upper_ascii() } else { "" }
-  "{tune.name},{tune.name},{credit},{@length},{cell(@fit(@overlap))},{original}"
+  "{tune.name},{@title(tune)},{credit},{@length},{cell(@fit(@overlap))},{original}"
 }
 
 fn Plan.log_lines(self, rows: [Row]) -> List<Text> {
