@@ -15,7 +15,7 @@ SPEC.md leaves these open. Each is followed by what the program does today.
   member's solo track isn't one by the band, so two members' solo tracks don't clash.
 - **How does the real library write its credits?** Where text could be one act's name, it's taken
   as one. So B's repeats go unreported for `A & B`, `A feat. B & C`, `A feat. B, C`, `A ft B`,
-  `A (with B)`, `A feat. B (Live)`, and a title such as `Neon (feat. B)`, unless `guests` or
+  `A (with B)`, `A feat. B (Live)`, and a title such as `Neon feat. B`, unless `guests` or
   members.csv names B. Splitting more would break up "Earth, Wind & Fire". The other way round,
   "10 Ft. Pole" is read as two acts, and `A (feat. B) Live` as three.
 - **Can a track be hours long?** Yes, so a `3:45` that a spreadsheet saved as `3:45:00` is taken at
@@ -51,6 +51,9 @@ SPEC.md leaves these open. Each is followed by what the program does today.
   brackets. A comma, `&`, `+`, `/` or "and" before the guest word, or after that bracket, is dropped.
 - Beside bracketed guests, a remark isn't a name. That's text before the guest word in their
   bracket, in the brackets that follow it, or after a dash: `A (Live feat. B) [Edit] - 2011`.
+- In a title, a guest word can't be the end of a longer word or a number, as in `(12ft. Wall)`. Its
+  bracket is the innermost one, and the other kind closes that only if its own never comes.
+- An artist prints as first spelled in members.csv, or else in a credit, or else in a title.
 - A song has one finding for each hour that it's stuck in, and one for the commute, even over
   several weeks. Seven days in a row may span a weekend.
 - Findings come by station, and then simultaneous plays come in time order.

@@ -70,6 +70,15 @@ The group's folder has the other four files.
 **members.csv** has an `act`, such as a band or a duo, and a list of its `members`. Each of them
 appears whenever the act does.
 
+### Names that aren't listed on their own
+**A guest in a title** appears too. A round or square bracket that holds `feat.`, `ft.` or
+`featuring` names guests, from that word to the bracket's close, or to the title's end if it isn't
+closed. They're read as a `guests` cell is, and aren't added to the printed credit.
+
+| Written | Is read as | To mend it |
+|-|-|-|
+| The title `Neon feat. B` | No guest, since it's outside brackets. | Put B in `guests`. |
+
 ## What's proved, and what's tested
 These are proved for all inputs, from the point where the files have been read into stations, tracks
 and playlists, up to the list of findings:

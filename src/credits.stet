@@ -1,5 +1,6 @@
 // Finds the names in a cell. Libraries often write guests into an artist's name, as in
-// "Calvin Harris (feat. Rihanna)".
+// "Calvin Harris (feat. Rihanna)", or into a title.
+import unicode
 import ./spelling { tidy }
 
 // These only count as whole words, since "&ME" and "+44" are acts.
@@ -14,6 +15,39 @@ data Piece { before: Cut, text: Str, after: Cut }
 pub fn names(cell: Str) -> List<Text> {
   credit = tidy(cell)
   pieces(credit).map(piece => piece.name()).filter(name => not name.is_empty())
+}
+
+// The text from each guest word in a title's brackets to that bracket's close, if it has one.
+pub fn guest_lists(written: Str) -> List<Text> {
+  title = tidy(written)
+  var found = List<Text>(), closers = List<Char>(), is_in_word = false
+
+  // Where the list that's being read starts, and how many brackets were open there.
+  var list: (Int, Int)? = none
+  for (at, character) in unicode.char_indices(title) {
+    match character {
+      '(' => closers.push(')')
+      '[' => closers.push(']')
+
+      // The wrong kind of bracket is a slip in "(feat. Bo]", but not in "[feat. Sunn O)))]".
+      ')' | ']' => if closers.last() is some(closer)
+          and (character == closer or not title[at..].chars.has(closer)) {
+        _ = closers.pop()
+      }
+      _ if list is not none or closers.is_empty() or is_in_word => {}
+      _ => if guest_word_size(title.bytes[at..]) is not none { list = (at, closers.size) }
+    }
+
+    if list is some((start, depth)) and closers.size < depth {
+      found.push(title[start..at])
+      list = none
+    }
+
+    is_in_word = character != ' ' and not unicode.is_punctuation_or_symbol(character)
+  }
+
+  if list is some((start, _)) { found.push(title[start..]) }
+  found
 }
 
 fn pieces(credit: Str) -> List<Piece> {

@@ -127,3 +127,16 @@ test "a title gives the guests in its brackets, and nobody else" (lists: GuestLi
 
   expect performers_with(title) == expected
 }
+
+test "a title's bracket is closed by the other kind only if its own never comes" {
+  expect performers_with("Neon [feat. Sunn O)))]") == ["Kit", "Sunn O)))"]
+  expect performers_with(each("Neon (feat. Bo]", "Neon [feat. Bo) - Live")) == ["Kit", "Bo"]
+}
+
+test "a title's guest word isn't the end of a longer word, however that's typed" {
+  expect performers_with("Neon (Kra\u{308}ft. Mix)") == ["Kit"]
+}
+
+test "any title's guest lists start with a guest word" (title: Text) {
+  expect guest_lists("({title}").all(list => guest_word_size(list) is not none)
+}

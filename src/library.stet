@@ -3,6 +3,7 @@ import csv
 import graph
 import unicode
 import ./artists { ArtistId, Artists }
+import ./credits
 import ./lengths
 import ./sheets { Sheet, bad_cell }
 import ./timing { Cue }
@@ -17,18 +18,19 @@ pub data Track {
   title: Text,
   leads: List<ArtistId>,
   guests: List<ArtistId>,
-  performers: List<ArtistId>,  // The leads, the guests and all of their members.
+  title_guests: List<ArtistId> = [],  // These aren't part of the credit.
+  performers: List<ArtistId> = [],    // All of the above, and their members.
   cue: Cue,
 }
 
 pub type Library {
   pub readonly artists: Artists,
-  pub readonly tracks: List<Track> = [],
-  ids: Map<Text, TrackId> = Map(),
-  songs: List<SongId> = [],  // One for each track.
+  pub readonly tracks: List<Track>,
+  positions: Map<Text, Size>,  // Of each track, by its code.
+  songs: List<SongId> = [],    // One for each track.
 }
   claim every track in @tracks {
-    @artists.is_line_up(track.performers, track.leads + track.guests)
+    @artists.is_line_up(track.performers, track.leads + track.guests + track.title_guests)
   }
 
 data VersionLink { version: TrackId, original: TrackId }
@@ -43,13 +45,31 @@ data TrackRow is csv.Csv {
   version_of: Text,
 }
 
-pub fn Library.read(tracks: Sheet, members: Sheet) -> Library {
-  var library = Library { artists: Artists.read(members) }
-  tracks.each_row<TrackRow>((row, _) => library.add(row))
+pub fn Library.read(sheet: Sheet, members: Sheet) -> Library {
+  var artists = Artists.read(members), tracks = List<Track>(), positions = Map<Text, Size>()
+  sheet.each_row<TrackRow>((row, _) => {
+    sheets.refuse_blank("track", row.track)
+    sheets.refuse_blank("title", row.title)
+    key = unicode.name_key(row.track)
+    if positions.has(key) { fail bad_cell("track", row.track, "is listed twice") }
+    tracks.push(read_track(row, edit artists))
+    positions[key] = tracks.size - 1
+  })
+
+  // A name prints as it's first spelled, so titles come last, where they can't respell a credit.
+  for edit track in tracks {
+    for list in credits.guest_lists(track.title) { track.title_guests += artists.add_all(list) }
+  }
+
+  for edit track in tracks {
+    track.performers = artists.with_members(track.leads + track.guests + track.title_guests)
+  }
+
+  var library = Library { artists, tracks, positions }
 
   // This takes a second pass, since a version may be listed above its original.
   var links = List<VersionLink>()
-  tracks.each_row<TrackRow>((row, _) => {
+  sheet.each_row<TrackRow>((row, _) => {
     if row.version_of.is_empty() { return }
     original = library.find("version_of", row.version_of)
     links.push(VersionLink { version: library.find("track", row.track), original })
@@ -105,25 +125,18 @@ spec fn keeps_together(songs: [SongId], links: [VersionLink]) -> Bool {
   }
 }
 
-fn Library.add(edit self, row: TrackRow) {
-  sheets.refuse_blank("track", row.track)
-  sheets.refuse_blank("title", row.title)
-  key = unicode.name_key(row.track)
-  if @ids.has(key) { fail bad_cell("track", row.track, "is listed twice") }
-
+fn read_track(row: TrackRow, edit artists: Artists) -> Track {
   cue = lengths.read_cue(lengths.read_length(row.length), row.overlap, if_blank: 0)
-  leads = @artists.add_all(row.artists)
+  leads = artists.add_all(row.artists)
   if leads.is_empty() { fail bad_cell("artists", row.artists, "names nobody") }
-  guests = @artists.add_all(row.guests)
-  performers = @artists.with_members(leads + guests)
-
-  @tracks.push(Track { code: row.track, title: row.title, leads, guests, performers, cue })
-  @ids[key] = TrackId.at(@tracks, @tracks.size - 1)
+  Track { code: row.track, title: row.title, leads, guests: artists.add_all(row.guests), cue }
 }
 
 // Finds the track whose code is in a cell of `column`.
 pub fn Library.find(self, column: Str, code: Str) -> TrackId {
-  @ids.get(unicode.name_key(code)) else fail bad_cell(column, code, "isn't in the library")
+  at = @positions.get(unicode.name_key(code))
+    else fail bad_cell(column, code, "isn't in the library")
+  TrackId.at(@tracks, at)
 }
 
 pub fn Library.song(self, track: TrackId) -> SongId { @songs[Int(track)] }

@@ -81,6 +81,11 @@ test "a credit names the leads and then the guests" {
   expect library.tracks.map(track => library.credit(track)) == ["Ann", "Ann + Bo feat. Cy"]
 }
 
+test "a title's guests aren't in the credit, and don't respell another" {
+  library = library_of(["a,A (feat. BO),Ann,,3:00,,", "b,B,Bo,,3:00,,"])
+  expect library.tracks.map(track => library.credit(track)) == ["Ann", "Bo"]
+}
+
 test "mistakes in the library" {
   rows = [
     "a,A,Ann,,3:00,,", "A,A,Ann,,3:00,,", "b,B,;,,3:00,,", "c,C,Ann,,3.5,,", "d,D,Ann,,10,10,",
