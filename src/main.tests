@@ -156,15 +156,14 @@ test "a guest in a title's brackets appears, and the rest of a title names nobod
   expect_run("check", library, log, CommandResult { exit_code: 1, stdout })
 }
 
-test "a title's guests may follow a remark, and are a list as in any cell" with scenarios {
-  library: [Str] = [
-    "neon,Neon [Edit FT. Ida Moss; Bo Lund] (Live),Kit Vale,,3:00,,",
-    "sea,Open Sea,The Tides,,4:00,,",
-  ]
+test "a title's guests may follow a remark, and are listed or joined as in any cell"
+    with scenarios {
+  title = "Neon [Edit FT. Ida Moss{each(";", " &")} Bo Lund] (Live)"
+  library: [Str] = ["neon,{title},Kit Vale,,3:00,,", "sea,Open Sea,The Tides,,4:00,,"]
   log: [Str] = ["Coast,2027-01-11 06:10,neon", ",,sea"]
   stdout = """
     Artist too soon: Bo Lund back after 3m (the rule is 1h)
-      Coast  Mon 2027-01-11 06:10:00  week.csv:2  Kit Vale - Neon [Edit FT. Ida Moss; Bo Lund] (Live)
+      Coast  Mon 2027-01-11 06:10:00  week.csv:2  Kit Vale - {title}
       Coast  Mon 2027-01-11 06:13:00  week.csv:3  The Tides - Open Sea
 
     1 finding in 2 plays.
@@ -172,4 +171,50 @@ test "a title's guests may follow a remark, and are a list as in any cell" with 
     """
   members: [Str] = ["The Tides,Ann Reed; Bo Lund"]
   expect_run("check", library, log, CommandResult { exit_code: 1, stdout }, members)
+}
+
+test "an artist in a joint name appears, though named alone only in a later row" with scenarios {
+  joint = each("Kit Vale feat. Bo Lund & Ann Reed", "Kit Vale & Ann Reed")
+  library: [Str] = [
+    "neon,Neon,{joint},,3:00,,",
+    "rain,Late Rain,Otto Fenn ft Ann Reed,,2:00,,",
+    "sea,Open Sea,Ann Reed,,4:00,,",
+  ]
+  log: [Str] = ["Coast,2027-01-11 06:10,neon", ",,rain"]
+  stdout = """
+    Artist too soon: Ann Reed back after 3m (the rule is 1h)
+      Coast  Mon 2027-01-11 06:10:00  week.csv:2  {joint} - Neon
+      Coast  Mon 2027-01-11 06:13:00  week.csv:3  Otto Fenn ft Ann Reed - Late Rain
+
+    1 finding in 2 plays.
+
+    """
+  expect_run("check", library, log, CommandResult { exit_code: 1, stdout })
+}
+
+test "a known name may hold joiners, and text that isn't one names nobody" with scenarios {
+  library: [Str] = [
+    `kite,Paper Kite,"Jun, The Maker & Ida Moss",,3:20,,`,
+    `home,Long Way Home,"Jun, The Maker",,3:00,,`,
+    "sea,Open Sea,Ann Reed,,4:00,,",
+    "neon,Neon,Ann Reeder & Sons,,3:00,,",
+    "rain,Late Rain,Otto Fenn & Sons,,3:00,,",
+  ]
+  log: [Str] = ["Coast,2027-01-11 06:10,kite", ",,home", ",,sea", ",,neon", ",,rain"]
+  stdout = """
+    Artist too soon: Jun, The Maker back after 3m 20s (the rule is 1h)
+      Coast  Mon 2027-01-11 06:10:00  week.csv:2  Jun, The Maker & Ida Moss - Paper Kite
+      Coast  Mon 2027-01-11 06:13:20  week.csv:3  Jun, The Maker - Long Way Home
+
+    1 finding in 5 plays.
+
+    """
+  expect_run("check", library, log, CommandResult { exit_code: 1, stdout })
+}
+
+test "an act with a row in members.csv isn't searched for other names" with scenarios {
+  library: [Str] = [`sea,Open Sea,"Salt, Sand & Fire",,4:00,,`, "neon,Neon,Fire,,3:00,,"]
+  log: [Str] = ["Coast,2027-01-11 06:10,sea", ",,neon"]
+  members: [Str] = [`"Salt, Sand & Fire",Bo Lund`]
+  expect_run("check", library, log, CommandResult { stdout: "0 findings in 2 plays.\n" }, members)
 }
