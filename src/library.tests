@@ -1,5 +1,6 @@
 import random
 import ./samples { library_of, mistakes_of }
+import ./spelling
 
 fn performers(track: Str, members: [Str] = []) -> List<Text> {
   library = library_of([track], members)
@@ -64,6 +65,79 @@ test "a name is one artist however it's typeset, in every column" (seeds: [Int; 
   members = "\"{typeset(band, seeds[1])}\",\"{typeset(singer, seeds[2])}; Bo\""
   found = performers("t,T,\"{credit}\",\"{typeset(singer, seeds[3])}\",3:00,,", [members])
   expect found.size == 3 and found[2] == "Bo"
+}
+
+// What comes between two words of a name.
+table Link        | written: Str | is_joiner: Bool {
+  comma           | ", "         | true
+  tight_comma     | ","          | true
+  loose_comma     | " , "        | true
+  ampersand       | " & "        | true
+  plus            | " + "        | true
+  slash           | " / "        | true
+  and_word        | " and "      | true
+  with_word       | " with "     | true
+  x               | " x "        | true
+  vs              | " vs "       | true
+  vs_dot          | " vs. "      | true
+  feat            | " feat "     | true
+  ft              | " ft "       | true
+  comma_and       | ", and "     | true
+  x_ampersand     | " x & "      | true
+  space           | " "          | false
+  dash            | " - "        | false
+  tight_slash     | "/"          | false
+  no_space_before | "& "         | false
+  no_space_after  | " vs."       | false
+  longer_word     | " within "   | false
+  nothing         | ""           | false
+}
+
+const name_words: [Str] = ["Ann", "Zoé O'Dea", "Mid-Day", "Andy", "Bo"]
+
+type WordIndex = Int where 0 <= it <= 4
+type Column = artists | guests | title | act | members
+
+// Some of a long name's words, which a row of the files has as a whole name.
+data Mention { first: WordIndex, last: WordIndex, column: Column } where first <= last
+
+fn words_between(first: Int, last: Int, links: [Link]) -> Text {
+  var name = "{name_words[first]}"
+  for at in first..last { name.add("{links[at].written}{name_words[at + 1]}") }
+  name
+}
+
+test "a name brings just the known names that stand in it, in any order of rows" (
+  links: [Link; 4],
+  mentions: List<Mention>,
+  seed: Int,
+) {
+  long_name = words_between(0, 4, links)
+  var tracks: List<Text> = ["long,T,\"{typeset(long_name, seed)}\",,3:00,,"], members = List<Text>()
+  var expected = Set.of([spelling.key(long_name)]), rng = random.new(seed)
+  is_searched = not mentions.any(one => one == Mention { first: 0, last: 4, column: :act })
+  for code, mention in mentions {
+    name = typeset(words_between(mention.first, mention.last, links), rng.below(1000))
+    match mention.column {
+      :artists => tracks.push("{code},T,\"{name}\",,3:00,,")
+      :guests => tracks.push("{code},T,Kit,\"{name}\",3:00,,")
+      :title => tracks.push("{code},\"T (feat. {name})\",Kit,,3:00,,")
+      :act => members.push("\"{name}\",\"{name}\"")
+      :members => members.push("Band,\"{name}\"")
+    }
+
+    if is_searched
+        and (mention.first == 0 or links[mention.first - 1].is_joiner)
+        and (mention.last == 4 or links[mention.last].is_joiner) {
+      _ = expected.add(spelling.key(name))
+    }
+  }
+
+  rng.shuffle(edit tracks)
+  rng.shuffle(edit members)
+  library = library_of(tracks.map(row => row[..]), members.map(row => row[..]))
+  found = library.tracks[library.find("track", "long")].performers
+  expect Set.of(found.map(id => spelling.key(library.artists.name(id)))) == expected
 }
 
 test "versions are one song, however they're chained, and a shared title isn't enough" {

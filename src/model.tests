@@ -15,15 +15,29 @@ data Aired {
   end: Int,
 }
 
+// The other acts whose names stand in this one's, from the left and the longest first.
+table acts_inside(act: Act) -> List<Act> {
+  :pair => [:ann, :bo]
+  :trio => [:pair, :ann, :bo, :tides]
+  else  => []
+}
+
+fn Plan.is_known(self, act: Act) -> Bool {
+  @members.any(pair => pair.0 == act or pair.1 == act)
+    or @recordings.any(recording => recording.leads.has(act) or recording.guests.has(act))
+}
+
+fn Plan.members_of(self, act: Act) -> List<Act> {
+  listed = @members.filter(pair => pair.0 == act).map(pair => pair.1)
+  if listed.is_empty() { acts_inside(act).filter(inside => @is_known(inside)) } else { listed }
+}
+
 // The acts, and then each member of an act that's already in the list.
 fn Plan.line_up(self, acts: [Act]) -> List<Act> {
   var found = List<Act>(), next = 0
   for act in acts { _ = found.push_unique(act) }
   while next < found.size {
-    for (act, member) in @members {
-      if act == found[next] { _ = found.push_unique(member) }
-    }
-
+    for member in @members_of(found[next]) { _ = found.push_unique(member) }
     next += 1
   }
 
@@ -87,7 +101,7 @@ fn gap(seconds: Int) -> Text {
   parts.join(" ")
 }
 
-fn names(acts: [Act]) -> Text { acts.map(act => act.name).join(" + ") }
+fn names(acts: [Act]) -> Text { acts.map(act => act.written).join(" + ") }
 
 fn credit(recording: Recording) -> Text {
   match recording.billing {
@@ -248,7 +262,7 @@ fn Plan.unheard_bands(self) -> List<Text> {
   listed
     .filter(act => @members.any(pair => pair.0 == act) and not heard.has(act))
     .map(
-      act => "Note: {act.name} has members but no tracks. Is it spelled differently in the library?"
+      act => "Note: {act.written} has members but no tracks. Is it spelled differently in the library?"
     )
 }
 

@@ -5,7 +5,17 @@ import ./samples
 
 // There are few of each, so that tracks often have an artist or a song in common.
 pub type Tune = sea | neon | home | kite | rain
-pub type Act = ann | bo | cy | di | duo | tides
+
+pub table Act | written: Str {
+  ann         | "ann"
+  bo          | "bo"
+  cy          | "cy"
+  di          | "di"
+  duo         | "duo"
+  tides       | "tides"
+  pair        | "ann & bo"
+  trio        | "ann & bo X tides"
+}
 
 type Leads = List<Act> where 1 <= it.size <= 2
 type Guests = List<Act> where it.size <= 2
@@ -163,12 +173,12 @@ fn Bulletin.line(self, channel: Channel) -> Text {
 
 pub fn Recording.title(self, tune: Tune) -> Text {
   if @billing != :in_title or @guests.is_empty() { return tune.name }
-  "{tune.name} (feat. {@guests.map(act => act.name).join("; ")})"
+  "{tune.name} (feat. {@guests.map(act => act.written).join("; ")})"
 }
 
 fn Recording.line(self, tune: Tune) -> Text {
-  leads = @leads.map(act => act.name).join("; ")
-  guests = @guests.map(act => act.name).join("; ")
+  leads = @leads.map(act => act.written).join("; ")
+  guests = @guests.map(act => act.written).join("; ")
   credit = match @billing {
     _ if guests.is_empty() => "{leads},"
     :own_column => "{leads},{guests}"
@@ -205,7 +215,7 @@ pub fn Plan.files(self) -> List<File> {
   stations = Channel.all.map(channel => @station(channel).line(channel))
   breaks = Channel.all.flat_map(channel => @station(channel).news.map(news => news.line(channel)))
   tracks = Tune.all.map(tune => @recording(tune).line(tune))
-  members = @members.map(((act, member)) => "{act.name},{member.name}")
+  members = @members.map(((act, member)) => "{act.written},{member.written}")
   var files: List<File> = [
     file_of("g/stations.csv", samples.stations_header, stations),
     file_of("g/breaks.csv", samples.breaks_header, breaks),
