@@ -13,11 +13,10 @@ SPEC.md leaves these open. Each is followed by what the program does today.
   and joins versions "for repeats", but a listener who changes station hears the same song.
 - **How far does a band link its members?** A band's track is an appearance by each member. A
   member's solo track isn't one by the band, so two members' solo tracks don't clash.
-- **How does the real library write its credits?** Where text could be one act's name, it's taken
-  as one. So B's repeats go unreported for `A & B`, `A feat. B & C`, `A feat. B, C`, `A ft B`,
-  `A (with B)`, `A feat. B (Live)`, and a title such as `Neon feat. B`, unless `guests` or
-  members.csv names B. Splitting more would break up "Earth, Wind & Fire". The other way round,
-  "10 Ft. Pole" is read as two acts, and `A (feat. B) Live` as three.
+- **Should `A feat. B` in an `artists` cell print as written?** It prints as `A + B`, and only the
+  `guests` column prints after "feat.". The ticket on joint names says that names print as before,
+  but its third case shows `Kit Vale feat. Bo Lund & Ann Reed`. The program follows its words, and
+  prints `Kit Vale + Bo Lund & Ann Reed`.
 - **Can a track be hours long?** Yes, so a `3:45` that a spreadsheet saved as `3:45:00` is taken at
   its word, and holds up what follows with no note. A longest length would catch that.
 - **Should one run list every bad row?** It lists those of the first file that has any, and looks up
@@ -32,7 +31,8 @@ SPEC.md leaves these open. Each is followed by what the program does today.
 3. An artist or a song that returns too soon is always reported, across midnight too, and one that
    keeps the station's spacing never is.
 4. A guest, a duet partner or a band member counts as an appearance, and every version of a song
-   counts as that song.
+   counts as that song. That includes a guest in a title's brackets and a known name in a joint
+   name, whatever the order of the rows. Nobody else counts.
 5. A song is reported as stuck in an hour, or in the commute, exactly when it's there on as many
    days in a week as the station's rule says.
 6. Stations that share an audience are reported whenever they have one song on air in the same
@@ -50,9 +50,12 @@ SPEC.md leaves these open. Each is followed by what the program does today.
 - A name is split at `;`, `feat.`, `ft.` and `featuring`, and after guests in round or square
   brackets. A comma, `&`, `+`, `/` or "and" before the guest word, or after that bracket, is dropped.
 - Beside bracketed guests, a remark isn't a name. That's text before the guest word in their
-  bracket, in the brackets that follow it, or after a dash: `A (Live feat. B) [Edit] - 2011`.
+  bracket, in the brackets that follow it, or after a dash: `A (Live feat. B) [Edit] - 2011`. Other
+  text is one, so `A (feat. B) Live` is three acts.
 - In a title, a guest word can't be the end of a longer word or a number, as in `(12ft. Wall)`. Its
   bracket is the innermost one, and the other kind closes that only if its own never comes.
+- A row in members.csv stops the search of that very name only. `Kit & Earth, Wind & Fire` is still
+  searched for `Fire`, unless it has a row too.
 - An artist prints as first spelled in members.csv, or else in a credit, or else in a title.
 - A song has one finding for each hour that it's stuck in, and one for the commute, even over
   several weeks. Seven days in a row may span a weekend.

@@ -63,7 +63,7 @@ The group's folder has the other four files.
 | Column | Holds |
 |-|-|
 | `track`, `title`, `length` | Its code, title and length. |
-| `artists`, `guests` | Lists of names. List both halves of a duet. `A feat. B` is read as two names, but `B & C` and `B, C` are one. |
+| `artists`, `guests` | Lists of names. List both halves of a duet. `A feat. B` is read as two names, but `B & C` and `B, C` are one joint name (see below). |
 | `overlap` | How many seconds before its end the next track starts. Blank is 0. |
 | `version_of` | The code of any other version of the song, or blank. |
 
@@ -75,9 +75,26 @@ appears whenever the act does.
 `featuring` names guests, from that word to the bracket's close, or to the title's end if it isn't
 closed. They're read as a `guests` cell is, and aren't added to the printed credit.
 
+**An artist in a joint name,** such as `Kit Vale & Ann Reed`, appears if their name is known:
+- A *known name* is any whole name in the library, title guests included, or in members.csv, in any
+  row.
+- A *joiner* is a comma, or one of `&`, `+`, `/`, `and`, `with`, `x`, `vs`, `vs.`, `feat` and `ft`,
+  in any case, with a space on each side.
+- Where a known name stands inside a longer name, with a joiner or that name's end on each side, it
+  appears whenever the longer name does, as a band's member would. It may hold joiners itself.
+- An act with its own row in members.csv isn't searched. Only those acts get the note about having
+  members but no tracks.
+
+The two rules have limits:
+
 | Written | Is read as | To mend it |
 |-|-|-|
+| `A (with B)` | One name, in which neither A nor B is found. | Write `A; B`. |
+| `A feat. B (Live)` | A, and an act called `B (Live)`. | Write `A (feat. B) (Live)`. |
 | The title `Neon feat. B` | No guest, since it's outside brackets. | Put B in `guests`. |
+| `A & B` and `C & B`, where B is never named alone | Two acts that don't share B. | Name B alone once, as in `A; B`. |
+| `10 Ft. Pole` | Two acts, `10` and `Pole`. | Write `10 Ft Pole`. |
+| `Earth, Wind & Fire`, where another act is called `Fire` | A band with Fire in it. | Give the band a row in members.csv. |
 
 ## What's proved, and what's tested
 These are proved for all inputs, from the point where the files have been read into stations, tracks

@@ -2,13 +2,15 @@
 import csv
 import graph
 import ./credits
+import ./joint_names { KnownNames }
 import ./sheets { Sheet }
 import ./spelling
 
 pub type ArtistId = index of Artists.acts
 
-// A band, a duo or one person.
-pub type Act { name: Text, members: List<ArtistId> = [] }
+// A band, a duo or one person. Its members come from its rows in members.csv if it's listed there,
+// and otherwise from its name.
+pub type Act { name: Text, members: List<ArtistId> = [], is_listed: Bool = false }
 
 pub type Artists { acts: List<Act> = [], ids: Map<Text, ArtistId> = Map() }
 
@@ -22,6 +24,7 @@ pub fn Artists.read(members: Sheet) -> Artists {
     ids = artists.add_all(row.members)
     if ids.is_empty() { fail sheets.bad_cell("members", row.members, "names nobody") }
     artists.acts[act].members.append(ids)
+    artists.acts[act].is_listed = true
   })
 
   artists
@@ -44,11 +47,21 @@ fn Artists.add(edit self, name: Str) -> ArtistId {
   id
 }
 
+// Makes the acts in a joint name its members. Call this once every name has been added, so that
+// the order of the rows doesn't matter.
+pub fn Artists.link_joint_names(edit self) {
+  known = KnownNames(@ids.keys())
+  for key, id in @ids {
+    if not @acts[id].is_listed {
+      @acts[id].members = known.inside(key).map(part => @ids[part])
+    }
+  }
+}
+
 pub fn Artists.name(self, id: ArtistId) -> Str { @acts[id].name }
 
-pub fn Artists.bands(self) -> List<ArtistId> {
-  @ids.values().filter(id => not @acts[id].members.is_empty())
-}
+// The acts that have a row in members.csv.
+pub fn Artists.bands(self) -> List<ArtistId> { @ids.values().filter(id => @acts[id].is_listed) }
 
 fn Artists.members(self, act: ArtistId) -> List<ArtistId> {
   claim result == @members_of(act)

@@ -61,6 +61,7 @@ pub fn Library.read(sheet: Sheet, members: Sheet) -> Library {
     for list in credits.guest_lists(track.title) { track.title_guests += artists.add_all(list) }
   }
 
+  artists.link_joint_names()
   for edit track in tracks {
     track.performers = artists.with_members(track.leads + track.guests + track.title_guests)
   }

@@ -140,6 +140,35 @@ test "a name brings just the known names that stand in it, in any order of rows"
   expect Set.of(found.map(id => spelling.key(library.artists.name(id)))) == expected
 }
 
+test "a band in a joint name brings its members, and a joint member its acts" {
+  members = ["Tides,Ann & Bo", "Ebb,Ann; Bo"]
+  expect performers("t,T,Kit with Tides,,3:00,,", members)
+    == ["Kit with Tides", "Tides", "Ann & Bo", "Ann", "Bo"]
+}
+
+test "a band is heard in a joint name or a title, and a joint name is never an unheard band" {
+  members = ["Tides,Ann", "Ebb,Bo", "Gone,Ann & Bo"]
+  library = library_of(["t,T (ft. Ebb),Kit & Tides,,3:00,,"], members)
+  expect library.unheard_bands().map(id => library.artists.name(id)) == ["Gone"]
+}
+
+// README.md gives each of these as a limit.
+test "names that the rules can't find stay unfound" {
+  members = ["Band,A; B"]
+  expect performers("t,T,A (with B),,3:00,,", members) == ["A (with B)"]
+  expect performers("t,T,A feat. B (Live),,3:00,,", members) == ["A", "B (Live)"]
+  expect performers("t,T feat. B,A,,3:00,,", members) == ["A"]
+  expect performers("t,T,A & C,,3:00,,", members) == ["A & C", "A"]
+  expect performers("t,T,10 Ft. Pole,,3:00,,") == ["10", "Pole"]
+}
+
+test "a row of members.csv stops the search of that very name, and not of a longer one" {
+  members = ["Salt & Fire,Salt & Fire", "Band,Fire"]
+  expect performers("t,T,Salt & Fire,,3:00,,", members) == ["Salt & Fire"]
+  expect performers("t,T,Kit x Salt & Fire,,3:00,,", members)
+    == ["Kit x Salt & Fire", "Salt & Fire", "Fire"]
+}
+
 test "versions are one song, however they're chained, and a shared title isn't enough" {
   library = library_of([
     "remix,R,Cy,,3:00,,LIVE",

@@ -174,7 +174,11 @@ test "a title's guests may follow a remark, and are listed or joined as in any c
 }
 
 test "an artist in a joint name appears, though named alone only in a later row" with scenarios {
-  joint = each("Kit Vale feat. Bo Lund & Ann Reed", "Kit Vale & Ann Reed")
+  (joint, credit) = each(
+    ("Kit Vale feat. Bo Lund & Ann Reed", "Kit Vale + Bo Lund & Ann Reed"),
+    ("Kit Vale & Ann Reed", "Kit Vale & Ann Reed"),
+  )
+
   library: [Str] = [
     "neon,Neon,{joint},,3:00,,",
     "rain,Late Rain,Otto Fenn ft Ann Reed,,2:00,,",
@@ -183,7 +187,7 @@ test "an artist in a joint name appears, though named alone only in a later row"
   log: [Str] = ["Coast,2027-01-11 06:10,neon", ",,rain"]
   stdout = """
     Artist too soon: Ann Reed back after 3m (the rule is 1h)
-      Coast  Mon 2027-01-11 06:10:00  week.csv:2  {joint} - Neon
+      Coast  Mon 2027-01-11 06:10:00  week.csv:2  {credit} - Neon
       Coast  Mon 2027-01-11 06:13:00  week.csv:3  Otto Fenn ft Ann Reed - Late Rain
 
     1 finding in 2 plays.
