@@ -222,3 +222,45 @@ test "an act with a row in members.csv isn't searched for other names" with scen
   members: [Str] = [`"Salt, Sand & Fire",Bo Lund`]
   expect_run("check", library, log, CommandResult { stdout: "0 findings in 2 plays.\n" }, members)
 }
+
+const news_library: [Str] = [
+  "sea,Open Sea,Ann Reed,,4:00,5,",
+  "neon,Neon,Kit Vale,,3:00,,",
+  "rain,Late Rain,Otto Fenn,,3:00,,",
+]
+
+test "a track that runs up to the news holds the next one until it's over" with scenarios {
+  log: [Str] = [
+    "Coast,2027-01-11 06:56,sea",
+    ",,neon",
+    ",,rain",
+    "Coast,2027-01-11 07:56:03,sea",
+    ",,neon",
+    "Coast,2027-01-11 08:55:59,sea",
+    ",,neon",
+    ",,rain",
+  ]
+  stdout = """
+    Coast  Mon 2027-01-11 06:56:00  week.csv:2  Ann Reed - Open Sea
+    Coast  Mon 2027-01-11 07:03:00  week.csv:3  Kit Vale - Neon
+    Coast  Mon 2027-01-11 07:06:00  week.csv:4  Otto Fenn - Late Rain
+    Coast  Mon 2027-01-11 07:56:03  week.csv:5  Ann Reed - Open Sea [faded for the news after 3:57]
+    Coast  Mon 2027-01-11 08:03:00  week.csv:6  Kit Vale - Neon
+    Coast  Mon 2027-01-11 08:55:59  week.csv:7  Ann Reed - Open Sea
+    Coast  Mon 2027-01-11 08:59:54  week.csv:8  Kit Vale - Neon [faded for the news after 0:06]
+    Coast  Mon 2027-01-11 09:03:00  week.csv:9  Otto Fenn - Late Rain
+
+    """
+  expect_run("times", news_library, log, CommandResult { stdout }, breaks: ["Coast,,*:00,3:00"])
+}
+
+test "a track that ends on the news holds a later playlist too" with scenarios {
+  log: [Str] = ["Coast,2027-01-11 06:56,sea", "Coast,2027-01-11 06:59:56,neon", ",,rain"]
+  stdout = """
+    Coast  Mon 2027-01-11 06:56:00  week.csv:2  Ann Reed - Open Sea
+    Coast  Mon 2027-01-11 07:03:00  week.csv:3  Kit Vale - Neon
+    Coast  Mon 2027-01-11 07:06:00  week.csv:4  Otto Fenn - Late Rain
+
+    """
+  expect_run("times", news_library, log, CommandResult { stdout }, breaks: ["Coast,,*:00,3:00"])
+}
