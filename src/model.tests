@@ -86,7 +86,7 @@ fn Plan.air(self, channel: Channel) -> List<Aired> {
     (song, artists) = (@song(row.tune), @line_up(recording.leads + recording.guests))
     aired.push(Aired { row, place: station.place, recording, song, artists, start: now, end })
     overlap = row.overlap else recording.fit(recording.overlap) else 0
-    now = min(end, now + recording.length - overlap)
+    now = if station.is_news(end) { end } else { end - overlap }
   }
 
   aired

@@ -63,6 +63,12 @@ fn Schedule.join(
   }
 
   claim if succeeds {
+    every at, timeline in result.timelines {
+      waits_out_the_news(timeline.plays, result.group.stations[at])
+    }
+  }
+
+  claim if succeeds {
     identical(result.group, old group) and identical(result.library, old library)
   }
 

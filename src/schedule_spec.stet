@@ -61,6 +61,16 @@ spec fn Timeline.airs(self, rows: [Row], station: Station, library: Library) -> 
     }
 }
 
+// The harm, however tracks hand over: one starts under the end of a track that runs up to the news,
+// and is used up there.
+spec fn waits_out_the_news(plays: [Play], station: Station) -> Bool {
+  every j in 0..plays.size {
+    every i in 0..j {
+      if is_news(plays[i].on_air.end, station) { plays[i].on_air.end < plays[j].on_air.start }
+    }
+  }
+}
+
 spec fn Schedule.airs(self, playlists: [Playlist]) -> Bool {
   every at, timeline in @timelines {
     timeline.airs(rows_for(at, playlists), @group.stations[at], @library)
