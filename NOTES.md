@@ -3,9 +3,6 @@
 ## Open questions
 SPEC.md leaves these open. Each is followed by what the program does today.
 
-- **What happens to a song that runs into the news?** The news is fixed, so the song is faded out.
-  It counts as a play, however little of it was heard. So if a track with a 5-second overlap ends
-  right on the news, the next one is used up in those 5 seconds. It could be held back instead.
 - **What happens when a playlist runs past the start of the next?** The next one waits, and no track
   is dropped. A station whose playout drops spare tracks has to leave them out of its logs.
 - **Is spacing measured from the start or the end of the earlier song?** From start to start.
@@ -26,7 +23,8 @@ SPEC.md leaves these open. Each is followed by what the program does today.
 
 ## Rules that must always hold
 1. Every track in a log gets one start time, in the order listed, and right to the second: when the
-   track before it hands over, or as soon after that as the news allows.
+   track before it hands over, or as soon after that as the news allows. None starts under the end
+   of a track that runs up to the news.
 2. No music is timed over the news.
 3. An artist or a song that returns too soon is always reported, across midnight too, and one that
    keeps the station's spacing never is.
@@ -64,6 +62,7 @@ SPEC.md leaves these open. Each is followed by what the program does today.
   members but no tracks, and a playlist that waits for a whole track of an earlier one.
 - Playlists air in order of their starts, whichever files they're in. Two with the same station and
   start are refused, and so is a log with no tracks.
+- A track that the news fades out counts as a play, however little of it was heard.
 - Breaks may touch or overlap. If they leave no time for music, the station's log is refused.
 - Spacing is in real time when the clocks change. A break airs each time the clock shows its time,
   so twice in a repeated hour and never in a skipped one.

@@ -34,8 +34,9 @@ list in a cell has semicolons, as in `Jun Sato; Ida Moss`. A length is written `
 | `track` | A code from the library. |
 | `overlap` | If it's filled in, it replaces the library's for this play. |
 
-The news starts on the second and fades out what's playing. The next track starts when it ends. A
-playlist waits for the one before it to finish, so no track is ever dropped.
+The news starts on the second and fades out what's playing. The next track starts when it ends. If
+the news begins while a track is on air, or at the very second that it ends, that track's overlap
+isn't used. A playlist waits for the one before it to finish, so no track is ever dropped.
 
 The group's folder has the other four files.
 

@@ -148,7 +148,7 @@ fn time_playlist(playlist: Playlist, from: Int, station: Station) -> List<Slot> 
   claim if succeeds {
     every index, slot in result {
       is_timed(slot.on_air, playlist.entries[index].cue, timing.due(result, index, from), station)
-        and slot.handover == handover(slot.on_air, playlist.entries[index].cue)
+        and slot.handover == handover(slot.on_air, playlist.entries[index].cue, station)
         and from <= slot.on_air.start
     }
   }
@@ -166,7 +166,8 @@ fn time_playlist(playlist: Playlist, from: Int, station: Station) -> List<Slot> 
       fail playlist.source.mistake("the breaks on {station.name} leave no time for music")
     }
 
-    if slots.all(slot => slot.on_air.end <= period.end) { return slots }
+    // The second after a track has to be in the period too, since news then would hold the next.
+    if slots.all(slot => slot.on_air.end < period.end) { return slots }
     period.end += period.end - from
   }
 }

@@ -30,13 +30,14 @@ spec fn is_timed(on_air: Span, cue: Cue, ready: Int, station: Station) -> Bool {
       or (on_air.end < on_air.start + cue.length and is_news(on_air.end, station)))
 }
 
-spec fn handover(on_air: Span, cue: Cue) -> Int {
-  min(on_air.start + cue.length - cue.overlap, on_air.end)
+// A track that runs up to the news has no overlap.
+spec fn handover(on_air: Span, cue: Cue, station: Station) -> Int {
+  if is_news(on_air.end, station) { on_air.end } else { on_air.end - cue.overlap }
 }
 
 // When the play before the one at `index` hands over.
-spec fn handover_before(index: Int, plays: [Play], rows: [Row]) -> Int? {
-  handover((try plays.get(index - 1)).on_air, (try rows.get(index - 1)).entry.cue)
+spec fn handover_before(index: Int, plays: [Play], rows: [Row], station: Station) -> Int? {
+  handover((try plays.get(index - 1)).on_air, (try rows.get(index - 1)).entry.cue, station)
 }
 
 spec fn is_play_of(
@@ -55,9 +56,15 @@ spec fn is_play_of(
 // Whether each row has become exactly one play, in order and on time.
 spec fn Timeline.airs(self, rows: [Row], station: Station, library: Library) -> Bool {
   @plays.size == rows.size
-    and @handover == handover_before(rows.size, @plays, rows)
+    and @handover == handover_before(rows.size, @plays, rows, station)
     and every index, row in rows {
-      is_play_of(@plays[index], row, handover_before(index, @plays, rows), station, library)
+      is_play_of(
+        @plays[index],
+        row,
+        handover_before(index, @plays, rows, station),
+        station,
+        library,
+      )
     }
 }
 

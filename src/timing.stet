@@ -19,7 +19,8 @@ pub fn Span.overlaps(self, other: Span) -> Bool {
 }
 
 // Times the cues in order, from `from` on. A break fades out the track that's on air, and the next
-// one starts when it's over. Breaks may touch or overlap.
+// one starts when it's over, as it does after a track that ends right on the break. Breaks may
+// touch or overlap.
 pub fn time_cues(cues: [Cue], from: Int, breaks: [Span]) -> List<Slot> {
   proved require in_start_order(breaks)
 
@@ -59,8 +60,11 @@ fn time_cue(cue: Cue, ready: Int, breaks: [Span], edit passed: Size) -> Slot {
   }
 
   full_end = start + cue.length
-  end = if breaks.get(passed) is some(next) { min(full_end, next.start) } else { full_end }
-  Slot { on_air: Span { start, end }, handover: min(full_end - cue.overlap, end) }
+  if breaks.get(passed) is some(next) and next.start <= full_end {
+    return Slot { on_air: Span { start, end: next.start }, handover: next.start }
+  }
+
+  Slot { on_air: Span { start, end: full_end }, handover: full_end - cue.overlap }
 }
 
 pub spec fn in_start_order(breaks: [Span]) -> Bool {
@@ -78,12 +82,12 @@ pub spec fn is_news(breaks: [Span], second: Int) -> Bool {
   any news in breaks { news.start <= second < news.end }
 }
 
-// Only the news delays a track or cuts it short.
+// Only the news delays a track, cuts it short or keeps its overlap from being used.
 spec fn is_timed(slot: Slot, cue: Cue, ready: Int, breaks: [Span]) -> Bool {
   start = slot.on_air.start
   end = slot.on_air.end
   ready <= start
     and (every second in ready..start { is_news(breaks, second) })
     and (end == start + cue.length or (end < start + cue.length and is_news(breaks, end)))
-    and slot.handover == min(start + cue.length - cue.overlap, end)
+    and slot.handover == if is_news(breaks, end) { end } else { end - cue.overlap }
 }

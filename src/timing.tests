@@ -14,9 +14,11 @@ test "the news fades a track out, and the next starts when it's over" {
   expect on_air([(500, 5), (100, 0)], [(150, 210)]) == [(0, 150), (210, 310)]
 }
 
-test "a track that's due on the first second of the news waits, and one before that doesn't" {
-  expect on_air([(150, 0), (100, 0)], [(150, 210)]) == [(0, 150), (210, 310)]
-  expect on_air([(150, 1), (100, 0)], [(150, 210)]) == [(0, 150), (149, 150)]
+test "a track that runs up to the news has no overlap, and one that ends a second before it does" {
+  first = each((150, 0), (150, 1), (150, 5), (152, 5))
+  expect on_air([first, (100, 0)], [(150, 210)]) == [(0, 150), (210, 310)]
+  expect on_air([(149, 0), (100, 0)], [(150, 210)]) == [(0, 149), (149, 150)]
+  expect on_air([(149, 5), (100, 0)], [(150, 210)]) == [(0, 149), (144, 150)]
 }
 
 test "breaks that touch or overlap act as one" {
