@@ -264,3 +264,20 @@ test "a track that ends on the news holds a later playlist too" with scenarios {
     """
   expect_run("times", news_library, log, CommandResult { stdout }, breaks: ["Coast,,*:00,3:00"])
 }
+
+test "a logged track of an hour or more gets a note" with scenarios {
+  library: [Str] = [
+    "mix,Night Mix,Jun Sato,,3600,,",
+    "sea,Open Sea,Ann Reed,,3:45:00,,",
+    "set,Long Set,Kit Vale,,59:59,,",
+    "spare,Spare Mix,Otto Fenn,,2:00:00,,",
+  ]
+  log: [Str] = ["Coast,2027-01-11 06:00,sea", ",,set", ",,mix", ",,sea"]
+  stdout = """
+    Note: track mix (Night Mix) is 1:00:00 long. Is that right?
+    Note: track sea (Open Sea) is 3:45:00 long. Is that right?
+    0 findings in 4 plays.
+
+    """
+  expect_run("check", library, log, CommandResult { stdout })
+}
