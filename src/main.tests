@@ -1,6 +1,7 @@
 // These tests run the real main on a simulated machine.
 import server/scenarios { CommandResult, run_command, start_command, write_file }
 import ./samples { sheet }
+import ./timing
 
 const tracks: [Str] = [
   "sea,Open Sea,The Tides,,4:00,5,",
@@ -280,4 +281,46 @@ test "a logged track of an hour or more gets a note" with scenarios {
 
     """
   expect_run("check", library, log, CommandResult { stdout })
+}
+
+// A track's length is often within a second of an hour, and it may be in the log more than once.
+type NearHour = Int where 3599 <= it <= 3601
+type AnyLength = near_hour(NearHour) | other(timing.Length)
+type TrackNumber = Int where 0 <= it <= 3
+type Logged = List<(TrackNumber, Bool)> where 1 <= it.size <= 6
+
+test "just the long tracks that are logged get a note, in library order and after other notes" (
+  drawn: [AnyLength; 4],
+  logged: Logged,
+) with scenarios {
+  var library = List<Text>(), notes = List<Text>()
+  for number, length in drawn {
+    seconds: Int = match length {
+      :near_hour(near) => near
+      :other(any_length) => any_length
+    }
+
+    library.push("Mix{number},Night  Mix {number},Kit,,{seconds},,")
+    if seconds >= 3600 and logged.any(row => row.0 == number) {
+      written = "{seconds / 3600}:{(seconds / 60 % 60).zero_pad(2)}:{(seconds % 60).zero_pad(2)}"
+      notes.push("Note: track Mix{number} (Night  Mix {number}) is {written} long. Is that right?")
+    }
+  }
+
+  // The plays are a month apart, so there's no finding. Coast's news fades the long ones.
+  var rows = List<Text>()
+  for at, (number, is_on_coast) in logged {
+    rows.push("{if is_on_coast { "Coast" } else { "Gold" }},2027-0{at + 1}-11 06:10,MIX{number},")
+  }
+
+  with_log([rows.join("\n")], () => {
+    write_file("g/library.csv", sheet("", samples.tracks_header, [library.join("\n")]).text)
+    run = run_command("check g log.csv")
+    printed = run.stdout.lines()
+    other_notes = printed.find_where(line => line.contains("has members but no tracks"))
+      else panic("The Tides have no tracks here")
+    expect run.exit_code == 0
+    expect printed[other_notes + 1..printed.size - 1].join("\n") == notes.join("\n")
+    expect not run_command("times g log.csv").stdout.contains("Note")
+  })
 }
