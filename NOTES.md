@@ -14,8 +14,6 @@ SPEC.md leaves these open. Each is followed by what the program does today.
   `guests` column prints after "feat.". The ticket on joint names says that names print as before,
   but its third case shows `Kit Vale feat. Bo Lund & Ann Reed`. The program follows its words, and
   prints `Kit Vale + Bo Lund & Ann Reed`.
-- **Can a track be hours long?** Yes, so a `3:45` that a spreadsheet saved as `3:45:00` is taken at
-  its word, and holds up what follows with no note. A longest length would catch that.
 - **Should one run list every bad row?** It lists those of the first file that has any, and looks up
   `version_of` and `shares_audience_with` only once the rest of their file is right.
 - **May the group's files be links to another folder?** No, they're refused with "access is denied".
@@ -59,7 +57,8 @@ SPEC.md leaves these open. Each is followed by what the program does today.
   several weeks. Seven days in a row may span a weekend.
 - Findings come by station, and then simultaneous plays come in time order.
 - `check` adds a note, which doesn't change the exit code, for a station with no log, an act with
-  members but no tracks, and a playlist that waits for a whole track of an earlier one.
+  members but no tracks, and a playlist that waits for a whole track of an earlier one. After those
+  comes one for each logged track of an hour or more, in library order, even if the news fades it.
 - Playlists air in order of their starts, whichever files they're in. Two with the same station and
   start are refused, and so is a log with no tracks.
 - A track that the news fades out counts as a play, however little of it was heard.

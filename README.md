@@ -24,7 +24,8 @@ pipe that's closed early, as by `| head`, gives 141.
 They're CSV in UTF-8, with a header row, and example/ has one of each. Every column below has to be
 there, except a log's `overlap`. Other columns are ignored, and so is that one if it's misspelled. A
 list in a cell has semicolons, as in `Jun Sato; Ida Moss`. A length is written `225`, `3:45` or
-`0:03:45`.
+`0:03:45`. It's taken as written, but a spreadsheet may turn `3:45` into `3:45:00`, so `check` adds a
+note for each track of an hour or more that's in a log. That doesn't change the exit code.
 
 **A log** has a row for each play, in order.
 

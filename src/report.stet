@@ -4,8 +4,12 @@ import unicode
 import ./audit { Finding }
 import ./habits { Hearing }
 import ./lengths
+import ./library { TrackId }
 import ./schedule { Play, Schedule }
 import ./stations { StationId }
+
+// A track of this many seconds may be a mix, or a 3:45 that a spreadsheet saved as 3:45:00.
+const doubtful_length = 3600
 
 // Each station's running order.
 pub fn times(schedule: Schedule) -> Text { play_table(schedule, schedule.plays()) }
@@ -40,6 +44,14 @@ fn notes(schedule: Schedule) -> List<Text> {
   for band in schedule.library.unheard_bands() {
     name = schedule.library.artists.name(band)
     found.push("{name} has members but no tracks. Is it spelled differently in the library?")
+  }
+
+  logged = Set.of(schedule.plays().map(play => play.track))
+  for id: TrackId, track in schedule.library.tracks {
+    if track.cue.length >= doubtful_length and logged.has(id) {
+      length = lengths.show(track.cue.length)
+      found.push("track {track.code} ({track.title}) is {length} long. Is that right?")
+    }
   }
 
   found
