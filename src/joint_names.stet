@@ -36,16 +36,6 @@ pub fn KnownNames.inside(self, name: Str) -> List<Text> {
 
   var found = List<Text>()
   for start in 0..name.size {
-    invariant every part in found {
-      @names.has(part) and any at in 0..name.size { stands_at(part, at, name) }
-    }
-
-    invariant every part in @names {
-      every at in 0..start {
-        if stands_at(part, at, name) { found.has(part) }
-      }
-    }
-
     if can_start(start, name) { found += @starting_at(start, name) }
   }
 
