@@ -1,23 +1,10 @@
 # Notes
 
 ## Open questions
-SPEC.md leaves these open. Each is followed by what the program does today.
-
-- **What happens when a playlist runs past the start of the next?** The next one waits, and no track
-  is dropped. A station whose playout drops spare tracks has to leave them out of its logs.
-- **Is spacing measured from the start or the end of the earlier song?** From start to start.
-- **Do two versions of a song clash on sister stations?** Yes. SPEC.md says "the same track" there,
-  and joins versions "for repeats", but a listener who changes station hears the same song.
-- **How far does a band link its members?** A band's track is an appearance by each member. A
-  member's solo track isn't one by the band, so two members' solo tracks don't clash.
 - **Should `A feat. B` in an `artists` cell print as written?** It prints as `A + B`, and only the
   `guests` column prints after "feat.". The ticket on joint names says that names print as before,
   but its third case shows `Kit Vale feat. Bo Lund & Ann Reed`. The program follows its words, and
   prints `Kit Vale + Bo Lund & Ann Reed`.
-- **Should one run list every bad row?** It lists those of the first file that has any, and looks up
-  `version_of` and `shares_audience_with` only once the rest of their file is right.
-- **May the group's files be links to another folder?** No, they're refused with "access is denied".
-  Allowing that would let the program read files that its command line doesn't name.
 
 ## Rules that must always hold
 1. Every track in a log gets one start time, in the order listed, and right to the second: when the
@@ -38,9 +25,13 @@ SPEC.md leaves these open. Each is followed by what the program does today.
 ## Other rules
 - A repeat is reported against the latest earlier play of that artist or song. Two plays make one
   artist finding, however many artists they share, and may make a song finding as well.
+- Spacing is measured from the start of one play to the start of the next.
+- A band's track is an appearance by each member. A member's solo track isn't one by the band, so
+  two members' solo tracks don't clash.
 - Two bands that share a member clash. A member may be an act with members of its own, and two acts
   that list each other are one artist under two names.
 - Only `version_of` makes two tracks one song, through any chain of links. A shared title doesn't.
+  Two versions of a song clash on sister stations too.
 - Codes and names match in any case. Artists' names also ignore extra or no-break spaces, invisible
   marks, and the style of apostrophes, quotes and hyphens. Accents and a leading "The" count.
 - A name is split at `;`, `feat.`, `ft.` and `featuring`, and after guests in round or square
@@ -61,6 +52,8 @@ SPEC.md leaves these open. Each is followed by what the program does today.
   comes one for each logged track of an hour or more, in library order, even if the news fades it.
 - Playlists air in order of their starts, whichever files they're in. Two with the same station and
   start are refused, and so is a log with no tracks.
+- If a playlist runs past the start of the next, that one waits, and no track is dropped. A station
+  whose playout drops spare tracks has to leave them out of its logs.
 - A track that the news fades out counts as a play, however little of it was heard.
 - Breaks may touch or overlap. If they leave no time for music, the station's log is refused.
 - Spacing is in real time when the clocks change. A break airs each time the clock shows its time,
@@ -75,3 +68,7 @@ SPEC.md leaves these open. Each is followed by what the program does today.
   match as artists' names do, and a column that's used can't be there twice. Blank rows are ignored.
   Bad rows are listed up to any break in the file's CSV form. If it isn't UTF-8, only the first such
   line is named.
+- A run lists the bad rows of the first file that has any. It looks up `version_of` and
+  `shares_audience_with` only once the rest of their file is right.
+- A group's file that's a link to another folder is refused with "access is denied", since the
+  program reads only what its command line names.

@@ -24,8 +24,8 @@ pipe that's closed early, as by `| head`, gives 141.
 They're CSV in UTF-8, with a header row, and example/ has one of each. Every column below has to be
 there, except a log's `overlap`. Other columns are ignored, and so is that one if it's misspelled. A
 list in a cell has semicolons, as in `Jun Sato; Ida Moss`. A length is written `225`, `3:45` or
-`0:03:45`. It's taken as written, but a spreadsheet may turn `3:45` into `3:45:00`, so `check` adds a
-note for each track of an hour or more that's in a log. That doesn't change the exit code.
+`0:03:45`. It's taken as written, but a spreadsheet may turn `3:45` into `3:45:00`, so `check` adds
+a note for each track of an hour or more that's in a log. That doesn't change the exit code.
 
 **A log** has a row for each play, in order.
 
@@ -104,9 +104,10 @@ and playlists, up to the list of findings:
 - **Start times.** Each row of a playlist becomes exactly one play on its station, in order, and
   playlists air in order of their starts. A track starts when the one before hands over, or at its
   playlist's start if that's later, and waits only for the news. Only the news cuts it short, and
-  no music is timed over any airing of the station's breaks.
-- **Who appears.** A track's performers are its leads, its guests and their members at any depth,
-  and nobody else.
+  no music is timed over any airing of the station's breaks. A track that runs up to the news has no
+  overlap, and no later one starts under its end, from any playlist.
+- **Who appears.** Given the names that were read, a track's performers are its leads, its guests,
+  its title's guests and their members at any depth, and nobody else.
 - **Versions.** Given the `version_of` links, two tracks are one song exactly when a chain of links
   joins them.
 - **Repeats.** An artist or a song that comes back within its station's spacing is always found,
@@ -120,7 +121,8 @@ and playlists, up to the list of findings:
 - **No finding comes twice.**
 
 It's also proved that a pass over a CSV file finds no mistakes only if it reached the file's end and
-no row was refused.
+no row was refused. And given the known names, and where a joiner lets a name start or end, the
+search of a joint name finds exactly the known names that stand in it.
 
 The proofs take a station's clock as given: which day and hour it shows, and when it shows a break's
 or a commute's time. They also need it to be less than a day from UTC. That's checked whenever a
@@ -130,6 +132,8 @@ don't show that good logs are accepted.
 These are only tested:
 - Finding a file's header and columns, and that every row that isn't blank is used.
 - Which spellings are one artist.
+- Finding a title's guests, what counts as a joiner, which names are known and which are searched,
+  and that the order of the rows doesn't change who appears.
 - Reading cells: names and guests, members, links, lengths, times, rules and sisters, and sorting a
   log's rows into playlists.
 - Clocks, days of the week and clock changes.
@@ -144,6 +148,8 @@ zones, and the logs may run across either of a year's clock changes.
   at a time.
 - src/mistakes.tests spoils rows in each of the files, and expects the run to stop and name them.
 
-Smaller tests generate credits, ways to typeset a name, and layouts of a CSV file.
+Smaller tests generate credits, titles, joint names, ways to typeset a name, long tracks, and
+layouts of a CSV file.
 
-A script runs 200,000 plays on 20 stations, which takes under a second.
+One script runs 200,000 plays on 20 stations, and another a library of 20,000 joint names. Each run
+takes under a second.
