@@ -1,15 +1,13 @@
 # Notes
 
 ## Open questions
-- **Should `A feat. B` in an `artists` cell print as written?** It prints as `A + B`, and only the
-  `guests` column prints after "feat.". The ticket on joint names says that names print as before,
-  but its third case shows `Kit Vale feat. Bo Lund & Ann Reed`. The program follows its words, and
-  prints `Kit Vale + Bo Lund & Ann Reed`.
+None.
 
 ## Rules that must always hold
-1. Every track in a log gets one start time, in the order listed, and right to the second: when the
-   track before it hands over, or as soon after that as the news allows. None starts under the end
-   of a track that runs up to the news.
+1. Every row of a log either airs once or is shown as dropped. Rows air in the order listed, and
+   right to the second: when the track before hands over, or as soon after that as the news allows.
+   None starts under the end of a track that runs up to the news. A row is dropped only when its
+   station says so and the next playlist is due.
 2. No music is timed over the news.
 3. An artist or a song that returns too soon is always reported, across midnight too, and one that
    keeps the station's spacing never is.
@@ -21,6 +19,10 @@
 6. Stations that share an audience are reported whenever they have one song on air in the same
    second, and no others are.
 7. A row that can't be understood is never skipped: the run stops, and names its file and line.
+8. The artist, song, same-hour, commute and sister rules judge exactly the songs that air. A dropped
+   row, an advert, a jingle or talk never counts as a play or hides one.
+9. Every advert airs whole or is reported.
+10. Dead air is reported exactly when it's over the station's limit.
 
 ## Other rules
 - A repeat is reported against the latest earlier play of that artist or song. Two plays make one
@@ -44,17 +46,24 @@
 - A row in members.csv stops the search of that very name only. `Kit & Earth, Wind & Fire` is still
   searched for `Fire`, unless it has a row too.
 - An artist prints as first spelled in members.csv, or else in a credit, or else in a title.
+- `A feat. B` in an `artists` cell prints as `A + B`. Only the `guests` column prints after "feat.".
 - A song has one finding for each hour that it's stuck in, and one for the commute, even over
   several weeks. Seven days in a row may span a weekend.
-- Findings come by station, and then simultaneous plays come in time order.
+- Findings come by station, and then simultaneous plays come in time order. A station's end with its
+  lost adverts, in the order of `times`, and then its dead air, in time order.
+- An advert that overlaps another track still airs whole.
+- Under dead air comes the last row that aired before it, even if an earlier track ended later.
+  There's none before a station's first track or after its last, but a hole between two logs counts.
 - `check` adds a note, which doesn't change the exit code, for a station with no log, an act with
   members but no tracks, and a playlist that waits for a whole track of an earlier one. After those
-  comes one for each logged track of an hour or more, in library order, even if the news fades it.
+  comes one for each logged track of an hour or more, in library order, even if it's faded or
+  dropped. A track of any kind counts for these, but only a song is an act's track.
 - Playlists air in order of their starts, whichever files they're in. Two with the same station and
   start are refused, and so is a log with no tracks.
-- If a playlist runs past the start of the next, that one waits, and no track is dropped. A station
-  whose playout drops spare tracks has to leave them out of its logs.
-- A track that the news fades out counts as a play, however little of it was heard.
+- If a playlist runs past the start of the next, the station's `overrun` says whether that one waits,
+  the spare rows are dropped, or the track on air is cut as well. The next playlist's `start` counts
+  even if all of its own rows are dropped.
+- A song that's faded out counts as a play, however little of it was heard.
 - Breaks may touch or overlap. If they leave no time for music, the station's log is refused.
 - Spacing is in real time when the clocks change. A break airs each time the clock shows its time,
   so twice in a repeated hour and never in a skipped one.
