@@ -13,11 +13,15 @@ pub type TrackId = index of Library.tracks
 // All versions of a song have the same one.
 pub type SongId = distinct Int
 
+// Only a song has performers and versions, and comes under the rotation rules.
+pub type Kind = song | advert | jingle | talk
+
 pub data Track {
   code: Text,
   title: Text,
-  leads: List<ArtistId>,
-  guests: List<ArtistId>,
+  kind: Kind,
+  leads: List<ArtistId> = [],
+  guests: List<ArtistId> = [],
   title_guests: List<ArtistId> = [],  // These aren't part of the credit.
   performers: List<ArtistId> = [],    // All of the above, and their members.
   cue: Cue,
@@ -43,11 +47,12 @@ data TrackRow is csv.Csv {
   length: Text,
   overlap: Text,
   version_of: Text,
+  kind: Text,
 }
 
 pub fn Library.read(sheet: Sheet, members: Sheet) -> Library {
   var artists = Artists.read(members), tracks = List<Track>(), positions = Map<Text, Size>()
-  sheet.each_row<TrackRow>((row, _) => {
+  sheet.each_row<TrackRow>(["kind"], (row, _) => {
     sheets.refuse_blank("track", row.track)
     sheets.refuse_blank("title", row.title)
     key = unicode.name_key(row.track)
@@ -58,6 +63,7 @@ pub fn Library.read(sheet: Sheet, members: Sheet) -> Library {
 
   // A name prints as it's first spelled, so titles come last, where they can't respell a credit.
   for edit track in tracks {
+    if track.kind != :song { continue }
     for list in credits.guest_lists(track.title) { track.title_guests += artists.add_all(list) }
   }
 
@@ -70,10 +76,16 @@ pub fn Library.read(sheet: Sheet, members: Sheet) -> Library {
 
   // This takes a second pass, since a version may be listed above its original.
   var links = List<VersionLink>()
-  sheet.each_row<TrackRow>((row, _) => {
+  sheet.each_row<TrackRow>(["kind"], (row, _) => {
     if row.version_of.is_empty() { return }
+    version = library.find("track", row.track)
+    if library.tracks[version].kind != :song { return }
     original = library.find("version_of", row.version_of)
-    links.push(VersionLink { version: library.find("track", row.track), original })
+    if library.tracks[original].kind != :song {
+      fail bad_cell("version_of", row.version_of, "isn't a song")
+    }
+
+    links.push(VersionLink { version, original })
   })
 
   library.songs = link_versions(library.tracks.size, links)
@@ -128,9 +140,20 @@ spec fn keeps_together(songs: [SongId], links: [VersionLink]) -> Bool {
 
 fn read_track(row: TrackRow, edit artists: Artists) -> Track {
   cue = lengths.read_cue(lengths.read_length(row.length), row.overlap, if_blank: 0)
+  kind = read_kind(row.kind)
+  if kind != :song {
+    return Track { code: row.track, title: row.title, kind, cue }
+  }
+
   leads = artists.add_all(row.artists)
   if leads.is_empty() { fail bad_cell("artists", row.artists, "names nobody") }
-  Track { code: row.track, title: row.title, leads, guests: artists.add_all(row.guests), cue }
+  Track { code: row.track, title: row.title, kind, leads, guests: artists.add_all(row.guests), cue }
+}
+
+fn read_kind(cell: Str) -> Kind {
+  if cell.is_empty() { return :song }
+  Kind.from_name(cell.lower_ascii())
+    else fail bad_cell("kind", cell, "isn't song, advert, jingle or talk")
 }
 
 // Finds the track whose code is in a cell of `column`.
@@ -143,6 +166,8 @@ pub fn Library.find(self, column: Str, code: Str) -> TrackId {
 pub fn Library.song(self, track: TrackId) -> SongId { @songs[Int(track)] }
 
 pub spec fn Library.song_of(self, track: TrackId) -> SongId? { @songs.get(Int(track)) }
+
+pub spec fn Library.kind_of(self, track: TrackId) -> Kind? { @tracks.get(Int(track))?.kind }
 
 pub spec fn Library.performers(self, track: TrackId) -> [ArtistId] {
   claim result.all_distinct(act => act)

@@ -24,6 +24,7 @@ table BadCell      | file: Str        | column: Int | text: Str {
   track_length     | "g/library.csv"  | 4           | "0"
   track_overlap    | "g/library.csv"  | 5           | "900"
   version_of       | "g/library.csv"  | 6           | "snow"
+  kind             | "g/library.csv"  | 7           | "promo"
   no_act           | "g/members.csv"  | 0           | ""
   no_members       | "g/members.csv"  | 1           | ";"
   log_station      | ".csv"           | 0           | "four"
@@ -53,7 +54,12 @@ fn Fault.fits(self, file: File) -> Bool {
 fn Fault.spoil(self, line: Str) -> List<u8> {
   var cells = line.split(',').list()
   match self {
-    :cell(bad) => cells[bad.column] = bad.text
+    :cell(bad) => {
+      cells[bad.column] = bad.text
+
+      // These two cells are only read in a song's row.
+      if bad is :no_artists | :version_of { cells[BadCell.kind.column] = "song" }
+    }
     :form(:extra_cell) => cells.push("x")
     :form(:missing_cell) => cells.truncate(cells.size - 1)
     :form(:stray_quote) => cells[0] = `12" mix`

@@ -3,12 +3,13 @@
 import server/scenarios { CommandResult, run_command }
 import ./clocks { Place, Season, day, hour }
 import ./main
-import ./plans { Act, Bulletin, Channel, Commute, Mark, Plan, Recording, Row, Station, Tune }
+import ./plans { Act, Bulletin, Channel, Commute, Kind, Mark, Plan, Recording, Row, Station, Tune }
 
 data Aired {
   row: Row,
   place: Place,
   recording: Recording,
+  kind: Kind,
   song: Tune,
   artists: List<Act>,
   start: Int,
@@ -22,9 +23,13 @@ table acts_inside(act: Act) -> List<Act> {
   else  => []
 }
 
+fn Plan.songs(self) -> List<Recording> {
+  Tune.all.filter(tune => @kind(tune) == :song).map(tune => @recording(tune))
+}
+
 fn Plan.is_known(self, act: Act) -> Bool {
   @members.any(pair => pair.0 == act or pair.1 == act)
-    or @recordings.any(recording => recording.leads.has(act) or recording.guests.has(act))
+    or @songs().any(recording => recording.leads.has(act) or recording.guests.has(act))
 }
 
 fn Plan.members_of(self, act: Act) -> List<Act> {
@@ -49,7 +54,8 @@ fn Plan.song(self, tune: Tune) -> Tune {
   var versions = Set.of([tune])
   for _ in Tune.all {
     for other in Tune.all {
-      original = @recording(other).version_of else continue
+      if @kind(other) != :song { continue }
+      original = @version_of(other) else continue
       if versions.has(other) or versions.has(original) { versions.extend([other, original]) }
     }
   }
@@ -84,7 +90,17 @@ fn Plan.air(self, channel: Channel) -> List<Aired> {
     recording = @recording(row.tune)
     while end < now + recording.length and not station.is_news(end) { end += 1 }
     (song, artists) = (@song(row.tune), @line_up(recording.leads + recording.guests))
-    aired.push(Aired { row, place: station.place, recording, song, artists, start: now, end })
+    aired.push(Aired {
+      row,
+      place: station.place,
+      recording,
+      kind: @kind(row.tune),
+      song,
+      artists,
+      start: now,
+      end,
+    })
+
     overlap = row.overlap else recording.fit(recording.overlap) else 0
     now = if station.is_news(end) { end } else { end - overlap }
   }
@@ -118,7 +134,8 @@ fn line(play: Aired) -> Text {
   when = play.place.printed(play.start)
   heard = play.end - play.start
   fade = " [faded for the news after {heard / 60}:{(heard % 60).zero_pad(2)}]"
-  "{play.row.channel.name} {when} {play.row.source} {credit(play.recording)} - {play.title()}"
+  label = if play.kind == :song { "{credit(play.recording)} -" } else { "[{play.kind.name}]" }
+  "{play.row.channel.name} {when} {play.row.source} {label} {play.title()}"
     + if heard < play.recording.length { fade } else { "" }
 }
 
@@ -257,7 +274,7 @@ fn notes(channel: Channel, aired: [Aired]) -> List<Text> {
 }
 
 fn Plan.unheard_bands(self) -> List<Text> {
-  heard = @line_up(@recordings.flat_map(recording => recording.leads + recording.guests))
+  heard = @line_up(@songs().flat_map(recording => recording.leads + recording.guests))
   listed = Set.of(@members.flat_map(((act, member)) => [act, member])).keys()
   listed
     .filter(act => @members.any(pair => pair.0 == act) and not heard.has(act))
@@ -272,22 +289,24 @@ data Expected { times: List<Text>, findings: List<(Text, (Int, Int))>, ending: L
 fn Plan.expected(self) -> Expected {
   aired = Channel.all.map(channel => @air(channel))
   var findings = List<(Text, (Int, Int))>(), ending = List<Text>()
-  for index, plays in aired {
+  songs = aired.map(tracks => tracks.filter(track => track.kind == :song))
+  for index, plays in songs {
     station = @stations[index]
     findings += (
       @repeats(station, plays) + station.stuck_in_hours(plays) + station.stuck_in_commute(plays)
     ).map(text => (text, (0, index)))
-    ending += notes(Channel.all[index], plays)
+    ending += notes(Channel.all[index], aired[index])
     for other in index + 1..aired.size {
       if station.sisters.has(Channel.all[other])
           or @stations[other].sisters.has(Channel.all[index]) {
-        findings += clashes(plays, aired[other]).map(((text, from)) => (text, (1, from)))
+        findings += clashes(plays, songs[other]).map(((text, from)) => (text, (1, from)))
       }
     }
   }
 
   ending += @unheard_bands()
-  ending.push("{findings.size.with_noun("finding")} in {@rows().size.with_noun("play")}.")
+  play_count = songs.sum(plays => plays.size)
+  ending.push("{findings.size.with_noun("finding")} in {play_count.with_noun("play")}.")
   Expected { times: aired.flat_map(plays => plays.map(line)), findings, ending }
 }
 

@@ -25,6 +25,10 @@ type Memberships = List<(Act, Act)> where it.size <= 4
 // Where a library names a track's guests.
 pub type Billing = own_column | after_feat | in_brackets | in_title
 
+// A track is a song unless its row says otherwise.
+pub type Kind = song | advert | jingle | talk
+type Kinds = List<(Tune, Kind)> where it.size <= 3
+
 pub data Recording {
   leads: Leads,
   guests: Guests,
@@ -101,6 +105,7 @@ pub data Plan {
   season: Season,
   stations: [Station; 3],      // One for each Channel.
   recordings: [Recording; 5],  // One for each Tune.
+  kinds: Kinds,                // The cells of the kind column that aren't blank.
   members: Memberships,        // An act, and one of its members.
   playlists: Playlists,
 }
@@ -113,6 +118,16 @@ pub fn Commute.weekdays(self) -> Set<Weekday> { @days else Set.of(Weekday.all[..
 pub fn Commute.threshold(self) -> Int { min(@mornings else 7, @weekdays().size) }
 
 pub fn Plan.recording(self, tune: Tune) -> read Recording { @recordings[Int(tune)] }
+
+fn Plan.written_kind(self, tune: Tune) -> Kind? { @kinds.first_where(pair => pair.0 == tune)?.1 }
+
+pub fn Plan.kind(self, tune: Tune) -> Kind { @written_kind(tune) else :song }
+
+// A song can only be a version of a song. Any other track's version_of may name anything.
+pub fn Plan.version_of(self, tune: Tune) -> Tune? {
+  original = try @recording(tune).version_of
+  if @kind(tune) == :song and @kind(original) != :song { none } else { original }
+}
 
 // An overlap has to be shorter than its track.
 pub fn Recording.fit(self, overlap: Int?) -> Int? { min(try overlap, @length - 1) }
@@ -176,7 +191,7 @@ pub fn Recording.title(self, tune: Tune) -> Text {
   "{tune.name} (feat. {@guests.map(act => act.written).join("; ")})"
 }
 
-fn Recording.line(self, tune: Tune) -> Text {
+fn Recording.line(self, tune: Tune, version_of: Tune?, kind: Kind?) -> Text {
   leads = @leads.map(act => act.written).join("; ")
   guests = @guests.map(act => act.written).join("; ")
   credit = match @billing {
@@ -187,8 +202,8 @@ fn Recording.line(self, tune: Tune) -> Text {
     :in_title => "{leads},"
   }
 
-  original = if @version_of is some(other) { other.name.upper_ascii() } else { "" }
-  "{tune.name},{@title(tune)},{credit},{@length},{cell(@fit(@overlap))},{original}"
+  original = if version_of is some(other) { other.name.upper_ascii() } else { "" }
+  "{tune.name},{@title(tune)},{credit},{@length},{cell(@fit(@overlap))},{original},{kind?.name else ""}"
 }
 
 fn Plan.log_lines(self, rows: [Row]) -> List<Text> {
@@ -214,12 +229,12 @@ fn file_of(name: Str, header: Str, rows: List<Text>) -> File {
 pub fn Plan.files(self) -> List<File> {
   stations = Channel.all.map(channel => @station(channel).line(channel))
   breaks = Channel.all.flat_map(channel => @station(channel).news.map(news => news.line(channel)))
-  tracks = Tune.all.map(tune => @recording(tune).line(tune))
+  tracks = Tune.all.map(tune => @recording(tune).line(tune, @version_of(tune), @written_kind(tune)))
   members = @members.map(((act, member)) => "{act.written},{member.written}")
   var files: List<File> = [
     file_of("g/stations.csv", samples.stations_header, stations),
     file_of("g/breaks.csv", samples.breaks_header, breaks),
-    file_of("g/library.csv", samples.tracks_header, tracks),
+    file_of("g/library.csv", samples.full_tracks_header, tracks),
     file_of("g/members.csv", samples.members_header, members),
   ]
 
@@ -276,6 +291,7 @@ pub fn overnight(season: Season, place: Place, from: Mark, until: Mark) -> Plan 
     season,
     stations: [station, station, station],
     recordings: [recording, recording, recording, recording, recording],
+    kinds: [],
     members: [],
     playlists,
   }

@@ -5,25 +5,31 @@ import ./audit { Finding }
 import ./habits { Hearing }
 import ./lengths
 import ./library { TrackId }
-import ./schedule { Play, Schedule }
+import ./schedule { Item, Play, Schedule }
 import ./stations { StationId }
 
 // A track of this many seconds may be a mix, or a 3:45 that a spreadsheet saved as 3:45:00.
 const doubtful_length = 3600
 
 // Each station's running order.
-pub fn times(schedule: Schedule) -> Text { play_table(schedule, schedule.plays()) }
+pub fn times(schedule: Schedule) -> Text {
+  table_of(
+    schedule.timelines.flat_map(timeline => timeline.items.map(item => cells(schedule, item)))
+  )
+}
 
 pub fn findings(schedule: Schedule, found: [Finding]) -> Text {
   var report = ""
   for finding in found {
     report.add("{printf.replace_control_chars(headline(schedule, finding))}\n")
-    for row in play_table(schedule, plays_of(finding)).lines() { report.add("  {row}\n") }
+    rows = items_of(finding).map(item => cells(schedule, item))
+    for row in table_of(rows).lines() { report.add("  {row}\n") }
     report.add("\n")
   }
 
   for note in notes(schedule) { report.add("Note: {printf.replace_control_chars(note)}\n") }
-  report + "{found.size.with_noun("finding")} in {schedule.plays().size.with_noun("play")}.\n"
+  plays = schedule.timelines.sum(timeline => timeline.plays.size)
+  report + "{found.size.with_noun("finding")} in {plays.with_noun("play")}.\n"
 }
 
 // Signs that the inputs aren't what the scheduler meant, though they break no rule.
@@ -31,7 +37,7 @@ fn notes(schedule: Schedule) -> List<Text> {
   var found = List<Text>()
   for id: StationId, station in schedule.group.stations {
     timeline = schedule.timeline(id)
-    if timeline.plays.is_empty() {
+    if timeline.items.is_empty() {
       found.push("{station.name} has no log, so it wasn't checked.")
     }
 
@@ -46,7 +52,7 @@ fn notes(schedule: Schedule) -> List<Text> {
     found.push("{name} has members but no tracks. Is it spelled differently in the library?")
   }
 
-  logged = Set.of(schedule.plays().map(play => play.track))
+  logged = Set.of(schedule.timelines.flat_map(timeline => timeline.items.map(item => item.track)))
   for id: TrackId, track in schedule.library.tracks {
     if track.cue.length >= doubtful_length and logged.has(id) {
       length = lengths.show(track.cue.length)
@@ -58,7 +64,7 @@ fn notes(schedule: Schedule) -> List<Text> {
 }
 
 fn headline(schedule: Schedule, finding: Finding) -> Text {
-  first = plays_of(finding)[0]
+  first = items_of(finding)[0]
   title = schedule.library.tracks[first.track].title
   rules = schedule.group.stations[first.station].rules
   match finding {
@@ -83,22 +89,29 @@ fn back_after(earlier: Play, later: Play, spacing: Size) -> Text {
 
 fn day_count(hearings: [Hearing]) -> Int { Set.of(hearings.map(hearing => hearing.day)).size }
 
-fn plays_of(finding: Finding) -> List<Play> {
+fn items_of(finding: Finding) -> List<Item> {
   match finding {
-    :artist_repeat(earlier, later, _) | :song_repeat(earlier, later) => [earlier, later]
-    :same_hour(_, hearings) | :commute(hearings) => hearings.map(hearing => hearing.play)
-    :simultaneous(clash) => [clash.first, clash.second]
+    :artist_repeat(earlier, later, _) | :song_repeat(earlier, later) => [
+      earlier.item(),
+      later.item(),
+    ]
+    :same_hour(_, hearings) | :commute(hearings) => hearings.map(hearing => hearing.play.item())
+    :simultaneous(clash) => [clash.first.item(), clash.second.item()]
   }
 }
 
-fn play_table(schedule: Schedule, plays: [Play]) -> Text {
-  unicode.format_table(plays.map(play => play_row(schedule, play)), [])
-}
+fn table_of(rows: [List<Text>]) -> Text { unicode.format_table(rows, []) }
 
-fn play_row(schedule: Schedule, play: Play) -> List<Text> {
-  station = schedule.group.stations[play.station]
-  track = schedule.library.tracks[play.track]
-  heard = play.on_air.end - play.on_air.start
+fn cells(schedule: Schedule, item: Item) -> List<Text> {
+  station = schedule.group.stations[item.station]
+  track = schedule.library.tracks[item.track]
+  label = if track.kind == :song {
+    "{schedule.library.credit(track)} -"
+  } else {
+    "[{track.kind.name}]"
+  }
+
+  heard = item.on_air.end - item.on_air.start
   fade = if heard < track.cue.length {
     " [faded for the news after {lengths.show(heard)}]"
   } else {
@@ -107,8 +120,8 @@ fn play_row(schedule: Schedule, play: Play) -> List<Text> {
 
   [
     station.name,
-    station.clock.show(play.on_air.start),
-    play.source.show(),
-    "{schedule.library.credit(track)} - {track.title}{fade}",
+    station.clock.show(item.on_air.start),
+    item.source.show(),
+    "{label} {track.title}{fade}",
   ]
 }

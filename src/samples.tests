@@ -9,6 +9,9 @@ pub const stations_header = "station,time_zone,artist_minutes,song_minutes,same_
 pub const breaks_header = "station,days,at,length"
 pub const log_header = "station,start,track,overlap"
 
+// With the optional columns.
+pub const full_tracks_header = "{tracks_header},kind"
+
 pub fn sheet(name: Str, header: Str, rows: [Str]) -> Sheet {
   Sheet { name, text: "{header}\n{rows.join("\n")}\n" }
 }

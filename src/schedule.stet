@@ -1,4 +1,4 @@
-// Joins each station's playlists into one timeline of plays, which is what the checks look at.
+// Joins each station's playlists into one timeline, which is what the checks look at.
 part schedule_spec
 
 import ./breaks
@@ -13,15 +13,35 @@ import ./wall_clock
 // waits this many seconds would wait forever.
 const endless_wait = 15 * 86_400
 
+// What becomes of a row of a log, whatever its kind.
+pub data Item { station: StationId, track: TrackId, on_air: Span, source: Source }
+
+// A song that airs. The rotation rules see only these.
 pub data Play { station: StationId, track: TrackId, song: SongId, on_air: Span, source: Source }
+
+pub fn Play.item(self) -> Item {
+  Item { station: @station, track: @track, on_air: @on_air, source: @source }
+}
+
+fn Item.play(self, library: Library) -> Play? {
+  if library.tracks[@track].kind != :song { return none }
+  Play {
+    station: @station,
+    track: @track,
+    song: library.song(@track),
+    on_air: @on_air,
+    source: @source,
+  }
+}
 
 // A playlist that has to wait, because whole tracks of an earlier one are still to come.
 pub data LateStart { planned: Int, actual: Int, source: Source }
 
 pub type Timeline {
+  pub readonly items: List<Item> = [],
   pub readonly plays: List<Play> = [],
   pub readonly late_starts: List<LateStart> = [],
-  handover: Int? = none,  // When the last play lets another start.
+  handover: Int? = none,  // When the last track lets another start.
 }
   claim in_time_order(@plays)
   claim every play in @plays { @handover is some(ready) and play.on_air.start < ready }
@@ -35,7 +55,7 @@ pub spec fn in_time_order(plays: [Play]) -> Bool {
 pub type Schedule {
   pub readonly group: Group,
   pub readonly library: Library,
-  timelines: List<Timeline>,  // One for each station.
+  pub readonly timelines: List<Timeline>,  // One for each station.
 }
   claim @timelines.size == @group.stations.size
   claim every at, timeline in @timelines {
@@ -53,7 +73,7 @@ fn Schedule.join(
   take library: Library,
   take playlists: List<Playlist>,
 ) -> Schedule {
-  // Every row becomes one play on its own station, and playlists air in order of their starts.
+  // Every row becomes one item on its own station, and playlists air in order of their starts.
   claim if succeeds {
     any ordered: List<Playlist> {
       is_permutation(ordered, old playlists)
@@ -64,7 +84,7 @@ fn Schedule.join(
 
   claim if succeeds {
     every at, timeline in result.timelines {
-      waits_out_the_news(timeline.plays, result.group.stations[at])
+      waits_out_the_news(timeline.items, result.group.stations[at])
     }
   }
 
@@ -94,9 +114,6 @@ pub spec fn Schedule.plays_on(self, station: Int) -> [Play] {
   if @timelines.get(station) is some(timeline) { timeline.plays } else { [] }
 }
 
-// Every play, a station at a time.
-pub fn Schedule.plays(self) -> List<Play> { @timelines.flat_map(timeline => timeline.plays) }
-
 // These are most likely two drafts of one list, and nothing says which is meant.
 fn refuse_double_starts(playlists: [Playlist]) {
   var sources = Map<(StationId, Int), Source>()
@@ -120,7 +137,7 @@ fn Timeline.add(edit self, playlist: Playlist, station: Station, library: Librar
   claim every play in @plays { (old @plays).has(play) or play.station == playlist.station }
 
   slots = time_playlist(playlist, max(playlist.start, @handover else playlist.start), station)
-  if @plays.last() is some(last) and last.on_air.start >= playlist.start {
+  if @items.last() is some(last) and last.on_air.start >= playlist.start {
     @late_starts.push(LateStart {
       planned: playlist.start,
       actual: slots[0].on_air.start,
@@ -129,14 +146,15 @@ fn Timeline.add(edit self, playlist: Playlist, station: Station, library: Librar
   }
 
   for index, entry in playlist.entries {
-    @plays.push(Play {
+    item = Item {
       station: playlist.station,
       track: entry.track,
-      song: library.song(entry.track),
       on_air: slots[index].on_air,
       source: entry.source,
-    })
+    }
 
+    if item.play(library) is some(play) { @plays.push(play) }
+    @items.push(item)
     @handover = slots[index].handover
   }
 }

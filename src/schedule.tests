@@ -51,7 +51,7 @@ test "a day-long break holds up its last second, in the zones furthest from UTC"
   group = group_of(["A,{zone}"], ["A,sun,{at},24:00:00"])
   log = sheet("log", log_header, ["A,2027-01-11 {before},t,"])
   schedule = Schedule.read(group, library_of(["t,T,Ann,,4:00,5,"]), [log])
-  expect schedule.group.stations[0].clock.show(schedule.plays()[0].on_air.start)
+  expect schedule.group.stations[0].clock.show(schedule.timelines[0].plays[0].on_air.start)
     == "Mon 2027-01-11 {at}"
 }
 

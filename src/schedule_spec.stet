@@ -1,5 +1,5 @@
-// What it means for a station's plays to be its logs' rows, each at the right time. Only claims use
-// these, and the code that times the plays must never share them.
+// What it means for a station's items to be its logs' rows, each at the right time. Only claims use
+// these, and the code that times the rows must never share them.
 part of schedule
 
 // A row of a log, with the start of its playlist.
@@ -35,45 +35,46 @@ spec fn handover(on_air: Span, cue: Cue, station: Station) -> Int {
   if is_news(on_air.end, station) { on_air.end } else { on_air.end - cue.overlap }
 }
 
-// When the play before the one at `index` hands over.
-spec fn handover_before(index: Int, plays: [Play], rows: [Row], station: Station) -> Int? {
-  handover((try plays.get(index - 1)).on_air, (try rows.get(index - 1)).entry.cue, station)
+// When the item before the one at `index` hands over.
+spec fn handover_before(index: Int, items: [Item], rows: [Row], station: Station) -> Int? {
+  handover((try items.get(index - 1)).on_air, (try rows.get(index - 1)).entry.cue, station)
 }
 
-spec fn is_play_of(
-  play: Play,
-  row: Row,
-  previous: Int?,
-  station: Station,
-  library: Library,
-) -> Bool {
-  play.track == row.entry.track
-    and play.source == row.entry.source
-    and library.song_of(play.track) == play.song
-    and is_timed(play.on_air, row.entry.cue, max(row.planned, previous else row.planned), station)
+spec fn is_item_of(item: Item, row: Row, previous: Int?, station: Station) -> Bool {
+  item.track == row.entry.track
+    and item.source == row.entry.source
+    and is_timed(item.on_air, row.entry.cue, max(row.planned, previous else row.planned), station)
 }
 
-// Whether each row has become exactly one play, in order and on time.
+// The play that an item is, if it's a song.
+spec fn as_play(item: Item, library: Library) -> Play? {
+  if library.kind_of(item.track) != :song { return none }
+  Play {
+    station: item.station,
+    track: item.track,
+    song: try library.song_of(item.track),
+    on_air: item.on_air,
+    source: item.source,
+  }
+}
+
+// Whether each row has become exactly one item, in order and on time, and the plays are the songs
+// among them.
 spec fn Timeline.airs(self, rows: [Row], station: Station, library: Library) -> Bool {
-  @plays.size == rows.size
-    and @handover == handover_before(rows.size, @plays, rows, station)
+  @items.size == rows.size
+    and @plays == @items.filter_map(item => as_play(item, library))
+    and @handover == handover_before(rows.size, @items, rows, station)
     and every index, row in rows {
-      is_play_of(
-        @plays[index],
-        row,
-        handover_before(index, @plays, rows, station),
-        station,
-        library,
-      )
+      is_item_of(@items[index], row, handover_before(index, @items, rows, station), station)
     }
 }
 
 // The harm, however tracks hand over: one starts under the end of a track that runs up to the news,
 // and is used up there.
-spec fn waits_out_the_news(plays: [Play], station: Station) -> Bool {
-  every j in 0..plays.size {
+spec fn waits_out_the_news(items: [Item], station: Station) -> Bool {
+  every j in 0..items.size {
     every i in 0..j {
-      if is_news(plays[i].on_air.end, station) { plays[i].on_air.end < plays[j].on_air.start }
+      if is_news(items[i].on_air.end, station) { items[i].on_air.end < items[j].on_air.start }
     }
   }
 }

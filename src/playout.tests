@@ -1,0 +1,88 @@
+// Runs the real main on groups that use the optional columns.
+import server/scenarios { CommandResult, run_command, write_file }
+import ./main
+import ./samples { sheet }
+
+const library: [Str] = [
+  "sea,Open Sea,Ann Reed,,4:00,5,,",
+  "neon,Neon,Kit Vale,,3:00,,,song",
+  "rain,Late Rain,Otto Fenn,,3:00,,,",
+  "kite,Paper Kite,Ann Reed,,3:20,,,",
+  "tyres,Acme Tyres,,,0:30,,,advert",
+  "sofa,Sofa Sale,,,0:30,,,advert",
+  "id,Station ID,,,0:10,,,jingle",
+]
+
+const hourly_news: [Str] = ["Coast,,*:00,3:00"]
+
+fn write_log(name: Str, rows: [Str]) {
+  write_file(name, sheet("", "station,start,track", rows).text)
+}
+
+// Runs a test's commands on a machine that has this group in g/, and these rows in week.csv.
+fn with_group(stations: [Str], breaks: [Str], tracks: [Str], log: [Str], scene: fn()) {
+  scenarios.run(main.main, autostart: false, () => {
+    write_file("g/stations.csv", samples.stations_sheet(stations).text)
+    write_file("g/breaks.csv", sheet("", samples.breaks_header, breaks).text)
+    write_file("g/library.csv", sheet("", samples.full_tracks_header, tracks).text)
+    write_file("g/members.csv", sheet("", samples.members_header, []).text)
+    write_log("week.csv", log)
+    scene()
+  })
+}
+
+fn expect_times(stdout: Str) {
+  expect run_command("times g week.csv") == CommandResult { stdout }
+}
+
+fn expect_check(exit_code: u8, stdout: Str) {
+  expect run_command("check g week.csv") == CommandResult { exit_code, stdout }
+}
+
+test "adverts, jingles and talk take up time, but aren't plays and name nobody" with scenarios {
+  stations: [Str] = ["Coast,Europe/London,60,180,,,,,Gold", "Gold,Europe/London,60,180"]
+  tracks: [Str] = [
+    "sea,Open Sea,Ann Reed & Sons,,4:00,5,,",
+    "neon,Neon,Kit Vale & Sons,,3:00,,,",
+    "id,Station ID,,,0:10,,,Jingle",
+    "ad,Sale (feat. Sons),Sons,Kit Vale,0:30,,sea,advert",
+    "chat,Interview,Kit Vale,,2:00,,nothing,talk",
+    "kite,Paper Kite,Kit Vale,,3:20,,,",
+  ]
+  log: [Str] = [
+    "Coast,2027-01-11 06:10,id",
+    ",,sea",
+    ",,ad",
+    ",,neon",
+    ",,id",
+    ",,chat",
+    ",,ad",
+    ",,kite",
+    "Gold,2027-01-11 06:10,id",
+  ]
+  with_group(stations, [], tracks, log, () => expect_check(1, """
+    Artist too soon: Kit Vale back after 5m 40s (the rule is 1h)
+      Coast  Mon 2027-01-11 06:14:35  week.csv:5  Kit Vale & Sons - Neon
+      Coast  Mon 2027-01-11 06:20:15  week.csv:9  Kit Vale - Paper Kite
+
+    1 finding in 3 plays.
+
+    """))
+}
+
+test "a track that isn't a song prints with its kind, and fades as a song does" with scenarios {
+  log: [Str] = ["Coast,2027-01-11 06:59:40,id", ",,tyres"]
+  with_group(["Coast,UTC"], hourly_news, library, log, () => expect_times("""
+    Coast  Mon 2027-01-11 06:59:40  week.csv:2  [jingle] Station ID
+    Coast  Mon 2027-01-11 06:59:50  week.csv:3  [advert] Acme Tyres [faded for the news after 0:10]
+
+    """))
+}
+
+test "a song can't be a version of anything but a song" with scenarios {
+  tracks: [Str] = ["id,Station ID,,,0:10,,,jingle", "sea,Open Sea,Ann Reed,,4:00,,id,song"]
+  with_group(["Coast,Europe/London,60,180"], [], tracks, ["Coast,2027-01-11 06:10,sea"], () => {
+    stderr = "rotation: g/library.csv:3: version_of: \"id\" isn't a song\n"
+    expect run_command("check g week.csv") == CommandResult { exit_code: 2, stderr }
+  })
+}
