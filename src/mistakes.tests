@@ -14,6 +14,7 @@ table BadCell      | file: Str        | column: Int | text: Str {
   commute_days     | "g/stations.csv" | 6           | "weekdays"
   commute_mornings | "g/stations.csv" | 7           | "1"
   sister           | "g/stations.csv" | 8           | "four"
+  overrun          | "g/stations.csv" | 9           | "skip"
   break_station    | "g/breaks.csv"   | 0           | "four"
   break_days       | "g/breaks.csv"   | 1           | "mon tue"
   break_time       | "g/breaks.csv"   | 2           | "24:00"

@@ -5,7 +5,7 @@ import ./clocks { Place, Season, day, hour }
 import ./main
 import ./plans { Act, Bulletin, Channel, Commute, Kind, Mark, Plan, Recording, Row, Station, Tune }
 
-data Aired {
+data Timed {
   row: Row,
   place: Place,
   recording: Recording,
@@ -14,6 +14,7 @@ data Aired {
   artists: List<Act>,
   start: Int,
   end: Int,
+  is_dropped: Bool,  // If so, its start and end mean nothing.
 }
 
 // The other acts whose names stand in this one's, from the left and the longest first.
@@ -80,32 +81,37 @@ fn Bulletin.is_on(self, place: Place, second: Int) -> Bool {
 
 fn Station.is_news(self, second: Int) -> Bool { @news.any(news => news.is_on(@place, second)) }
 
-fn Plan.air(self, channel: Channel) -> List<Aired> {
+fn Plan.air(self, channel: Channel) -> List<Timed> {
   station = @station(channel)
-  var aired = List<Aired>(), now = 0
-  for row in @rows().filter(row => row.channel == channel).sorted_by(row => row.planned) {
-    now = max(now, row.planned)
-    while station.is_news(now) { now += 1 }
-    var end = now
+  rows = @rows().filter(row => row.channel == channel).sorted_by(row => row.planned)
+  var timed = List<Timed>(), ready = 0, dropping: Int? = none
+  for row in rows {
+    next = rows.map(other => other.planned).filter(planned => planned > row.planned).min()
+    var start = max(ready, row.planned)
+    while station.is_news(start) { start += 1 }
+    if station.overrun == :drop and next is some(due) and start >= due { dropping = row.planned }
+
+    var end = start
     recording = @recording(row.tune)
-    while end < now + recording.length and not station.is_news(end) { end += 1 }
-    (song, artists) = (@song(row.tune), @line_up(recording.leads + recording.guests))
-    aired.push(Aired {
+    while end < start + recording.length and not station.is_news(end) { end += 1 }
+    timed.push(Timed {
       row,
       place: station.place,
       recording,
       kind: @kind(row.tune),
-      song,
-      artists,
-      start: now,
+      song: @song(row.tune),
+      artists: @line_up(recording.leads + recording.guests),
+      start,
       end,
+      is_dropped: dropping == row.planned,
     })
 
+    if dropping == row.planned { continue }
     overlap = row.overlap else recording.fit(recording.overlap) else 0
-    now = if station.is_news(end) { end } else { end - overlap }
+    ready = if station.is_news(end) { end } else { end - overlap }
   }
 
-  aired
+  timed
 }
 
 // Such as "1h 5s".
@@ -128,26 +134,26 @@ fn credit(recording: Recording) -> Text {
   }
 }
 
-fn Aired.title(self) -> Text { @recording.title(@row.tune) }
+fn Timed.title(self) -> Text { @recording.title(@row.tune) }
 
-fn line(play: Aired) -> Text {
-  when = play.place.printed(play.start)
+fn line(play: Timed) -> Text {
+  when = if play.is_dropped { "dropped" } else { play.place.printed(play.start) }
   heard = play.end - play.start
   fade = " [faded for the news after {heard / 60}:{(heard % 60).zero_pad(2)}]"
   label = if play.kind == :song { "{credit(play.recording)} -" } else { "[{play.kind.name}]" }
   "{play.row.channel.name} {when} {play.row.source} {label} {play.title()}"
-    + if heard < play.recording.length { fade } else { "" }
+    + if not play.is_dropped and heard < play.recording.length { fade } else { "" }
 }
 
-fn finding(headline: Str, plays: [Aired]) -> Text { "{headline}\n{plays.map(line).join("\n")}" }
+fn finding(headline: Str, plays: [Timed]) -> Text { "{headline}\n{plays.map(line).join("\n")}" }
 
-fn repeat(subject: Str, earlier: Aired, later: Aired, minutes: Int) -> List<Text> {
+fn repeat(subject: Str, earlier: Timed, later: Timed, minutes: Int) -> List<Text> {
   apart = later.start - earlier.start
   if apart >= minutes * 60 { return [] }
   [finding("{subject} back after {gap(apart)} (the rule is {gap(minutes * 60)})", [earlier, later])]
 }
 
-fn Plan.repeats(self, station: Station, aired: [Aired]) -> List<Text> {
+fn Plan.repeats(self, station: Station, aired: [Timed]) -> List<Text> {
   var found = List<Text>()
   for index, play in aired {
     for at, before in aired[..index] {
@@ -182,7 +188,7 @@ fn Plan.repeats(self, station: Station, aired: [Aired]) -> List<Text> {
 }
 
 // Keeps the plays, each with its day, that are in a week with enough different days.
-fn habit(heard: [(Int, Aired)], threshold: Int) -> List<(Int, Aired)> {
+fn habit(heard: [(Int, Timed)], threshold: Int) -> List<(Int, Timed)> {
   var crowded = Set<Int>()
   for (first, _) in heard {
     days = Set.of(heard.map(item => item.0).filter(on => first <= on < first + 7))
@@ -192,9 +198,9 @@ fn habit(heard: [(Int, Aired)], threshold: Int) -> List<(Int, Aired)> {
   heard.filter(item => crowded.has(item.0))
 }
 
-fn day_count(heard: [(Int, Aired)]) -> Int { Set.of(heard.map(item => item.0)).size }
+fn day_count(heard: [(Int, Timed)]) -> Int { Set.of(heard.map(item => item.0)).size }
 
-fn Station.stuck_in_hours(self, aired: [Aired]) -> List<Text> {
+fn Station.stuck_in_hours(self, aired: [Timed]) -> List<Text> {
   threshold = @same_hour_days else return []
   var found = List<Text>()
   for song in Tune.all {
@@ -213,7 +219,7 @@ fn Station.stuck_in_hours(self, aired: [Aired]) -> List<Text> {
 }
 
 // The days on which a commuter hears some second of the play.
-fn Commute.days_heard(self, play: Aired) -> List<Int> {
+fn Commute.days_heard(self, play: Timed) -> List<Int> {
   weekdays = @weekdays()
   var days = List<Int>()
   for second in play.start..play.end {
@@ -226,7 +232,7 @@ fn Commute.days_heard(self, play: Aired) -> List<Int> {
   days
 }
 
-fn Station.stuck_in_commute(self, aired: [Aired]) -> List<Text> {
+fn Station.stuck_in_commute(self, aired: [Timed]) -> List<Text> {
   commute = @commute else return []
   heard = aired.flat_map(play => commute.days_heard(play).map(on => (on, play)))
   var found = List<Text>()
@@ -241,7 +247,7 @@ fn Station.stuck_in_commute(self, aired: [Aired]) -> List<Text> {
 }
 
 // Each finding, with the second from which both stations have the song.
-fn clashes(ours: [Aired], theirs: [Aired]) -> List<(Text, Int)> {
+fn clashes(ours: [Timed], theirs: [Timed]) -> List<(Text, Int)> {
   var found = List<(Text, Int)>()
   for our in ours {
     for their in theirs {
@@ -256,7 +262,7 @@ fn clashes(ours: [Aired], theirs: [Aired]) -> List<(Text, Int)> {
   found
 }
 
-fn notes(channel: Channel, aired: [Aired]) -> List<Text> {
+fn notes(channel: Channel, aired: [Timed]) -> List<Text> {
   if aired.is_empty() {
     return ["Note: {channel.name} has no log, so it wasn't checked."]
   }
@@ -287,7 +293,8 @@ fn Plan.unheard_bands(self) -> List<Text> {
 data Expected { times: List<Text>, findings: List<(Text, (Int, Int))>, ending: List<Text> }
 
 fn Plan.expected(self) -> Expected {
-  aired = Channel.all.map(channel => @air(channel))
+  timed = Channel.all.map(channel => @air(channel))
+  aired = timed.map(rows => rows.filter(row => not row.is_dropped))
   var findings = List<(Text, (Int, Int))>(), ending = List<Text>()
   songs = aired.map(tracks => tracks.filter(track => track.kind == :song))
   for index, plays in songs {
@@ -306,8 +313,10 @@ fn Plan.expected(self) -> Expected {
 
   ending += @unheard_bands()
   play_count = songs.sum(plays => plays.size)
-  ending.push("{findings.size.with_noun("finding")} in {play_count.with_noun("play")}.")
-  Expected { times: aired.flat_map(plays => plays.map(line)), findings, ending }
+  dropped = @rows().size - aired.sum(tracks => tracks.size)
+  spare = if dropped > 0 { ", with {dropped.with_noun("row")} dropped" } else { "" }
+  ending.push("{findings.size.with_noun("finding")} in {play_count.with_noun("play")}{spare}.")
+  Expected { times: timed.flat_map(plays => plays.map(line)), findings, ending }
 }
 
 // The model doesn't line up its columns. The examples in main.tests check that.
@@ -337,6 +346,11 @@ fn expect_as_modeled(plan: Plan) {
 
 test "both commands print what the model does" (plan: Plan) with scenarios {
   scenarios.run(main.main, autostart: false, () => expect_as_modeled(plan))
+}
+
+// Most plans have few playlists that overrun, and fewer that do so to the very second.
+test "crowded playlists match the model" (plan: Plan) with scenarios {
+  scenarios.run(main.main, autostart: false, () => expect_as_modeled(plan.crowded()))
 }
 
 // Generated plans seldom have a habit in the very hour that the clocks change.

@@ -72,6 +72,8 @@ pub data Bulletin { recurrence: Recurrence, days: Days? }
 pub data Commute { from: Mark, until: Mark, days: CommuteDays?, mornings: Threshold? }
   where Int(from) < Int(until)
 
+pub type Overrun = wait | drop
+
 pub data Station {
   place: Place,
   artist_minutes: Spacing?,
@@ -80,6 +82,7 @@ pub data Station {
   commute: Commute?,
   news: Bulletins,
   sisters: Set<Channel>,
+  overrun: Overrun?,
 }
 
 // When playlists start, in UTC: around midnight, the clock change and the morning commute.
@@ -97,8 +100,12 @@ type DayNumber = Int where -4 <= it <= 4  // From the season's Sunday.
 type Airings = List<(Channel, DayNumber)> where 1 <= it.size <= 8
 type Tunes = List<(Tune, Overlap?)> where 1 <= it.size <= 6
 
+// In a crowded plan, all times are whole numbers of these, so that they often fall in one second.
+const tick = 15
+type Delay = Int where 0 <= it <= 20  // In ticks, from the start of a show.
+
 // One list that airs several times, which makes habits and clashes likely.
-data Playlist { show: Show, airings: Airings, file: LogFile, tunes: Tunes }
+data Playlist { show: Show, delay: Delay?, airings: Airings, file: LogFile, tunes: Tunes }
 type Playlists = List<Playlist> where it.size <= 6
 
 pub data Plan {
@@ -140,7 +147,8 @@ fn Plan.rows_in(self, file: LogFile) -> List<Row> {
   for playlist in @playlists {
     for (channel, day_number) in playlist.airings {
       // A station can't have two playlists with one start.
-      planned = @season.sunday + day_number * day + playlist.show.at
+      planned =
+        @season.sunday + day_number * day + playlist.show.at + (playlist.delay else 0) * tick
       if not taken.add((channel, planned)) or playlist.file != file { continue }
       for (tune, wanted) in playlist.tunes {
         overlap = @recording(tune).fit(wanted)
@@ -174,7 +182,7 @@ fn Commute.cells(self) -> Text {
 fn Station.line(self, channel: Channel) -> Text {
   rules = [cell(@artist_minutes), cell(@song_minutes), cell(@same_hour_days)].join(",")
   sisters = @sisters.filter(other => other != channel).map(other => other.name).join("; ")
-  "{channel.name},{@place.zone},{rules},{@commute?.cells() else ",,"},{sisters}"
+  "{channel.name},{@place.zone},{rules},{@commute?.cells() else ",,"},{sisters},{@overrun?.name else ""}"
 }
 
 fn Bulletin.line(self, channel: Channel) -> Text {
@@ -232,7 +240,7 @@ pub fn Plan.files(self) -> List<File> {
   tracks = Tune.all.map(tune => @recording(tune).line(tune, @version_of(tune), @written_kind(tune)))
   members = @members.map(((act, member)) => "{act.written},{member.written}")
   var files: List<File> = [
-    file_of("g/stations.csv", samples.stations_header, stations),
+    file_of("g/stations.csv", samples.full_stations_header, stations),
     file_of("g/breaks.csv", samples.breaks_header, breaks),
     file_of("g/library.csv", samples.full_tracks_header, tracks),
     file_of("g/members.csv", samples.members_header, members),
@@ -269,6 +277,7 @@ pub fn overnight(season: Season, place: Place, from: Mark, until: Mark) -> Plan 
     commute,
     news: [],
     sisters: Set(),
+    overrun: none,
   }
 
   recording = Recording {
@@ -282,6 +291,7 @@ pub fn overnight(season: Season, place: Place, from: Mark, until: Mark) -> Plan 
 
   playlists = [Show.night, :before_change].map(show => Playlist {
     show,
+    delay: none,
     airings: [(:one, -1), (:one, 0), (:one, 1)],
     file: :first,
     tunes: List.filled(6, (Tune.sea, none)),
@@ -296,3 +306,34 @@ pub fn overnight(season: Season, place: Place, from: Mark, until: Mark) -> Plan 
     playlists,
   }
 }
+
+// The same group, with short tracks, and every playlist and break within five minutes of one
+// morning.
+pub fn Plan.crowded(self) -> Plan {
+  var plan = copy self
+  for edit recording in plan.recordings {
+    recording.length = (1 + recording.length % 6) * tick
+    recording.overlap = recording.overlap.map(in_ticks)
+  }
+
+  for edit station in plan.stations {
+    station.place = :london
+    station.news = station.news.map(news => match news.recurrence {
+      :hourly(minute, length) => Bulletin {
+        recurrence: :hourly(55 + minute % 5, (1 + length % 5) * tick),
+        days: none,
+      }
+      :daily(_, _) => news
+    })
+  }
+
+  for edit playlist in plan.playlists {
+    playlist.show = :early
+    playlist.airings = playlist.airings.map(((channel, _)) => (channel, DayNumber(0)))
+    playlist.tunes = playlist.tunes.map(((tune, overlap)) => (tune, overlap.map(in_ticks)))
+  }
+
+  plan
+}
+
+fn in_ticks(overlap: Overlap) -> Overlap { overlap % 4 * tick }

@@ -22,7 +22,10 @@ fn write_log(name: Str, rows: [Str]) {
 // Runs a test's commands on a machine that has this group in g/, and these rows in week.csv.
 fn with_group(stations: [Str], breaks: [Str], tracks: [Str], log: [Str], scene: fn()) {
   scenarios.run(main.main, autostart: false, () => {
-    write_file("g/stations.csv", samples.stations_sheet(stations).text)
+    write_file(
+      "g/stations.csv",
+      samples.stations_sheet(stations, samples.full_stations_header).text,
+    )
     write_file("g/breaks.csv", sheet("", samples.breaks_header, breaks).text)
     write_file("g/library.csv", sheet("", samples.full_tracks_header, tracks).text)
     write_file("g/members.csv", sheet("", samples.members_header, []).text)
@@ -85,4 +88,73 @@ test "a song can't be a version of anything but a song" with scenarios {
     stderr = "rotation: g/library.csv:3: version_of: \"id\" isn't a song\n"
     expect run_command("check g week.csv") == CommandResult { exit_code: 2, stderr }
   })
+}
+
+test "the next playlist may be in another log, and a whole playlist may be dropped" with scenarios {
+  log: [Str] = [
+    "Coast,2027-01-11 06:58,sea",
+    ",,neon",
+    ",,rain",
+    "Coast,2027-01-11 07:54,neon",
+    "Coast,2027-01-11 07:55,rain",
+  ]
+  with_group(["Coast,Europe/London,,,,,,,,drop"], hourly_news, library, [], () => {
+    write_log("a.csv", log)
+    write_log("b.csv", ["Coast,2027-01-11 07:03,rain", "Coast,2027-01-11 07:57,sea", ",,neon"])
+    stdout = """
+      Coast  Mon 2027-01-11 06:58:00  a.csv:2  Ann Reed - Open Sea [faded for the news after 2:00]
+      Coast  dropped                  a.csv:3  Kit Vale - Neon
+      Coast  dropped                  a.csv:4  Otto Fenn - Late Rain
+      Coast  Mon 2027-01-11 07:03:00  b.csv:2  Otto Fenn - Late Rain
+      Coast  Mon 2027-01-11 07:54:00  a.csv:5  Kit Vale - Neon
+      Coast  dropped                  a.csv:6  Otto Fenn - Late Rain
+      Coast  Mon 2027-01-11 07:57:00  b.csv:3  Ann Reed - Open Sea [faded for the news after 3:00]
+      Coast  Mon 2027-01-11 08:03:00  b.csv:4  Kit Vale - Neon
+
+      """
+    expect run_command("times g a.csv b.csv") == CommandResult { stdout }
+  })
+}
+
+test "a dropped row isn't a play, and doesn't hide one" with scenarios {
+  stations: [Str] = ["Coast,Europe/London,60,180,,,,,Gold,drop", "Gold,Europe/London"]
+  log: [Str] = [
+    "Coast,2027-01-11 06:54,sea",
+    ",,neon",
+    ",,rain",
+    ",,sea",
+    "Coast,2027-01-11 07:00,kite",
+    ",,rain",
+    "Gold,2027-01-11 07:03,rain",
+  ]
+  with_group(stations, hourly_news, library, log, () => expect_check(1, """
+    Artist too soon: Ann Reed back after 9m (the rule is 1h)
+      Coast  Mon 2027-01-11 06:54:00  week.csv:2  Ann Reed - Open Sea
+      Coast  Mon 2027-01-11 07:03:00  week.csv:6  Ann Reed - Paper Kite
+
+    1 finding in 5 plays, with 2 rows dropped.
+
+    """))
+}
+
+test "a log of talk is still a log, and a long track gets its note even if it's dropped"
+    with scenarios {
+  tracks: [Str] = ["chat,Interview,,,2:00,,,talk", "play,Drama,,,1:00:00,,,talk"]
+  log: [Str] = ["Coast,2027-01-11 06:10,chat", ",,play", "Coast,2027-01-11 06:11,chat"]
+  with_group(["Coast,UTC,,,,,,,,Drop"], [], tracks, log, () => expect_check(0, """
+    Note: track play (Drama) is 1:00:00 long. Is that right?
+    0 findings in 0 plays, with 1 row dropped.
+
+    """))
+}
+
+test "rows that are dropped can't run off the calendar" with scenarios {
+  tracks: [Str] = ["id,ID,,,0:10,,,jingle", "day,All Day,,,24:00:00,,,talk"]
+  log: [Str] = ["Coast,9998-12-31 06:00,id", ",,day", "Coast,9998-12-31 06:00:10,id"]
+  with_group(["Coast,UTC,,,,,,,,drop"], [], tracks, log, () => expect_times("""
+    Coast  Thu 9998-12-31 06:00:00  week.csv:2  [jingle] ID
+    Coast  dropped                  week.csv:3  [talk] All Day
+    Coast  Thu 9998-12-31 06:00:10  week.csv:4  [jingle] ID
+
+    """))
 }

@@ -4,7 +4,7 @@ import unicode
 import ./audit { Finding }
 import ./habits { Hearing }
 import ./lengths
-import ./library { TrackId }
+import ./library { Track, TrackId }
 import ./schedule { Item, Play, Schedule }
 import ./stations { StationId }
 
@@ -28,8 +28,14 @@ pub fn findings(schedule: Schedule, found: [Finding]) -> Text {
   }
 
   for note in notes(schedule) { report.add("Note: {printf.replace_control_chars(note)}\n") }
+  report + summary(schedule, found)
+}
+
+fn summary(schedule: Schedule, found: [Finding]) -> Text {
   plays = schedule.timelines.sum(timeline => timeline.plays.size)
-  report + "{found.size.with_noun("finding")} in {plays.with_noun("play")}.\n"
+  dropped = schedule.timelines.sum(timeline => timeline.items.count(item => item.on_air is none))
+  counts = "{found.size.with_noun("finding")} in {plays.with_noun("play")}"
+  if dropped == 0 { "{counts}.\n" } else { "{counts}, with {dropped.with_noun("row")} dropped.\n" }
 }
 
 // Signs that the inputs aren't what the scheduler meant, though they break no rule.
@@ -111,17 +117,17 @@ fn cells(schedule: Schedule, item: Item) -> List<Text> {
     "[{track.kind.name}]"
   }
 
-  heard = item.on_air.end - item.on_air.start
-  fade = if heard < track.cue.length {
-    " [faded for the news after {lengths.show(heard)}]"
-  } else {
-    ""
-  }
-
   [
     station.name,
-    station.clock.show(item.on_air.start),
+    if item.on_air is some(span) { station.clock.show(span.start) } else { "dropped" },
     item.source.show(),
-    "{label} {track.title}{fade}",
+    "{label} {track.title}{fade(item, track)}",
   ]
+}
+
+fn fade(item: Item, track: Track) -> Text {
+  on_air = item.on_air else return ""
+  heard = on_air.end - on_air.start
+  if heard == track.cue.length { return "" }
+  " [faded for the news after {lengths.show(heard)}]"
 }

@@ -11,6 +11,7 @@ pub const log_header = "station,start,track,overlap"
 
 // With the optional columns.
 pub const full_tracks_header = "{tracks_header},kind"
+pub const full_stations_header = "{stations_header},overrun"
 
 pub fn sheet(name: Str, header: Str, rows: [Str]) -> Sheet {
   Sheet { name, text: "{header}\n{rows.join("\n")}\n" }
@@ -26,9 +27,9 @@ pub fn mistakes_of<T>(read: fn() -> T fails BadSheet) -> List<Text> {
 }
 
 // A station's row may leave off its last cells, which are then blank.
-pub fn stations_sheet(stations: [Str]) -> Sheet {
-  rows = stations.map(row => row + ",".repeat(stations_header.count(",") - row.count(",")))
-  sheet("stations", stations_header, [rows.join("\n")])
+pub fn stations_sheet(stations: [Str], header: Str = stations_header) -> Sheet {
+  rows = stations.map(row => row + ",".repeat(header.count(",") - row.count(",")))
+  sheet("stations", header, [rows.join("\n")])
 }
 
 pub fn group_of(stations: [Str], breaks: [Str] = []) -> Group {

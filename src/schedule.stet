@@ -5,8 +5,8 @@ import ./breaks
 import ./library { Library, SongId, TrackId }
 import ./logs { Entry, Playlist, Source }
 import ./sheets { Sheet }
-import ./stations { Group, Station, StationId }
-import ./timing { Cue, Slot, Span }
+import ./stations { Group, Overrun, Station, StationId }
+import ./timing { Cue, Deadline, Slot, Span }
 import ./wall_clock
 
 // Breaks repeat weekly, and a clock change can hide one week's gap between them. So a track that
@@ -14,7 +14,12 @@ import ./wall_clock
 const endless_wait = 15 * 86_400
 
 // What becomes of a row of a log, whatever its kind.
-pub data Item { station: StationId, track: TrackId, on_air: Span, source: Source }
+pub data Item {
+  station: StationId,
+  track: TrackId,
+  on_air: Span?,  // This is none if the row is dropped.
+  source: Source,
+}
 
 // A song that airs. The rotation rules see only these.
 pub data Play { station: StationId, track: TrackId, song: SongId, on_air: Span, source: Source }
@@ -29,7 +34,7 @@ fn Item.play(self, library: Library) -> Play? {
     station: @station,
     track: @track,
     song: library.song(@track),
-    on_air: @on_air,
+    on_air: try @on_air,
     source: @source,
   }
 }
@@ -97,13 +102,25 @@ fn Schedule.join(
   var timelines = List.filled(group.stations.size, Timeline {})
   for done, playlist in playlists {
     invariant every at, timeline in timelines {
-      timeline.airs(rows_for(at, playlists[..done]), group.stations[at], library)
+      timeline.airs(rows_for(at, playlists[..done], playlists), group.stations[at], library)
     }
 
-    timelines[Int(playlist.station)].add(playlist, group.stations[playlist.station], library)
+    station = group.stations[playlist.station]
+    timelines[Int(playlist.station)].add(playlist, start_of_next(playlists, done), station, library)
   }
 
   Schedule { group, library, timelines }
+}
+
+// When the same station's next playlist starts, after the one at `at`.
+fn start_of_next(ordered: [Playlist], at: Int) -> Int? {
+  proved require 0 <= at < ordered.size and ordered.sorted((a, b) => a.start < b.start)
+  claim result == start_after(ordered[at], ordered)
+
+  playlist = ordered[at]
+  ordered[at + 1..].first_where(
+    other => other.station == playlist.station and other.start > playlist.start
+  )?.start
 }
 
 pub fn Schedule.timeline(self, station: StationId) -> read Timeline { @timelines[Int(station)] }
@@ -127,17 +144,25 @@ fn refuse_double_starts(playlists: [Playlist]) {
   }
 }
 
-fn Timeline.add(edit self, playlist: Playlist, station: Station, library: Library) {
+// `next_start` is the start of the station's next playlist, if it has one.
+fn Timeline.add(
+  edit self,
+  playlist: Playlist,
+  next_start: Int?,
+  station: Station,
+  library: Library,
+) {
   claim every rows: List<Row> {
     if succeeds and (old self).airs(rows, station, library) {
-      @airs(rows + rows_in(playlist), station, library)
+      @airs(rows + rows_in(playlist, next_start), station, library)
     }
   }
 
   claim every play in @plays { (old @plays).has(play) or play.station == playlist.station }
 
-  slots = time_playlist(playlist, max(playlist.start, @handover else playlist.start), station)
-  if @items.last() is some(last) and last.on_air.start >= playlist.start {
+  from = max(playlist.start, @handover else playlist.start)
+  slots = time_playlist(playlist, from, deadline_of(station.overrun, next_start), station)
+  if @items.last()?.on_air is some(last) and last.start >= playlist.start {
     @late_starts.push(LateStart {
       planned: playlist.start,
       actual: slots[0].on_air.start,
@@ -149,37 +174,63 @@ fn Timeline.add(edit self, playlist: Playlist, station: Station, library: Librar
     item = Item {
       station: playlist.station,
       track: entry.track,
-      on_air: slots[index].on_air,
+      on_air: slots.get(index)?.on_air,
       source: entry.source,
     }
 
     if item.play(library) is some(play) { @plays.push(play) }
     @items.push(item)
-    @handover = slots[index].handover
+    if slots.get(index) is some(slot) { @handover = slot.handover }
+  }
+}
+
+fn deadline_of(overrun: Overrun, next_start: Int?) -> Deadline? {
+  match overrun {
+    :wait => none
+    :drop => Deadline { at: try next_start }
   }
 }
 
 // Which breaks matter depends on when the playlist ends, and that depends on the breaks. So this
-// looks further and further ahead until the playlist fits.
-fn time_playlist(playlist: Playlist, from: Int, station: Station) -> List<Slot> {
-  claim if succeeds { result.size == playlist.entries.size }
+// looks further and further ahead until the playlist fits. The rows after the last slot are
+// dropped.
+fn time_playlist(
+  playlist: Playlist,
+  from: Int,
+  deadline: Deadline?,
+  station: Station,
+) -> List<Slot> {
+  claim if succeeds { result.size <= playlist.entries.size }
+  claim if succeeds and result.size < playlist.entries.size {
+    is_too_late(timing.due(result, result.size, from), deadline, station)
+  }
+
   claim if succeeds {
     every index, slot in result {
-      is_timed(slot.on_air, playlist.entries[index].cue, timing.due(result, index, from), station)
+      is_timed(
+        slot.on_air,
+        playlist.entries[index].cue,
+        timing.due(result, index, from),
+        deadline,
+        station,
+      )
         and slot.handover == handover(slot.on_air, playlist.entries[index].cue, station)
         and from <= slot.on_air.start
     }
   }
 
   cues = playlist.entries.map(entry => entry.cue)
-  var period = Span { start: from, end: from + 3600 + cues.sum(cue => Int(cue.length)) }
+  var length = cues.sum(cue => Int(cue.length))
+  if deadline is some(next) { length = min(length, max(next.at - from, 0)) }
+
+  var period = Span { start: from, end: from + 3600 + length }
   loop {
     if not wall_clock.is_in_calendar(period.end) {
       fail playlist.source.mistake("this playlist runs too near the end of the year 9998")
     }
 
     news = breaks.around(period, station.breaks, station.clock)
-    slots = timing.time_cues(cues, from, news)
+    slots = timing.time_cues(cues, from, news, deadline)
     if waits_forever(slots, from) {
       fail playlist.source.mistake("the breaks on {station.name} leave no time for music")
     }

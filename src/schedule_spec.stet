@@ -2,19 +2,31 @@
 // these, and the code that times the rows must never share them.
 part of schedule
 
-// A row of a log, with the start of its playlist.
-spec data Row { planned: Int, entry: Entry }
+// A row of a log, with the start of its playlist and of its station's next one.
+spec data Row { planned: Int, next_start: Int?, entry: Entry }
 
-spec fn rows_in(playlist: Playlist) -> [Row] {
-  playlist.entries.map(entry => Row { planned: playlist.start, entry })
+spec fn rows_in(playlist: Playlist, next_start: Int?) -> [Row] {
+  playlist.entries.map(entry => Row { planned: playlist.start, next_start, entry })
 }
 
-spec fn rows_for(station: Int, playlists: [Playlist]) -> [Row] {
+// `ordered` has all of the group's playlists, in order of their starts.
+spec fn start_after(playlist: Playlist, ordered: [Playlist]) -> Int? {
+  ordered.first_where(
+    other => other.station == playlist.station and other.start > playlist.start
+  )?.start
+}
+
+spec fn rows_for(station: Int, playlists: [Playlist], ordered: [Playlist]) -> [Row] {
   playlists.flat_map(playlist => if Int(playlist.station) == station {
-    rows_in(playlist)
+    rows_in(playlist, start_after(playlist, ordered))
   } else {
     []
   })
+}
+
+// Only a station that says so has deadlines, and its last playlist has none.
+spec fn deadline_for(row: Row, station: Station) -> Deadline? {
+  if station.overrun == :wait { none } else { Deadline { at: try row.next_start } }
 }
 
 spec fn is_news(second: Int, station: Station) -> Bool {
@@ -22,12 +34,24 @@ spec fn is_news(second: Int, station: Station) -> Bool {
 }
 
 // A track that's ready at this time waits only for the news, and plays until its end or the news.
-spec fn is_timed(on_air: Span, cue: Cue, ready: Int, station: Station) -> Bool {
+spec fn is_timed(
+  on_air: Span,
+  cue: Cue,
+  ready: Int,
+  deadline: Deadline?,
+  station: Station,
+) -> Bool {
   ready <= on_air.start
+    and (if deadline is some(next) { on_air.start < next.at })
     and (every second in ready..on_air.start { is_news(second, station) })
     and (every second in on_air.start..on_air.end { not is_news(second, station) })
     and (on_air.end == on_air.start + cue.length
       or (on_air.end < on_air.start + cue.length and is_news(on_air.end, station)))
+}
+
+// Whether a track that's ready at this time has no second before the deadline in which to start.
+spec fn is_too_late(ready: Int, deadline: Deadline?, station: Station) -> Bool {
+  deadline is some(next) and every second in ready..next.at { is_news(second, station) }
 }
 
 // A track that runs up to the news has no overlap.
@@ -35,25 +59,32 @@ spec fn handover(on_air: Span, cue: Cue, station: Station) -> Int {
   if is_news(on_air.end, station) { on_air.end } else { on_air.end - cue.overlap }
 }
 
-// When the item before the one at `index` hands over.
+// When the last track that airs before the item at `index` hands over.
 spec fn handover_before(index: Int, items: [Item], rows: [Row], station: Station) -> Int? {
-  handover((try items.get(index - 1)).on_air, (try rows.get(index - 1)).entry.cue, station)
+  decreases index
+
+  item = try items.get(index - 1)
+  row = try rows.get(index - 1)
+  on_air = item.on_air else return handover_before(index - 1, items, rows, station)
+  handover(on_air, row.entry.cue, station)
 }
 
 spec fn is_item_of(item: Item, row: Row, previous: Int?, station: Station) -> Bool {
-  item.track == row.entry.track
-    and item.source == row.entry.source
-    and is_timed(item.on_air, row.entry.cue, max(row.planned, previous else row.planned), station)
+  ready = max(row.planned, previous else row.planned)
+  item.track == row.entry.track and item.source == row.entry.source and match item.on_air {
+    some(on_air) => is_timed(on_air, row.entry.cue, ready, deadline_for(row, station), station)
+    none => is_too_late(ready, deadline_for(row, station), station)
+  }
 }
 
-// The play that an item is, if it's a song.
+// The play that an item is, if it's a song that airs.
 spec fn as_play(item: Item, library: Library) -> Play? {
   if library.kind_of(item.track) != :song { return none }
   Play {
     station: item.station,
     track: item.track,
     song: try library.song_of(item.track),
-    on_air: item.on_air,
+    on_air: try item.on_air,
     source: item.source,
   }
 }
@@ -74,13 +105,17 @@ spec fn Timeline.airs(self, rows: [Row], station: Station, library: Library) -> 
 spec fn waits_out_the_news(items: [Item], station: Station) -> Bool {
   every j in 0..items.size {
     every i in 0..j {
-      if is_news(items[i].on_air.end, station) { items[i].on_air.end < items[j].on_air.start }
+      if items[i].on_air is some(earlier)
+          and items[j].on_air is some(later)
+          and is_news(earlier.end, station) {
+        earlier.end < later.start
+      }
     }
   }
 }
 
 spec fn Schedule.airs(self, playlists: [Playlist]) -> Bool {
   every at, timeline in @timelines {
-    timeline.airs(rows_for(at, playlists), @group.stations[at], @library)
+    timeline.airs(rows_for(at, playlists, playlists), @group.stations[at], @library)
   }
 }

@@ -9,7 +9,16 @@ import ./wall_clock { WallClock }
 
 pub type StationId = index of Group.stations
 
-pub data Station { name: Text, clock: WallClock, rules: Rules, breaks: List<FixedBreak> = [] }
+// What happens at the start of a station's next playlist, if this one isn't over.
+pub type Overrun = wait | drop
+
+pub data Station {
+  name: Text,
+  clock: WallClock,
+  rules: Rules,
+  overrun: Overrun,
+  breaks: List<FixedBreak> = [],
+}
 
 pub type Group {
   pub readonly stations: List<Station> = [],
@@ -30,14 +39,17 @@ data StationRow is csv.Csv {
   commute_days: Text,
   commute_mornings: Text,
   shares_audience_with: Text,
+  overrun: Text,
 }
+
+const optional_columns: [Str] = ["overrun"]
 
 data BreakRow is csv.Csv { station: Text, days: Text, at: Text, length: Text }
 
 pub fn Group.read(stations: Sheet, fixed_breaks: Sheet) -> Group {
   var group = Group {}
-  stations.each_row<StationRow>((row, _) => group.add(row))
-  stations.each_row<StationRow>((row, _) => group.link_sisters(row))
+  stations.each_row<StationRow>(optional_columns, (row, _) => group.add(row))
+  stations.each_row<StationRow>(optional_columns, (row, _) => group.link_sisters(row))
   fixed_breaks.each_row<BreakRow>((row, _) => {
     id = group.find("station", row.station)
     group.stations[id].breaks.push(FixedBreak.read(row.days, row.at, row.length))
@@ -55,6 +67,7 @@ fn Group.add(edit self, row: StationRow) {
     name: row.station,
     clock: WallClock.read(row.time_zone),
     rules: row.rules(),
+    overrun: read_overrun(row.overrun),
   })
 
   @ids[key] = StationId.at(@stations, @stations.size - 1)
@@ -79,6 +92,11 @@ fn StationRow.rules(self) -> Rules {
     same_hour_days: rules.read_day_count("same_hour_days", @same_hour_days),
     commute: Commute.read(@commute, @commute_days, @commute_mornings),
   }
+}
+
+fn read_overrun(cell: Str) -> Overrun {
+  if cell.is_empty() { return :wait }
+  Overrun.from_name(cell.lower_ascii()) else fail bad_cell("overrun", cell, "isn't wait or drop")
 }
 
 // Finds the station that's named in a cell of `column`.

@@ -12,6 +12,9 @@ pub data Cue { length: Length, overlap: Int } where 0 <= overlap < length
 // When a track is on air, and when it lets the next one start.
 pub data Slot { on_air: Span, handover: Int }
 
+// The start of the next playlist, on a station that doesn't let it wait.
+pub data Deadline { at: Int }
+
 pub fn Span.overlaps(self, other: Span) -> Bool {
   claim result == (max(@start, other.start) < min(@end, other.end))
 
@@ -20,12 +23,22 @@ pub fn Span.overlaps(self, other: Span) -> Bool {
 
 // Times the cues in order, from `from` on. A break fades out the track that's on air, and the next
 // one starts when it's over, as it does after a track that ends right on the break. Breaks may
-// touch or overlap.
-pub fn time_cues(cues: [Cue], from: Int, breaks: [Span]) -> List<Slot> {
+// touch or overlap. The cues that would start at the deadline or after it get no slot.
+pub fn time_cues(cues: [Cue], from: Int, breaks: [Span], deadline: Deadline?) -> List<Slot> {
   proved require in_start_order(breaks)
 
-  claim result.size == cues.size
+  claim result.size <= cues.size
   claim every i, slot in result { is_timed(slot, cues[i], due(result, i, from), breaks) }
+
+  // Just the cues that can't start before the deadline are left out.
+  claim every slot in result {
+    if deadline is some(next) { slot.on_air.start < next.at }
+  }
+
+  claim if result.size < cues.size {
+    deadline is some(next)
+      and every second in due(result, result.size, from)..next.at { is_news(breaks, second) }
+  }
 
   // No music is on air during a break, and no track jumps the queue.
   claim every slot in result {
@@ -39,6 +52,7 @@ pub fn time_cues(cues: [Cue], from: Int, breaks: [Span]) -> List<Slot> {
   var slots = List<Slot>(), ready = from, passed: Size = 0
   for cue in cues {
     slot = time_cue(cue, ready, breaks, edit passed)
+    if deadline is some(next) and slot.on_air.start >= next.at { break }
     slots.push(slot)
     ready = slot.handover
   }

@@ -1,7 +1,11 @@
 // Takes (length, overlap) for each track and (start, end) for each break, and starts at 0.
-fn on_air(tracks: [(Int, Int)], breaks: [(Int, Int)]) -> List<(Int, Int)> {
+fn on_air(
+  tracks: [(Int, Int)],
+  breaks: [(Int, Int)],
+  deadline: Deadline? = none,
+) -> List<(Int, Int)> {
   cues = tracks.map(((length, overlap)) => Cue { length, overlap })
-  slots = time_cues(cues, 0, breaks.map(((start, end)) => Span { start, end }))
+  slots = time_cues(cues, 0, breaks.map(((start, end)) => Span { start, end }), deadline)
   slots.map(slot => (slot.on_air.start, slot.on_air.end))
 }
 
@@ -23,4 +27,17 @@ test "a track that runs up to the news has no overlap, and one that ends a secon
 
 test "breaks that touch or overlap act as one" {
   expect on_air([(100, 0)], [(-10, 60), (0, 30), (60, 90)]) == [(90, 190)]
+}
+
+test "a track that starts before the deadline plays on, and no later one starts" {
+  tracks = [(100, 5), (100, 0), (1, 0)]
+  expect on_air(tracks, [], Deadline { at: 96 }) == [(0, 100), (95, 195)]
+  expect on_air(tracks, [], Deadline { at: 95 }) == [(0, 100)]
+  expect on_air(tracks, [], Deadline { at: each(0, -1) }).is_empty()
+}
+
+test "a wait for the news counts towards the deadline" {
+  tracks = [(100, 0), (100, 0)]
+  expect on_air(tracks, [(50, 80)], Deadline { at: each(50, 51, 80) }) == [(0, 50)]
+  expect on_air(tracks, [(50, 80)], Deadline { at: 81 }) == [(0, 50), (80, 180)]
 }
