@@ -14,6 +14,7 @@ data Timed {
   artists: List<Act>,
   start: Int,
   end: Int,
+  ends_at_news: Bool,
   is_dropped: Bool,  // If so, its start and end mean nothing.
 }
 
@@ -89,11 +90,14 @@ fn Plan.air(self, channel: Channel) -> List<Timed> {
     next = rows.map(other => other.planned).filter(planned => planned > row.planned).min()
     var start = max(ready, row.planned)
     while station.is_news(start) { start += 1 }
-    if station.overrun == :drop and next is some(due) and start >= due { dropping = row.planned }
+    if station.overrun is some(:drop | :cut) and next is some(due) and start >= due {
+      dropping = row.planned
+    }
 
+    cut = if station.overrun == :cut { next } else { none }
     var end = start
     recording = @recording(row.tune)
-    while end < start + recording.length and not station.is_news(end) { end += 1 }
+    while end < start + recording.length and not station.is_news(end) and end != cut { end += 1 }
     timed.push(Timed {
       row,
       place: station.place,
@@ -103,12 +107,13 @@ fn Plan.air(self, channel: Channel) -> List<Timed> {
       artists: @line_up(recording.leads + recording.guests),
       start,
       end,
+      ends_at_news: station.is_news(end),
       is_dropped: dropping == row.planned,
     })
 
     if dropping == row.planned { continue }
     overlap = row.overlap else recording.fit(recording.overlap) else 0
-    ready = if station.is_news(end) { end } else { end - overlap }
+    ready = if station.is_news(end) or end == cut { end } else { end - overlap }
   }
 
   timed
@@ -139,7 +144,8 @@ fn Timed.title(self) -> Text { @recording.title(@row.tune) }
 fn line(play: Timed) -> Text {
   when = if play.is_dropped { "dropped" } else { play.place.printed(play.start) }
   heard = play.end - play.start
-  fade = " [faded for the news after {heard / 60}:{(heard % 60).zero_pad(2)}]"
+  cause = if play.ends_at_news { "the news" } else { "the next playlist" }
+  fade = " [faded for {cause} after {heard / 60}:{(heard % 60).zero_pad(2)}]"
   label = if play.kind == :song { "{credit(play.recording)} -" } else { "[{play.kind.name}]" }
   "{play.row.channel.name} {when} {play.row.source} {label} {play.title()}"
     + if not play.is_dropped and heard < play.recording.length { fade } else { "" }

@@ -72,7 +72,7 @@ pub data Bulletin { recurrence: Recurrence, days: Days? }
 pub data Commute { from: Mark, until: Mark, days: CommuteDays?, mornings: Threshold? }
   where Int(from) < Int(until)
 
-pub type Overrun = wait | drop
+pub type Overrun = wait | drop | cut
 
 pub data Station {
   place: Place,

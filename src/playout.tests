@@ -90,6 +90,62 @@ test "a song can't be a version of anything but a song" with scenarios {
   })
 }
 
+test "a station waits for its spare tracks, drops them or cuts to the next playlist"
+    with scenarios {
+  stations: [Str] = ["Wait,UTC", "Drop,UTC,,,,,,,,drop", "Snip,UTC,,,,,,,,CUT"]
+  log: [Str] = [
+    "Wait,2027-01-11 06:55,neon",
+    ",,sea",
+    ",,rain",
+    "Wait,2027-01-11 07:00,neon",
+    "Drop,2027-01-11 06:55,neon",
+    ",,sea",
+    ",,rain",
+    "Drop,2027-01-11 07:00,neon",
+    "Snip,2027-01-11 06:55,neon",
+    ",,sea",
+    ",,rain",
+    "Snip,2027-01-11 07:00,neon",
+  ]
+  with_group(stations, [], library, log, () => expect_times("""
+    Wait  Mon 2027-01-11 06:55:00  week.csv:2   Kit Vale - Neon
+    Wait  Mon 2027-01-11 06:58:00  week.csv:3   Ann Reed - Open Sea
+    Wait  Mon 2027-01-11 07:01:55  week.csv:4   Otto Fenn - Late Rain
+    Wait  Mon 2027-01-11 07:04:55  week.csv:5   Kit Vale - Neon
+    Drop  Mon 2027-01-11 06:55:00  week.csv:6   Kit Vale - Neon
+    Drop  Mon 2027-01-11 06:58:00  week.csv:7   Ann Reed - Open Sea
+    Drop  dropped                  week.csv:8   Otto Fenn - Late Rain
+    Drop  Mon 2027-01-11 07:01:55  week.csv:9   Kit Vale - Neon
+    Snip  Mon 2027-01-11 06:55:00  week.csv:10  Kit Vale - Neon
+    Snip  Mon 2027-01-11 06:58:00  week.csv:11  Ann Reed - Open Sea [faded for the next playlist after 2:00]
+    Snip  dropped                  week.csv:12  Otto Fenn - Late Rain
+    Snip  Mon 2027-01-11 07:00:00  week.csv:13  Kit Vale - Neon
+
+    """))
+}
+
+test "a cut acts as a break does, and news at that very second is named instead" with scenarios {
+  log: [Str] = [
+    "Coast,2027-01-11 06:16,sea",
+    ",,neon",
+    "Coast,2027-01-11 06:20,sea",
+    ",,neon",
+    "Coast,2027-01-11 06:24:01,rain",
+    "Coast,2027-01-11 06:58,sea",
+    "Coast,2027-01-11 07:00,neon",
+  ]
+  with_group(["Coast,Europe/London,,,,,,,,cut"], hourly_news, library, log, () => expect_times("""
+    Coast  Mon 2027-01-11 06:16:00  week.csv:2  Ann Reed - Open Sea
+    Coast  dropped                  week.csv:3  Kit Vale - Neon
+    Coast  Mon 2027-01-11 06:20:00  week.csv:4  Ann Reed - Open Sea
+    Coast  Mon 2027-01-11 06:23:55  week.csv:5  Kit Vale - Neon [faded for the next playlist after 0:06]
+    Coast  Mon 2027-01-11 06:24:01  week.csv:6  Otto Fenn - Late Rain
+    Coast  Mon 2027-01-11 06:58:00  week.csv:7  Ann Reed - Open Sea [faded for the news after 2:00]
+    Coast  Mon 2027-01-11 07:03:00  week.csv:8  Kit Vale - Neon
+
+    """))
+}
+
 test "the next playlist may be in another log, and a whole playlist may be dropped" with scenarios {
   log: [Str] = [
     "Coast,2027-01-11 06:58,sea",

@@ -129,5 +129,6 @@ fn fade(item: Item, track: Track) -> Text {
   on_air = item.on_air else return ""
   heard = on_air.end - on_air.start
   if heard == track.cue.length { return "" }
-  " [faded for the news after {lengths.show(heard)}]"
+  cause = if item.is_cut { "the next playlist" } else { "the news" }
+  " [faded for {cause} after {lengths.show(heard)}]"
 }

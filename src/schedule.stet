@@ -18,14 +18,22 @@ pub data Item {
   station: StationId,
   track: TrackId,
   on_air: Span?,  // This is none if the row is dropped.
+  is_cut: Bool,   // Whether the next playlist fades it out.
   source: Source,
 }
 
 // A song that airs. The rotation rules see only these.
-pub data Play { station: StationId, track: TrackId, song: SongId, on_air: Span, source: Source }
+pub data Play {
+  station: StationId,
+  track: TrackId,
+  song: SongId,
+  on_air: Span,
+  is_cut: Bool,
+  source: Source,
+}
 
 pub fn Play.item(self) -> Item {
-  Item { station: @station, track: @track, on_air: @on_air, source: @source }
+  Item { station: @station, track: @track, on_air: @on_air, is_cut: @is_cut, source: @source }
 }
 
 fn Item.play(self, library: Library) -> Play? {
@@ -35,6 +43,7 @@ fn Item.play(self, library: Library) -> Play? {
     track: @track,
     song: library.song(@track),
     on_air: try @on_air,
+    is_cut: @is_cut,
     source: @source,
   }
 }
@@ -171,16 +180,18 @@ fn Timeline.add(
   }
 
   for index, entry in playlist.entries {
+    slot = slots.get(index)
     item = Item {
       station: playlist.station,
       track: entry.track,
-      on_air: slots.get(index)?.on_air,
+      on_air: slot?.on_air,
+      is_cut: slot?.is_cut else false,
       source: entry.source,
     }
 
     if item.play(library) is some(play) { @plays.push(play) }
     @items.push(item)
-    if slots.get(index) is some(slot) { @handover = slot.handover }
+    if slot is some(aired) { @handover = aired.handover }
   }
 }
 
@@ -188,6 +199,7 @@ fn deadline_of(overrun: Overrun, next_start: Int?) -> Deadline? {
   match overrun {
     :wait => none
     :drop => Deadline { at: try next_start }
+    :cut => Deadline { at: try next_start, cuts: true }
   }
 }
 
@@ -214,7 +226,8 @@ fn time_playlist(
         deadline,
         station,
       )
-        and slot.handover == handover(slot.on_air, playlist.entries[index].cue, station)
+        and slot.handover == handover(slot.on_air, playlist.entries[index].cue, deadline, station)
+        and slot.is_cut == is_cut(slot.on_air, playlist.entries[index].cue, station)
         and from <= slot.on_air.start
     }
   }

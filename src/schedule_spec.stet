@@ -26,14 +26,20 @@ spec fn rows_for(station: Int, playlists: [Playlist], ordered: [Playlist]) -> [R
 
 // Only a station that says so has deadlines, and its last playlist has none.
 spec fn deadline_for(row: Row, station: Station) -> Deadline? {
-  if station.overrun == :wait { none } else { Deadline { at: try row.next_start } }
+  if station.overrun == :wait { return none }
+  Deadline { at: try row.next_start, cuts: station.overrun == :cut }
 }
 
 spec fn is_news(second: Int, station: Station) -> Bool {
   breaks.is_on_air(second, station.breaks, station.clock)
 }
 
-// A track that's ready at this time waits only for the news, and plays until its end or the news.
+// Whether a track has to end at this second, if it's on air until then.
+spec fn is_stop(second: Int, deadline: Deadline?, station: Station) -> Bool {
+  is_news(second, station) or deadline == Deadline { at: second, cuts: true }
+}
+
+// A track that's ready at this time waits only for the news, and plays until its end or a stop.
 spec fn is_timed(
   on_air: Span,
   cue: Cue,
@@ -44,9 +50,9 @@ spec fn is_timed(
   ready <= on_air.start
     and (if deadline is some(next) { on_air.start < next.at })
     and (every second in ready..on_air.start { is_news(second, station) })
-    and (every second in on_air.start..on_air.end { not is_news(second, station) })
+    and (every second in on_air.start..on_air.end { not is_stop(second, deadline, station) })
     and (on_air.end == on_air.start + cue.length
-      or (on_air.end < on_air.start + cue.length and is_news(on_air.end, station)))
+      or (on_air.end < on_air.start + cue.length and is_stop(on_air.end, deadline, station)))
 }
 
 // Whether a track that's ready at this time has no second before the deadline in which to start.
@@ -54,9 +60,14 @@ spec fn is_too_late(ready: Int, deadline: Deadline?, station: Station) -> Bool {
   deadline is some(next) and every second in ready..next.at { is_news(second, station) }
 }
 
-// A track that runs up to the news has no overlap.
-spec fn handover(on_air: Span, cue: Cue, station: Station) -> Int {
-  if is_news(on_air.end, station) { on_air.end } else { on_air.end - cue.overlap }
+// A track that's faded out is faded for the news if any begins then.
+spec fn is_cut(on_air: Span, cue: Cue, station: Station) -> Bool {
+  on_air.end < on_air.start + cue.length and not is_news(on_air.end, station)
+}
+
+// A track that runs up to a stop has no overlap.
+spec fn handover(on_air: Span, cue: Cue, deadline: Deadline?, station: Station) -> Int {
+  if is_stop(on_air.end, deadline, station) { on_air.end } else { on_air.end - cue.overlap }
 }
 
 // When the last track that airs before the item at `index` hands over.
@@ -66,13 +77,14 @@ spec fn handover_before(index: Int, items: [Item], rows: [Row], station: Station
   item = try items.get(index - 1)
   row = try rows.get(index - 1)
   on_air = item.on_air else return handover_before(index - 1, items, rows, station)
-  handover(on_air, row.entry.cue, station)
+  handover(on_air, row.entry.cue, deadline_for(row, station), station)
 }
 
 spec fn is_item_of(item: Item, row: Row, previous: Int?, station: Station) -> Bool {
   ready = max(row.planned, previous else row.planned)
   item.track == row.entry.track and item.source == row.entry.source and match item.on_air {
     some(on_air) => is_timed(on_air, row.entry.cue, ready, deadline_for(row, station), station)
+      and item.is_cut == is_cut(on_air, row.entry.cue, station)
     none => is_too_late(ready, deadline_for(row, station), station)
   }
 }
@@ -85,6 +97,7 @@ spec fn as_play(item: Item, library: Library) -> Play? {
     track: item.track,
     song: try library.song_of(item.track),
     on_air: try item.on_air,
+    is_cut: item.is_cut,
     source: item.source,
   }
 }

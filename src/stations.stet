@@ -10,7 +10,7 @@ import ./wall_clock { WallClock }
 pub type StationId = index of Group.stations
 
 // What happens at the start of a station's next playlist, if this one isn't over.
-pub type Overrun = wait | drop
+pub type Overrun = wait | drop | cut
 
 pub data Station {
   name: Text,
@@ -96,7 +96,8 @@ fn StationRow.rules(self) -> Rules {
 
 fn read_overrun(cell: Str) -> Overrun {
   if cell.is_empty() { return :wait }
-  Overrun.from_name(cell.lower_ascii()) else fail bad_cell("overrun", cell, "isn't wait or drop")
+  Overrun.from_name(cell.lower_ascii())
+    else fail bad_cell("overrun", cell, "isn't wait, drop or cut")
 }
 
 // Finds the station that's named in a cell of `column`.

@@ -9,11 +9,13 @@ pub data Span { start: Int, end: Int } where start < end
 // What timing needs to know of a track. The next one starts `overlap` seconds before it ends.
 pub data Cue { length: Length, overlap: Int } where 0 <= overlap < length
 
-// When a track is on air, and when it lets the next one start.
-pub data Slot { on_air: Span, handover: Int }
+// When a track is on air, and when it lets the next one start. It's cut if the next playlist fades
+// it out, and not the news.
+pub data Slot { on_air: Span, handover: Int, is_cut: Bool = false }
 
-// The start of the next playlist, on a station that doesn't let it wait.
-pub data Deadline { at: Int }
+// The start of the next playlist, on a station that doesn't let it wait. If it cuts, it acts as
+// the beginning of a break does.
+pub data Deadline { at: Int, cuts: Bool = false }
 
 pub fn Span.overlaps(self, other: Span) -> Bool {
   claim result == (max(@start, other.start) < min(@end, other.end))
@@ -28,7 +30,9 @@ pub fn time_cues(cues: [Cue], from: Int, breaks: [Span], deadline: Deadline?) ->
   proved require in_start_order(breaks)
 
   claim result.size <= cues.size
-  claim every i, slot in result { is_timed(slot, cues[i], due(result, i, from), breaks) }
+  claim every i, slot in result {
+    is_timed(slot, cues[i], due(result, i, from), breaks, deadline)
+  }
 
   // Just the cues that can't start before the deadline are left out.
   claim every slot in result {
@@ -51,8 +55,12 @@ pub fn time_cues(cues: [Cue], from: Int, breaks: [Span], deadline: Deadline?) ->
 
   var slots = List<Slot>(), ready = from, passed: Size = 0
   for cue in cues {
-    slot = time_cue(cue, ready, breaks, edit passed)
-    if deadline is some(next) and slot.on_air.start >= next.at { break }
+    var slot = time_cue(cue, ready, breaks, edit passed)
+    if deadline is some(next) {
+      if slot.on_air.start >= next.at { break }
+      if next.cuts and slot.on_air.end >= next.at { slot = slot.ending_at(next.at) }
+    }
+
     slots.push(slot)
     ready = slot.handover
   }
@@ -60,11 +68,16 @@ pub fn time_cues(cues: [Cue], from: Int, breaks: [Span], deadline: Deadline?) ->
   slots
 }
 
+// A track that ends at this second anyway, by itself or for the news, only loses its overlap.
+fn Slot.ending_at(self, end: Int) -> Slot {
+  Slot { on_air: Span { start: @on_air.start, end }, handover: end, is_cut: end < @on_air.end }
+}
+
 // `passed` counts the breaks that are known to be over, so that each is looked at only once.
 fn time_cue(cue: Cue, ready: Int, breaks: [Span], edit passed: Size) -> Slot {
   proved require in_start_order(breaks)
   proved require passed <= breaks.size and every i in 0..passed { breaks[i].end <= ready }
-  claim passed <= breaks.size and every i in 0..passed { breaks[i].end <= result.handover }
+  claim passed <= breaks.size and every i in 0..passed { breaks[i].end <= result.on_air.start }
   claim every news in breaks { not result.on_air.overlaps(news) }
 
   var start = ready
@@ -96,12 +109,16 @@ pub spec fn is_news(breaks: [Span], second: Int) -> Bool {
   any news in breaks { news.start <= second < news.end }
 }
 
-// Only the news delays a track, cuts it short or keeps its overlap from being used.
-spec fn is_timed(slot: Slot, cue: Cue, ready: Int, breaks: [Span]) -> Bool {
+// Only the news delays a track. Only that or a deadline that cuts can end it early, or keep its
+// overlap from being used.
+spec fn is_timed(slot: Slot, cue: Cue, ready: Int, breaks: [Span], deadline: Deadline?) -> Bool {
   start = slot.on_air.start
   end = slot.on_air.end
+  is_stopped = is_news(breaks, end) or deadline == Deadline { at: end, cuts: true }
   ready <= start
     and (every second in ready..start { is_news(breaks, second) })
-    and (end == start + cue.length or (end < start + cue.length and is_news(breaks, end)))
-    and slot.handover == if is_news(breaks, end) { end } else { end - cue.overlap }
+    and (end == start + cue.length or (end < start + cue.length and is_stopped))
+    and (if deadline is some(next) and next.cuts { end <= next.at })
+    and slot.is_cut == (end < start + cue.length and not is_news(breaks, end))
+    and slot.handover == if is_stopped { end } else { end - cue.overlap }
 }

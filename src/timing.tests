@@ -41,3 +41,9 @@ test "a wait for the news counts towards the deadline" {
   expect on_air(tracks, [(50, 80)], Deadline { at: each(50, 51, 80) }) == [(0, 50)]
   expect on_air(tracks, [(50, 80)], Deadline { at: 81 }) == [(0, 50), (80, 180)]
 }
+
+test "a deadline that cuts fades a track, and one that runs up to it has no overlap" {
+  cut = Deadline { at: 150, cuts: true }
+  expect on_air([each((150, 0), (150, 5), (152, 5), (500, 5)), (100, 0)], [], cut) == [(0, 150)]
+  expect on_air([(149, 5), (100, 0)], [], cut) == [(0, 149), (144, 150)]
+}
