@@ -5,15 +5,17 @@ import ./artists { ArtistId }
 import ./habits { Hearing }
 import ./library { Library, SongId }
 import ./repeats { Appearance }
-import ./schedule { Play, Schedule, in_time_order }
+import ./schedule { Item, Play, Schedule, in_time_order }
 import ./sisters { Clash }
 import ./stations { Station, StationId }
 
+// A lost advert is given by its position among its station's items.
 pub type Finding =
   | artist_repeat(earlier: Play, later: Play, artists: List<ArtistId>)
   | song_repeat(earlier: Play, later: Play)
   | same_hour(hour: Int, hearings: List<Hearing>)
   | commute(hearings: List<Hearing>)
+  | advert_lost(station: StationId, at: Size)
   | simultaneous(Clash)
 
 pub fn findings(schedule: Schedule) -> List<Finding> {
@@ -21,6 +23,7 @@ pub fn findings(schedule: Schedule) -> List<Finding> {
   claim every finding in result {
     is_simultaneous(finding, schedule) or any at, station in schedule.group.stations {
       breaks_a_rule(finding, schedule.plays_on(at), station, schedule.library)
+        or is_playout_fault(finding, at, schedule.items_on(at), schedule.library)
     }
   }
 
@@ -36,12 +39,10 @@ pub fn findings(schedule: Schedule) -> List<Finding> {
     invariant has_no_duplicates(found)
     invariant every finding in found { 0 <= station_of(finding) < Int(id) }
 
-    more = station_findings(schedule.timeline(id).plays, station, schedule.library)
-    prove every finding in more { station_of(finding) == Int(id) }
+    more = station_findings(id, schedule)
     proof joining_adds_no_duplicates(found, more)
 
     // This station's findings cover it, and adding them loses nothing for the earlier ones.
-    prove covers_station(more, Int(id), schedule)
     proof joining_keeps_coverage(found, more, schedule)
     found += more
   }
@@ -52,7 +53,27 @@ pub fn findings(schedule: Schedule) -> List<Finding> {
   found + together
 }
 
-fn station_findings(plays: [Play], station: Station, library: Library) -> List<Finding> {
+fn station_findings(id: StationId, schedule: Schedule) -> List<Finding> {
+  claim every finding in result {
+    station_of(finding) == Int(id)
+      and (breaks_a_rule(
+        finding,
+        schedule.plays_on(Int(id)),
+        schedule.group.stations[id],
+        schedule.library,
+      ) or is_playout_fault(finding, Int(id), schedule.items_on(Int(id)), schedule.library))
+  }
+
+  claim covers_station(result, Int(id), schedule)
+  claim has_no_duplicates(result)
+
+  timeline = schedule.timeline(id)
+  station = schedule.group.stations[id]
+  broken_rules(timeline.plays, station, schedule.library)
+    + lost_adverts(id, timeline.items, schedule.library)
+}
+
+fn broken_rules(plays: [Play], station: Station, library: Library) -> List<Finding> {
   proved require in_time_order(plays)
   claim every finding in result { breaks_a_rule(finding, plays, station, library) }
   claim has_broken_rules(result, plays, station, library)
@@ -226,6 +247,22 @@ fn stuck_in_commute(plays: [Play], station: Station) -> List<Finding> {
 
     stuck = habits.habitual(hearings, commute.mornings)
     if not stuck.is_empty() { found.push(:commute(stuck)) }
+  }
+
+  found
+}
+
+fn lost_adverts(id: StationId, items: [Item], library: Library) -> List<Finding> {
+  claim every finding in result { is_lost_advert(finding, Int(id), items, library) }
+  claim has_lost_adverts(result, Int(id), items, library)
+  claim has_no_duplicates(result)
+
+  var found = List<Finding>()
+  for at, item in items {
+    track = library.tracks[item.track]
+    if track.kind == :advert and item.seconds_heard() < track.cue.length {
+      found.push(:advert_lost(id, at))
+    }
   }
 
   found

@@ -1,5 +1,5 @@
-// What each finding means, in terms of a station's plays. Only claims use these, and the searches
-// must never share code with them.
+// What each finding means, in terms of a station's plays and items. Only claims use these, and the
+// searches must never share code with them.
 part of audit
 
 spec fn is_within(earlier: Play, later: Play, spacing: Int) -> Bool {
@@ -212,9 +212,38 @@ spec fn has_broken_rules(
     and has_commutes(found, plays, station)
 }
 
+// Whether the item is an advert that's dropped, or is on air for less than its length.
+spec fn is_lost(item: Item, library: Library) -> Bool {
+  library.tracks.get(Int(item.track)) is some(track)
+    and track.kind == :advert
+    and not (item.on_air is some(on_air) and on_air.start + track.cue.length <= on_air.end)
+}
+
+spec fn is_lost_advert(finding: Finding, id: Int, items: [Item], library: Library) -> Bool {
+  finding is :advert_lost(station, at)
+    and Int(station) == id
+    and at < items.size
+    and is_lost(items[at], library)
+}
+
+spec fn has_lost_adverts(found: [Finding], id: Int, items: [Item], library: Library) -> Bool {
+  every index, item in items {
+    if is_lost(item, library) {
+      any finding in found {
+        finding is :advert_lost(station, at) and Int(station) == id and at == index
+      }
+    }
+  }
+}
+
+spec fn is_playout_fault(finding: Finding, id: Int, items: [Item], library: Library) -> Bool {
+  is_lost_advert(finding, id, items, library)
+}
+
 spec fn covers_station(found: [Finding], at: Int, schedule: Schedule) -> Bool {
   schedule.group.stations.get(at) is some(station)
     and has_broken_rules(found, schedule.plays_on(at), station, schedule.library)
+    and has_lost_adverts(found, at, schedule.items_on(at), schedule.library)
 }
 
 spec fn is_simultaneous(finding: Finding, schedule: Schedule) -> Bool {
@@ -248,6 +277,7 @@ spec fn is_duplicate(a: Finding, b: Finding) -> Bool {
     (:same_hour(hour, hearings), :same_hour(other_hour, others)) =>
       hour == other_hour and is_same_song_and_station(hearings, others)
     (:commute(hearings), :commute(others)) => is_same_song_and_station(hearings, others)
+    (:advert_lost(_, _), :advert_lost(_, _)) => a == b
     (:simultaneous(clash), :simultaneous(other)) => sisters.is_same_pair(clash, other)
     _ => false
   }

@@ -14,7 +14,7 @@ import ./stations { Group }
 data Options { command: Command }
 
 type Command =
-  | check(Inputs)  // report the plays that break a rule, and exit with 1 if there are any
+  | check(Inputs)  // report what breaks a rule, and exit with 1 if there are any
   | times(Inputs)  // list when each track starts
 
 data Inputs {

@@ -268,6 +268,12 @@ fn clashes(ours: [Timed], theirs: [Timed]) -> List<(Text, Int)> {
   found
 }
 
+fn lost_adverts(rows: [Timed]) -> List<Text> {
+  rows
+    .filter(row => row.kind == :advert and (row.is_dropped or line(row).contains("[faded")))
+    .map(row => finding("Advert lost: {row.title()}", [row]))
+}
+
 fn notes(channel: Channel, aired: [Timed]) -> List<Text> {
   if aired.is_empty() {
     return ["Note: {channel.name} has no log, so it wasn't checked."]
@@ -295,24 +301,28 @@ fn Plan.unheard_bands(self) -> List<Text> {
     )
 }
 
+// A finding's station, or one past the last if it's about two, and then its place there.
+type Rank = (Int, Int)
+
 // `findings` gives each one's rank. They're printed by rank, and in any order within one.
-data Expected { times: List<Text>, findings: List<(Text, (Int, Int))>, ending: List<Text> }
+data Expected { times: List<Text>, findings: List<(Text, Rank)>, ending: List<Text> }
 
 fn Plan.expected(self) -> Expected {
   timed = Channel.all.map(channel => @air(channel))
   aired = timed.map(rows => rows.filter(row => not row.is_dropped))
-  var findings = List<(Text, (Int, Int))>(), ending = List<Text>()
+  var findings = List<(Text, Rank)>(), ending = List<Text>()
   songs = aired.map(tracks => tracks.filter(track => track.kind == :song))
   for index, plays in songs {
     station = @stations[index]
     findings += (
       @repeats(station, plays) + station.stuck_in_hours(plays) + station.stuck_in_commute(plays)
-    ).map(text => (text, (0, index)))
+    ).map(text => (text, (index, 0)))
+    for place, text in lost_adverts(timed[index]) { findings.push((text, (index, 1 + place))) }
     ending += notes(Channel.all[index], aired[index])
     for other in index + 1..aired.size {
       if station.sisters.has(Channel.all[other])
           or @stations[other].sisters.has(Channel.all[index]) {
-        findings += clashes(plays, songs[other]).map(((text, from)) => (text, (1, from)))
+        findings += clashes(plays, songs[other]).map(((text, from)) => (text, (aired.size, from)))
       }
     }
   }

@@ -214,3 +214,22 @@ test "rows that are dropped can't run off the calendar" with scenarios {
 
     """))
 }
+
+test "an advert that's cut is lost, and one that ends on the cut or overlaps isn't" with scenarios {
+  tracks: [Str] = ["tyres,Acme Tyres,,,0:30,2,,ADVERT", "id,Station ID,,,0:10,,,jingle"]
+  log: [Str] = [
+    "Coast,2027-01-11 06:00:00,tyres",
+    ",,tyres",
+    ",,id",
+    "Coast,2027-01-11 06:00:58,tyres",
+    "Coast,2027-01-11 06:01:27,id",
+    "Coast,2027-01-11 06:01:30,tyres",
+  ]
+  with_group(["Coast,UTC,,,,,,,,cut"], [], tracks, log, () => expect_check(1, """
+    Advert lost: Acme Tyres
+      Coast  Mon 2027-01-11 06:00:58  week.csv:5  [advert] Acme Tyres [faded for the next playlist after 0:29]
+
+    1 finding in 0 plays, with 1 row dropped.
+
+    """))
+}

@@ -22,7 +22,7 @@ pub fn findings(schedule: Schedule, found: [Finding]) -> Text {
   var report = ""
   for finding in found {
     report.add("{printf.replace_control_chars(headline(schedule, finding))}\n")
-    rows = items_of(finding).map(item => cells(schedule, item))
+    rows = items_of(schedule, finding).map(item => cells(schedule, item))
     for row in table_of(rows).lines() { report.add("  {row}\n") }
     report.add("\n")
   }
@@ -70,7 +70,7 @@ fn notes(schedule: Schedule) -> List<Text> {
 }
 
 fn headline(schedule: Schedule, finding: Finding) -> Text {
-  first = items_of(finding)[0]
+  first = items_of(schedule, finding)[0]
   title = schedule.library.tracks[first.track].title
   rules = schedule.group.stations[first.station].rules
   match finding {
@@ -83,6 +83,7 @@ fn headline(schedule: Schedule, finding: Finding) -> Text {
     :same_hour(hour, hearings) =>
       "Same hour: {title} starts in the {hour.zero_pad(2)}:00 hour on {day_count(hearings)} days"
     :commute(hearings) => "Commute: {title} is heard on {day_count(hearings)} mornings"
+    :advert_lost(_, _) => "Advert lost: {title}"
     :simultaneous(clash) =>
       "Simultaneous: {title} is on two stations for {lengths.show_gap(clash.seconds())}"
   }
@@ -95,13 +96,14 @@ fn back_after(earlier: Play, later: Play, spacing: Size) -> Text {
 
 fn day_count(hearings: [Hearing]) -> Int { Set.of(hearings.map(hearing => hearing.day)).size }
 
-fn items_of(finding: Finding) -> List<Item> {
+fn items_of(schedule: Schedule, finding: Finding) -> List<Item> {
   match finding {
     :artist_repeat(earlier, later, _) | :song_repeat(earlier, later) => [
       earlier.item(),
       later.item(),
     ]
     :same_hour(_, hearings) | :commute(hearings) => hearings.map(hearing => hearing.play.item())
+    :advert_lost(station, at) => [schedule.timeline(station).items[at]]
     :simultaneous(clash) => [clash.first.item(), clash.second.item()]
   }
 }
@@ -126,9 +128,8 @@ fn cells(schedule: Schedule, item: Item) -> List<Text> {
 }
 
 fn fade(item: Item, track: Track) -> Text {
-  on_air = item.on_air else return ""
-  heard = on_air.end - on_air.start
-  if heard == track.cue.length { return "" }
+  heard = item.seconds_heard()
+  if item.on_air is none or heard == track.cue.length { return "" }
   cause = if item.is_cut { "the next playlist" } else { "the news" }
   " [faded for {cause} after {lengths.show(heard)}]"
 }

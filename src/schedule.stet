@@ -22,6 +22,10 @@ pub data Item {
   source: Source,
 }
 
+pub fn Item.seconds_heard(self) -> Int {
+  if @on_air is some(span) { span.end - span.start } else { 0 }
+}
+
 // A song that airs. The rotation rules see only these.
 pub data Play {
   station: StationId,
@@ -138,6 +142,10 @@ pub spec fn Schedule.plays_on(self, station: Int) -> [Play] {
   claim every play in result { Int(play.station) == station }
 
   if @timelines.get(station) is some(timeline) { timeline.plays } else { [] }
+}
+
+pub spec fn Schedule.items_on(self, station: Int) -> [Item] {
+  if @timelines.get(station) is some(timeline) { timeline.items } else { [] }
 }
 
 // These are most likely two drafts of one list, and nothing says which is meant.
