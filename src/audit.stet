@@ -2,6 +2,7 @@
 part audit_spec, audit_proofs
 
 import ./artists { ArtistId }
+import ./dead_air { Silence }
 import ./habits { Hearing }
 import ./library { Library, SongId }
 import ./repeats { Appearance }
@@ -16,6 +17,7 @@ pub type Finding =
   | same_hour(hour: Int, hearings: List<Hearing>)
   | commute(hearings: List<Hearing>)
   | advert_lost(station: StationId, at: Size)
+  | dead_air(station: StationId, silence: Silence)
   | simultaneous(Clash)
 
 pub fn findings(schedule: Schedule) -> List<Finding> {
@@ -23,7 +25,7 @@ pub fn findings(schedule: Schedule) -> List<Finding> {
   claim every finding in result {
     is_simultaneous(finding, schedule) or any at, station in schedule.group.stations {
       breaks_a_rule(finding, schedule.plays_on(at), station, schedule.library)
-        or is_playout_fault(finding, at, schedule.items_on(at), schedule.library)
+        or is_playout_fault(finding, at, schedule.items_on(at), station, schedule.library)
     }
   }
 
@@ -61,7 +63,14 @@ fn station_findings(id: StationId, schedule: Schedule) -> List<Finding> {
         schedule.plays_on(Int(id)),
         schedule.group.stations[id],
         schedule.library,
-      ) or is_playout_fault(finding, Int(id), schedule.items_on(Int(id)), schedule.library))
+      )
+        or is_playout_fault(
+          finding,
+          Int(id),
+          schedule.items_on(Int(id)),
+          schedule.group.stations[id],
+          schedule.library,
+        ))
   }
 
   claim covers_station(result, Int(id), schedule)
@@ -71,6 +80,7 @@ fn station_findings(id: StationId, schedule: Schedule) -> List<Finding> {
   station = schedule.group.stations[id]
   broken_rules(timeline.plays, station, schedule.library)
     + lost_adverts(id, timeline.items, schedule.library)
+    + silences(id, timeline.items, station)
 }
 
 fn broken_rules(plays: [Play], station: Station, library: Library) -> List<Finding> {
@@ -266,6 +276,14 @@ fn lost_adverts(id: StationId, items: [Item], library: Library) -> List<Finding>
   }
 
   found
+}
+
+fn silences(id: StationId, items: [Item], station: Station) -> List<Finding> {
+  claim every finding in result { is_dead_air(finding, Int(id), items, station) }
+  claim has_dead_air(result, Int(id), items, station)
+  claim has_no_duplicates(result)
+
+  dead_air.over_limit(items, station).map(silence => Finding.dead_air(id, silence))
 }
 
 fn simultaneous_plays(schedule: Schedule) -> List<Finding> {

@@ -18,7 +18,7 @@ spec fn station_of(finding: Finding) -> Int {
     } else {
       -1
     }
-    :advert_lost(station, _) => Int(station)
+    :advert_lost(station, _) | :dead_air(station, _) => Int(station)
     :simultaneous(_) => -1
   }
 }

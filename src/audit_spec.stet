@@ -236,14 +236,37 @@ spec fn has_lost_adverts(found: [Finding], id: Int, items: [Item], library: Libr
   }
 }
 
-spec fn is_playout_fault(finding: Finding, id: Int, items: [Item], library: Library) -> Bool {
-  is_lost_advert(finding, id, items, library)
+spec fn is_dead_air(finding: Finding, id: Int, items: [Item], station: Station) -> Bool {
+  finding is :dead_air(on, silence)
+    and Int(on) == id
+    and dead_air.is_over_limit(silence, items, station)
+}
+
+spec fn has_dead_air(found: [Finding], id: Int, items: [Item], station: Station) -> Bool {
+  every index in 0..items.size {
+    if dead_air.follows_too_much(index, items, station) {
+      any finding in found {
+        finding is :dead_air(on, silence) and Int(on) == id and silence.after == index
+      }
+    }
+  }
+}
+
+spec fn is_playout_fault(
+  finding: Finding,
+  id: Int,
+  items: [Item],
+  station: Station,
+  library: Library,
+) -> Bool {
+  is_lost_advert(finding, id, items, library) or is_dead_air(finding, id, items, station)
 }
 
 spec fn covers_station(found: [Finding], at: Int, schedule: Schedule) -> Bool {
   schedule.group.stations.get(at) is some(station)
     and has_broken_rules(found, schedule.plays_on(at), station, schedule.library)
     and has_lost_adverts(found, at, schedule.items_on(at), schedule.library)
+    and has_dead_air(found, at, schedule.items_on(at), station)
 }
 
 spec fn is_simultaneous(finding: Finding, schedule: Schedule) -> Bool {
@@ -278,6 +301,8 @@ spec fn is_duplicate(a: Finding, b: Finding) -> Bool {
       hour == other_hour and is_same_song_and_station(hearings, others)
     (:commute(hearings), :commute(others)) => is_same_song_and_station(hearings, others)
     (:advert_lost(_, _), :advert_lost(_, _)) => a == b
+    (:dead_air(station, silence), :dead_air(other_station, other)) =>
+      station == other_station and silence.after == other.after
     (:simultaneous(clash), :simultaneous(other)) => sisters.is_same_pair(clash, other)
     _ => false
   }

@@ -65,6 +65,25 @@ pub fn around(period: Span, breaks: [FixedBreak], clock: WallClock) -> List<Span
   spans
 }
 
+// How many seconds of `period` aren't in any of these breaks.
+pub fn seconds_without(period: Span, breaks: [FixedBreak], clock: WallClock) -> Int {
+  claim result == count_without(period.start, period.end, breaks, clock)
+
+  // A mistyped year leaves a gap of centuries, whose breaks wouldn't all fit in memory.
+  var seconds = 0, start = period.start
+  while start < period.end {
+    piece = Span { start, end: min(start + 365 * 86_400, period.end) }
+    seconds += piece.seconds_outside(around(piece, breaks, clock))
+    start = piece.end
+  }
+
+  seconds
+}
+
+pub spec fn count_without(from: Int, until: Int, breaks: [FixedBreak], clock: WallClock) -> Int {
+  range_list(from, until).count(second => not is_on_air(second, breaks, clock))
+}
+
 fn FixedBreak.airings(self, day: Day, clock: WallClock) -> List<Span> {
   claim every news in result {
     @starts(day, news.start, clock) and news.end == news.start + @length

@@ -15,6 +15,7 @@ table BadCell      | file: Str        | column: Int | text: Str {
   commute_mornings | "g/stations.csv" | 7           | "1"
   sister           | "g/stations.csv" | 8           | "four"
   overrun          | "g/stations.csv" | 9           | "skip"
+  silence_seconds  | "g/stations.csv" | 10          | "-1"
   break_station    | "g/breaks.csv"   | 0           | "four"
   break_days       | "g/breaks.csv"   | 1           | "mon tue"
   break_time       | "g/breaks.csv"   | 2           | "24:00"

@@ -274,6 +274,28 @@ fn lost_adverts(rows: [Timed]) -> List<Text> {
     .map(row => finding("Advert lost: {row.title()}", [row]))
 }
 
+// Listens from each track's start until the next one's, and counts the seconds with nothing on.
+fn Station.dead_air(self, aired: [Timed]) -> List<Text> {
+  limit = @silence_seconds else return []
+  var found = List<Text>()
+  for index in 1..aired.size {
+    (before, after) = (aired[index - 1], aired[index])
+    playing = aired.filter(track => track.start < after.start and before.start < track.end)
+    var silent = 0
+    for second in before.start..after.start {
+      if not playing.any(track => track.start <= second < track.end) and not @is_news(second) {
+        silent += 1
+      }
+    }
+
+    if silent > limit {
+      found.push(finding("Dead air: {gap(silent)} (the limit is {gap(limit)})", [before, after]))
+    }
+  }
+
+  found
+}
+
 fn notes(channel: Channel, aired: [Timed]) -> List<Text> {
   if aired.is_empty() {
     return ["Note: {channel.name} has no log, so it wasn't checked."]
@@ -317,7 +339,8 @@ fn Plan.expected(self) -> Expected {
     findings += (
       @repeats(station, plays) + station.stuck_in_hours(plays) + station.stuck_in_commute(plays)
     ).map(text => (text, (index, 0)))
-    for place, text in lost_adverts(timed[index]) { findings.push((text, (index, 1 + place))) }
+    in_order = lost_adverts(timed[index]) + station.dead_air(aired[index])
+    for place, text in in_order { findings.push((text, (index, 1 + place))) }
     ending += notes(Channel.all[index], aired[index])
     for other in index + 1..aired.size {
       if station.sisters.has(Channel.all[other])

@@ -46,6 +46,7 @@ type HourlyLength = Int where 1 <= it <= 900
 type DailyLength = Int where 1 <= it <= 7200
 type Threshold = Int where 2 <= it <= 7
 type Spacing = Int where 0 <= it <= 1500
+type SilenceLimit = Int where 0 <= it <= 90_000
 type Days = Set<Weekday> where it.size >= 1
 type CommuteDays = Set<Weekday> where it.size >= 2
 type Bulletins = List<Bulletin> where it.size <= 3
@@ -83,6 +84,7 @@ pub data Station {
   news: Bulletins,
   sisters: Set<Channel>,
   overrun: Overrun?,
+  silence_seconds: SilenceLimit?,
 }
 
 // When playlists start, in UTC: around midnight, the clock change and the morning commute.
@@ -182,7 +184,8 @@ fn Commute.cells(self) -> Text {
 fn Station.line(self, channel: Channel) -> Text {
   rules = [cell(@artist_minutes), cell(@song_minutes), cell(@same_hour_days)].join(",")
   sisters = @sisters.filter(other => other != channel).map(other => other.name).join("; ")
-  "{channel.name},{@place.zone},{rules},{@commute?.cells() else ",,"},{sisters},{@overrun?.name else ""}"
+  playout = "{@overrun?.name else ""},{cell(@silence_seconds)}"
+  "{channel.name},{@place.zone},{rules},{@commute?.cells() else ",,"},{sisters},{playout}"
 }
 
 fn Bulletin.line(self, channel: Channel) -> Text {
@@ -278,6 +281,7 @@ pub fn overnight(season: Season, place: Place, from: Mark, until: Mark) -> Plan 
     news: [],
     sisters: Set(),
     overrun: none,
+    silence_seconds: none,
   }
 
   recording = Recording {
@@ -318,6 +322,7 @@ pub fn Plan.crowded(self) -> Plan {
 
   for edit station in plan.stations {
     station.place = :london
+    station.silence_seconds = station.silence_seconds.map(limit => limit % 4 * tick)
     station.news = station.news.map(news => match news.recurrence {
       :hourly(minute, length) => Bulletin {
         recurrence: :hourly(55 + minute % 5, (1 + length % 5) * tick),

@@ -84,6 +84,11 @@ fn headline(schedule: Schedule, finding: Finding) -> Text {
       "Same hour: {title} starts in the {hour.zero_pad(2)}:00 hour on {day_count(hearings)} days"
     :commute(hearings) => "Commute: {title} is heard on {day_count(hearings)} mornings"
     :advert_lost(_, _) => "Advert lost: {title}"
+    :dead_air(station, silence) => {
+      limit =
+        schedule.group.stations[station].silence_limit else panic("only a limit can be exceeded")
+      "Dead air: {lengths.show_gap(silence.seconds)} (the limit is {lengths.show_gap(limit)})"
+    }
     :simultaneous(clash) =>
       "Simultaneous: {title} is on two stations for {lengths.show_gap(clash.seconds())}"
   }
@@ -104,6 +109,10 @@ fn items_of(schedule: Schedule, finding: Finding) -> List<Item> {
     ]
     :same_hour(_, hearings) | :commute(hearings) => hearings.map(hearing => hearing.play.item())
     :advert_lost(station, at) => [schedule.timeline(station).items[at]]
+    :dead_air(station, silence) => {
+      items = schedule.timeline(station).items
+      [items[silence.before], items[silence.after]]
+    }
     :simultaneous(clash) => [clash.first.item(), clash.second.item()]
   }
 }

@@ -11,7 +11,7 @@ pub const log_header = "station,start,track,overlap"
 
 // With the optional columns.
 pub const full_tracks_header = "{tracks_header},kind"
-pub const full_stations_header = "{stations_header},overrun"
+pub const full_stations_header = "{stations_header},overrun,silence_seconds"
 
 pub fn sheet(name: Str, header: Str, rows: [Str]) -> Sheet {
   Sheet { name, text: "{header}\n{rows.join("\n")}\n" }

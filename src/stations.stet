@@ -12,11 +12,15 @@ pub type StationId = index of Group.stations
 // What happens at the start of a station's next playlist, if this one isn't over.
 pub type Overrun = wait | drop | cut
 
+// The most seconds of dead air that are allowed in one place.
+pub type SilenceLimit = Int where 0 <= it
+
 pub data Station {
   name: Text,
   clock: WallClock,
   rules: Rules,
   overrun: Overrun,
+  silence_limit: SilenceLimit?,
   breaks: List<FixedBreak> = [],
 }
 
@@ -40,9 +44,10 @@ data StationRow is csv.Csv {
   commute_mornings: Text,
   shares_audience_with: Text,
   overrun: Text,
+  silence_seconds: Text,
 }
 
-const optional_columns: [Str] = ["overrun"]
+const optional_columns: [Str] = ["overrun", "silence_seconds"]
 
 data BreakRow is csv.Csv { station: Text, days: Text, at: Text, length: Text }
 
@@ -68,6 +73,7 @@ fn Group.add(edit self, row: StationRow) {
     clock: WallClock.read(row.time_zone),
     rules: row.rules(),
     overrun: read_overrun(row.overrun),
+    silence_limit: read_silence_limit(row.silence_seconds),
   })
 
   @ids[key] = StationId.at(@stations, @stations.size - 1)
@@ -98,6 +104,12 @@ fn read_overrun(cell: Str) -> Overrun {
   if cell.is_empty() { return :wait }
   Overrun.from_name(cell.lower_ascii())
     else fail bad_cell("overrun", cell, "isn't wait, drop or cut")
+}
+
+fn read_silence_limit(cell: Str) -> SilenceLimit? {
+  if cell.is_empty() { return none }
+  if cell.to_int() is some(number) and SilenceLimit.of(number) is some(limit) { return limit }
+  fail bad_cell("silence_seconds", cell, "isn't a whole number of seconds, such as 30")
 }
 
 // Finds the station that's named in a cell of `column`.

@@ -46,6 +46,17 @@ test "mistakes in the rules" {
     == ["stations:2: artist_minutes: \"{cell}\" isn't a number of minutes, such as 90"]
 }
 
+test "mistakes in the optional columns" {
+  cell = each("-1", "0:30", "1.5", "30s")
+  rows = ["A,UTC,,,,,,,,fade", "B,UTC,,,,,,,,,{cell}", "C,UTC,,,,,,,,WAIT,9223372036854775807"]
+  sheet = samples.stations_sheet(rows, samples.full_stations_header)
+  expect mistakes_of(() => Group.read(sheet, samples.sheet("breaks", samples.breaks_header, [])))
+    == [
+      `stations:2: overrun: "fade" isn't wait, drop or cut`,
+      "stations:3: silence_seconds: \"{cell}\" isn't a whole number of seconds, such as 30",
+    ]
+}
+
 test "a count of days is from 2 to 7" {
   cell = each("1", "8")
   expect mistakes_of(() => group_of(["A,UTC,,,{cell}"]))

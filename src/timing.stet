@@ -23,6 +23,20 @@ pub fn Span.overlaps(self, other: Span) -> Bool {
   @start < other.end and other.start < @end
 }
 
+// How many of these seconds aren't in a break. Breaks may touch or overlap.
+pub fn Span.seconds_outside(self, breaks: [Span]) -> Int {
+  proved require in_start_order(breaks)
+  claim result == range_list(@start, @end).count(second => not is_news(breaks, second))
+
+  var seconds = 0, from = @start
+  for news in breaks {
+    if from < news.start { seconds += min(news.start, @end) - from }
+    from = min(max(from, news.end), @end)
+  }
+
+  seconds + @end - from
+}
+
 // Times the cues in order, from `from` on. A break fades out the track that's on air, and the next
 // one starts when it's over, as it does after a track that ends right on the break. Breaks may
 // touch or overlap. The cues that would start at the deadline or after it get no slot.

@@ -47,3 +47,10 @@ test "a deadline that cuts fades a track, and one that runs up to it has no over
   expect on_air([each((150, 0), (150, 5), (152, 5), (500, 5)), (100, 0)], [], cut) == [(0, 150)]
   expect on_air([(149, 5), (100, 0)], [], cut) == [(0, 149), (144, 150)]
 }
+
+test "a second in two breaks is taken off once, and one outside the span isn't" {
+  times = [(-50, -20), (-10, 10), (30, 60), (40, 50), (55, 70), (70, 80), (95, 120), (130, 140)]
+  breaks = times.map(((start, end)) => Span { start, end })
+  expect Span { start: 0, end: 100 }.seconds_outside(breaks) == 35
+  expect Span { start: 30, end: 80 }.seconds_outside(breaks) == 0
+}
