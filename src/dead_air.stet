@@ -25,6 +25,19 @@ pub fn over_limit(items: [Item], station: Station) -> List<Silence> {
   // of `latest`.
   var found = List<Silence>(), latest: Size? = none, ended: Int? = none
   for after, item in items {
+    invariant ended == last_end(items[..after])
+    invariant (latest is none) == (ended is none)
+    invariant if latest is some(before) { is_last_to_air(before, after, items) }
+    invariant every silence in found {
+      silence.after < after and is_over_limit(silence, items, station)
+    }
+
+    invariant every index in 0..after {
+      if follows_too_much(index, items, station) {
+        any silence in found { silence.after == index }
+      }
+    }
+
     on_air = item.on_air else continue
     if latest is some(before) and ended is some(start) and start < on_air.start {
       seconds =
@@ -39,11 +52,19 @@ pub fn over_limit(items: [Item], station: Station) -> List<Silence> {
   found
 }
 
+spec fn last_end(items: [Item]) -> Int? { items.filter_map(item => item.on_air?.end).max() }
+
+spec fn is_last_to_air(before: Int, after: Int, items: [Item]) -> Bool {
+  0 <= before < after <= items.size
+    and items[before].on_air is not none
+    and every between in before + 1..after { items[between].on_air is none }
+}
+
 // The seconds that aren't in a break, from when all earlier tracks have ended until this one
 // starts.
 spec fn seconds_before(index: Int, items: [Item], station: Station) -> Int? {
   on_air = try (try items.get(index)).on_air
-  ended = try items[..index].filter_map(item => item.on_air?.end).max()
+  ended = try last_end(items[..index])
   breaks.count_without(ended, on_air.start, station.breaks, station.clock)
 }
 
@@ -54,9 +75,7 @@ pub spec fn follows_too_much(index: Int, items: [Item], station: Station) -> Boo
 }
 
 pub spec fn is_over_limit(silence: Silence, items: [Item], station: Station) -> Bool {
-  silence.before < silence.after < items.size
+  is_last_to_air(silence.before, silence.after, items)
     and follows_too_much(silence.after, items, station)
     and seconds_before(silence.after, items, station) == silence.seconds
-    and items[silence.before].on_air is not none
-    and every between in silence.before + 1..silence.after { items[between].on_air is none }
 }

@@ -1,5 +1,5 @@
 // Joins each station's playlists into one timeline, which is what the checks look at.
-part schedule_spec
+part schedule_spec, schedule_proofs
 
 import ./breaks
 import ./library { Library, SongId, TrackId }
@@ -41,6 +41,8 @@ pub fn Play.item(self) -> Item {
 }
 
 fn Item.play(self, library: Library) -> Play? {
+  claim result == as_play(self, library)
+
   if library.tracks[@track].kind != :song { return none }
   Play {
     station: @station,
@@ -107,6 +109,12 @@ fn Schedule.join(
   }
 
   claim if succeeds {
+    every at, timeline in result.timelines {
+      respects_playlists(timeline.items, at, old playlists, result.group.stations[at])
+    }
+  }
+
+  claim if succeeds {
     identical(result.group, old group) and identical(result.library, old library)
   }
 
@@ -120,6 +128,22 @@ fn Schedule.join(
 
     station = group.stations[playlist.station]
     timelines[Int(playlist.station)].add(playlist, start_of_next(playlists, done), station, library)
+  }
+
+  prove every at, timeline in timelines {
+    waits_out_the_news(timeline.items, group.stations[at])
+  } by {
+    timed_rows_wait_out_the_news(
+      timeline.items,
+      rows_for(at, playlists, playlists),
+      group.stations[at],
+    )
+  }
+
+  prove every at, timeline in timelines {
+    respects_playlists(timeline.items, at, playlists, group.stations[at])
+  } by {
+    timed_rows_respect_playlists(timeline.items, at, playlists, group.stations[at])
   }
 
   Schedule { group, library, timelines }
@@ -187,20 +211,51 @@ fn Timeline.add(
     })
   }
 
-  for index, entry in playlist.entries {
-    slot = slots.get(index)
-    item = Item {
-      station: playlist.station,
-      track: entry.track,
-      on_air: slot?.on_air,
-      is_cut: slot?.is_cut else false,
-      source: entry.source,
-    }
+  spec before = self
+  items = place(playlist, slots)
+  plays = items.filter_map(item => item.play(library))
+  proof placed_plays_are_in_order(
+    items,
+    playlist,
+    slots,
+    from,
+    deadline_of(station.overrun, next_start),
+    station,
+    library,
+  )
+  prove plays == items.filter_map(item => as_play(item, library))
+  @plays += plays
+  @items += items
+  if slots.last() is some(last) { @handover = last.handover }
 
-    if item.play(library) is some(play) { @plays.push(play) }
-    @items.push(item)
-    if slot is some(aired) { @handover = aired.handover }
+  prove deadline_of(station.overrun, next_start) == deadline_at(next_start, station)
+  prove are_slots_of(slots, playlist, from, deadline_at(next_start, station), station)
+  prove if before.plays == before.items.filter_map(item => as_play(item, library)) {
+    @plays == @items.filter_map(item => as_play(item, library))
   }
+
+  prove every rows: List<Row> {
+    if before.airs(rows, station, library) {
+      @airs(rows + rows_in(playlist, next_start), station, library)
+    }
+  } by {
+    prove before.handover == handover_before(rows.size, before.items, rows, station)
+    prove are_items_of(before.items, rows, station)
+    adding_a_playlist(before.items, rows, items, playlist, next_start, slots, station)
+  }
+}
+
+// The rows after the last slot are dropped.
+fn place(playlist: Playlist, slots: [Slot]) -> List<Item> {
+  claim are_placed(result, playlist, slots)
+
+  List.filled_by(playlist.entries.size, index => Item {
+    station: playlist.station,
+    track: playlist.entries[index].track,
+    on_air: slots.get(index)?.on_air,
+    is_cut: slots.get(index)?.is_cut else false,
+    source: playlist.entries[index].source,
+  })
 }
 
 fn deadline_of(overrun: Overrun, next_start: Int?) -> Deadline? {
@@ -220,25 +275,7 @@ fn time_playlist(
   deadline: Deadline?,
   station: Station,
 ) -> List<Slot> {
-  claim if succeeds { result.size <= playlist.entries.size }
-  claim if succeeds and result.size < playlist.entries.size {
-    is_too_late(timing.due(result, result.size, from), deadline, station)
-  }
-
-  claim if succeeds {
-    every index, slot in result {
-      is_timed(
-        slot.on_air,
-        playlist.entries[index].cue,
-        timing.due(result, index, from),
-        deadline,
-        station,
-      )
-        and slot.handover == handover(slot.on_air, playlist.entries[index].cue, deadline, station)
-        and slot.is_cut == is_cut(slot.on_air, playlist.entries[index].cue, station)
-        and from <= slot.on_air.start
-    }
-  }
+  claim if succeeds { are_slots_of(result, playlist, from, deadline, station) }
 
   cues = playlist.entries.map(entry => entry.cue)
   var length = cues.sum(cue => Int(cue.length))

@@ -3,7 +3,7 @@
 part of schedule
 
 // A row of a log, with the start of its playlist and of its station's next one.
-spec data Row { planned: Int, next_start: Int?, entry: Entry }
+data Row { planned: Int, next_start: Int?, entry: Entry }
 
 spec fn rows_in(playlist: Playlist, next_start: Int?) -> [Row] {
   playlist.entries.map(entry => Row { planned: playlist.start, next_start, entry })
@@ -25,9 +25,9 @@ spec fn rows_for(station: Int, playlists: [Playlist], ordered: [Playlist]) -> [R
 }
 
 // Only a station that says so has deadlines, and its last playlist has none.
-spec fn deadline_for(row: Row, station: Station) -> Deadline? {
+spec fn deadline_at(next_start: Int?, station: Station) -> Deadline? {
   if station.overrun == :wait { return none }
-  Deadline { at: try row.next_start, cuts: station.overrun == :cut }
+  Deadline { at: try next_start, cuts: station.overrun == :cut }
 }
 
 spec fn is_news(second: Int, station: Station) -> Bool {
@@ -50,7 +50,8 @@ spec fn is_timed(
   ready <= on_air.start
     and (if deadline is some(next) { on_air.start < next.at })
     and (every second in ready..on_air.start { is_news(second, station) })
-    and (every second in on_air.start..on_air.end { not is_stop(second, deadline, station) })
+    and (every second in on_air.start..on_air.end { not is_news(second, station) })
+    and (if deadline is some(next) and next.cuts { on_air.end <= next.at })
     and (on_air.end == on_air.start + cue.length
       or (on_air.end < on_air.start + cue.length and is_stop(on_air.end, deadline, station)))
 }
@@ -70,6 +71,40 @@ spec fn handover(on_air: Span, cue: Cue, deadline: Deadline?, station: Station) 
   if is_stop(on_air.end, deadline, station) { on_air.end } else { on_air.end - cue.overlap }
 }
 
+// Whether the playlist's first rows have these slots, and the rest come too late.
+spec fn are_slots_of(
+  slots: [Slot],
+  playlist: Playlist,
+  from: Int,
+  deadline: Deadline?,
+  station: Station,
+) -> Bool {
+  slots.size <= playlist.entries.size
+    and (if slots.size < playlist.entries.size {
+      is_too_late(timing.due(slots, slots.size, from), deadline, station)
+    })
+    and every index, slot in slots {
+      cue = playlist.entries[index].cue
+      is_timed(slot.on_air, cue, timing.due(slots, index, from), deadline, station)
+        and slot.handover == handover(slot.on_air, cue, deadline, station)
+        and slot.is_cut == is_cut(slot.on_air, cue, station)
+        and from <= slot.on_air.start
+    }
+}
+
+spec fn is_placed(item: Item, entry: Entry, slot: Slot?) -> Bool {
+  item.track == entry.track
+    and item.source == entry.source
+    and item.on_air == slot?.on_air
+    and item.is_cut == (slot?.is_cut else false)
+}
+
+spec fn are_placed(items: [Item], playlist: Playlist, slots: [Slot]) -> Bool {
+  items.size == playlist.entries.size and every index, item in items {
+    item.station == playlist.station and is_placed(item, playlist.entries[index], slots.get(index))
+  }
+}
+
 // When the last track that airs before the item at `index` hands over.
 spec fn handover_before(index: Int, items: [Item], rows: [Row], station: Station) -> Int? {
   decreases index
@@ -77,15 +112,20 @@ spec fn handover_before(index: Int, items: [Item], rows: [Row], station: Station
   item = try items.get(index - 1)
   row = try rows.get(index - 1)
   on_air = item.on_air else return handover_before(index - 1, items, rows, station)
-  handover(on_air, row.entry.cue, deadline_for(row, station), station)
+  handover(on_air, row.entry.cue, deadline_at(row.next_start, station), station)
 }
 
 spec fn is_item_of(item: Item, row: Row, previous: Int?, station: Station) -> Bool {
   ready = max(row.planned, previous else row.planned)
   item.track == row.entry.track and item.source == row.entry.source and match item.on_air {
-    some(on_air) => is_timed(on_air, row.entry.cue, ready, deadline_for(row, station), station)
-      and item.is_cut == is_cut(on_air, row.entry.cue, station)
-    none => is_too_late(ready, deadline_for(row, station), station)
+    some(on_air) => is_timed(
+      on_air,
+      row.entry.cue,
+      ready,
+      deadline_at(row.next_start, station),
+      station,
+    ) and item.is_cut == is_cut(on_air, row.entry.cue, station)
+    none => is_too_late(ready, deadline_at(row.next_start, station), station)
   }
 }
 
@@ -102,15 +142,17 @@ spec fn as_play(item: Item, library: Library) -> Play? {
   }
 }
 
-// Whether each row has become exactly one item, in order and on time, and the plays are the songs
-// among them.
+// Whether each row has become exactly one item, in order, and airs on time or has to be dropped.
+spec fn are_items_of(items: [Item], rows: [Row], station: Station) -> Bool {
+  items.size == rows.size and every index, row in rows {
+    is_item_of(items[index], row, handover_before(index, items, rows, station), station)
+  }
+}
+
 spec fn Timeline.airs(self, rows: [Row], station: Station, library: Library) -> Bool {
-  @items.size == rows.size
+  are_items_of(@items, rows, station)
     and @plays == @items.filter_map(item => as_play(item, library))
     and @handover == handover_before(rows.size, @items, rows, station)
-    and every index, row in rows {
-      is_item_of(@items[index], row, handover_before(index, @items, rows, station), station)
-    }
 }
 
 // The harm, however tracks hand over: one starts under the end of a track that runs up to the news,
@@ -124,6 +166,24 @@ spec fn waits_out_the_news(items: [Item], station: Station) -> Bool {
         earlier.end < later.start
       }
     }
+  }
+}
+
+// Two more harms, whichever playlist is taken to be next: a station that waits loses a row, or one
+// that cuts has a track on air across the start of any of its playlists.
+spec fn respects_playlists(
+  items: [Item],
+  at: Int,
+  playlists: [Playlist],
+  station: Station,
+) -> Bool {
+  every item in items {
+    (if station.overrun == :wait { item.on_air is not none and not item.is_cut })
+      and every playlist in playlists {
+        if station.overrun == :cut and Int(playlist.station) == at and item.on_air is some(on_air) {
+          not (on_air.start < playlist.start < on_air.end)
+        }
+      }
   }
 }
 

@@ -29,7 +29,21 @@ pub fn Span.seconds_outside(self, breaks: [Span]) -> Int {
   claim result == range_list(@start, @end).count(second => not is_news(breaks, second))
 
   var seconds = 0, from = @start
-  for news in breaks {
+  for done, news in breaks {
+    invariant @start <= from <= @end
+    invariant seconds == range_list(@start, from).count(second => not is_news(breaks, second))
+    invariant every i in 0..done { min(breaks[i].end, @end) <= from }
+
+    spec begins = min(max(from, news.start), @end)
+    spec ends = min(max(from, news.end), @end)
+    prove every second in from..begins { not is_news(breaks, second) }
+    prove range_list(from, begins).count(second => not is_news(breaks, second)) == begins - from
+    prove range_list(begins, ends).count(second => not is_news(breaks, second)) == 0
+    prove range_list(@start, begins).count(second => not is_news(breaks, second))
+      == seconds + begins - from
+    prove range_list(@start, ends).count(second => not is_news(breaks, second))
+      == seconds + begins - from
+
     if from < news.start { seconds += min(news.start, @end) - from }
     from = min(max(from, news.end), @end)
   }
