@@ -42,6 +42,8 @@ pub fn findings(schedule: Schedule) -> List<Finding> {
     invariant every finding in found { 0 <= station_of(finding) < Int(id) }
 
     more = station_findings(id, schedule)
+
+    // All of these are on this station, so none is among the earlier ones.
     proof joining_adds_no_duplicates(found, more)
 
     // This station's findings cover it, and adding them loses nothing for the earlier ones.

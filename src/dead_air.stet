@@ -32,12 +32,6 @@ pub fn over_limit(items: [Item], station: Station) -> List<Silence> {
       silence.after < after and is_over_limit(silence, items, station)
     }
 
-    invariant every index in 0..after {
-      if follows_too_much(index, items, station) {
-        any silence in found { silence.after == index }
-      }
-    }
-
     on_air = item.on_air else continue
     if latest is some(before) and ended is some(start) and start < on_air.start {
       seconds =

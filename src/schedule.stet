@@ -202,7 +202,11 @@ fn Timeline.add(
   claim every play in @plays { (old @plays).has(play) or play.station == playlist.station }
 
   from = max(playlist.start, @handover else playlist.start)
-  slots = time_playlist(playlist, from, deadline_of(station.overrun, next_start), station)
+  deadline = deadline_of(station.overrun, next_start)
+  slots = time_playlist(playlist, from, deadline, station)
+
+  // A playlist with a deadline starts no track that late, so this only happens if the station
+  // waits.
   if @items.last()?.on_air is some(last) and last.start >= playlist.start {
     @late_starts.push(LateStart {
       planned: playlist.start,
@@ -214,33 +218,17 @@ fn Timeline.add(
   spec before = self
   items = place(playlist, slots)
   plays = items.filter_map(item => item.play(library))
-  proof placed_plays_are_in_order(
-    items,
-    playlist,
-    slots,
-    from,
-    deadline_of(station.overrun, next_start),
-    station,
-    library,
-  )
+  proof placed_plays_are_in_order(items, playlist, slots, from, deadline, station, library)
   prove plays == items.filter_map(item => as_play(item, library))
   @plays += plays
   @items += items
   if slots.last() is some(last) { @handover = last.handover }
-
-  prove deadline_of(station.overrun, next_start) == deadline_at(next_start, station)
-  prove are_slots_of(slots, playlist, from, deadline_at(next_start, station), station)
-  prove if before.plays == before.items.filter_map(item => as_play(item, library)) {
-    @plays == @items.filter_map(item => as_play(item, library))
-  }
 
   prove every rows: List<Row> {
     if before.airs(rows, station, library) {
       @airs(rows + rows_in(playlist, next_start), station, library)
     }
   } by {
-    prove before.handover == handover_before(rows.size, before.items, rows, station)
-    prove are_items_of(before.items, rows, station)
     adding_a_playlist(before.items, rows, items, playlist, next_start, slots, station)
   }
 }

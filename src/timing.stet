@@ -36,13 +36,8 @@ pub fn Span.seconds_outside(self, breaks: [Span]) -> Int {
 
     spec begins = min(max(from, news.start), @end)
     spec ends = min(max(from, news.end), @end)
-    prove every second in from..begins { not is_news(breaks, second) }
     prove range_list(from, begins).count(second => not is_news(breaks, second)) == begins - from
     prove range_list(begins, ends).count(second => not is_news(breaks, second)) == 0
-    prove range_list(@start, begins).count(second => not is_news(breaks, second))
-      == seconds + begins - from
-    prove range_list(@start, ends).count(second => not is_news(breaks, second))
-      == seconds + begins - from
 
     if from < news.start { seconds += min(news.start, @end) - from }
     from = min(max(from, news.end), @end)
