@@ -8,8 +8,8 @@ import ./stations { Group, StationId }
 import ./timing { Cue }
 import ./wall_clock
 
-// The row of a log that a scheduler would edit.
-pub data Source { log: Text, line: Int }
+// The row of a log that a scheduler would edit. A log's rows share one copy of its name.
+pub data Source { log: Frozen<Text>, line: Int }
 
 pub data Entry { track: TrackId, cue: Cue, source: Source }
 
@@ -18,13 +18,14 @@ pub data Playlist { station: StationId, start: Int, source: Source, entries: Lis
 data LogRow is csv.Csv { station: Text, start: Text, track: Text, overlap: Text = "" }
 
 pub fn read(log: Sheet, group: Group, library: Library) -> List<Playlist> {
+  name = Frozen.of(log.name)
   var playlists = List<Playlist>()
 
   // The rows under a bad start belong to no playlist, which isn't a mistake of their own.
   var is_under_bad_start = false
 
   log.each_row<LogRow>(["overlap"], (row, line) => {
-    source = Source { log: log.name, line }
+    source = Source { log: name, line }
     if not row.start.is_empty() or not (is_under_bad_start or follows_on(row, playlists, group)) {
       is_under_bad_start = true
       playlists.push(begin_playlist(row, source, group))
@@ -37,7 +38,7 @@ pub fn read(log: Sheet, group: Group, library: Library) -> List<Playlist> {
   })
 
   if playlists.is_empty() {
-    fail Source { log: log.name, line: 1 }.mistake("the log has no tracks")
+    fail Source { log: name, line: 1 }.mistake("the log has no tracks")
   }
 
   playlists
