@@ -2,12 +2,13 @@
 
 Audits a radio group's planned music logs. It works out when each track really starts, and reports
 artists and songs that return too soon, songs stuck in one hour, songs that a commuter would hear
-every morning, and songs that are on sister stations at once.
+every morning, and songs that are on sister stations at once. It also reports lost adverts and dead
+air.
 
 ## Running it
 Build it with `stet release -o out/rotation`. Give it the group's folder, and one or more logs:
 
-    out/rotation check example example/week.csv    # reports the plays that break a rule
+    out/rotation check example example/week.csv    # reports what breaks a rule
     out/rotation times example example/week.csv    # lists when each track starts
 
 Each finding names the rows to edit:
@@ -22,12 +23,14 @@ pipe that's closed early, as by `| head`, gives 141.
 
 ## The files
 They're CSV in UTF-8, with a header row, and example/ has one of each. Every column below has to be
-there, except a log's `overlap`. Other columns are ignored, and so is that one if it's misspelled. A
-list in a cell has semicolons, as in `Jun Sato; Ida Moss`. A length is written `225`, `3:45` or
+there, except `overrun`, `silence_seconds`, `kind` and a log's `overlap`, which are blank if they're
+missing. Other columns are ignored, and so are those four if they're misspelled.
+
+A list in a cell has semicolons, as in `Jun Sato; Ida Moss`. A length is written `225`, `3:45` or
 `0:03:45`. It's taken as written, but a spreadsheet may turn `3:45` into `3:45:00`, so `check` adds
 a note for each track of an hour or more that's in a log. That doesn't change the exit code.
 
-**A log** has a row for each play, in order.
+**A log** has a row for each track, in order.
 
 | Column | Holds |
 |-|-|
@@ -37,7 +40,8 @@ a note for each track of an hour or more that's in a log. That doesn't change th
 
 The news starts on the second and fades out what's playing. The next track starts when it ends. If
 the news begins while a track is on air, or at the very second that it ends, that track's overlap
-isn't used. A playlist waits for the one before it to finish, so no track is ever dropped.
+isn't used. A playlist waits for the one before it to finish, unless the station's `overrun` says
+otherwise.
 
 The group's folder has the other four files.
 
@@ -52,6 +56,8 @@ The group's folder has the other four files.
 | `commute_days` | Such as `sun-thu` or `mon; wed-fri`. Blank is `mon-fri`. |
 | `commute_mornings` | A song is reported if it's in this many commutes in any seven days. Blank is all of them. |
 | `shares_audience_with` | A list of stations. It's enough for one of a pair to name the other. |
+| `overrun` | `wait`, `drop` or `cut`, in any case. Blank is `wait`. See "Spare tracks". |
+| `silence_seconds` | The most dead air allowed, as a whole number from 0. See "Dead air". |
 
 **breaks.csv** has a row for each fixed break.
 
@@ -68,9 +74,49 @@ The group's folder has the other four files.
 | `artists`, `guests` | Lists of names. List both halves of a duet. `A feat. B` is read as two names, but `B & C` and `B, C` are one joint name (see below). |
 | `overlap` | How many seconds before its end the next track starts. Blank is 0. |
 | `version_of` | The code of any other version of the song, or blank. |
+| `kind` | `song`, `advert`, `jingle` or `talk`, in any case. Blank is `song`. See "Adverts, jingles and talk". |
 
 **members.csv** has an `act`, such as a band or a duo, and a list of its `members`. Each of them
 appears whenever the act does.
+
+### Spare tracks
+`overrun` says what happens at the `start` of the station's next playlist, whichever log that's in.
+
+| `overrun` | At that second |
+|-|-|
+| `wait` | Nothing. Every row airs, and the next playlist waits for them. |
+| `drop` | A row that would start then or later, counting any wait for the news, is dropped, with the rest of its playlist. A track that's on air plays on, and the next playlist follows it. |
+| `cut` | As `drop`, but the track on air is faded, and one that runs up to that second has no overlap. So the next playlist starts on time, or when the news ends. |
+
+A station's last playlist drops nothing. A dropped row isn't a play for any rule, and `times` lists
+it in its place:
+
+    Coast  Mon 2027-01-11 06:58:00  week.csv:3  Ann Reed - Open Sea [faded for the next playlist after 2:00]
+    Coast  dropped                  week.csv:4  Otto Fenn - Late Rain
+
+If a break begins at that same second, the track is faded for the news. The last line of `check`
+counts only the songs that air as plays, as in `1 finding in 4 plays, with 2 rows dropped.`
+
+### Adverts, jingles and talk
+These are timed, faded and dropped as songs are, but take no part in the artist, song, same-hour,
+commute or sister rules. Their `artists`, `guests` and `version_of` are ignored and may be blank,
+and nothing in their rows makes a name known. A song's `version_of` can't name one.
+
+On any station, each advert that's dropped or faded is a finding:
+
+    Advert lost: Acme Tyres
+      Coast  dropped  week.csv:6  [advert] Acme Tyres
+
+### Dead air
+When a track of any kind starts after all earlier ones on its station have ended, the seconds
+between them that aren't in a break are dead air, added together. More than `silence_seconds` is a
+finding, with the last row that aired before the track, and then the track's own:
+
+    Dead air: 13m 20s (the limit is 30s)
+      Coast  Mon 2027-01-11 06:40:00  week.csv:2  Kit Vale - Neon
+      Coast  Mon 2027-01-11 06:56:20  week.csv:3  Otto Fenn - Late Rain
+
+Hours that no log covers count too, if they lie between two tracks.
 
 ### Names that aren't listed on their own
 **A guest in a title** appears too. A round or square bracket that holds `feat.`, `ft.` or
@@ -78,8 +124,8 @@ appears whenever the act does.
 closed. They're read as a `guests` cell is, and aren't added to the printed credit.
 
 **An artist in a joint name,** such as `Kit Vale & Ann Reed`, appears if their name is known:
-- A *known name* is any whole name in the library, title guests included, or in members.csv, in any
-  row.
+- A *known name* is any whole name on a song in the library, title guests included, or in
+  members.csv, in any row.
 - A *joiner* is a comma, or one of `&`, `+`, `/`, `and`, `with`, `x`, `vs`, `vs.`, `feat` and `ft`,
   in any case, with a space on each side.
 - Where a known name stands inside a longer name, with a joiner or that name's end on each side, it
@@ -101,11 +147,19 @@ The two rules have limits:
 ## What's proved, and what's tested
 These are proved for all inputs, from the point where the files have been read into stations, tracks
 and playlists, up to the list of findings:
-- **Start times.** Each row of a playlist becomes exactly one play on its station, in order, and
-  playlists air in order of their starts. A track starts when the one before hands over, or at its
-  playlist's start if that's later, and waits only for the news. Only the news cuts it short, and
-  no music is timed over any airing of the station's breaks. A track that runs up to the news has no
-  overlap, and no later one starts under its end, from any playlist.
+- **Start times.** Each row of a playlist either airs once on its station, in order, or is dropped,
+  and playlists air in order of their starts. A track starts when the last one that aired hands
+  over, or at its playlist's start if that's later, and waits only for the news. Only the news or a
+  `cut` ends it early, and no track is timed over any airing of the station's breaks. A track that
+  runs up to either has no overlap. No later one starts under the end of a track that runs up to the
+  news, from any playlist.
+- **Spare tracks.** A row is dropped exactly when its station drops or cuts, and it can't start
+  before that station's next playlist is due. A station that waits drops and cuts nothing, and one
+  that cuts has no track on air across the start of any of its playlists.
+- **Plays.** The plays that the repeat, habit and sister rules judge are exactly the songs that air.
+- **Adverts.** An advert is found exactly when it's dropped, or is on air for less than its length.
+- **Dead air.** It's found exactly when it's over the station's limit, with the right number of
+  seconds, and with the last row that aired before it.
 - **Who appears.** Given the names that were read, a track's performers are its leads, its guests,
   its title's guests and their members at any depth, and nobody else.
 - **Versions.** Given the `version_of` links, two tracks are one song exactly when a chain of links
@@ -131,25 +185,27 @@ don't show that good logs are accepted.
 
 These are only tested:
 - Finding a file's header and columns, and that every row that isn't blank is used.
+- That a row that isn't a song names nobody and links no versions.
 - Which spellings are one artist.
 - Finding a title's guests, what counts as a joiner, which names are known and which are searched,
   and that the order of the rows doesn't change who appears.
-- Reading cells: names and guests, members, links, lengths, times, rules and sisters, and sorting a
-  log's rows into playlists.
+- Reading cells: names and guests, members, links, kinds, lengths, times, rules and sisters, and
+  sorting a log's rows into playlists.
 - Clocks, days of the week and clock changes.
 - Which inputs are refused, and the file and line that are named.
-- The printed report, with its order, its notes and the exit code, and that an artist finding names
-  every artist who came back, or their band.
+- The printed report, with its order, its notes, its counts and the exit code, and that an artist
+  finding names every artist who came back, or their band.
 
-Besides examples, there are two tests on generated groups. A group has five tracks, up to two logs,
-and three stations with their own rules, breaks and sisters. Each station is in one of five time
-zones, and the logs may run across either of a year's clock changes.
+Besides examples, there are two tests on generated groups. A group has five tracks, of any kinds, up
+to two logs, and three stations with their own rules, overrun, breaks and sisters. Each station is
+in one of five time zones, and the logs may run across either of a year's clock changes.
 - src/model.tests compares what both commands print with a model that plays each station a second
-  at a time.
+  at a time. It also crowds a group's playlists and breaks into five minutes, so that they often
+  meet in one second.
 - src/mistakes.tests spoils rows in each of the files, and expects the run to stop and name them.
 
 Smaller tests generate credits, titles, joint names, ways to typeset a name, long tracks, and
 layouts of a CSV file.
 
-One script runs 200,000 plays on 20 stations, and another a library of 20,000 joint names. Each run
-takes under a second.
+Scripts run 200,000 plays on 20 stations, as many rows with spare tracks, adverts and dead air, and a
+library of 20,000 joint names. Each run takes under a second.

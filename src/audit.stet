@@ -34,7 +34,7 @@ pub fn findings(schedule: Schedule) -> List<Finding> {
   claim has_no_duplicates(result)
 
   var found = List<Finding>()
-  for id: StationId, station in schedule.group.stations {
+  for id: StationId, _ in schedule.group.stations {
     invariant every at in 0..Int(id) { covers_station(found, at, schedule) }
 
     // Findings on different stations can't be duplicates.
