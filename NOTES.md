@@ -49,20 +49,20 @@ None.
 - `A feat. B` in an `artists` cell prints as `A + B`. Only the `guests` column prints after "feat.".
 - A song has one finding for each hour that it's stuck in, and one for the commute, even over
   several weeks. Seven days in a row may span a weekend.
-- Findings come by station, and then simultaneous plays come in time order. A station's end with its
-  lost adverts, in the order of `times`, and then its dead air, in time order.
+- Findings come by station, and then simultaneous plays come in time order. A station's last ones are
+  its lost adverts, in the order of `times`, and then its dead air, in time order.
 - An advert that overlaps another track still airs whole.
 - Under dead air comes the last row that aired before it, even if an earlier track ended later.
   There's none before a station's first track or after its last, but a hole between two logs counts.
 - `check` adds a note, which doesn't change the exit code, for a station with no log, an act with
   members but no tracks, and a playlist that waits for a whole track of an earlier one. After those
-  comes one for each logged track of an hour or more, in library order, even if it's faded or
-  dropped. A track of any kind counts for these, but only a song is an act's track.
+  comes one for each logged track of an hour or more, in library order, even if it's faded
+  or dropped. A track of any kind counts for these, but only a song is an act's track.
 - Playlists air in order of their starts, whichever files they're in. Two with the same station and
   start are refused, and so is a log with no tracks.
-- If a playlist runs past the start of the next, the station's `overrun` says whether that one waits,
-  the spare rows are dropped, or the track on air is cut as well. The next playlist's `start` counts
-  even if all of its own rows are dropped.
+- If a playlist runs past the start of the next, the station's `overrun` says whether that one
+  waits, the spare rows are dropped, or the track on air is cut as well. The next playlist's `start`
+  counts even if all of its own rows are dropped.
 - A song that's faded out counts as a play, however little of it was heard.
 - Breaks may touch or overlap. If they leave no time for music, the station's log is refused.
 - Spacing is in real time when the clocks change. A break airs each time the clock shows its time,

@@ -207,5 +207,5 @@ in one of five time zones, and the logs may run across either of a year's clock 
 Smaller tests generate credits, titles, joint names, ways to typeset a name, long tracks, and
 layouts of a CSV file.
 
-Scripts run 200,000 plays on 20 stations, as many rows with spare tracks, adverts and dead air, and a
-library of 20,000 joint names. Each run takes under a second.
+Scripts run 200,000 plays on 20 stations, as many rows with spare tracks, adverts and dead air, and
+a library of 20,000 joint names. Each run takes under a second.
