@@ -1,7 +1,11 @@
 # Notes
 
 ## Open questions
-None.
+The ticket for `--from` says which rows are past, but not which findings are.
+- Should a same-hour or commute finding lose its oldest rows? For now it's printed whole if any of
+  its rows isn't past, even those from a week that's wholly past.
+- Should dead air that runs into the date count only its seconds from midnight? For now they all
+  count. If it's over by midnight it isn't reported, though the track after it isn't past.
 
 ## Rules that must always hold
 1. Every row of a log either airs once or is shown as dropped. Rows air in the order listed, and
@@ -23,6 +27,10 @@ None.
    row, an advert, a jingle or talk never counts as a play or hides one.
 9. Every advert airs whole or is reported.
 10. Dead air is reported exactly when it's over the station's limit.
+11. With `--from`, `times` lists exactly the rows that aren't past, and the last line of `check`
+    counts its plays and dropped rows among those. Past rows are still timed and judged. The only
+    exception that it makes to the rules above is that past rows and past findings aren't shown.
+12. Without `--from`, nothing is past.
 
 ## Other rules
 - A repeat is reported against the latest earlier play of that artist or song. Two plays make one
@@ -56,8 +64,12 @@ None.
   There's none before a station's first track or after its last, but a hole between two logs counts.
 - `check` adds a note, which doesn't change the exit code, for a station with no log, an act with
   members but no tracks, and a playlist that waits for a whole track of an earlier one. After those
-  comes one for each logged track of an hour or more, in library order, even if it's faded
-  or dropped. A track of any kind counts for these, but only a song is an act's track.
+  comes one for each logged track of an hour or more, in library order, even if it's faded, dropped
+  or past. A track of any kind counts for these, but only a song is an act's track.
+- `--from` takes any date in the years 1 to 9999. A bad row stops the run even if it would be past.
+- A past row can be in a finding with a sister station's row that isn't, even if its own station has
+  the note that it has no log from that date. A station with any row that isn't past, even a dropped
+  one or a jingle, doesn't get that note.
 - Playlists air in order of their starts, whichever files they're in. Two with the same station and
   start are refused, and so is a log with no tracks.
 - If a playlist runs past the start of the next, the station's `overrun` says whether that one
