@@ -1,5 +1,6 @@
 import ./report
 import ./samples { group_of, library_of, log_header, sheet }
+import ./view { View }
 
 const tracks: [Str] = [
   "ann,Alone,Ann,,3:00,,",
@@ -15,7 +16,8 @@ const tracks: [Str] = [
 fn headlines(stations: [Str], rows: [Str], breaks: [Str] = []) -> List<Text> {
   library = library_of(tracks, ["Tides,Ann; Bo", "Ebb,Bo; Eve"])
   schedule = Schedule.read(group_of(stations, breaks), library, [sheet("log", log_header, rows)])
-  findings(schedule).map(finding => "{report.findings(schedule, [finding]).lines()[0]}")
+  whole = View(schedule, none)
+  findings(schedule).map(finding => "{report.findings(whole, [finding]).lines()[0]}")
 }
 
 // The tracks play back to back, on a station that keeps artists an hour apart.

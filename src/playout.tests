@@ -3,7 +3,7 @@ import server/scenarios { CommandResult, run_command, write_file }
 import ./main
 import ./samples { sheet }
 
-const library: [Str] = [
+pub const library: [Str] = [
   "sea,Open Sea,Ann Reed,,4:00,5,,",
   "neon,Neon,Kit Vale,,3:00,,,song",
   "rain,Late Rain,Otto Fenn,,3:00,,,",
@@ -13,14 +13,14 @@ const library: [Str] = [
   "id,Station ID,,,0:10,,,jingle",
 ]
 
-const hourly_news: [Str] = ["Coast,,*:00,3:00"]
+pub const hourly_news: [Str] = ["Coast,,*:00,3:00"]
 
-fn write_log(name: Str, rows: [Str]) {
+pub fn write_log(name: Str, rows: [Str]) {
   write_file(name, sheet("", "station,start,track", rows).text)
 }
 
 // Runs a test's commands on a machine that has this group in g/, and these rows in week.csv.
-fn with_group(stations: [Str], breaks: [Str], tracks: [Str], log: [Str], scene: fn()) {
+pub fn with_group(stations: [Str], breaks: [Str], tracks: [Str], log: [Str], scene: fn()) {
   scenarios.run(main.main, autostart: false, () => {
     write_file(
       "g/stations.csv",

@@ -7,18 +7,18 @@ import ./lengths
 import ./library { Track, TrackId }
 import ./schedule { Item, Play, Schedule }
 import ./stations { StationId }
+import ./view { View }
 
 // A track of this many seconds may be a mix, or a 3:45 that a spreadsheet saved as 3:45:00.
 const doubtful_length = 3600
 
 // Each station's running order.
-pub fn times(schedule: Schedule) -> Text {
-  table_of(
-    schedule.timelines.flat_map(timeline => timeline.items.map(item => cells(schedule, item)))
-  )
+pub fn times(view: View) -> Text {
+  table_of(view.rows().map(item => cells(view.schedule, item)))
 }
 
-pub fn findings(schedule: Schedule, found: [Finding]) -> Text {
+pub fn findings(view: View, found: [Finding]) -> Text {
+  schedule = view.schedule
   var report = ""
   for finding in found {
     report.add("{printf.replace_control_chars(headline(schedule, finding))}\n")
@@ -28,12 +28,12 @@ pub fn findings(schedule: Schedule, found: [Finding]) -> Text {
   }
 
   for note in notes(schedule) { report.add("Note: {printf.replace_control_chars(note)}\n") }
-  report + summary(schedule, found)
+  report + summary(view, found)
 }
 
-fn summary(schedule: Schedule, found: [Finding]) -> Text {
-  plays = schedule.timelines.sum(timeline => timeline.plays.size)
-  dropped = schedule.timelines.sum(timeline => timeline.items.count(item => item.on_air is none))
+fn summary(view: View, found: [Finding]) -> Text {
+  plays = view.play_count()
+  dropped = view.dropped_count()
   counts = "{found.size.with_noun("finding")} in {plays.with_noun("play")}"
   if dropped == 0 { "{counts}.\n" } else { "{counts}, with {dropped.with_noun("row")} dropped.\n" }
 }

@@ -17,6 +17,7 @@ const endless_wait = 15 * 86_400
 pub data Item {
   station: StationId,
   track: TrackId,
+  planned: Int,   // Its playlist's start, which no other playlist on the station has.
   on_air: Span?,  // This is none if the row is dropped.
   is_cut: Bool,   // Whether the next playlist fades it out.
   source: Source,
@@ -31,13 +32,21 @@ pub data Play {
   station: StationId,
   track: TrackId,
   song: SongId,
+  planned: Int,
   on_air: Span,
   is_cut: Bool,
   source: Source,
 }
 
 pub fn Play.item(self) -> Item {
-  Item { station: @station, track: @track, on_air: @on_air, is_cut: @is_cut, source: @source }
+  Item {
+    station: @station,
+    track: @track,
+    planned: @planned,
+    on_air: @on_air,
+    is_cut: @is_cut,
+    source: @source,
+  }
 }
 
 fn Item.play(self, library: Library) -> Play? {
@@ -48,6 +57,7 @@ fn Item.play(self, library: Library) -> Play? {
     station: @station,
     track: @track,
     song: library.song(@track),
+    planned: @planned,
     on_air: try @on_air,
     is_cut: @is_cut,
     source: @source,
@@ -240,6 +250,7 @@ fn place(playlist: Playlist, slots: [Slot]) -> List<Item> {
   List.filled_by(playlist.entries.size, index => Item {
     station: playlist.station,
     track: playlist.entries[index].track,
+    planned: playlist.start,
     on_air: slots.get(index)?.on_air,
     is_cut: slots.get(index)?.is_cut else false,
     source: playlist.entries[index].source,

@@ -136,6 +136,7 @@ spec fn as_play(item: Item, library: Library) -> Play? {
     station: item.station,
     track: item.track,
     song: try library.song_of(item.track),
+    planned: item.planned,
     on_air: try item.on_air,
     is_cut: item.is_cut,
     source: item.source,

@@ -1,0 +1,55 @@
+// What a report shows of a schedule: all of it, or with --from, all that isn't past. The audit
+// never sees this, since Sunday's last play can still make Monday's first too soon.
+import time
+import ./schedule { Item, Schedule }
+import ./stations { StationId }
+
+pub type View {
+  pub readonly schedule: Schedule,
+  pub readonly from: time.Date?,
+
+  // The playlists that air a row that isn't past, by their stations and starts.
+  unfinished: Set<(StationId, Int)>,
+}
+
+pub fn View.new(take schedule: Schedule, from: time.Date?) -> View {
+  var unfinished = Set<(StationId, Int)>()
+  if from is none { return View { schedule, from, unfinished } }
+  for timeline in schedule.timelines {
+    for item in timeline.items {
+      if item.on_air is some(span) and not is_earlier(span.start, item.station, schedule, from) {
+        unfinished.add((item.station, item.planned))
+      }
+    }
+  }
+
+  View { schedule, from, unfinished }
+}
+
+// Whether the station's clock shows a date before `from` at this instant.
+fn is_earlier(instant: Int, station: StationId, schedule: Schedule, from: time.Date?) -> Bool {
+  from is some(date) and schedule.group.stations[station].clock.day(instant) < date.day_number()
+}
+
+fn View.is_past(self, item: Item) -> Bool {
+  match item.on_air {
+    some(span) => is_earlier(span.start, item.station, @schedule, @from)
+    none => is_earlier(item.planned, item.station, @schedule, @from)
+      and not @unfinished.has((item.station, item.planned))
+  }
+}
+
+// Station by station, in running order.
+pub fn View.rows(self) -> List<Item> {
+  @schedule.timelines.flat_map(timeline => timeline.items.filter(item => not @is_past(item)))
+}
+
+pub fn View.play_count(self) -> Int {
+  @schedule.timelines.sum(timeline => timeline.plays.count(play => not @is_past(play.item())))
+}
+
+pub fn View.dropped_count(self) -> Int {
+  @schedule.timelines.sum(
+    timeline => timeline.items.count(item => item.on_air is none and not @is_past(item))
+  )
+}
