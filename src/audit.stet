@@ -20,6 +20,23 @@ pub type Finding =
   | dead_air(station: StationId, silence: Silence)
   | simultaneous(Clash)
 
+// The rows that are printed under the finding.
+pub fn Finding.rows(self, schedule: Schedule) -> List<Item> {
+  match self {
+    :artist_repeat(earlier, later, _) | :song_repeat(earlier, later) => [
+      earlier.item(),
+      later.item(),
+    ]
+    :same_hour(_, hearings) | :commute(hearings) => hearings.map(hearing => hearing.play.item())
+    :advert_lost(station, at) => [schedule.timeline(station).items[at]]
+    :dead_air(station, silence) => {
+      items = schedule.timeline(station).items
+      [items[silence.before], items[silence.after]]
+    }
+    :simultaneous(clash) => [clash.first.item(), clash.second.item()]
+  }
+}
+
 pub fn findings(schedule: Schedule) -> List<Finding> {
   // Nothing is reported without cause, nothing is missed, and nothing is reported twice.
   claim every finding in result {

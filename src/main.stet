@@ -56,7 +56,7 @@ fn run(command: Command) -> (Text, u8) {
   match command {
     :check(inputs) => {
       view = inputs.view()
-      findings = audit.findings(view.schedule)
+      findings = view.findings(audit.findings(view.schedule))
       (report.findings(view, findings), if findings.is_empty() { 0 } else { exit_findings })
     }
     :times(inputs) => (report.times(inputs.view()), 0)

@@ -22,7 +22,7 @@ pub fn findings(view: View, found: [Finding]) -> Text {
   var report = ""
   for finding in found {
     report.add("{printf.replace_control_chars(headline(schedule, finding))}\n")
-    rows = items_of(schedule, finding).map(item => cells(schedule, item))
+    rows = finding.rows(schedule).map(item => cells(schedule, item))
     for row in table_of(rows).lines() { report.add("  {row}\n") }
     report.add("\n")
   }
@@ -70,7 +70,7 @@ fn notes(schedule: Schedule) -> List<Text> {
 }
 
 fn headline(schedule: Schedule, finding: Finding) -> Text {
-  first = items_of(schedule, finding)[0]
+  first = finding.rows(schedule)[0]
   title = schedule.library.tracks[first.track].title
   rules = schedule.group.stations[first.station].rules
   match finding {
@@ -100,22 +100,6 @@ fn back_after(earlier: Play, later: Play, spacing: Size) -> Text {
 }
 
 fn day_count(hearings: [Hearing]) -> Int { Set.of(hearings.map(hearing => hearing.day)).size }
-
-fn items_of(schedule: Schedule, finding: Finding) -> List<Item> {
-  match finding {
-    :artist_repeat(earlier, later, _) | :song_repeat(earlier, later) => [
-      earlier.item(),
-      later.item(),
-    ]
-    :same_hour(_, hearings) | :commute(hearings) => hearings.map(hearing => hearing.play.item())
-    :advert_lost(station, at) => [schedule.timeline(station).items[at]]
-    :dead_air(station, silence) => {
-      items = schedule.timeline(station).items
-      [items[silence.before], items[silence.after]]
-    }
-    :simultaneous(clash) => [clash.first.item(), clash.second.item()]
-  }
-}
 
 fn table_of(rows: [List<Text>]) -> Text { unicode.format_table(rows, []) }
 

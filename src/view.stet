@@ -1,8 +1,11 @@
 // What a report shows of a schedule: all of it, or with --from, all that isn't past. The audit
 // never sees this, since Sunday's last play can still make Monday's first too soon.
 import time
+import ./audit { Finding }
+import ./breaks
 import ./schedule { Item, Schedule }
 import ./stations { StationId }
+import ./timing { Span }
 
 pub type View {
   pub readonly schedule: Schedule,
@@ -52,4 +55,26 @@ pub fn View.dropped_count(self) -> Int {
   @schedule.timelines.sum(
     timeline => timeline.items.count(item => item.on_air is none and not @is_past(item))
   )
+}
+
+// Keeps the findings that a scheduler can still mend, each with all of its rows.
+pub fn View.findings(self, take found: List<Finding>) -> List<Finding> {
+  if @from is some(date) { found.retain(finding => not @is_over(finding, date)) }
+  found
+}
+
+fn View.is_over(self, finding: Finding, date: time.Date) -> Bool {
+  rows = finding.rows(@schedule)
+  if rows.all(row => @is_past(row)) { return true }
+
+  // Dead air lies between its rows, so it may be over though the second one isn't past.
+  finding is :dead_air(_, _) and @is_past(rows[0]) and @opens_the_day(rows[1], date)
+}
+
+// Whether the row starts at the date's midnight, or as soon after that as the news allows.
+fn View.opens_the_day(self, item: Item, date: time.Date) -> Bool {
+  end = item.on_air?.start else return false
+  station = @schedule.group.stations[item.station]
+  start = station.clock.midnight(date.day_number())
+  end <= start or breaks.seconds_without(Span { start, end }, station.breaks, station.clock) == 0
 }

@@ -135,3 +135,98 @@ test "the help explains --from" with scenarios {
       .contains("--from DATE")
   })
 }
+
+test "check reports this week's mistakes, and not last week's" with scenarios {
+  with_group(coast, [], library, ["Coast,2027-01-11 06:10,sea", ",,kite"], () => {
+    write_log("last.csv", ["Coast,2027-01-08 09:10,neon", ",,rain", ",,neon"])
+    stdout = """
+      Artist too soon: Ann Reed back after 3m 55s (the rule is 1h)
+        Coast  Mon 2027-01-11 06:10:00  week.csv:2  Ann Reed - Open Sea
+        Coast  Mon 2027-01-11 06:13:55  week.csv:3  Ann Reed - Paper Kite
+
+      1 finding in 2 plays.
+
+      """
+    expect_check(1, stdout, logs: "last.csv week.csv")
+  })
+}
+
+test "a clean week exits with 0, though last week lost an advert" with scenarios {
+  with_group(coast_dropping, hourly_news, library, overfilled_monday, () => {
+    write_log("last.csv", overfilled_friday)
+    expect_check(0, "0 findings in 2 plays, with 1 row dropped.\n", logs: "last.csv week.csv")
+  })
+}
+
+test "a past play still makes a later one too soon" with scenarios {
+  with_group(
+    coast,
+    [],
+    library,
+    ["Coast,2027-01-10 23:58,sea", ",,kite"],
+    () => expect_check(1, """
+      Artist too soon: Ann Reed back after 3m 55s (the rule is 1h)
+        Coast  Sun 2027-01-10 23:58:00  week.csv:2  Ann Reed - Open Sea
+        Coast  Mon 2027-01-11 00:01:55  week.csv:3  Ann Reed - Paper Kite
+
+      1 finding in 1 play.
+
+      """),
+  )
+}
+
+test "past days count toward a habit, until its last play is past" with scenarios {
+  log: [Str] = ["Coast,2027-01-08 08:10,neon", "Coast,2027-01-11 08:20,neon"]
+  with_group(["Coast,Europe/London,,,2,08:00-09:00,,2"], [], library, log, () => {
+    expect_check(1, """
+      Same hour: Neon starts in the 08:00 hour on 2 days
+        Coast  Fri 2027-01-08 08:10:00  week.csv:2  Kit Vale - Neon
+        Coast  Mon 2027-01-11 08:20:00  week.csv:3  Kit Vale - Neon
+
+      Commute: Neon is heard on 2 mornings
+        Coast  Fri 2027-01-08 08:10:00  week.csv:2  Kit Vale - Neon
+        Coast  Mon 2027-01-11 08:20:00  week.csv:3  Kit Vale - Neon
+
+      2 findings in 1 play.
+
+      """)
+    write_log("next.csv", ["Coast,2027-01-18 08:10,neon"])
+    expect_check(0, "0 findings in 1 play.\n", from: "2027-01-12", logs: "week.csv next.csv")
+  })
+}
+
+test "a clash stays if it's past on only one of two sisters, whichever starts first"
+    with scenarios {
+  stations: [Str] = ["Coast,Europe/London,,,,,,,Seine", "Seine,Europe/Paris"]
+  log: [Str] = [
+    each("Coast,2027-01-10 23:29,neon", "Coast,2027-01-10 23:31,neon"),
+    "Seine,2027-01-11 00:30,neon",
+  ]
+  with_group(stations, [], library, log, () => {
+    run = run_command("check --from 2027-01-11 g week.csv")
+    expect run.exit_code == 1
+    expect run.stdout.starts_with("Simultaneous: Neon is on two stations for 2m\n")
+  })
+}
+
+const coast_with_limit: [Str] = ["Coast,Europe/London,,,,,,,,,30"]
+
+test "dead air that runs into the date is reported whole" with scenarios {
+  log: [Str] = ["Coast,2027-01-10 23:50,neon", "Coast,2027-01-11 00:03:01,rain"]
+  with_group(coast_with_limit, hourly_news, library, log, () => expect_check(1, """
+    Dead air: 7m 1s (the limit is 30s)
+      Coast  Sun 2027-01-10 23:50:00  week.csv:2  Kit Vale - Neon
+      Coast  Mon 2027-01-11 00:03:01  week.csv:3  Otto Fenn - Late Rain
+
+    1 finding in 1 play.
+
+    """))
+}
+
+test "dead air that a track or the news ends by midnight is past" with scenarios {
+  log: [Str] = ["Coast,2027-01-10 23:50,neon", "Coast,2027-01-11 00:00,rain"]
+  with_group(coast_with_limit, hourly_news[..each(0, 1)], library, log, () => {
+    expect_check(0, "0 findings in 1 play.\n")
+    expect run_command("check --from 2027-01-10 g week.csv").stdout.starts_with("Dead air: 7m (")
+  })
+}

@@ -67,6 +67,11 @@ pub fn WallClock.first_reaches(self, day: Day, at: time.TimeOfDay) -> Int {
   moment.seconds()
 }
 
+// When the day begins.
+pub fn WallClock.midnight(self, day: Day) -> Int {
+  @first_reaches(day, time.TimeOfDay.from_ms_since_midnight(0))
+}
+
 // Reads a playlist's start, such as "2027-01-11 06:00".
 pub fn WallClock.read_start(self, cell: Str) -> Int {
   for pattern in ["%F %R", "%F %T", "%F %R %z", "%F %T %z"] {
