@@ -27,7 +27,7 @@ pub fn findings(view: View, found: [Finding]) -> Text {
     report.add("\n")
   }
 
-  for note in notes(schedule) { report.add("Note: {printf.replace_control_chars(note)}\n") }
+  for note in notes(view) { report.add("Note: {printf.replace_control_chars(note)}\n") }
   report + summary(view, found)
 }
 
@@ -39,15 +39,17 @@ fn summary(view: View, found: [Finding]) -> Text {
 }
 
 // Signs that the inputs aren't what the scheduler meant, though they break no rule.
-fn notes(schedule: Schedule) -> List<Text> {
+fn notes(view: View) -> List<Text> {
+  schedule = view.schedule
   var found = List<Text>()
   for id: StationId, station in schedule.group.stations {
-    timeline = schedule.timeline(id)
-    if timeline.items.is_empty() {
+    if schedule.timeline(id).items.is_empty() {
       found.push("{station.name} has no log, so it wasn't checked.")
+    } else if view.from is some(date) and view.is_all_past(id) {
+      found.push("{station.name} has no log from {date}, so it wasn't checked.")
     }
 
-    for late in timeline.late_starts {
+    for late in view.late_starts(id) {
       delay = lengths.show_gap(late.actual - late.planned)
       found.push("{late.source.show()} starts {delay} late, because an earlier playlist overruns.")
     }

@@ -3,7 +3,7 @@
 import time
 import ./audit { Finding }
 import ./breaks
-import ./schedule { Item, Schedule }
+import ./schedule { Item, LateStart, Schedule }
 import ./stations { StationId }
 import ./timing { Span }
 
@@ -55,6 +55,15 @@ pub fn View.dropped_count(self) -> Int {
   @schedule.timelines.sum(
     timeline => timeline.items.count(item => item.on_air is none and not @is_past(item))
   )
+}
+
+pub fn View.is_all_past(self, station: StationId) -> Bool {
+  @schedule.timeline(station).items.all(item => @is_past(item))
+}
+
+pub fn View.late_starts(self, station: StationId) -> List<LateStart> {
+  @schedule.timeline(station).late_starts
+    .filter(late => not is_earlier(late.actual, station, @schedule, @from))
 }
 
 // Keeps the findings that a scheduler can still mend, each with all of its rows.

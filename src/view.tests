@@ -230,3 +230,59 @@ test "dead air that a track or the news ends by midnight is past" with scenarios
     expect run_command("check --from 2027-01-10 g week.csv").stdout.starts_with("Dead air: 7m (")
   })
 }
+
+test "a late playlist gets no note if it's past" with scenarios {
+  log: [Str] = [
+    "Coast,2027-01-11 06:58,neon",
+    ",,rain",
+    "Coast,2027-01-11 07:00,sea",
+    "Coast,2027-01-13 06:59,neon",
+    ",,rain",
+    "Coast,2027-01-13 07:00,sea",
+  ]
+  stdout = """
+    Note: week.csv:7 starts 5m late, because an earlier playlist overruns.
+    0 findings in 3 plays.
+
+    """
+  with_group(coast, [], library, log, () => expect_check(0, stdout, from: "2027-01-13"))
+}
+
+test "a playlist that's delayed into the date keeps its note" with scenarios {
+  log: [Str] = ["Coast,2027-01-10 23:54,neon", ",,rain", "Coast,2027-01-10 23:55,sea"]
+  with_group(coast, [], library, log, () => expect_check(0, """
+    Note: week.csv:4 starts 5m late, because an earlier playlist overruns.
+    0 findings in 1 play.
+
+    """))
+}
+
+test "a station whose rows are all past gets a note" with scenarios {
+  stations: [Str] = [
+    "Coast,Europe/London,60,180,,,,,Gold", "Gold,Europe/London,,,,,,,,,30", "City,Europe/London",
+  ]
+  with_group(stations, [], library, ["Coast,2027-01-11 06:10,sea"], () => {
+    write_log("last.csv", [
+      "Coast,2027-01-08 09:10,neon",
+      "Gold,2027-01-08 09:11,neon",
+      "Gold,2027-01-08 09:30,rain",
+    ])
+    stdout = """
+      Note: Gold has no log from 2027-01-11, so it wasn't checked.
+      Note: City has no log, so it wasn't checked.
+      0 findings in 1 play.
+
+      """
+    expect_check(0, stdout, logs: "last.csv week.csv")
+  })
+}
+
+test "a long track keeps its note when it's past" with scenarios {
+  tracks: [Str] = ["mix,Night Mix,Jun Sato,,3600,,,"]
+  with_group(coast, [], tracks, ["Coast,2027-01-08 09:10,mix"], () => expect_check(0, """
+    Note: Coast has no log from 2027-01-11, so it wasn't checked.
+    Note: track mix (Night Mix) is 1:00:00 long. Is that right?
+    0 findings in 0 plays.
+
+    """))
+}
