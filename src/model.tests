@@ -1,5 +1,6 @@
 // Compares what the command prints with a slow model, which plays each station a second at a time
 // and then looks at every pair of plays. The model calls none of the program's code.
+import time
 import server/scenarios { CommandResult, run_command }
 import ./clocks { Place, Season, day, hour }
 import ./main
@@ -16,6 +17,7 @@ data Timed {
   end: Int,
   ends_at_news: Bool,
   is_dropped: Bool,  // If so, its start and end mean nothing.
+  is_past: Bool = false,
 }
 
 // The other acts whose names stand in this one's, from the left and the longest first.
@@ -119,6 +121,24 @@ fn Plan.air(self, channel: Channel) -> List<Timed> {
   timed
 }
 
+// Here and below, `from` is the date of --from, in days since 1970.
+fn is_before(second: Int, place: Place, from: Int?) -> Bool {
+  from is some(date) and place.reading(second) / day < date
+}
+
+fn mark_past(rows: [Timed], from: Int?) -> List<Timed> {
+  rows.map(timed => {
+    aired = rows.filter(other => other.row.planned == timed.row.planned and not other.is_dropped)
+    starts: List<Int> = if timed.is_dropped {
+      [timed.row.planned] + aired.map(other => other.start)
+    } else {
+      [timed.start]
+    }
+
+    Timed { ..timed, is_past: starts.all(start => is_before(start, timed.place, from)) }
+  })
+}
+
 // Such as "1h 5s".
 fn gap(seconds: Int) -> Text {
   var parts = List<Text>()
@@ -151,12 +171,16 @@ fn line(play: Timed) -> Text {
     + if not play.is_dropped and heard < play.recording.length { fade } else { "" }
 }
 
-fn finding(headline: Str, plays: [Timed]) -> Text { "{headline}\n{plays.map(line).join("\n")}" }
+// This is empty if all of the rows are past.
+fn finding(headline: Str, plays: [Timed]) -> List<Text> {
+  if plays.all(play => play.is_past) { return [] }
+  ["{headline}\n{plays.map(line).join("\n")}"]
+}
 
 fn repeat(subject: Str, earlier: Timed, later: Timed, minutes: Int) -> List<Text> {
   apart = later.start - earlier.start
   if apart >= minutes * 60 { return [] }
-  [finding("{subject} back after {gap(apart)} (the rule is {gap(minutes * 60)})", [earlier, later])]
+  finding("{subject} back after {gap(apart)} (the rule is {gap(minutes * 60)})", [earlier, later])
 }
 
 fn Plan.repeats(self, station: Station, aired: [Timed]) -> List<Text> {
@@ -217,7 +241,7 @@ fn Station.stuck_in_hours(self, aired: [Timed]) -> List<Text> {
       (_, first) = stuck.first() else continue
       when = "in the {clock_hour.zero_pad(2)}:00 hour on {day_count(stuck)} days"
       headline = "Same hour: {first.title()} starts {when}"
-      found.push(finding(headline, stuck.map(item => item.1)))
+      found += finding(headline, stuck.map(item => item.1))
     }
   }
 
@@ -246,7 +270,7 @@ fn Station.stuck_in_commute(self, aired: [Timed]) -> List<Text> {
     stuck = habit(heard.filter(item => item.1.song == song), commute.threshold())
     (_, first) = stuck.first() else continue
     headline = "Commute: {first.title()} is heard on {day_count(stuck)} mornings"
-    found.push(finding(headline, stuck.map(item => item.1)))
+    found += finding(headline, stuck.map(item => item.1))
   }
 
   found
@@ -261,7 +285,7 @@ fn clashes(ours: [Timed], theirs: [Timed]) -> List<(Text, Int)> {
       if our.song != their.song or from >= until { continue }
       pair = [our, their].sorted_by(play => play.start)
       headline = "Simultaneous: {pair[0].title()} is on two stations for {gap(until - from)}"
-      found.push((finding(headline, pair), from))
+      found += finding(headline, pair).map(text => (text, from))
     }
   }
 
@@ -271,40 +295,48 @@ fn clashes(ours: [Timed], theirs: [Timed]) -> List<(Text, Int)> {
 fn lost_adverts(rows: [Timed]) -> List<Text> {
   rows
     .filter(row => row.kind == :advert and (row.is_dropped or line(row).contains("[faded")))
-    .map(row => finding("Advert lost: {row.title()}", [row]))
+    .flat_map(row => finding("Advert lost: {row.title()}", [row]))
 }
 
 // Listens from each track's start until the next one's, and counts the seconds with nothing on.
-fn Station.dead_air(self, aired: [Timed]) -> List<Text> {
+fn Station.dead_air(self, aired: [Timed], from: Int?) -> List<Text> {
   limit = @silence_seconds else return []
   var found = List<Text>()
   for index in 1..aired.size {
     (before, after) = (aired[index - 1], aired[index])
     playing = aired.filter(track => track.start < after.start and before.start < track.end)
-    var silent = 0
+    var silent = 0, is_past = true
     for second in before.start..after.start {
       if not playing.any(track => track.start <= second < track.end) and not @is_news(second) {
         silent += 1
+        is_past = is_past and is_before(second, @place, from)
       }
     }
 
-    if silent > limit {
-      found.push(finding("Dead air: {gap(silent)} (the limit is {gap(limit)})", [before, after]))
+    if silent > limit and not is_past {
+      found += finding("Dead air: {gap(silent)} (the limit is {gap(limit)})", [before, after])
     }
   }
 
   found
 }
 
-fn notes(channel: Channel, aired: [Timed]) -> List<Text> {
+fn date_of(days: Int) -> time.Date { time.date(Moment.from_seconds(days * day)) }
+
+fn notes(channel: Channel, rows: [Timed], from: Int?) -> List<Text> {
+  aired = rows.filter(row => not row.is_dropped)
   if aired.is_empty() {
     return ["Note: {channel.name} has no log, so it wasn't checked."]
+  }
+
+  if from is some(date) and rows.all(row => row.is_past) {
+    return ["Note: {channel.name} has no log from {date_of(date)}, so it wasn't checked."]
   }
 
   var found = List<Text>()
   for index in 1..aired.size {
     (before, play) = (aired[index - 1], aired[index])
-    if before.row.planned < play.row.planned <= before.start {
+    if before.row.planned < play.row.planned <= before.start and not play.is_past {
       late = "starts {gap(play.start - play.row.planned)} late"
       found.push("Note: {play.row.source} {late}, because an earlier playlist overruns.")
     }
@@ -329,8 +361,8 @@ type Rank = (Int, Int)
 // `findings` gives each one's rank. They're printed by rank, and in any order within one.
 data Expected { times: List<Text>, findings: List<(Text, Rank)>, ending: List<Text> }
 
-fn Plan.expected(self) -> Expected {
-  timed = Channel.all.map(channel => @air(channel))
+fn Plan.expected(self, from: Int?) -> Expected {
+  timed = Channel.all.map(channel => mark_past(@air(channel), from))
   aired = timed.map(rows => rows.filter(row => not row.is_dropped))
   var findings = List<(Text, Rank)>(), ending = List<Text>()
   songs = aired.map(tracks => tracks.filter(track => track.kind == :song))
@@ -339,30 +371,32 @@ fn Plan.expected(self) -> Expected {
     findings += (
       @repeats(station, plays) + station.stuck_in_hours(plays) + station.stuck_in_commute(plays)
     ).map(text => (text, (index, 0)))
-    in_order = lost_adverts(timed[index]) + station.dead_air(aired[index])
+    in_order = lost_adverts(timed[index]) + station.dead_air(aired[index], from)
     for place, text in in_order { findings.push((text, (index, 1 + place))) }
-    ending += notes(Channel.all[index], aired[index])
+    ending += notes(Channel.all[index], timed[index], from)
     for other in index + 1..aired.size {
       if station.sisters.has(Channel.all[other])
           or @stations[other].sisters.has(Channel.all[index]) {
-        findings += clashes(plays, songs[other]).map(((text, from)) => (text, (aired.size, from)))
+        findings += clashes(plays, songs[other]).map(((text, at)) => (text, (aired.size, at)))
       }
     }
   }
 
   ending += @unheard_bands()
-  play_count = songs.sum(plays => plays.size)
-  dropped = @rows().size - aired.sum(tracks => tracks.size)
+  listed = timed.flat_map(rows => rows.filter(row => not row.is_past))
+  play_count = listed.count(row => row.kind == :song and not row.is_dropped)
+  dropped = listed.count(row => row.is_dropped)
   spare = if dropped > 0 { ", with {dropped.with_noun("row")} dropped" } else { "" }
   ending.push("{findings.size.with_noun("finding")} in {play_count.with_noun("play")}{spare}.")
-  Expected { times: timed.flat_map(plays => plays.map(line)), findings, ending }
+  Expected { times: listed.map(line), findings, ending }
 }
 
 // The model doesn't line up its columns. The examples in main.tests check that.
 fn unpadded(output: Str) -> List<Text> { output.lines().map(text => text.words().list().join(" ")) }
 
-fn expect_as_modeled(plan: Plan) {
-  arguments = plan.write_files()
+fn expect_as_modeled(plan: Plan, from: Int? = none) {
+  var arguments = plan.write_files()
+  if from is some(date) { arguments = "--from {date_of(date)} {arguments}" }
   (times, check) = (run_command("times {arguments}"), run_command("check {arguments}"))
   if plan.rows().is_empty() {
     stderr = "rotation: first.csv:1: the log has no tracks\n"
@@ -370,7 +404,7 @@ fn expect_as_modeled(plan: Plan) {
     return
   }
 
-  expected = plan.expected()
+  expected = plan.expected(from)
   expect (times.exit_code, times.stderr) == (0, "")
   expect unpadded(times.stdout) == expected.times
 
@@ -390,6 +424,30 @@ test "both commands print what the model does" (plan: Plan) with scenarios {
 // Most plans have few playlists that overrun, and fewer that do so to the very second.
 test "crowded playlists match the model" (plan: Plan) with scenarios {
   scenarios.run(main.main, autostart: false, () => expect_as_modeled(plan.crowded()))
+}
+
+// From the season's Sunday. These reach beyond the logs at both ends.
+type StartDay = Int where -5 <= it <= 6
+
+test "both commands print what the model does from a date" (plan: Plan, start: StartDay)
+    with scenarios {
+  from = plan.season.sunday / day + start
+  scenarios.run(main.main, autostart: false, () => expect_as_modeled(plan, from))
+}
+
+test "playlists that crowd the date's midnight match the model" (plan: Plan) with scenarios {
+  monday = plan.season.sunday / day + 1
+  scenarios.run(
+    main.main,
+    autostart: false,
+    () => expect_as_modeled(plan.crowded_at_midnight(), monday),
+  )
+}
+
+test "a date on which the clocks change, and the next, match the model" with scenarios {
+  plan = plans.overnight(each(Season.all), each(Place.all), :midnight, :half_past_one)
+  from = plan.season.sunday / day + each(0, 1)
+  scenarios.run(main.main, autostart: false, () => expect_as_modeled(plan, from))
 }
 
 // Generated plans seldom have a habit in the very hour that the clocks change.

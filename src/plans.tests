@@ -95,6 +95,7 @@ table Show      | at: Int {
   seven         | 7 * hour
   late          | 7 * hour + 3360
   night         | 23 * hour + 3000
+  closing       | day - 150
 }
 
 type LogFile = first | second
@@ -338,6 +339,14 @@ pub fn Plan.crowded(self) -> Plan {
     playlist.tunes = playlist.tunes.map(((tune, overlap)) => (tune, overlap.map(in_ticks)))
   }
 
+  plan
+}
+
+// A crowded group whose five minutes lie across the end of the season's Sunday.
+pub fn Plan.crowded_at_midnight(self) -> Plan {
+  var plan = @crowded()
+  for edit station in plan.stations { station.place = :utc }
+  for edit playlist in plan.playlists { playlist.show = :closing }
   plan
 }
 
