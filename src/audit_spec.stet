@@ -308,7 +308,7 @@ spec fn is_duplicate(a: Finding, b: Finding) -> Bool {
   }
 }
 
-spec fn has_no_duplicates(found: [Finding]) -> Bool {
+pub spec fn has_no_duplicates(found: [Finding]) -> Bool {
   every j in 0..found.size {
     every i in 0..j { not is_duplicate(found[i], found[j]) }
   }

@@ -91,6 +91,9 @@ pub type Schedule {
   claim every at, timeline in @timelines {
     every play in timeline.plays { Int(play.station) == at }
   }
+  claim every at, timeline in @timelines {
+    every item in timeline.items { Int(item.station) == at }
+  }
 
 pub fn Schedule.read(take group: Group, take library: Library, sheets: [Sheet]) -> Schedule {
   playlists = sheets.flat_map(log => logs.read(log, group, library))
@@ -210,6 +213,7 @@ fn Timeline.add(
   }
 
   claim every play in @plays { (old @plays).has(play) or play.station == playlist.station }
+  claim every item in @items { (old @items).has(item) or item.station == playlist.station }
 
   from = max(playlist.start, @handover else playlist.start)
   deadline = deadline_of(station.overrun, next_start)

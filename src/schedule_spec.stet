@@ -101,7 +101,9 @@ spec fn is_placed(item: Item, entry: Entry, slot: Slot?) -> Bool {
 
 spec fn are_placed(items: [Item], playlist: Playlist, slots: [Slot]) -> Bool {
   items.size == playlist.entries.size and every index, item in items {
-    item.station == playlist.station and is_placed(item, playlist.entries[index], slots.get(index))
+    item.station == playlist.station
+      and item.planned == playlist.start
+      and is_placed(item, playlist.entries[index], slots.get(index))
   }
 }
 
@@ -117,16 +119,19 @@ spec fn handover_before(index: Int, items: [Item], rows: [Row], station: Station
 
 spec fn is_item_of(item: Item, row: Row, previous: Int?, station: Station) -> Bool {
   ready = max(row.planned, previous else row.planned)
-  item.track == row.entry.track and item.source == row.entry.source and match item.on_air {
-    some(on_air) => is_timed(
-      on_air,
-      row.entry.cue,
-      ready,
-      deadline_at(row.next_start, station),
-      station,
-    ) and item.is_cut == is_cut(on_air, row.entry.cue, station)
-    none => is_too_late(ready, deadline_at(row.next_start, station), station)
-  }
+  item.track == row.entry.track
+    and item.source == row.entry.source
+    and item.planned == row.planned
+    and match item.on_air {
+      some(on_air) => is_timed(
+        on_air,
+        row.entry.cue,
+        ready,
+        deadline_at(row.next_start, station),
+        station,
+      ) and item.is_cut == is_cut(on_air, row.entry.cue, station)
+      none => is_too_late(ready, deadline_at(row.next_start, station), station)
+    }
 }
 
 // The play that an item is, if it's a song that airs.

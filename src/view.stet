@@ -1,9 +1,11 @@
 // What a report shows of a schedule: all of it, or with --from, all that isn't past. The audit
 // never sees this, since Sunday's last play can still make Monday's first too soon.
+part view_spec
+
 import time
 import ./audit { Finding }
 import ./breaks
-import ./schedule { Item, LateStart, Schedule }
+import ./schedule { Item, LateStart, Play, Schedule }
 import ./stations { StationId }
 import ./timing { Span }
 
@@ -14,8 +16,15 @@ pub type View {
   // The playlists that air a row that isn't past, by their stations and starts.
   unfinished: Set<(StationId, Int)>,
 }
+  claim if @from is not none {
+    every playlist: (StationId, Int) {
+      @unfinished.has(playlist) == is_unfinished(playlist, @schedule, @from)
+    }
+  }
 
 pub fn View.new(take schedule: Schedule, from: time.Date?) -> View {
+  claim identical(result.schedule, old schedule) and result.from == from
+
   var unfinished = Set<(StationId, Int)>()
   if from is none { return View { schedule, from, unfinished } }
   for timeline in schedule.timelines {
@@ -35,6 +44,9 @@ fn is_earlier(instant: Int, station: StationId, schedule: Schedule, from: time.D
 }
 
 fn View.is_past(self, item: Item) -> Bool {
+  claim result == @is_past_row(item)
+  claim if @from is none { not result }
+
   match item.on_air {
     some(span) => is_earlier(span.start, item.station, @schedule, @from)
     none => is_earlier(item.planned, item.station, @schedule, @from)
@@ -44,14 +56,48 @@ fn View.is_past(self, item: Item) -> Bool {
 
 // Station by station, in running order.
 pub fn View.rows(self) -> List<Item> {
-  @schedule.timelines.flat_map(timeline => timeline.items.filter(item => not @is_past(item)))
+  claim result == @schedule.timelines.flat_map(
+    timeline => timeline.items.filter(item => not @is_past_row(item))
+  )
+
+  // Whatever counts as past, a playlist that's still to air never hides that it drops a row.
+  claim every timeline in @schedule.timelines {
+    every item in timeline.items {
+      if item.on_air is none and is_unfinished((item.station, item.planned), @schedule, @from) {
+        result.has(item)
+      }
+    }
+  }
+
+  var rows = List<Item>()
+  for done, timeline in @schedule.timelines {
+    invariant rows == @schedule.timelines[..done].flat_map(
+      earlier => earlier.items.filter(item => not @is_past_row(item))
+    )
+
+    spec before = rows
+    for at, item in timeline.items {
+      invariant rows == before + timeline.items[..at].filter(other => not @is_past_row(other))
+
+      if not @is_past(item) { rows.push(item) }
+    }
+  }
+
+  rows
 }
 
 pub fn View.play_count(self) -> Int {
+  claim result
+    == @schedule.timelines.sum(timeline => timeline.plays.count(play => not @is_past_play(play)))
+
   @schedule.timelines.sum(timeline => timeline.plays.count(play => not @is_past(play.item())))
 }
 
 pub fn View.dropped_count(self) -> Int {
+  claim result == @schedule.timelines.sum(
+    timeline => timeline.items.count(item => item.on_air is none and not @is_past_row(item))
+  )
+
   @schedule.timelines.sum(
     timeline => timeline.items.count(item => item.on_air is none and not @is_past(item))
   )
@@ -68,11 +114,31 @@ pub fn View.late_starts(self, station: StationId) -> List<LateStart> {
 
 // Keeps the findings that a scheduler can still mend, each with all of its rows.
 pub fn View.findings(self, take found: List<Finding>) -> List<Finding> {
-  if @from is some(date) { found.retain(finding => not @is_over(finding, date)) }
-  found
+  claim if @from is none { result == old found }
+  claim every finding in result { (old found).has(finding) }
+  claim if @from is not none {
+    every finding in old found { result.has(finding) == not @is_past_finding(finding) }
+  }
+
+  claim if audit.has_no_duplicates(old found) { audit.has_no_duplicates(result) }
+
+  date = @from else return found
+  var kept = List<Finding>()
+  for at, finding in take found {
+    invariant every other in kept { (old found)[..at].has(other) and not @is_past_finding(other) }
+    invariant every other in (old found)[..at] { kept.has(other) or @is_past_finding(other) }
+    invariant if audit.has_no_duplicates(old found) { audit.has_no_duplicates(kept) }
+
+    if not @is_over(finding, date) { kept.push(finding) }
+  }
+
+  kept
 }
 
 fn View.is_over(self, finding: Finding, date: time.Date) -> Bool {
+  proved require @from == date
+  claim result == @is_past_finding(finding)
+
   rows = finding.rows(@schedule)
   if rows.all(row => @is_past(row)) { return true }
 
