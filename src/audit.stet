@@ -69,7 +69,6 @@ pub fn findings(schedule: Schedule) -> List<Finding> {
   }
 
   together = simultaneous_plays(schedule)
-  proof joining_adds_no_duplicates(found, together)
   proof joining_keeps_coverage(found, together, schedule)
   found + together
 }

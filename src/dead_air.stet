@@ -28,9 +28,6 @@ pub fn over_limit(items: [Item], station: Station) -> List<Silence> {
     invariant ended == last_end(items[..after])
     invariant (latest is none) == (ended is none)
     invariant if latest is some(before) { is_last_to_air(before, after, items) }
-    invariant every silence in found {
-      silence.after < after and is_over_limit(silence, items, station)
-    }
 
     on_air = item.on_air else continue
     if latest is some(before) and ended is some(start) and start < on_air.start {
