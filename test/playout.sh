@@ -41,3 +41,14 @@ test "$code" -eq 1
 test "$(grep -c '^Advert lost: Acme Tyres$' out)" -eq 18880
 test "$(grep -c '^Dead air: 53m 10s (the limit is 30s)$' out)" -eq 1100
 test "$(tail -n 1 out)" = "19,980 findings in 171,120 plays, with 17,760 rows dropped."
+
+# From the 11th, a station has 284 playlists and 31 empty hours. So each drops 2 * 252 rows, and
+# loses 284 + 252 adverts. The last hour of the 10th is empty too, but is past.
+"$PROGRAM" times --from 2027-01-11 . log.csv > out
+test "$(wc -l < out)" -eq 113600
+
+code=0
+"$PROGRAM" check --from 2027-01-11 . log.csv > out || code=$?
+test "$code" -eq 1
+test "$(grep -c '^Dead air: ' out)" -eq 620
+test "$(tail -n 1 out)" = "11,340 findings in 97,200 plays, with 10,080 rows dropped."
