@@ -21,6 +21,26 @@ To check Monday against the days before it, name last week's log too. The exit c
 is found, 1 for findings, 2 for a mistake in the input, and 3 if the output couldn't be written. A
 pipe that's closed early, as by `| head`, gives 141.
 
+### Starting at a date
+To leave out what has already aired, give either command `--from` and a date:
+
+    out/rotation check --from 2027-01-11 group last.csv week.csv
+
+A row is *past* if it starts on an earlier date, by its station's clock. A dropped row is past if
+its playlist's `start` is on an earlier date, and every row of that playlist that airs is past.
+
+- `times` doesn't list past rows, and the last line of `check` doesn't count them.
+- Past rows still count for the rules, so Sunday's last play can make Monday's first too soon.
+- A finding is past if all of its rows are, or if it's dead air that's over by the time the date
+  begins. `check` leaves those out, and its exit code goes by the rest. They're printed whole, with
+  any past rows.
+- A late playlist gets no note if its first row is past.
+- A station whose rows are all past gets a note, so that a mistyped date is noticed:
+
+      Note: Gold has no log from 2027-01-11, so it wasn't checked.
+
+A date that's written any other way, or doesn't exist, gives exit code 2.
+
 ## The files
 They're CSV in UTF-8, with a header row, and example/ has one of each. Every column below has to be
 there, except `overrun`, `silence_seconds`, `kind` and a log's `overlap`, which are blank if they're
@@ -173,15 +193,18 @@ and playlists, up to the list of findings:
 - **Sister stations.** Two plays are found exactly when their stations share an audience, and have
   one song on air in the same second.
 - **No finding comes twice.**
+- **Starting at a date.** With `--from`, the rows to list are exactly those that aren't past, in
+  order, and just those plays and dropped rows are counted. Of the findings above, just the past
+  ones are left out. Without it, nothing is.
 
 It's also proved that a pass over a CSV file finds no mistakes only if it reached the file's end and
 no row was refused. And given the known names, and where a joiner lets a name start or end, the
 search of a joint name finds exactly the known names that stand in it.
 
-The proofs take a station's clock as given: which day and hour it shows, and when it shows a break's
-or a commute's time. They also need it to be less than a day from UTC. That's checked whenever a
-break is placed, and tested for every time zone. They say nothing of a run that's refused, so they
-don't show that good logs are accepted.
+The proofs take a station's clock as given: which day and hour it shows, and when it shows midnight,
+or a break's or a commute's time. They also need it to be less than a day from UTC. That's checked
+whenever a break is placed, and tested for every time zone. They say nothing of a run that's
+refused, so they don't show that good logs are accepted.
 
 These are only tested:
 - Finding a file's header and columns, and that every row that isn't blank is used.
@@ -192,7 +215,8 @@ These are only tested:
 - Reading cells: names and guests, members, links, kinds, lengths, times, rules and sisters, and
   sorting a log's rows into playlists.
 - Clocks, days of the week and clock changes.
-- Which inputs are refused, and the file and line that are named.
+- Which inputs are refused, and the file and line that are named. That includes a bad `--from`, and
+  two playlists with one station and start, which the proof about past rows would take for one.
 - The printed report, with its order, its notes, its counts and the exit code, and that an artist
   finding names every artist who came back, or their band.
 
@@ -201,7 +225,7 @@ to two logs, and three stations with their own rules, overrun, breaks and sister
 in one of five time zones, and the logs may run across either of a year's clock changes.
 - src/model.tests compares what both commands print with a model that plays each station a second
   at a time. It also crowds a group's playlists and breaks into five minutes, so that they often
-  meet in one second.
+  meet in one second. Both are run with `--from` too, with the five minutes across its midnight.
 - src/mistakes.tests spoils rows in each of the files, and expects the run to stop and name them.
 
 Smaller tests generate credits, titles, joint names, ways to typeset a name, long tracks, and
