@@ -64,8 +64,8 @@ The ticket for `--from` says which rows are past, but not which findings are.
   There's none before a station's first track or after its last, but a hole between two logs counts.
 - `check` adds a note, which doesn't change the exit code, for a station with no log, an act with
   members but no tracks, and a playlist that waits for a whole track of an earlier one. After those
-  comes one for each logged track of an hour or more, in library order, even if it's faded, dropped
-  or past. A track of any kind counts for these, but only a song is an act's track.
+  comes one for each logged track of an hour or more, in library order, even if it's faded,
+  dropped or past. A track of any kind counts for these, but only a song is an act's track.
 - `--from` takes any date in the years 1 to 9999. A bad row stops the run even if it would be past.
 - A past row can be in a finding with a sister station's row that isn't, even if its own station has
   the note that it has no log from that date. A station with any row that isn't past, even a dropped
