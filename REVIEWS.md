@@ -1,0 +1,57 @@
+# Reviews
+
+## 2027-01-08, at 949a54f
+
+### Bug: an artist after bracketed guests is missed if `vs.`, `x` or `with` joins them
+Copy example/ to group/, and add this row to its library.csv:
+
+    duel,Duel,Kit Vale (feat. Jun Sato) vs. Otto Fenn,,3:00,,
+
+Run `rotation check group log.csv` on this log:
+
+    station,start,track
+    Coast,2027-01-11 06:10,rain
+    ,,duel
+
+**The right answer** is `Artist too soon: Otto Fenn back after 2m 55s (the rule is 1h)`, with exit
+code 1. He's credited on two tracks in a row, and his name is known. It stands between one of
+README.md's joiners and the end of the cell, and none of the limits listed there applies. The
+program does give that finding without the brackets, or with `&` in place of `vs.`.
+
+**The program** prints `0 findings in 2 plays.` and exits with 0. `times` shows an act that doesn't
+exist, in `Kit Vale + Jun Sato + vs. Otto Fenn`. The repeat is also missed with `vs`, `x`, `with`,
+`feat` and `ft`, with square brackets, and in the `guests` column. NOTES.md lists only the other
+joiners as dropped after such a bracket, but doesn't say that these six hide the artist.
+
+### For the owner to decide
+Each of these was run. They keep the written rules, but could hurt a scheduler. Worst first:
+1. **A missing week can pass as clean.** If last week's log has `Coast,2027-01-10 23:58`, a 4:00
+   song and one more, `--from 2027-01-11` gives `0 findings in 1 play.` and no note that Coast has
+   no log. That's likely where hours are over-filled, since a last playlist drops nothing.
+2. **A break that's saved as hours gets no note,** though a track does. With a 4:00 song twice from
+   12:56, a 13:00 break of `3:00` gives two findings. With `3:00:00`, there are none.
+3. **A misspelled optional heading turns its rule off.** With `overun` and `silence seconds`, an
+   advert that should be dropped and nearly five hours of dead air give exit code 0.
+4. **Some credits hide an artist without warning.** README.md's table of limits is right, but lacks
+   `A (feat B)`, `A/B`, `A (feat. C) - B`, a `guests` cell of `with B`, and the titles
+   `Neon (with B)`, `Neon (Feat B)` and `Neon (feat. B - Live)`. B is missed in each. `Beyoncé` and
+   `Beyonce` are two artists, and `Halo` and `Halo (Live)` two songs unless they're linked.
+5. **An advert that's wholly under a song isn't lost,** as with 30 seconds after an overlap of 40.
+6. **Ditto marks can hide a row.** If two rows in a row have a bare `"` in a column for remarks,
+   that's one quoted cell in CSV. The second row vanishes, and so does its repeat.
+7. **Past dead air can fail a clean week** (open in NOTES.md). If Sunday's log ends at 20:04 and
+   Monday's starts at 00:00:10, `--from` Monday reports 3h 56m 10s against a limit of 30s.
+8. **A habit counts days that are long past** (open in NOTES.md). A song at 07:00 on January 1 to 3
+   and 13 to 15 is there "on 6 days", with `--from 2027-01-11`.
+
+### What else was tried, with no bug found
+- 2,000 random groups against a separate model in whole minutes, most with `--from`. It compared
+  times, dropped rows, the rows of every finding but commutes, notes, counts and exit codes, across
+  clock changes at midnight, a half-hour change and a skipped day.
+- The edges of a commute and of spacing, to the second, across a weekend and the `--from` date.
+- Odd dates, starts and time zones, the years 1 and 9998, and a misplaced or repeated `--from`.
+- About 55 ways to write a credit or a title's guests.
+- Logs that are empty, cut short in a quote, doubled, named twice, linked or piped in. Byte-order
+  marks, UTF-16, bare CRs, control characters, and a full disk for the output.
+- 200,000 plays of one song, 80,000 playlists and a chain of 100,000 versions, each under 4 s. With
+  four breaks an hour and a limit on dead air, a year mistyped as 2207 takes 1 s, and as 9027, 33 s.
