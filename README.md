@@ -165,14 +165,14 @@ The two rules have limits:
 | `Earth, Wind & Fire`, where another act is called `Fire` | A band with Fire in it. | Give the band a row in members.csv. |
 
 ## What's proved, and what's tested
-These are proved for all inputs, from the point where the files have been read into stations, tracks
-and playlists, up to the list of findings:
-- **Start times.** Each row of a playlist either airs once on its station, in order, or is dropped,
-  and playlists air in order of their starts. A track starts when the last one that aired hands
-  over, or at its playlist's start if that's later, and waits only for the news. Only the news or a
-  `cut` ends it early, and no track is timed over any airing of the station's breaks. A track that
-  runs up to either has no overlap. No later one starts under the end of a track that runs up to the
-  news, from any playlist.
+These rules are proved for any stations, tracks and playlists, once they've been read from the
+files. Reading the files and printing the report are only tested.
+- **Start times.** Each row either airs once on its station, in order, or is dropped. Playlists air
+  in order of their starts. A track starts when the last one that aired ends, less that one's
+  overlap, or at its playlist's start if that's later. Beyond that, it waits only for the news.
+- **Fades.** No track is timed over the news. Only the news or a `cut` ends a track early, and one
+  that runs up to either has no overlap. If it runs up to the news, no later track starts under its
+  end, from any playlist.
 - **Spare tracks.** A row is dropped exactly when its station drops or cuts, and it can't start
   before that station's next playlist is due. A station that waits drops and cuts nothing, and one
   that cuts has no track on air across the start of any of its playlists.
@@ -180,45 +180,49 @@ and playlists, up to the list of findings:
 - **Adverts.** An advert is found exactly when it's dropped, or is on air for less than its length.
 - **Dead air.** It's found exactly when it's over the station's limit, with the right number of
   seconds, and with the last row that aired before it.
-- **Who appears.** Given the names that were read, a track's performers are its leads, its guests,
-  its title's guests and their members at any depth, and nobody else.
+- **Who appears.** A track counts for the artists and guests that were found in its row, for their
+  members at any depth, and for nobody else. Finding those names and members is only tested, and
+  some credits do hide an artist, whose repeats are then missed. REVIEWS.md has examples.
+- **Joint names.** When a name is searched, exactly the known names that stand in it are found.
+  Where a joiner lets a name start or end is only tested.
 - **Versions.** Given the `version_of` links, two tracks are one song exactly when a chain of links
   joins them.
 - **Repeats.** An artist or a song that comes back within its station's spacing is always found,
   against its latest earlier play. One that keeps the spacing never is. An artist finding names at
   least one artist, and only ones who came back too soon.
-- **Habits.** A play is in a same-hour or commute finding exactly when it's in a week with enough
-  such days for its song, by its station's rule. It's in a commute if they share a second, on a
-  commute day from the one on which it starts to the one on which it ends.
+- **Habits.** A play is in a same-hour or commute finding exactly when its song is in that hour or
+  commute on as many days as the station's rule says, within seven days in a row that include the
+  play. Any second of a song in the commute counts.
 - **Sister stations.** Two plays are found exactly when their stations share an audience, and have
   one song on air in the same second.
 - **No finding comes twice.**
-- **Starting at a date.** With `--from`, the rows to list are exactly those that aren't past, in
-  order, and just those plays and dropped rows are counted. Of the findings above, just the past
-  ones are left out. Without it, nothing is.
+- **Starting at a date.** `--from` leaves out exactly the past rows and the past findings. The other
+  rows keep their order, and the counts are of those. Without it, nothing is left out.
 
-It's also proved that a pass over a CSV file finds no mistakes only if it reached the file's end and
-no row was refused. And given the known names, and where a joiner lets a name start or end, the
-search of a joint name finds exactly the known names that stand in it.
+One thing is proved about reading a CSV file: if a row is refused, or reading stops before the
+file's end, a mistake is recorded.
 
-The proofs take a station's clock as given: which day and hour it shows, and when it shows midnight,
-or a break's or a commute's time. They also need it to be less than a day from UTC. That's checked
-whenever a break is placed, and tested for every time zone. They say nothing of a run that's
-refused, so they don't show that good logs are accepted.
+The proofs trust a station's clock for the day and the hour, and for when midnight, a break or a
+commute comes. They also need it to be less than a day from UTC, which is checked whenever a break
+is placed, and tested for every time zone. They cover only runs that give an answer, so they don't
+show that good logs are accepted, or that the program can't crash.
 
 These are only tested:
 - Finding a file's header and columns, and that every row that isn't blank is used.
 - That a row that isn't a song names nobody and links no versions.
 - Which spellings are one artist.
-- Finding a title's guests, what counts as a joiner, which names are known and which are searched,
-  and that the order of the rows doesn't change who appears.
+- Finding a title's guests, which names are known and which are searched, that a name found in a
+  joint name then counts as its member, and that the order of the rows doesn't change who appears.
 - Reading cells: names and guests, members, links, kinds, lengths, times, rules and sisters, and
   sorting a log's rows into playlists.
 - Clocks, days of the week and clock changes.
 - Which inputs are refused, and the file and line that are named. That includes a bad `--from`, and
-  two playlists with one station and start, which the proof about past rows would take for one.
-- The printed report, with its order, its notes, its counts and the exit code, and that an artist
-  finding names every artist who came back, or their band.
+  two playlists with the same station and start.
+- That each command joins the proved steps together: timing the rows, applying the rules, and
+  leaving out what's past.
+- The printed report: its order, the rows under each finding, the gaps and counts that it shows, its
+  notes and the exit code. Also that an artist finding names every artist who came back, or their
+  band.
 
 Besides examples, there are two tests on generated groups. A group has five tracks, of any kinds, up
 to two logs, and three stations with their own rules, overrun, breaks and sisters. Each station is
