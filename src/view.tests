@@ -286,3 +286,43 @@ test "a long track keeps its note when it's past" with scenarios {
 
     """))
 }
+
+test "a forgotten week gets a note, though last week's log runs past midnight" with scenarios {
+  stations: [Str] = ["Coast,Europe/London,60,180", "Gold,Europe/London", "City,Europe/London"]
+  with_group(stations, hourly_news, library, ["Gold,2027-01-11 00:00,kite"], () => {
+    write_log("last.csv", [
+      "Coast,2027-01-10 23:58,sea",
+      ",,rain",
+      ",,neon",
+      "City,2027-01-10 23:58,rain",
+    ])
+    stdout = """
+      Note: Coast has no playlist from 2027-01-11, and its last track starts at Mon 2027-01-11 00:06:00.
+      Note: City has no log from 2027-01-11, so it wasn't checked.
+      0 findings in 3 plays.
+
+      """
+    expect_check(0, stdout, logs: "last.csv week.csv")
+  })
+}
+
+test "a station with no playlist from the date, by its own clock, is still judged" with scenarios {
+  stations: [Str] = ["East,Asia/Tokyo,60,180", "West,America/New_York,60,180"]
+  log: [Str] = [
+    "East,2027-01-11 00:30,neon",
+    "West,2027-01-10 23:55,neon",
+    ",,sea",
+    ",,rain",
+    "West,2027-01-10 23:59,kite",
+  ]
+  with_group(stations, [], library, log, () => expect_check(1, """
+    Artist too soon: Ann Reed back after 6m 55s (the rule is 1h)
+      West  Sun 2027-01-10 23:58:00  week.csv:4  Ann Reed - Open Sea
+      West  Mon 2027-01-11 00:04:55  week.csv:6  Ann Reed - Paper Kite
+
+    Note: West has no playlist from 2027-01-11, and its last track starts at Mon 2027-01-11 00:04:55.
+    Note: week.csv:6 starts 5m 55s late, because an earlier playlist overruns.
+    1 finding in 3 plays.
+
+    """))
+}
