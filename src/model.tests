@@ -329,11 +329,19 @@ fn notes(channel: Channel, rows: [Timed], from: Int?) -> List<Text> {
     return ["Note: {channel.name} has no log, so it wasn't checked."]
   }
 
-  if from is some(date) and rows.all(row => row.is_past) {
-    return ["Note: {channel.name} has no log from {date_of(date)}, so it wasn't checked."]
+  var found = List<Text>()
+  if from is some(date) and rows.all(timed => is_before(timed.row.planned, timed.place, from)) {
+    last = aired[aired.size - 1]
+    found.push(
+      "Note: {channel.name} has no "
+        + if rows.all(row => row.is_past) {
+          "log from {date_of(date)}, so it wasn't checked."
+        } else {
+          "playlist from {date_of(date)}, and its last track starts at {last.place.printed(last.start)}."
+        }
+    )
   }
 
-  var found = List<Text>()
   for index in 1..aired.size {
     (before, play) = (aired[index - 1], aired[index])
     if before.row.planned < play.row.planned <= before.start and not play.is_past {

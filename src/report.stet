@@ -6,8 +6,8 @@ import ./habits { Hearing }
 import ./lengths
 import ./library { Track, TrackId }
 import ./schedule { Item, Play, Schedule }
-import ./stations { StationId }
-import ./view { View }
+import ./stations { Station, StationId }
+import ./view { Missing, View }
 
 // A track of this many seconds may be a mix, or a 3:45 that a spreadsheet saved as 3:45:00.
 const doubtful_length = 3600
@@ -43,12 +43,7 @@ fn notes(view: View) -> List<Text> {
   schedule = view.schedule
   var found = List<Text>()
   for id: StationId, station in schedule.group.stations {
-    if schedule.timeline(id).items.is_empty() {
-      found.push("{station.name} has no log, so it wasn't checked.")
-    } else if view.from is some(date) and view.is_all_past(id) {
-      found.push("{station.name} has no log from {date}, so it wasn't checked.")
-    }
-
+    if view.missing(id) is some(missing) { found.push(missing_note(station, missing)) }
     for late in view.late_starts(id) {
       delay = lengths.show_gap(late.actual - late.planned)
       found.push("{late.source.show()} starts {delay} late, because an earlier playlist overruns.")
@@ -69,6 +64,13 @@ fn notes(view: View) -> List<Text> {
   }
 
   found
+}
+
+fn missing_note(station: Station, missing: Missing) -> Text {
+  match missing {
+    :any_log => "{station.name} has no log, so it wasn't checked."
+    :log_from(date) => "{station.name} has no log from {date}, so it wasn't checked."
+  }
 }
 
 fn headline(schedule: Schedule, finding: Finding) -> Text {

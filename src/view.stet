@@ -103,8 +103,19 @@ pub fn View.dropped_count(self) -> Int {
   )
 }
 
-pub fn View.is_all_past(self, station: StationId) -> Bool {
-  @schedule.timeline(station).items.all(item => @is_past(item))
+// What a scheduler may have forgotten to give for a station.
+pub type Missing = any_log | log_from(time.Date)
+
+pub fn View.missing(self, station: StationId) -> Missing? {
+  // However late earlier playlists run, only one that starts from the date stops the warning.
+  claim (result is none) == any item in @schedule.items_on(Int(station)) {
+    not is_on_earlier_date(item.planned, station, @schedule, @from)
+  }
+
+  items = @schedule.timeline(station).items
+  if items.is_empty() { return :any_log }
+  date = try @from
+  if items.all(item => @is_past(item)) { :log_from(date) } else { none }
 }
 
 pub fn View.late_starts(self, station: StationId) -> List<LateStart> {
