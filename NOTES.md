@@ -1,11 +1,9 @@
 # Notes
 
 ## Open questions
-The ticket for `--from` says which rows are past, but not which findings are.
-- Should a same-hour or commute finding lose its oldest rows? For now it's printed whole if any of
-  its rows isn't past, even those from a week that's wholly past.
-- Should dead air that runs into the date count only its seconds from midnight? For now they all
-  count. If it's over by midnight it isn't reported, though the track after it isn't past.
+- Should a station get a note if its rows are all past, though a playlist starts on the `--from`
+  date? That takes a clock that goes back across midnight, as Newfoundland's did until 2011. For now
+  rule 13 decides, so it doesn't.
 
 ## Rules that must always hold
 1. Every row of a log either airs once or is shown as dropped. Rows air in the order listed, and
@@ -31,6 +29,8 @@ The ticket for `--from` says which rows are past, but not which findings are.
     counts its plays and dropped rows among those. Past rows are still timed and judged. The only
     exception that it makes to the rules above is that past rows and past findings aren't shown.
 12. Without `--from`, nothing is past.
+13. With `--from`, a station gets a note about its missing log or playlist exactly when none of its
+    playlists has a `start` on or after the date.
 
 ## Other rules
 - A repeat is reported against the latest earlier play of that artist or song. Two plays make one
@@ -68,8 +68,7 @@ The ticket for `--from` says which rows are past, but not which findings are.
   dropped or past. A track of any kind counts for these, but only a song is an act's track.
 - `--from` takes any date in the years 1 to 9999. A bad row stops the run even if it would be past.
 - A past row can be in a finding with a sister station's row that isn't, even if its own station has
-  the note that it has no log from that date. A station with any row that isn't past, even a dropped
-  one or a jingle, doesn't get that note.
+  the note that it has no log from that date.
 - Playlists air in order of their starts, whichever files they're in. Two with the same station and
   start are refused, and so is a log with no tracks.
 - If a playlist runs past the start of the next, the station's `overrun` says whether that one

@@ -33,11 +33,18 @@ its playlist's `start` is on an earlier date, and every row of that playlist tha
 - Past rows still count for the rules, so Sunday's last play can make Monday's first too soon.
 - A finding is past if all of its rows are, or if it's dead air that's over by the time the date
   begins. `check` leaves those out, and its exit code goes by the rest. They're printed whole, with
-  any past rows.
+  any past rows, even a habit's from an earlier week. Dead air that runs into the date counts all of
+  its seconds.
 - A late playlist gets no note if its first row is past.
 - A station whose rows are all past gets a note, so that a mistyped date is noticed:
 
       Note: Gold has no log from 2027-01-11, so it wasn't checked.
+
+- So does one that has rows to come, but no playlist whose `start` is on or after the date, as when
+  last week's log runs past midnight and this week's is forgotten. Its rows are still checked, and
+  the time is that of its last row of any kind:
+
+      Note: Coast has no playlist from 2027-01-11, and its last track starts at Mon 2027-01-11 00:06:00.
 
 A date that's written any other way, or doesn't exist, gives exit code 2.
 
@@ -198,6 +205,9 @@ files. Reading the files and printing the report are only tested.
 - **No finding comes twice.**
 - **Starting at a date.** `--from` leaves out exactly the past rows and the past findings. The other
   rows keep their order, and the counts are of those. Without it, nothing is left out.
+- **A forgotten log.** With `--from`, a station is found to lack a log or a playlist exactly when
+  none of its rows is in a playlist that starts on or after the date. Which note it then gets, and
+  the time in it, are only tested.
 
 One thing is proved about reading a CSV file: if a row is refused, or reading stops before the
 file's end, a mistake is recorded.

@@ -70,6 +70,10 @@ fn missing_note(station: Station, missing: Missing) -> Text {
   match missing {
     :any_log => "{station.name} has no log, so it wasn't checked."
     :log_from(date) => "{station.name} has no log from {date}, so it wasn't checked."
+    :playlist_from(date, last_start) => {
+      start = station.clock.show(last_start)
+      "{station.name} has no playlist from {date}, and its last track starts at {start}."
+    }
   }
 }
 

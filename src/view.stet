@@ -104,7 +104,7 @@ pub fn View.dropped_count(self) -> Int {
 }
 
 // What a scheduler may have forgotten to give for a station.
-pub type Missing = any_log | log_from(time.Date)
+pub type Missing = any_log | log_from(time.Date) | playlist_from(time.Date, last_start: Int)
 
 pub fn View.missing(self, station: StationId) -> Missing? {
   // However late earlier playlists run, only one that starts from the date stops the warning.
@@ -115,7 +115,10 @@ pub fn View.missing(self, station: StationId) -> Missing? {
   items = @schedule.timeline(station).items
   if items.is_empty() { return :any_log }
   date = try @from
-  if items.all(item => @is_past(item)) { :log_from(date) } else { none }
+  if not items.all(item => is_earlier(item.planned, station, @schedule, @from)) { return none }
+  if items.all(item => @is_past(item)) { return :log_from(date) }
+  last = items[items.size - 1].on_air else panic("a station's last playlist drops nothing")
+  :playlist_from(date, last.start)
 }
 
 pub fn View.late_starts(self, station: StationId) -> List<LateStart> {

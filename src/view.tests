@@ -169,6 +169,7 @@ test "a past play still makes a later one too soon" with scenarios {
         Coast  Sun 2027-01-10 23:58:00  week.csv:2  Ann Reed - Open Sea
         Coast  Mon 2027-01-11 00:01:55  week.csv:3  Ann Reed - Paper Kite
 
+      Note: Coast has no playlist from 2027-01-11, and its last track starts at Mon 2027-01-11 00:01:55.
       1 finding in 1 play.
 
       """),
@@ -251,6 +252,7 @@ test "a late playlist gets no note if it's past" with scenarios {
 test "a playlist that's delayed into the date keeps its note" with scenarios {
   log: [Str] = ["Coast,2027-01-10 23:54,neon", ",,rain", "Coast,2027-01-10 23:55,sea"]
   with_group(coast, [], library, log, () => expect_check(0, """
+    Note: Coast has no playlist from 2027-01-11, and its last track starts at Mon 2027-01-11 00:00:00.
     Note: week.csv:4 starts 5m late, because an earlier playlist overruns.
     0 findings in 1 play.
 
@@ -325,4 +327,22 @@ test "a station with no playlist from the date, by its own clock, is still judge
     1 finding in 3 plays.
 
     """))
+}
+
+test "the last track in that note may be of any kind" with scenarios {
+  log: [Str] = ["Coast,2027-01-10 23:58,neon", ",,{each("id", "tyres")}"]
+  with_group(coast, [], library, log, () => expect_check(0, """
+    Note: Coast has no playlist from 2027-01-11, and its last track starts at Mon 2027-01-11 00:01:00.
+    0 findings in 0 plays.
+
+    """))
+}
+
+// This clock went back from 00:01 to 23:01, so the second playlist airs on the day before its
+// start.
+test "a playlist from the date stops the note, even if its rows are past" with scenarios {
+  log: [Str] = ["Rock,2010-11-06 23:59,neon", "Rock,2010-11-07 00:00,rain"]
+  with_group(["Rock,America/St_Johns"], [], library, log, () => {
+    expect_check(0, "0 findings in 0 plays.\n", from: "2010-11-07")
+  })
 }
