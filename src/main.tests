@@ -324,3 +324,51 @@ test "just the long tracks that are logged get a note, in library order and afte
     expect not run_command("times g log.csv").stdout.contains("Note")
   })
 }
+
+test "an artist who's joined to guests is reported" with scenarios {
+  library: [Str] = [
+    "rain,Late Rain,Otto Fenn,,3:00,,",
+    "duel,Duel,Kit Vale (feat. Jun Sato) vs. Otto Fenn,,3:00,,",
+    "half,Halfway,Otto Fenn/feat. Jun Sato,,3:00,,",
+  ]
+  log: [Str] = ["Coast,2027-01-11 06:10,rain", ",,duel", "Coast,2027-01-11 10:10,rain", ",,half"]
+  stdout = """
+    Artist too soon: Otto Fenn back after 3m (the rule is 1h)
+      Coast  Mon 2027-01-11 06:10:00  week.csv:2  Otto Fenn - Late Rain
+      Coast  Mon 2027-01-11 06:13:00  week.csv:3  Kit Vale + Jun Sato + Otto Fenn - Duel
+
+    Artist too soon: Otto Fenn back after 3m (the rule is 1h)
+      Coast  Mon 2027-01-11 10:10:00  week.csv:4  Otto Fenn - Late Rain
+      Coast  Mon 2027-01-11 10:13:00  week.csv:5  Otto Fenn + Jun Sato - Halfway
+
+    2 findings in 4 plays.
+
+    """
+  expect_run("check", library, log, CommandResult { exit_code: 1, stdout })
+}
+
+test "a joiner beside guests isn't printed, unless it's part of a name" with scenarios {
+  library: [Str] = [
+    "a,One,Kit Vale [ft. Jun Sato] X Otto Fenn,,3:00,,",
+    "b,Two,Kit Vale,Ida Moss (feat. Jun Sato) with Otto Fenn,3:00,,",
+    "c,Three,Kit Vale (feat. Jun Sato)/Otto Fenn,,3:00,,",
+    "d,Four,Otto Fenn&(feat. Jun Sato),,3:00,,",
+    "e,Five,Lil Nas X feat. Jun Sato,,3:00,,",
+    "f,Six,D+ feat. Jun Sato,,3:00,,",
+    "g,Seven,Kit Vale (feat. Jun Sato) & X Ambassadors,,3:00,,",
+    "h,Eight,AC/DC feat. Jun Sato,,3:00,,",
+  ]
+  log: [Str] = ["Coast,2027-01-11 06:10,a", ",,b", ",,c", ",,d", ",,e", ",,f", ",,g", ",,h"]
+  stdout = """
+    Coast  Mon 2027-01-11 06:10:00  week.csv:2  Kit Vale + Jun Sato + Otto Fenn - One
+    Coast  Mon 2027-01-11 06:13:00  week.csv:3  Kit Vale feat. Ida Moss + Jun Sato + Otto Fenn - Two
+    Coast  Mon 2027-01-11 06:16:00  week.csv:4  Kit Vale + Jun Sato + Otto Fenn - Three
+    Coast  Mon 2027-01-11 06:19:00  week.csv:5  Otto Fenn + Jun Sato - Four
+    Coast  Mon 2027-01-11 06:22:00  week.csv:6  Lil Nas X + Jun Sato - Five
+    Coast  Mon 2027-01-11 06:25:00  week.csv:7  D+ + Jun Sato - Six
+    Coast  Mon 2027-01-11 06:28:00  week.csv:8  Kit Vale + Jun Sato + X Ambassadors - Seven
+    Coast  Mon 2027-01-11 06:31:00  week.csv:9  AC/DC + Jun Sato - Eight
+
+    """
+  expect_run("times", library, log, CommandResult { stdout })
+}
