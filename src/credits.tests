@@ -1,4 +1,5 @@
 import random
+import ./joint_names
 import ./samples { library_of }
 
 test "a guest in an artist's name is split off" {
@@ -45,6 +46,11 @@ table Performer       | written: Str {
   ampersand           | "&ME"
   andy                | "Andy Holland"
   feat                | "Little Feat"
+  slash               | "AC/DC"
+  x                   | "X"
+  ends_in_x           | "Lil Nas X"
+  starts_with_x       | "X Ambassadors"
+  starts_with_with    | "With Confidence"
 }
 
 type Performers = List<Performer> where 1 <= it.size <= 2
@@ -53,15 +59,27 @@ type Performers = List<Performer> where 1 <= it.size <= 2
 fn credit_of(leads: Str, guests: Str, partner: Str?, seed: Int) -> Text {
   var rng = random.new(seed)
   word = pick(edit rng, ["feat. ", "Ft.", "FEATURING ", "featuring: ", "feat.: "])
+  sign = pick(edit rng, ["/", "&", "+"])
   if partner is none and rng.below(3) == 0 {
-    return "{leads}{pick(edit rng, [" ", ", ", ",", "; ", " - ", " – ", " / "])}{word}{guests}"
+    link = pick(edit rng, [" ", ", ", ",", "; ", " - ", " – ", " / ", sign, " {sign}", ", {sign}"])
+    return "{leads}{link}{word}{guests}"
   }
 
-  inside = "{pick(edit rng, ["", " ", "Live ", "Club Mix, "])}{word}{guests}"
-  bracket = pick(edit rng, [" ({inside})", "({inside})", ", ({inside})", " [{inside}]"])
+  inside = "{pick(edit rng, ["", " ", "Live ", "Club Mix, ", "Live{sign}"])}{word}{guests}"
+  bracket =
+    pick(edit rng, ["", " ", ", ", sign, " {sign}"]) + pick(edit rng, ["({inside})", "[{inside}]"])
   remark = pick(edit rng, ["", " (Live)", "[Edit]", " (Live (2011)) [Edit]"])
   ending = if partner is some(name) {
-    "{pick(edit rng, ["; ", " & ", ", ", " and ", ", And ", " + ", " / ", " ft. "])}{name}"
+    joiner = pick(edit rng, joint_names.joiners.map(one => "{one}"))
+    pick(edit rng, [
+      "; ",
+      ", And ",
+      " ft. ",
+      sign,
+      joiner,
+      joiner.upper_ascii(),
+      joiner.trim_start(),
+    ]) + name
   } else {
     pick(edit rng, ["", ".", " - Live", " – Radio Edit"])
   }
@@ -82,6 +100,15 @@ test "a credit gives the acts that it was written for, and no others" (
   var expected = lead_names + guest_names
   if partner is some(act) { expected.push(act.written) }
   expect names(credit) == expected.map(name => "{name}")
+}
+
+test "whatever joins two names can follow bracketed guests, and leaves any name whole" {
+  joiner = each(joint_names.joiners + ["/", "&", "+"])
+  for guests in ["(feat. B)", "[ft. B]"] {
+    for act in Performer.all {
+      expect names("A {guests}{joiner}{act.written}") == ["A", "B", act.written]
+    }
+  }
 }
 
 test "any cell gives tidy names" (cell: Text) {

@@ -2,7 +2,7 @@
 // alone can't tell that from "Earth, Wind & Fire", so only a name that's already known counts.
 
 // A comma needs no space, but one beside it is no part of a name.
-const joiners: [Str] = [
+pub const joiners: [Str] = [
   ",", ", ", " ,", " & ", " + ", " / ", " and ", " with ", " x ", " vs ", " vs. ", " feat ", " ft ",
 ]
 
