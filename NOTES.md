@@ -1,6 +1,11 @@
 # Notes
 
 ## Open questions
+- Should an `&` or a `+` be dropped if it touches both the guest word and the guest's name? That
+  would hide the guests in `A ft.&ME` and `A ft.+44`, against rule 4, so for now it stays. A `/` there
+  is dropped.
+- Should `x`, `with` or `vs.` be dropped after bracketed guests and a comma? For now the comma is the
+  joiner, which keeps `A (feat. B), X Ambassadors` whole, but misses C in `A (feat. B), with C`.
 - Should a station get a note if its rows are all past, though a playlist starts on the `--from`
   date? That takes a clock that goes back across midnight, as Newfoundland's did until 2011. For now
   rule 13 decides, so it doesn't.
@@ -31,6 +36,7 @@
 12. Without `--from`, nothing is past.
 13. With `--from`, a station gets a note about its missing log or playlist exactly when none of its
     playlists has a `start` on or after the date.
+14. An artist's repeat is reported whichever joiner follows bracketed guests.
 
 ## Other rules
 - A repeat is reported against the latest earlier play of that artist or song. Two plays make one
@@ -45,7 +51,10 @@
 - Codes and names match in any case. Artists' names also ignore extra or no-break spaces, invisible
   marks, and the style of apostrophes, quotes and hyphens. Accents and a leading "The" count.
 - A name is split at `;`, `feat.`, `ft.` and `featuring`, and after guests in round or square
-  brackets. A comma, `&`, `+`, `/` or "and" before the guest word, or after that bracket, is dropped.
+  brackets. A comma, `&`, `+`, `/` or "and" before the guest word is dropped.
+- One joiner is dropped after bracketed guests, even if a remark's brackets come between. So are a
+  comma and then `&`, `+`, `/` or "and". A word such as `X` is a name if nothing follows it, or if a
+  sign does, as in `A (feat. B) X & C`.
 - Beside bracketed guests, a remark isn't a name. That's text before the guest word in their
   bracket, in the brackets that follow it, or after a dash: `A (Live feat. B) [Edit] - 2011`. Other
   text is one, so `A (feat. B) Live` is three acts.

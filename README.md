@@ -160,7 +160,11 @@ closed. They're read as a `guests` cell is, and aren't added to the printed cred
 - An act with its own row in members.csv isn't searched. Only those acts get the note about having
   members but no tracks.
 
-The two rules have limits:
+**An artist beside guests** appears too, as C does in `A (feat. B) vs. C`, `A [feat. B]/C` and
+`C/feat. B`. Any joiner straight after bracketed guests is dropped. So is a `/`, `&` or `+` that
+touches the guest word or the outside of its bracket, but `ft.&ME` and `ft.+44` keep their signs.
+
+These rules have limits:
 
 | Written | Is read as | To mend it |
 |-|-|-|
@@ -168,6 +172,9 @@ The two rules have limits:
 | `A feat. B (Live)` | A, and an act called `B (Live)`. | Write `A (feat. B) (Live)`. |
 | The title `Neon feat. B` | No guest, since it's outside brackets. | Put B in `guests`. |
 | `A & B` and `C & B`, where B is never named alone | Two acts that don't share B. | Name B alone once, as in `A; B`. |
+| `A (feat. B) X Ambassadors` | A, B and `Ambassadors`. | Write `A (feat. B) & X Ambassadors`. |
+| `D+(feat. B)` | D and B. | Write `D+ (feat. B)`. |
+| `A (feat. B), with C` | A, B and an act called `with C`. | Leave out the comma. |
 | `10 Ft. Pole` | Two acts, `10` and `Pole`. | Write `10 Ft Pole`. |
 | `Earth, Wind & Fire`, where another act is called `Fire` | A band with Fire in it. | Give the band a row in members.csv. |
 

@@ -1,10 +1,12 @@
 // Finds the names in a cell. Libraries often write guests into an artist's name, as in
 // "Calvin Harris (feat. Rihanna)", or into a title.
 import unicode
+import ./joint_names
 import ./spelling { tidy }
 
-// These only count as whole words, since "&ME" and "+44" are acts.
-const joining_words: [Str] = ["&", "+", "/", "and"]
+// These join names only as whole words, or where they touch a guest word or its bracket, since
+// "&ME", "+44" and "D+" are acts.
+const signs = ascii_set("&+/")
 const dashes: [Str] = ["-", "–", "—"]
 
 // Where a credit is cut. Its two ends count as semicolons.
@@ -64,7 +66,7 @@ fn pieces(credit: Str) -> List<Piece> {
         guest_brackets -= 1
         cut = :end_of_guests
       }
-      _ if at > start and credit[at - 1] is not ' ' | ',' | '(' | '[' => {}
+      _ if at > start and not can_precede_guest_word(credit[at - 1]) => {}
       _ => if guest_word_size(credit.bytes[at..]) is some(word_size) {
         // The name ends at the bracket, which leaves out the remark in "Ann (Live feat. Bo)".
         end = other_brackets.first_where(opened => opened >= start) else at
@@ -86,10 +88,18 @@ fn pieces(credit: Str) -> List<Piece> {
   found
 }
 
-// The size of the "feat.", "ft." or "featuring" that the text starts with.
+fn can_precede_guest_word(byte: u8) -> Bool { byte is ' ' | ',' | '(' | '[' or signs.has(byte) }
+
+// The size of the "feat.", "ft." or "featuring" that the text starts with, and of what joins it to
+// the first guest. The sign in "ft.&ME" or "ft.+44" is the guest's own.
 fn guest_word_size(text: [u8]) -> Size? {
-  for word in ["feat.:", "feat.", "ft.:", "ft.", "featuring:", "featuring "] {
-    if text.first_items(word.size).equals_no_case_ascii(word) { return word.size }
+  for word in ["feat.", "ft.", "featuring"] {
+    if not text.first_items(word.size).equals_no_case_ascii(word) { continue }
+    for link in [" ", ":", "/", "& ", "+ "] {
+      if text[word.size..].starts_with(link) { return word.size + link.size }
+    }
+
+    if word.ends_with(".") { return word.size }
   }
 
   none
@@ -97,23 +107,43 @@ fn guest_word_size(text: [u8]) -> Size? {
 
 // This is empty if the piece names nobody.
 fn Piece.name(self) -> Text {
-  name = if @before == :end_of_guests { name_after_guests(@text) } else { @text.trim() }
-  if @after == :guest_word { name_before_guests(name) } else { name }
+  name = if @before == :end_of_guests { name_after_guests(@text) } else { @text }
+  if @after == :guest_word { name_before_guests(name) } else { name.trim() }
 }
 
-// Finds "Ann" in "Ann," or "Ann -".
+// Finds "Ann" in "Ann, ", "Ann - " or "Ann/".
 fn name_before_guests(text: Str) -> Str {
-  (rest, last_word) = text.cut_last(' ')
-  is_joined = last_word is some(word) and (is_joining_word(word) or dashes.has(word))
-  (if is_joined { rest } else { text }).trim_suffix(",").trim()
+  (rest, last_word) = text.trim().cut_last(' ')
+  name = if text.bytes.last() is some(last) and signs.has(last) {
+    text[..text.size - 1]
+  } else if last_word is some(word) and (means_and(word) or dashes.has(word)) {
+    rest
+  } else {
+    text
+  }
+
+  name.trim().trim_suffix(",").trim()
 }
 
-// Finds "Cy" in " (Live) & Cy", and nobody in " - Live".
+// Finds "Cy" in " (Live) & Cy", " vs. Cy" or "/Cy", and nobody in " - Live".
 fn name_after_guests(text: Str) -> Str {
-  name = past_remarks(text).trim()
+  name = past_remarks(text).trim_start()
+  skipped = text[..text.size - name.size]
+  touches_bracket = skipped.bytes.last() is none | some(')' | ']')
+  if touches_bracket and name.get(0) is some(first) and signs.has(first) { return name[1..] }
+
   (first_word, rest) = name.cut(' ')
   if dashes.has(first_word) { return "" }
-  if is_joining_word(first_word) { rest else "" } else { name }
+  if means_and(first_word) { return rest else "" }
+
+  // The X isn't a joiner in " X", ", X Ambassadors" or " X & Cy".
+  partner = rest else return name
+  has_other_joiner = skipped.trim().ends_with(",") or is_sign(partner.cut(' ').0)
+  if joint_names.is_joiner(spelling.key(first_word)) and not has_other_joiner {
+    partner
+  } else {
+    name
+  }
 }
 
 // Skips the brackets and the punctuation that the text starts with. A name that follows a comma
@@ -133,6 +163,6 @@ fn past_remarks(text: Str) -> Str {
   ""
 }
 
-fn is_joining_word(word: Str) -> Bool {
-  joining_words.any(joining => word.equals_no_case_ascii(joining))
-}
+fn is_sign(word: Str) -> Bool { word.size == 1 and signs.has(word[0]) }
+
+fn means_and(word: Str) -> Bool { is_sign(word) or word.equals_no_case_ascii("and") }

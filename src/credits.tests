@@ -1,5 +1,4 @@
 import random
-import ./joint_names
 import ./samples { library_of }
 
 test "a guest in an artist's name is split off" {
@@ -33,6 +32,21 @@ test "what joins guests to a name is no part of either" {
   expect names(each("A, feat. B", "A,feat. B", "A - featuring: B")) == ["A", "B"]
   expect names("A (feat. B) & C") == ["A", "B", "C"]
   expect names("A (feat. B), (hed) p.e.") == ["A", "B", "(hed) p.e."]
+}
+
+test "a sign that touches the guest word or its bracket is dropped" {
+  sign = each("/", "&", "+")
+  expect names("D+{sign}{each("feat. B", "[ft. B]")}") == ["D+", "B"]
+  expect names("A {each("feat.", "featuring")}{sign} B") == ["A", "B"]
+  expect names("A (feat. B){sign}(ft. C{sign}ft./D){sign}E{sign}ft. F")
+    == ["A", "B", "C", "D", "E", "F"]
+}
+
+test "a sign or an X that joins nothing stays in its name" {
+  expect names(each("D+ feat. B", "D+ (feat. B)", "D+,feat. B")) == ["D+", "B"]
+  name = each("+44", "&ME", "X", "X & Cy", "Xavier Rudd")
+  expect names("A (feat. B) {name}") == ["A", "B", name]
+  expect names("A ft.{name}") == ["A", name]
 }
 
 // Most of these have punctuation or words of their own that could be taken for part of the credit.

@@ -6,6 +6,9 @@ pub const joiners: [Str] = [
   ",", ", ", " ,", " & ", " + ", " / ", " and ", " with ", " x ", " vs ", " vs. ", " feat ", " ft ",
 ]
 
+// `word` is a `spelling.key`.
+pub fn is_joiner(word: Str) -> Bool { joiners.has(" {word} ") }
+
 // Every name here is a `spelling.key`.
 pub type KnownNames {
   names: Set<Text>,

@@ -159,6 +159,9 @@ test "names that the rules can't find stay unfound" {
   expect performers("t,T,A feat. B (Live),,3:00,,", members) == ["A", "B (Live)"]
   expect performers("t,T feat. B,A,,3:00,,", members) == ["A"]
   expect performers("t,T,A & C,,3:00,,", members) == ["A & C", "A"]
+  expect performers("t,T,A (feat. B) X Ambassadors,,3:00,,") == ["A", "B", "Ambassadors"]
+  expect performers("t,T,D+(feat. B),,3:00,,") == ["D", "B"]
+  expect performers(`t,T,"C (feat. A), with B",,3:00,,`, members) == ["C", "A", "with B"]
   expect performers("t,T,10 Ft. Pole,,3:00,,") == ["10", "Pole"]
 }
 
