@@ -372,3 +372,55 @@ test "a joiner beside guests isn't printed, unless it's part of a name" with sce
     """
   expect_run("times", library, log, CommandResult { stdout })
 }
+
+const five_in_a_row: [Str] = ["Coast,2027-01-11 06:10,a", ",,b", ",,c", ",,d", ",,e"]
+
+test "an artist is reported whatever the style of quotes, as first spelled" with scenarios {
+  library: [Str] = [
+    "a,One,Guns N' Roses,,3:00,,",
+    "b,Two,Guns N´ Roses,,3:00,,",
+    "c,Three,“Weird Al” Yankovic,,3:00,,",
+    "d,Four,‘Weird Al’ Yankovic,,3:00,,",
+    "e,Five,«Weird Al» Yankovic,,3:00,,",
+  ]
+  stdout = """
+    Artist too soon: Guns N' Roses back after 3m (the rule is 1h)
+      Coast  Mon 2027-01-11 06:10:00  week.csv:2  Guns N' Roses - One
+      Coast  Mon 2027-01-11 06:13:00  week.csv:3  Guns N' Roses - Two
+
+    Artist too soon: “Weird Al” Yankovic back after 3m (the rule is 1h)
+      Coast  Mon 2027-01-11 06:16:00  week.csv:4  “Weird Al” Yankovic - Three
+      Coast  Mon 2027-01-11 06:19:00  week.csv:5  “Weird Al” Yankovic - Four
+
+    Artist too soon: “Weird Al” Yankovic back after 3m (the rule is 1h)
+      Coast  Mon 2027-01-11 06:19:00  week.csv:5  “Weird Al” Yankovic - Four
+      Coast  Mon 2027-01-11 06:22:00  week.csv:6  “Weird Al” Yankovic - Five
+
+    3 findings in 5 plays.
+
+    """
+  expect_run("check", library, five_in_a_row, CommandResult { exit_code: 1, stdout })
+}
+
+test "a Turkish name in capitals is the same artist, but not without its accents" with scenarios {
+  library: [Str] = [
+    "a,One,Barış Manço,,3:00,,",
+    "b,Two,BARIŞ MANÇO,,3:00,,",
+    "c,Three,Baris Manco,,3:00,,",
+    "d,Four,İrem Derici,,3:00,,",
+    "e,Five,İREM DERİCİ,,3:00,,",
+  ]
+  stdout = """
+    Artist too soon: Barış Manço back after 3m (the rule is 1h)
+      Coast  Mon 2027-01-11 06:10:00  week.csv:2  Barış Manço - One
+      Coast  Mon 2027-01-11 06:13:00  week.csv:3  Barış Manço - Two
+
+    Artist too soon: İrem Derici back after 3m (the rule is 1h)
+      Coast  Mon 2027-01-11 06:19:00  week.csv:5  İrem Derici - Four
+      Coast  Mon 2027-01-11 06:22:00  week.csv:6  İrem Derici - Five
+
+    2 findings in 5 plays.
+
+    """
+  expect_run("check", library, five_in_a_row, CommandResult { exit_code: 1, stdout })
+}
