@@ -44,8 +44,8 @@ fn typeset(text: Str, seed: Int) -> Text {
   var rng = random.new(seed), written = ""
   for character in text.chars {
     forms: List<Text> = match character {
-      '\'' => ["'", "‘", "’", "ʼ"]
-      '"' => [`""`, "“", "”"]
+      '\'' | '"' => ["'", "‘", "’", "‚", "ʼ", "´", "`", `""`, "“", "”", "„", "«", "»", "‹", "›"]
+      'i' => ["i", "ı", "I", "İ"]
       '-' => ["-", "\u{2010}", "\u{2011}", "–"]
       ' ' => [" ", "  ", "\u{a0}", "\u{2009}", "\u{202f}", " \u{200b} "]
       'é' => ["é", "É", "e\u{301}"]
