@@ -36,7 +36,8 @@
 12. Without `--from`, nothing is past.
 13. With `--from`, a station gets a note about its missing log or playlist exactly when none of its
     playlists has a `start` on or after the date.
-14. An artist's repeat is reported whichever joiner follows bracketed guests.
+14. An artist's repeat is reported whichever joiner follows bracketed guests, and whatever the
+    name's case or style of quotes.
 
 ## Other rules
 - A repeat is reported against the latest earlier play of that artist or song. Two plays make one
@@ -49,7 +50,8 @@
 - Only `version_of` makes two tracks one song, through any chain of links. A shared title doesn't.
   Two versions of a song clash on sister stations too.
 - Codes and names match in any case. Artists' names also ignore extra or no-break spaces, invisible
-  marks, and the style of apostrophes, quotes and hyphens. Accents and a leading "The" count.
+  marks, and the style of hyphens. In them, ``' ‘ ’ ‚ ʼ ´ ` " “ ” „ « » ‹ ›`` are one mark, and i, ı,
+  I and İ are one letter. Other accents, spaces inside quotes and a leading "The" count.
 - A name is split at `;`, `feat.`, `ft.` and `featuring`, and after guests in round or square
   brackets. A comma, `&`, `+`, `/` or "and" before the guest word is dropped.
 - One joiner is dropped after bracketed guests, even if a remark's brackets come between. So are a

@@ -129,7 +129,7 @@ test "a name brings just the known names that stand in it, in any order of rows"
     if is_searched
         and (mention.first == 0 or links[mention.first - 1].is_joiner)
         and (mention.last == 4 or links[mention.last].is_joiner) {
-      _ = expected.add(spelling.key(name))
+      _ = expected.add(spelling.key(name.replace(`""`, `"`)))  // CSV doubles a quote.
     }
   }
 
