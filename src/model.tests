@@ -363,6 +363,25 @@ fn Plan.unheard_bands(self) -> List<Text> {
     )
 }
 
+fn Plan.long_breaks(self) -> List<Text> {
+  var found = List<Text>(), line_number = 1
+  for channel in Channel.all {
+    for news in @station(channel).news {
+      line_number += 1
+      if news.recurrence is :daily(_, length)
+          and length >= hour
+          and @rows().any(row => row.channel == channel) {
+        written = clocks.time_of_day(length).trim_prefix("0")
+        found.push(
+          "Note: the break at g/breaks.csv:{line_number} is {written} long. Is that right?"
+        )
+      }
+    }
+  }
+
+  found
+}
+
 // A finding's station, or one past the last if it's about two, and then its place there.
 type Rank = (Int, Int)
 
@@ -390,7 +409,7 @@ fn Plan.expected(self, from: Int?) -> Expected {
     }
   }
 
-  ending += @unheard_bands()
+  ending += @unheard_bands() + @long_breaks()
   listed = timed.flat_map(rows => rows.filter(row => not row.is_past))
   play_count = listed.count(row => row.kind == :song and not row.is_dropped)
   dropped = listed.count(row => row.is_dropped)
