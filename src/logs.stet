@@ -3,13 +3,10 @@
 import csv
 import ./lengths
 import ./library { Library, TrackId }
-import ./sheets { BadRow, Sheet, bad_cell }
+import ./sheets { BadRow, Sheet, Source, bad_cell }
 import ./stations { Group, StationId }
 import ./timing { Cue }
 import ./wall_clock
-
-// The row of a log that a scheduler would edit. A log's rows share one copy of its name.
-pub data Source { log: Frozen<Text>, line: Int }
 
 pub data Entry { track: TrackId, cue: Cue, source: Source }
 
@@ -25,7 +22,7 @@ pub fn read(log: Sheet, group: Group, library: Library) -> List<Playlist> {
   var is_under_bad_start = false
 
   log.each_row<LogRow>(["overlap"], (row, line) => {
-    source = Source { log: name, line }
+    source = Source { file: name, line }
     if not row.start.is_empty() or not (is_under_bad_start or follows_on(row, playlists, group)) {
       is_under_bad_start = true
       playlists.push(begin_playlist(row, source, group))
@@ -38,7 +35,7 @@ pub fn read(log: Sheet, group: Group, library: Library) -> List<Playlist> {
   })
 
   if playlists.is_empty() {
-    fail Source { log: name, line: 1 }.mistake("the log has no tracks")
+    fail Source { file: name, line: 1 }.mistake("the log has no tracks")
   }
 
   playlists
@@ -68,10 +65,4 @@ fn read_entry(row: LogRow, source: Source, library: Library) -> Entry {
   track = library.find("track", row.track)
   usual = library.tracks[track].cue
   Entry { track, cue: lengths.read_cue(usual.length, row.overlap, if_blank: usual.overlap), source }
-}
-
-pub fn Source.show(self) -> Text { "{@log}:{@line}" }
-
-pub fn Source.mistake(self, take message: Text) -> sheets.BadSheet {
-  sheets.BadSheet { name: @log, mistakes: [(@line, message)] }
 }

@@ -3,8 +3,8 @@ part schedule_spec, schedule_proofs
 
 import ./breaks
 import ./library { Library, SongId, TrackId }
-import ./logs { Entry, Playlist, Source }
-import ./sheets { Sheet }
+import ./logs { Entry, Playlist }
+import ./sheets { Sheet, Source }
 import ./stations { Group, Overrun, Station, StationId }
 import ./timing { Cue, Deadline, Slot, Span }
 import ./wall_clock

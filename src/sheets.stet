@@ -30,6 +30,15 @@ pub fn BadSheet.messages(self) -> List<Text> {
   @mistakes.map(((line, message)) => "{@name}:{line}: {message}")
 }
 
+// A row that a scheduler would edit. A file's rows share one copy of its name.
+pub data Source { file: Frozen<Text>, line: Int }
+
+pub fn Source.show(self) -> Text { "{@file}:{@line}" }
+
+pub fn Source.mistake(self, take message: Text) -> BadSheet {
+  BadSheet { name: @file, mistakes: [(@line, message)] }
+}
+
 // Passes on each row that isn't blank, with its line number. It goes on after a bad row, so that
 // one run shows them all, and fails at the end.
 //
