@@ -77,6 +77,8 @@
   members but no tracks, and a playlist that waits for a whole track of an earlier one. After those
   comes one for each logged track of an hour or more, in library order, even if it's faded,
   dropped or past. A track of any kind counts for these, but only a song is an act's track.
+- The notes on long breaks come last, one for each row of breaks.csv and in its order, even if the
+  break falls outside the logs' hours.
 - `--from` takes any date in the years 1 to 9999. A bad row stops the run even if it would be past.
 - A past row can be in a finding with a sister station's row that isn't, even if its own station has
   the note that it has no log from that date.

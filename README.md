@@ -55,7 +55,10 @@ missing. Other columns are ignored, and so are those four if they're misspelled.
 
 A list in a cell has semicolons, as in `Jun Sato; Ida Moss`. A length is written `225`, `3:45` or
 `0:03:45`. It's taken as written, but a spreadsheet may turn `3:45` into `3:45:00`, so `check` adds
-a note for each track of an hour or more that's in a log. That doesn't change the exit code.
+a note for each track of an hour or more that's in a log, and for each such break on a station that
+has a row in one, even a past row. That doesn't change the exit code.
+
+    Note: the break at group/breaks.csv:2 is 3:00:00 long. Is that right?
 
 **A log** has a row for each track, in order.
 

@@ -1,19 +1,25 @@
 // A station's fixed news breaks, which recur by its own clock.
 import time
 import ./lengths
-import ./sheets { bad_cell }
+import ./sheets { Source, bad_cell }
 import ./timing { Length, Span }
 import ./wall_clock { Day, WallClock, Weekdays }
 
-pub type FixedBreak { days: Weekdays, times: List<time.TimeOfDay>, length: Length }
+pub type FixedBreak {
+  days: Weekdays,
+  times: List<time.TimeOfDay>,
+  pub readonly length: Length,
+  pub readonly source: Source,
+}
 
-pub fn FixedBreak.read(days: Str, at: Str, length: Str) -> FixedBreak {
+pub fn FixedBreak.read(days: Str, at: Str, length: Str, source: Source) -> FixedBreak {
   times = parse_times(at)
     else fail bad_cell("at", at, "isn't a time, such as 13:00, or *:30 for every hour")
   FixedBreak {
     days: Weekdays.read("days", days, if_blank: "mon-sun"),
     times,
     length: lengths.read_length(length),
+    source,
   }
 }
 

@@ -2,6 +2,7 @@
 import printf
 import unicode
 import ./audit { Finding }
+import ./breaks { FixedBreak }
 import ./habits { Hearing }
 import ./lengths
 import ./library { Track, TrackId }
@@ -9,7 +10,8 @@ import ./schedule { Item, Play, Schedule }
 import ./stations { Station, StationId }
 import ./view { Missing, View }
 
-// A track of this many seconds may be a mix, or a 3:45 that a spreadsheet saved as 3:45:00.
+// A track or a break of this many seconds may be right, or a 3:45 that a spreadsheet saved as
+// 3:45:00.
 const doubtful_length = 3600
 
 // Each station's running order.
@@ -63,7 +65,23 @@ fn notes(view: View) -> List<Text> {
     }
   }
 
+  for fixed in doubtful_breaks(schedule) {
+    length = lengths.show(fixed.length)
+    found.push("the break at {fixed.source.show()} is {length} long. Is that right?")
+  }
+
   found
+}
+
+// The long breaks of the stations that have a log, in the order of their rows.
+fn doubtful_breaks(schedule: Schedule) -> List<FixedBreak> {
+  var found = List<FixedBreak>()
+  for id: StationId, station in schedule.group.stations {
+    if schedule.timeline(id).items.is_empty() { continue }
+    found += station.breaks.filter(fixed => fixed.length >= doubtful_length)
+  }
+
+  found.sorted_by(fixed => fixed.source.line)
 }
 
 fn missing_note(station: Station, missing: Missing) -> Text {

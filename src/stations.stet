@@ -4,7 +4,7 @@ import unicode
 import ./breaks { FixedBreak }
 import ./commutes { Commute }
 import ./rules { Rules }
-import ./sheets { Sheet, bad_cell }
+import ./sheets { Sheet, Source, bad_cell }
 import ./wall_clock { WallClock }
 
 pub type StationId = index of Group.stations
@@ -55,9 +55,11 @@ pub fn Group.read(stations: Sheet, fixed_breaks: Sheet) -> Group {
   var group = Group {}
   stations.each_row<StationRow>(optional_columns, (row, _) => group.add(row))
   stations.each_row<StationRow>(optional_columns, (row, _) => group.link_sisters(row))
-  fixed_breaks.each_row<BreakRow>((row, _) => {
+  file = Frozen.of(fixed_breaks.name)
+  fixed_breaks.each_row<BreakRow>((row, line) => {
     id = group.find("station", row.station)
-    group.stations[id].breaks.push(FixedBreak.read(row.days, row.at, row.length))
+    fixed = FixedBreak.read(row.days, row.at, row.length, Source { file, line })
+    group.stations[id].breaks.push(fixed)
   })
 
   group

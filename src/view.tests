@@ -346,3 +346,14 @@ test "a playlist from the date stops the note, even if its rows are past" with s
     expect_check(0, "0 findings in 0 plays.\n", from: "2010-11-07")
   })
 }
+
+test "a long break's row gets one note, however often it airs, even if the log is past"
+    with scenarios {
+  breaks: [Str] = ["", "Coast,sat; sun,*:30,60:00"]
+  with_group(coast, breaks, library, ["Coast,2027-01-08 09:10,sea"], () => expect_check(0, """
+    Note: Coast has no log from 2027-01-11, so it wasn't checked.
+    Note: the break at g/breaks.csv:3 is 1:00:00 long. Is that right?
+    0 findings in 0 plays.
+
+    """))
+}
