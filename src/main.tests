@@ -424,3 +424,11 @@ test "a Turkish name in capitals is the same artist, but not without its accents
     """
   expect_run("check", library, five_in_a_row, CommandResult { exit_code: 1, stdout })
 }
+
+test "a start at second 60 is refused as one at second 61 is" with scenarios {
+  start = "2027-01-11 06:10:{each(61, 60)}{each("", " +00:00")}"
+  log = "Coast,2027-01-11 05:10:59,neon\nCoast,{start},sea"
+  stderr =
+    "rotation: week.csv:3: start: \"{start}\" isn't a date and a time, such as 2027-01-11 06:00\n"
+  expect_run("times", news_library, [log], CommandResult { exit_code: 2, stderr })
+}
