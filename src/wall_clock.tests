@@ -16,3 +16,26 @@ test "a start is the time that's written, by the station's clock, or else is ref
     }
   }
 }
+
+test "any two digits in any part of a start are taken as written, or else are refused" {
+  clock = WallClock.read("Asia/Kolkata")
+  (form, low, high) = each(
+    ("2027-#-11 06:10:20", 1, 12),
+    ("2027-02-# 06:10:20", 1, 28),
+    ("2027-01-11 #:00:00", 0, 23),
+    ("2027-01-11 06:#:00", 0, 59),
+    ("2027-01-11 06:10:#", 0, 59),
+    ("2016-12-31 23:59:#", 0, 59),
+    ("20#-01-11 06:10:20", 0, 99),
+  )
+
+  offset = each("", " +05:30", "+0530")
+  for number in 0..100 {
+    written = form.replace("#", number.zero_pad(2))
+    if low <= number <= high {
+      expect clock.show(clock.read_start(written + offset)).ends_with(written)
+    } else {
+      expect clock.read_start(written + offset) fails sheets.BadRow { .. }
+    }
+  }
+}
