@@ -38,6 +38,7 @@
     playlists has a `start` on or after the date.
 14. An artist's repeat is reported whichever joiner follows bracketed guests, and whatever the
     name's case or style of quotes.
+15. A `start` is taken exactly as written, or refused.
 
 ## Other rules
 - A repeat is reported against the latest earlier play of that artist or song. Two plays make one

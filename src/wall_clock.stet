@@ -76,6 +76,10 @@ pub fn WallClock.midnight(self, day: Day) -> Int {
 pub fn WallClock.read_start(self, cell: Str) -> Int {
   for pattern in ["%F %R", "%F %T", "%F %R %z", "%F %T %z"] {
     parsed = zone.parse(pattern, cell) else continue
+
+    // zone.parse takes this for a leap second, and moves it to the next minute.
+    if cell.contains(":60") { break }
+
     start = match parsed.moment_in(@zone) {
       :unique(first) | :ambiguous(first, _) => first
       :skipped(_, _) => fail bad_cell("start", cell, "is skipped when the clocks go forward")
