@@ -2,10 +2,10 @@
 
 ## Open questions
 - Should an `&` or a `+` be dropped if it touches both the guest word and the guest's name? That
-  would hide the guests in `A ft.&ME` and `A ft.+44`, against rule 4, so for now it stays. A `/` there
-  is dropped.
-- Should `x`, `with` or `vs.` be dropped after bracketed guests and a comma? For now the comma is the
-  joiner, which keeps `A (feat. B), X Ambassadors` whole, but misses C in `A (feat. B), with C`.
+  would hide the guests in `A ft.&ME` and `A ft.+44`, against rule 4, so for now it stays. A `/`
+  there is dropped.
+- Should `x`, `with` or `vs.` be dropped after bracketed guests and a comma? For now the comma is
+  the joiner, which keeps `A (feat. B), X Ambassadors` whole, but misses C in `A (feat. B), with C`.
 - Should a station get a note if its rows are all past, though a playlist starts on the `--from`
   date? That takes a clock that goes back across midnight, as Newfoundland's did until 2011. For now
   rule 13 decides, so it doesn't.
@@ -51,8 +51,8 @@
 - Only `version_of` makes two tracks one song, through any chain of links. A shared title doesn't.
   Two versions of a song clash on sister stations too.
 - Codes and names match in any case. Artists' names also ignore extra or no-break spaces, invisible
-  marks, and the style of hyphens. In them, ``' ‘ ’ ‚ ʼ ´ ` " “ ” „ « » ‹ ›`` are one mark, and i, ı,
-  I and İ are one letter. Other accents, spaces inside quotes and a leading "The" count.
+  marks, and the style of hyphens. In them, ``' ‘ ’ ‚ ʼ ´ ` " “ ” „ « » ‹ ›`` are one mark, and
+  i, ı, I and İ are one letter. Other accents, spaces inside quotes and a leading "The" count.
 - A name is split at `;`, `feat.`, `ft.` and `featuring`, and after guests in round or square
   brackets. A comma, `&`, `+`, `/` or "and" before the guest word is dropped.
 - One joiner is dropped after bracketed guests, even if a remark's brackets come between. So are a

@@ -253,7 +253,8 @@ in one of five time zones, and the logs may run across either of a year's clock 
 - src/mistakes.tests spoils rows in each of the files, and expects the run to stop and name them.
 
 Smaller tests generate credits, titles, joint names, ways to typeset a name, long tracks, and
-layouts of a CSV file.
+layouts of a CSV file. Others try every joiner after bracketed guests, every letter in either case,
+and every two digits in each part of a `start`'s date and time.
 
 Scripts run 200,000 plays on 20 stations, as many rows with spare tracks, adverts and dead air, and
 a library of 20,000 joint names. Each run takes under a second.

@@ -1,5 +1,8 @@
 # Reviews
 
+The four bugs below have since been mended, and so have the first review's cases 1 and 2. The owner
+has decided that the other cases stay as they are.
+
 ## 2027-01-08, at 949a54f
 
 ### Bug: an artist after bracketed guests is missed if `vs.`, `x` or `with` joins them
