@@ -164,8 +164,7 @@ closed. They're read as a `guests` cell is, and aren't added to the printed cred
   members but no tracks.
 
 **An artist beside guests** appears too, as C does in `A (feat. B) vs. C`, `A [feat. B]/C` and
-`C/feat. B`. Any joiner straight after bracketed guests is dropped. So is a `/`, `&` or `+` that
-touches the guest word or the outside of its bracket, but `ft.&ME` and `ft.+44` keep their signs.
+`C/feat. B`. NOTES.md says exactly when a joiner there is dropped, and when it's part of a name.
 
 These rules have limits:
 
