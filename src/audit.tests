@@ -1,5 +1,5 @@
 import ./report
-import ./samples { group_of, library_of, log_header, sheet }
+import ./samples { group_of, library_of, log_sheet }
 import ./view { View }
 
 const tracks: [Str] = [
@@ -15,7 +15,7 @@ const tracks: [Str] = [
 // The report's first line for each finding.
 fn headlines(stations: [Str], rows: [Str], breaks: [Str] = []) -> List<Text> {
   library = library_of(tracks, ["Tides,Ann; Bo", "Ebb,Bo; Eve"])
-  schedule = Schedule.read(group_of(stations, breaks), library, [sheet("log", log_header, rows)])
+  schedule = Schedule.read(group_of(stations, breaks), library, [log_sheet(rows)])
   whole = View(schedule, none)
   findings(schedule).map(finding => "{report.findings(whole, [finding]).lines()[0]}")
 }

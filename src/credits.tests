@@ -1,5 +1,5 @@
 import random
-import ./samples { library_of }
+import ./samples { performers }
 
 test "a guest in an artist's name is split off" {
   credit = each(
@@ -137,12 +137,6 @@ test "brackets and guest words in any order lose no guest" (seed: Int) {
   expect names("{jumble.join("")} feat. Bo").last() == "Bo"
 }
 
-// Who appears on a track by Kit that has this title.
-fn performers_with(title: Str) -> List<Text> {
-  library = library_of(["t,\"{title}\",Kit,,3:00,,"])
-  library.tracks[0].performers.map(id => "{library.artists.name(id)}")
-}
-
 // Part of a title that names nobody, though it may look as if it does.
 fn filler(edit rng: random.Rng) -> Text {
   pick(edit rng, [
@@ -166,16 +160,17 @@ test "a title gives the guests in its brackets, and nobody else" (lists: GuestLi
     for act in guests { _ = expected.push_unique(act.written) }
   }
 
-  expect performers_with(title) == expected
+  expect performers("t,\"{title}\",Kit,,3:00,,") == expected
 }
 
 test "a title's bracket is closed by the other kind only if its own never comes" {
-  expect performers_with("Neon [feat. Sunn O)))]") == ["Kit", "Sunn O)))"]
-  expect performers_with(each("Neon (feat. Bo]", "Neon [feat. Bo) - Live")) == ["Kit", "Bo"]
+  expect performers("t,Neon [feat. Sunn O)))],Kit,,3:00,,") == ["Kit", "Sunn O)))"]
+  title = each("Neon (feat. Bo]", "Neon [feat. Bo) - Live")
+  expect performers("t,{title},Kit,,3:00,,") == ["Kit", "Bo"]
 }
 
 test "a title's guest word isn't the end of a longer word, however that's typed" {
-  expect performers_with("Neon (Kra\u{308}ft. Mix)") == ["Kit"]
+  expect performers("t,Neon (Kra\u{308}ft. Mix),Kit,,3:00,,") == ["Kit"]
 }
 
 test "any title's guest lists start with a guest word" (title: Text) {

@@ -1,11 +1,6 @@
 import random
-import ./samples { library_of, mistakes_of }
+import ./samples { library_of, mistakes_of, performers }
 import ./spelling
-
-fn performers(track: Str, members: [Str] = []) -> List<Text> {
-  library = library_of([track], members)
-  library.tracks[0].performers.map(id => "{library.artists.name(id)}")
-}
 
 test "duet partners and guests appear on a track" {
   expect performers("t,T,Ann; Bo,Cy; Di,3:00,,") == ["Ann", "Bo", "Cy", "Di"]

@@ -1,11 +1,7 @@
-import ./samples { group_of, library_of, log_header, mistakes_of, sheet }
+import ./samples { group_of, library_of, log_sheet, mistakes_of }
 
 fn playlists_of(rows: [Str]) -> List<Playlist> {
-  read(
-    sheet("log", log_header, rows),
-    group_of(["A,UTC", "B,Europe/London"]),
-    library_of(["t,T,Ann,,3:00,4,"]),
-  )
+  read(log_sheet(rows), group_of(["A,UTC", "B,Europe/London"]), library_of(["t,T,Ann,,3:00,4,"]))
 }
 
 test "each start begins a playlist, and a row may set its own overlap" {

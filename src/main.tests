@@ -1,78 +1,63 @@
 // These tests run the real main on a simulated machine.
-import server/scenarios { CommandResult, run_command, start_command, write_file }
-import ./samples { sheet }
+import server/scenarios { CommandResult, run_command, start_command }
+import ./commands { Folder, expect_check, expect_times, hourly_news, with_group, write_log }
 import ./timing
 
-const tracks: [Str] = [
-  "sea,Open Sea,The Tides,,4:00,5,",
-  "live,Open Sea (Live),The Tides,,5:00,,sea",
-  "neon,Neon,Kit Vale,Ann Reed,3:00,2,",
-]
-
-// Runs a test's commands on a machine that has a group in g/, and these rows in log.csv.
-fn with_log(rows: [Str], scene: fn()) {
-  scenarios.run(main, autostart: false, () => {
-    write_file("g/stations.csv", samples.stations_sheet(["Coast,UTC,60,180", "Gold,UTC"]).text)
-    write_file("g/breaks.csv", sheet("", samples.breaks_header, ["Coast,,*:00,3:00"]).text)
-    write_file("g/library.csv", sheet("", samples.tracks_header, tracks).text)
-    write_file(
-      "g/members.csv",
-      sheet("", samples.members_header, ["The Tides,Ann Reed; Bo Lund"]).text,
-    )
-    write_file("log.csv", sheet("", samples.log_header, rows).text)
-    scene()
-  })
+const two_stations = Folder {
+  stations: ["Coast,UTC,60,180", "Gold,UTC"],
+  breaks: hourly_news,
+  tracks: [
+    "sea,Open Sea,The Tides,,4:00,5,",
+    "live,Open Sea (Live),The Tides,,5:00,,sea",
+    "neon,Neon,Kit Vale,Ann Reed,3:00,2,",
+  ],
+  members: ["The Tides,Ann Reed; Bo Lund"],
 }
 
 test "times lists each station's running order" with scenarios {
-  with_log(
-    ["Gold,2027-01-11 09:00,live,", "Coast,2027-01-11 23:55,sea,", ",,neon,", ",,live,"],
-    () => {
-      expect run_command("times g log.csv") == CommandResult {
-        stdout: """
-          Coast  Mon 2027-01-11 23:55:00  log.csv:3  The Tides - Open Sea
-          Coast  Mon 2027-01-11 23:58:55  log.csv:4  Kit Vale feat. Ann Reed - Neon [faded for the news after 1:05]
-          Coast  Tue 2027-01-12 00:03:00  log.csv:5  The Tides - Open Sea (Live)
-          Gold   Mon 2027-01-11 09:00:00  log.csv:2  The Tides - Open Sea (Live)
+  log: [Str] = ["Gold,2027-01-11 09:00,live,", "Coast,2027-01-11 23:55,sea,", ",,neon,", ",,live,"]
+  with_group(two_stations, log, () => expect_times("""
+    Coast  Mon 2027-01-11 23:55:00  week.csv:3  The Tides - Open Sea
+    Coast  Mon 2027-01-11 23:58:55  week.csv:4  Kit Vale feat. Ann Reed - Neon [faded for the news after 1:05]
+    Coast  Tue 2027-01-12 00:03:00  week.csv:5  The Tides - Open Sea (Live)
+    Gold   Mon 2027-01-11 09:00:00  week.csv:2  The Tides - Open Sea (Live)
 
-          """,
-      }
-    },
-  )
+    """))
 }
 
 test "check reports close repeats, and exits with 1" with scenarios {
-  with_log(["Coast,2027-01-11 23:55,sea,", ",,neon,", "Coast,2027-01-12 02:00,live,"], () => {
+  log: [Str] = ["Coast,2027-01-11 23:55,sea,", ",,neon,", "Coast,2027-01-12 02:00,live,"]
+  with_group(two_stations, log, () => {
     stdout = """
       Artist too soon: Ann Reed back after 3m 55s (the rule is 1h)
-        Coast  Mon 2027-01-11 23:55:00  log.csv:2  The Tides - Open Sea
-        Coast  Mon 2027-01-11 23:58:55  log.csv:3  Kit Vale feat. Ann Reed - Neon [faded for the news after 1:05]
+        Coast  Mon 2027-01-11 23:55:00  week.csv:2  The Tides - Open Sea
+        Coast  Mon 2027-01-11 23:58:55  week.csv:3  Kit Vale feat. Ann Reed - Neon [faded for the news after 1:05]
 
       Song too soon: Open Sea back after 2h 8m (the rule is 3h)
-        Coast  Mon 2027-01-11 23:55:00  log.csv:2  The Tides - Open Sea
-        Coast  Tue 2027-01-12 02:03:00  log.csv:4  The Tides - Open Sea (Live)
+        Coast  Mon 2027-01-11 23:55:00  week.csv:2  The Tides - Open Sea
+        Coast  Tue 2027-01-12 02:03:00  week.csv:4  The Tides - Open Sea (Live)
 
       Note: Gold has no log, so it wasn't checked.
       2 findings in 3 plays.
 
       """
-    expect run_command("check g log.csv") == CommandResult { exit_code: 1, stdout }
+    expect_check(1, stdout)
   })
 }
 
 test "spacing carries from one file to another" with scenarios {
-  with_log(["Coast,2027-01-11 00:10,sea,", "Gold,2027-01-11 09:00,sea,"], () => {
-    expect run_command("check g log.csv") == CommandResult { stdout: "0 findings in 2 plays.\n" }
-    write_file("sunday.csv", "station,start,track\nCoast,2027-01-10 23:50,neon\n")
-    expect run_command("check g log.csv sunday.csv").stdout.contains("Ann Reed back after 20m ")
+  with_group(two_stations, ["Coast,2027-01-11 00:10,sea,", "Gold,2027-01-11 09:00,sea,"], () => {
+    expect_check(0, "0 findings in 2 plays.\n")
+    write_log("sunday.csv", ["Coast,2027-01-10 23:50,neon"])
+    expect run_command("check g week.csv sunday.csv").stdout.contains("Ann Reed back after 20m ")
   })
 }
 
 test "a week may come as a log for each day" with scenarios {
-  with_log([], () => {
+  with_group(two_stations, [], () => {
     var logs = ""
     for day in 11..=17 {
-      write_file("{day}.csv", "station,start,track\nGold,2027-01-{day} 09:00,sea\n")
+      write_log("{day}.csv", ["Gold,2027-01-{day} 09:00,sea"])
       logs.add(" {day}.csv")
     }
 
@@ -81,26 +66,26 @@ test "a week may come as a log for each day" with scenarios {
 }
 
 test "doubtful inputs get a note, which isn't a finding" with scenarios {
-  with_log(["Gold,2027-01-11 06:00,sea,", ",,neon,", "Gold,2027-01-11 06:01,live,"], () => {
-    write_file("g/members.csv", "act,members\nTides,Ann Reed\n")
+  log: [Str] = ["Gold,2027-01-11 06:00,sea,", ",,neon,", "Gold,2027-01-11 06:01,live,"]
+  with_group(Folder { ..two_stations, members: ["Tides,Ann Reed"] }, log, () => {
     stdout = """
       Note: Coast has no log, so it wasn't checked.
-      Note: log.csv:4 starts 5m 53s late, because an earlier playlist overruns.
+      Note: week.csv:4 starts 5m 53s late, because an earlier playlist overruns.
       Note: Tides has members but no tracks. Is it spelled differently in the library?
       0 findings in 3 plays.
 
       """
-    expect run_command("check g log.csv") == CommandResult { stdout }
+    expect_check(0, stdout)
   })
 }
 
 test "bad input ends the run with 2, and prints no results" with scenarios {
-  with_log(["Coast,2027-01-11 06:00,see,", ",,sea,", ",,\u{1b}[31m,"], () => {
-    expect run_command("times g log.csv") == CommandResult {
+  with_group(two_stations, ["Coast,2027-01-11 06:00,see,", ",,sea,", ",,\u{1b}[31m,"], () => {
+    expect run_command("times g week.csv") == CommandResult {
       exit_code: 2,
       stderr: """
-        rotation: log.csv:2: track: "see" isn't in the library
-        rotation: log.csv:4: track: "\u{fffd}[31m" isn't in the library
+        rotation: week.csv:2: track: "see" isn't in the library
+        rotation: week.csv:4: track: "\u{fffd}[31m" isn't in the library
 
         """,
     }
@@ -112,34 +97,15 @@ test "bad input ends the run with 2, and prints no results" with scenarios {
 }
 
 test "a reader that goes away ends the tool with 141" with scenarios {
-  with_log(["Coast,2027-01-11 06:00,sea,"], () => {
-    process = start_command("times g log.csv")
+  with_group(two_stations, ["Coast,2027-01-11 06:00,sea,"], () => {
+    process = start_command("times g week.csv")
     process.close_output()
     expect process.wait_for_exit(1m) == 141
   })
 }
 
-// Runs a command on these rows, for one station that keeps artists an hour apart.
-fn expect_run(
-  command: Str,
-  library: [Str],
-  log: [Str],
-  expected: CommandResult,
-  members: [Str] = [],
-  breaks: [Str] = [],
-) {
-  scenarios.run(main, autostart: false, () => {
-    write_file("g/stations.csv", samples.stations_sheet(["Coast,Europe/London,60,180"]).text)
-    write_file("g/breaks.csv", sheet("", samples.breaks_header, breaks).text)
-    write_file("g/library.csv", sheet("", samples.tracks_header, library).text)
-    write_file("g/members.csv", sheet("", samples.members_header, members).text)
-    write_file("week.csv", sheet("", "station,start,track", log).text)
-    expect run_command("{command} g week.csv") == expected
-  })
-}
-
 test "a guest in a title's brackets appears, and the rest of a title names nobody" with scenarios {
-  library: [Str] = [
+  tracks: [Str] = [
     "sea,Open Sea,Ann Reed,,4:00,,",
     "neon,Neon (feat. Ann Reed),Kit Vale,,3:00,,",
     "six,Six Ft. Under (Live),Otto Fenn,,3:00,,",
@@ -154,13 +120,13 @@ test "a guest in a title's brackets appears, and the rest of a title names nobod
     1 finding in 4 plays.
 
     """
-  expect_run("check", library, log, CommandResult { exit_code: 1, stdout })
+  with_group(Folder { tracks }, log, () => expect_check(1, stdout))
 }
 
 test "a title's guests may follow a remark, and are listed or joined as in any cell"
     with scenarios {
   title = "Neon [Edit FT. Ida Moss{each(";", " &")} Bo Lund] (Live)"
-  library: [Str] = ["neon,{title},Kit Vale,,3:00,,", "sea,Open Sea,The Tides,,4:00,,"]
+  tracks: [Str] = ["neon,{title},Kit Vale,,3:00,,", "sea,Open Sea,The Tides,,4:00,,"]
   log: [Str] = ["Coast,2027-01-11 06:10,neon", ",,sea"]
   stdout = """
     Artist too soon: Bo Lund back after 3m (the rule is 1h)
@@ -171,7 +137,7 @@ test "a title's guests may follow a remark, and are listed or joined as in any c
 
     """
   members: [Str] = ["The Tides,Ann Reed; Bo Lund"]
-  expect_run("check", library, log, CommandResult { exit_code: 1, stdout }, members)
+  with_group(Folder { tracks, members }, log, () => expect_check(1, stdout))
 }
 
 test "an artist in a joint name appears, though named alone only in a later row" with scenarios {
@@ -180,7 +146,7 @@ test "an artist in a joint name appears, though named alone only in a later row"
     ("Kit Vale & Ann Reed", "Kit Vale & Ann Reed"),
   )
 
-  library: [Str] = [
+  tracks: [Str] = [
     "neon,Neon,{joint},,3:00,,",
     "rain,Late Rain,Otto Fenn ft Ann Reed,,2:00,,",
     "sea,Open Sea,Ann Reed,,4:00,,",
@@ -194,11 +160,11 @@ test "an artist in a joint name appears, though named alone only in a later row"
     1 finding in 2 plays.
 
     """
-  expect_run("check", library, log, CommandResult { exit_code: 1, stdout })
+  with_group(Folder { tracks }, log, () => expect_check(1, stdout))
 }
 
 test "a known name may hold joiners, and text that isn't one names nobody" with scenarios {
-  library: [Str] = [
+  tracks: [Str] = [
     `kite,Paper Kite,"Jun, The Maker & Ida Moss",,3:20,,`,
     `home,Long Way Home,"Jun, The Maker",,3:00,,`,
     "sea,Open Sea,Ann Reed,,4:00,,",
@@ -214,21 +180,15 @@ test "a known name may hold joiners, and text that isn't one names nobody" with 
     1 finding in 5 plays.
 
     """
-  expect_run("check", library, log, CommandResult { exit_code: 1, stdout })
+  with_group(Folder { tracks }, log, () => expect_check(1, stdout))
 }
 
 test "an act with a row in members.csv isn't searched for other names" with scenarios {
-  library: [Str] = [`sea,Open Sea,"Salt, Sand & Fire",,4:00,,`, "neon,Neon,Fire,,3:00,,"]
+  tracks: [Str] = [`sea,Open Sea,"Salt, Sand & Fire",,4:00,,`, "neon,Neon,Fire,,3:00,,"]
   log: [Str] = ["Coast,2027-01-11 06:10,sea", ",,neon"]
   members: [Str] = [`"Salt, Sand & Fire",Bo Lund`]
-  expect_run("check", library, log, CommandResult { stdout: "0 findings in 2 plays.\n" }, members)
+  with_group(Folder { tracks, members }, log, () => expect_check(0, "0 findings in 2 plays.\n"))
 }
-
-const news_library: [Str] = [
-  "sea,Open Sea,Ann Reed,,4:00,5,",
-  "neon,Neon,Kit Vale,,3:00,,",
-  "rain,Late Rain,Otto Fenn,,3:00,,",
-]
 
 test "a track that runs up to the news holds the next one until it's over" with scenarios {
   log: [Str] = [
@@ -252,7 +212,7 @@ test "a track that runs up to the news holds the next one until it's over" with 
     Coast  Mon 2027-01-11 09:03:00  week.csv:9  Otto Fenn - Late Rain
 
     """
-  expect_run("times", news_library, log, CommandResult { stdout }, breaks: ["Coast,,*:00,3:00"])
+  with_group(Folder { breaks: hourly_news }, log, () => expect_times(stdout))
 }
 
 test "a track that ends on the news holds a later playlist too" with scenarios {
@@ -263,11 +223,11 @@ test "a track that ends on the news holds a later playlist too" with scenarios {
     Coast  Mon 2027-01-11 07:06:00  week.csv:4  Otto Fenn - Late Rain
 
     """
-  expect_run("times", news_library, log, CommandResult { stdout }, breaks: ["Coast,,*:00,3:00"])
+  with_group(Folder { breaks: hourly_news }, log, () => expect_times(stdout))
 }
 
 test "a logged track of an hour or more gets a note" with scenarios {
-  library: [Str] = [
+  tracks: [Str] = [
     "mix,Night Mix,Jun Sato,,3600,,",
     "sea,Open Sea,Ann Reed,,3:45:00,,",
     "set,Long Set,Kit Vale,,59:59,,",
@@ -280,7 +240,7 @@ test "a logged track of an hour or more gets a note" with scenarios {
     0 findings in 4 plays.
 
     """
-  expect_run("check", library, log, CommandResult { stdout })
+  with_group(Folder { tracks }, log, () => expect_check(0, stdout))
 }
 
 // A track's length is often within a second of an hour, and it may be in the log more than once.
@@ -293,14 +253,14 @@ test "just the long tracks that are logged get a note, in library order and afte
   drawn: [AnyLength; 4],
   logged: Logged,
 ) with scenarios {
-  var library = List<Text>(), notes = List<Text>()
+  var tracks = List<Text>(), notes = List<Text>()
   for number, length in drawn {
     seconds: Int = match length {
       :near_hour(near) => near
       :other(any_length) => any_length
     }
 
-    library.push("Mix{number},Night  Mix {number},Kit,,{seconds},,")
+    tracks.push("Mix{number},Night  Mix {number},Kit,,{seconds},,")
     if seconds >= 3600 and logged.any(row => row.0 == number) {
       written = "{seconds / 3600}:{(seconds / 60 % 60).zero_pad(2)}:{(seconds % 60).zero_pad(2)}"
       notes.push("Note: track Mix{number} (Night  Mix {number}) is {written} long. Is that right?")
@@ -313,20 +273,19 @@ test "just the long tracks that are logged get a note, in library order and afte
     rows.push("{if is_on_coast { "Coast" } else { "Gold" }},2027-0{at + 1}-11 06:10,MIX{number},")
   }
 
-  with_log([rows.join("\n")], () => {
-    write_file("g/library.csv", sheet("", samples.tracks_header, [library.join("\n")]).text)
-    run = run_command("check g log.csv")
+  with_group(Folder { ..two_stations, tracks: [tracks.join("\n")] }, [rows.join("\n")], () => {
+    run = run_command("check g week.csv")
     printed = run.stdout.lines()
     other_notes = printed.find_where(line => line.contains("has members but no tracks"))
       else panic("The Tides have no tracks here")
     expect run.exit_code == 0
     expect printed[other_notes + 1..printed.size - 1].join("\n") == notes.join("\n")
-    expect not run_command("times g log.csv").stdout.contains("Note")
+    expect not run_command("times g week.csv").stdout.contains("Note")
   })
 }
 
 test "an artist who's joined to guests is reported" with scenarios {
-  library: [Str] = [
+  tracks: [Str] = [
     "rain,Late Rain,Otto Fenn,,3:00,,",
     "duel,Duel,Kit Vale (feat. Jun Sato) vs. Otto Fenn,,3:00,,",
     "half,Halfway,Otto Fenn/feat. Jun Sato,,3:00,,",
@@ -344,11 +303,11 @@ test "an artist who's joined to guests is reported" with scenarios {
     2 findings in 4 plays.
 
     """
-  expect_run("check", library, log, CommandResult { exit_code: 1, stdout })
+  with_group(Folder { tracks }, log, () => expect_check(1, stdout))
 }
 
 test "a joiner beside guests isn't printed, unless it's part of a name" with scenarios {
-  library: [Str] = [
+  tracks: [Str] = [
     "a,One,Kit Vale [ft. Jun Sato] X Otto Fenn,,3:00,,",
     "b,Two,Kit Vale,Ida Moss (feat. Jun Sato) with Otto Fenn,3:00,,",
     "c,Three,Kit Vale (feat. Jun Sato)/Otto Fenn,,3:00,,",
@@ -370,13 +329,13 @@ test "a joiner beside guests isn't printed, unless it's part of a name" with sce
     Coast  Mon 2027-01-11 06:31:00  week.csv:9  AC/DC + Jun Sato - Eight
 
     """
-  expect_run("times", library, log, CommandResult { stdout })
+  with_group(Folder { tracks }, log, () => expect_times(stdout))
 }
 
 const five_in_a_row: [Str] = ["Coast,2027-01-11 06:10,a", ",,b", ",,c", ",,d", ",,e"]
 
 test "an artist is reported whatever the style of quotes, as first spelled" with scenarios {
-  library: [Str] = [
+  tracks: [Str] = [
     "a,One,Guns N' Roses,,3:00,,",
     "b,Two,Guns N´ Roses,,3:00,,",
     "c,Three,“Weird Al” Yankovic,,3:00,,",
@@ -399,11 +358,11 @@ test "an artist is reported whatever the style of quotes, as first spelled" with
     3 findings in 5 plays.
 
     """
-  expect_run("check", library, five_in_a_row, CommandResult { exit_code: 1, stdout })
+  with_group(Folder { tracks }, five_in_a_row, () => expect_check(1, stdout))
 }
 
 test "a Turkish name in capitals is the same artist, but not without its accents" with scenarios {
-  library: [Str] = [
+  tracks: [Str] = [
     "a,One,Barış Manço,,3:00,,",
     "b,Two,BARIŞ MANÇO,,3:00,,",
     "c,Three,Baris Manco,,3:00,,",
@@ -422,7 +381,7 @@ test "a Turkish name in capitals is the same artist, but not without its accents
     2 findings in 5 plays.
 
     """
-  expect_run("check", library, five_in_a_row, CommandResult { exit_code: 1, stdout })
+  with_group(Folder { tracks }, five_in_a_row, () => expect_check(1, stdout))
 }
 
 test "a start at second 60 is refused as one at second 61 is" with scenarios {
@@ -430,5 +389,7 @@ test "a start at second 60 is refused as one at second 61 is" with scenarios {
   log = "Coast,2027-01-11 05:10:59,neon\nCoast,{start},sea"
   stderr =
     "rotation: week.csv:3: start: \"{start}\" isn't a date and a time, such as 2027-01-11 06:00\n"
-  expect_run("times", news_library, [log], CommandResult { exit_code: 2, stderr })
+  with_group(Folder {}, [log], () => {
+    expect run_command("times g week.csv") == CommandResult { exit_code: 2, stderr }
+  })
 }

@@ -253,7 +253,7 @@ pub fn Plan.files(self) -> List<File> {
   // A log with no rows is left out, unless the plan has none at all.
   used = LogFile.all.filter(log => not @rows_in(log).is_empty())
   for log in if used.is_empty() { [LogFile.first] } else { used } {
-    files.push(file_of("{log.name}.csv", samples.log_header, @log_lines(@rows_in(log))))
+    files.push(file_of("{log.name}.csv", samples.full_log_header, @log_lines(@rows_in(log))))
   }
 
   files

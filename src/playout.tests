@@ -1,46 +1,6 @@
 // Runs the real main on groups that use the optional columns.
-import server/scenarios { CommandResult, run_command, write_file }
-import ./main
-import ./samples { sheet }
-
-pub const library: [Str] = [
-  "sea,Open Sea,Ann Reed,,4:00,5,,",
-  "neon,Neon,Kit Vale,,3:00,,,song",
-  "rain,Late Rain,Otto Fenn,,3:00,,,",
-  "kite,Paper Kite,Ann Reed,,3:20,,,",
-  "tyres,Acme Tyres,,,0:30,,,advert",
-  "sofa,Sofa Sale,,,0:30,,,advert",
-  "id,Station ID,,,0:10,,,jingle",
-]
-
-pub const hourly_news: [Str] = ["Coast,,*:00,3:00"]
-
-pub fn write_log(name: Str, rows: [Str]) {
-  write_file(name, sheet("", "station,start,track", rows).text)
-}
-
-// Runs a test's commands on a machine that has this group in g/, and these rows in week.csv.
-pub fn with_group(stations: [Str], breaks: [Str], tracks: [Str], log: [Str], scene: fn()) {
-  scenarios.run(main.main, autostart: false, () => {
-    write_file(
-      "g/stations.csv",
-      samples.stations_sheet(stations, samples.full_stations_header).text,
-    )
-    write_file("g/breaks.csv", sheet("", samples.breaks_header, breaks).text)
-    write_file("g/library.csv", sheet("", samples.full_tracks_header, tracks).text)
-    write_file("g/members.csv", sheet("", samples.members_header, []).text)
-    write_log("week.csv", log)
-    scene()
-  })
-}
-
-fn expect_times(stdout: Str) {
-  expect run_command("times g week.csv") == CommandResult { stdout }
-}
-
-fn expect_check(exit_code: u8, stdout: Str) {
-  expect run_command("check g week.csv") == CommandResult { exit_code, stdout }
-}
+import server/scenarios { CommandResult, run_command }
+import ./commands { Folder, expect_check, expect_times, hourly_news, with_group, write_log }
 
 test "adverts, jingles and talk take up time, but aren't plays and name nobody" with scenarios {
   stations: [Str] = ["Coast,Europe/London,60,180,,,,,Gold", "Gold,Europe/London,60,180"]
@@ -63,7 +23,7 @@ test "adverts, jingles and talk take up time, but aren't plays and name nobody" 
     ",,kite",
     "Gold,2027-01-11 06:10,id",
   ]
-  with_group(stations, [], tracks, log, () => expect_check(1, """
+  with_group(Folder { stations, tracks }, log, () => expect_check(1, """
     Artist too soon: Kit Vale back after 5m 40s (the rule is 1h)
       Coast  Mon 2027-01-11 06:14:35  week.csv:5  Kit Vale & Sons - Neon
       Coast  Mon 2027-01-11 06:20:15  week.csv:9  Kit Vale - Paper Kite
@@ -75,7 +35,8 @@ test "adverts, jingles and talk take up time, but aren't plays and name nobody" 
 
 test "a track that isn't a song prints with its kind, and fades as a song does" with scenarios {
   log: [Str] = ["Coast,2027-01-11 06:59:40,id", ",,tyres"]
-  with_group(["Coast,UTC"], hourly_news, library, log, () => expect_times("""
+  folder = Folder { stations: ["Coast,UTC"], breaks: hourly_news }
+  with_group(folder, log, () => expect_times("""
     Coast  Mon 2027-01-11 06:59:40  week.csv:2  [jingle] Station ID
     Coast  Mon 2027-01-11 06:59:50  week.csv:3  [advert] Acme Tyres [faded for the news after 0:10]
 
@@ -84,7 +45,7 @@ test "a track that isn't a song prints with its kind, and fades as a song does" 
 
 test "a song can't be a version of anything but a song" with scenarios {
   tracks: [Str] = ["id,Station ID,,,0:10,,,jingle", "sea,Open Sea,Ann Reed,,4:00,,id,song"]
-  with_group(["Coast,Europe/London,60,180"], [], tracks, ["Coast,2027-01-11 06:10,sea"], () => {
+  with_group(Folder { tracks }, ["Coast,2027-01-11 06:10,sea"], () => {
     stderr = "rotation: g/library.csv:3: version_of: \"id\" isn't a song\n"
     expect run_command("check g week.csv") == CommandResult { exit_code: 2, stderr }
   })
@@ -107,7 +68,7 @@ test "a station waits for its spare tracks, drops them or cuts to the next playl
     ",,rain",
     "Snip,2027-01-11 07:00,neon",
   ]
-  with_group(stations, [], library, log, () => expect_times("""
+  with_group(Folder { stations }, log, () => expect_times("""
     Wait  Mon 2027-01-11 06:55:00  week.csv:2   Kit Vale - Neon
     Wait  Mon 2027-01-11 06:58:00  week.csv:3   Ann Reed - Open Sea
     Wait  Mon 2027-01-11 07:01:55  week.csv:4   Otto Fenn - Late Rain
@@ -134,7 +95,8 @@ test "a cut acts as a break does, and news at that very second is named instead"
     "Coast,2027-01-11 06:58,sea",
     "Coast,2027-01-11 07:00,neon",
   ]
-  with_group(["Coast,Europe/London,,,,,,,,cut"], hourly_news, library, log, () => expect_times("""
+  folder = Folder { stations: ["Coast,Europe/London,,,,,,,,cut"], breaks: hourly_news }
+  with_group(folder, log, () => expect_times("""
     Coast  Mon 2027-01-11 06:16:00  week.csv:2  Ann Reed - Open Sea
     Coast  dropped                  week.csv:3  Kit Vale - Neon
     Coast  Mon 2027-01-11 06:20:00  week.csv:4  Ann Reed - Open Sea
@@ -154,7 +116,8 @@ test "the next playlist may be in another log, and a whole playlist may be dropp
     "Coast,2027-01-11 07:54,neon",
     "Coast,2027-01-11 07:55,rain",
   ]
-  with_group(["Coast,Europe/London,,,,,,,,drop"], hourly_news, library, [], () => {
+  folder = Folder { stations: ["Coast,Europe/London,,,,,,,,drop"], breaks: hourly_news }
+  with_group(folder, [], () => {
     write_log("a.csv", log)
     write_log("b.csv", ["Coast,2027-01-11 07:03,rain", "Coast,2027-01-11 07:57,sea", ",,neon"])
     stdout = """
@@ -168,7 +131,7 @@ test "the next playlist may be in another log, and a whole playlist may be dropp
       Coast  Mon 2027-01-11 08:03:00  b.csv:4  Kit Vale - Neon
 
       """
-    expect run_command("times g a.csv b.csv") == CommandResult { stdout }
+    expect_times(stdout, logs: "a.csv b.csv")
   })
 }
 
@@ -183,7 +146,7 @@ test "a dropped row isn't a play, and doesn't hide one" with scenarios {
     ",,rain",
     "Gold,2027-01-11 07:03,rain",
   ]
-  with_group(stations, hourly_news, library, log, () => expect_check(1, """
+  with_group(Folder { stations, breaks: hourly_news }, log, () => expect_check(1, """
     Artist too soon: Ann Reed back after 9m (the rule is 1h)
       Coast  Mon 2027-01-11 06:54:00  week.csv:2  Ann Reed - Open Sea
       Coast  Mon 2027-01-11 07:03:00  week.csv:6  Ann Reed - Paper Kite
@@ -197,7 +160,8 @@ test "a log of talk is still a log, and a long track gets its note even if it's 
     with scenarios {
   tracks: [Str] = ["chat,Interview,,,2:00,,,talk", "play,Drama,,,1:00:00,,,talk"]
   log: [Str] = ["Coast,2027-01-11 06:10,chat", ",,play", "Coast,2027-01-11 06:11,chat"]
-  with_group(["Coast,UTC,,,,,,,,Drop"], [], tracks, log, () => expect_check(0, """
+  folder = Folder { stations: ["Coast,UTC,,,,,,,,Drop"], tracks }
+  with_group(folder, log, () => expect_check(0, """
     Note: track play (Drama) is 1:00:00 long. Is that right?
     0 findings in 0 plays, with 1 row dropped.
 
@@ -207,7 +171,8 @@ test "a log of talk is still a log, and a long track gets its note even if it's 
 test "rows that are dropped can't run off the calendar" with scenarios {
   tracks: [Str] = ["id,ID,,,0:10,,,jingle", "day,All Day,,,24:00:00,,,talk"]
   log: [Str] = ["Coast,9998-12-31 06:00,id", ",,day", "Coast,9998-12-31 06:00:10,id"]
-  with_group(["Coast,UTC,,,,,,,,drop"], [], tracks, log, () => expect_times("""
+  folder = Folder { stations: ["Coast,UTC,,,,,,,,drop"], tracks }
+  with_group(folder, log, () => expect_times("""
     Coast  Thu 9998-12-31 06:00:00  week.csv:2  [jingle] ID
     Coast  dropped                  week.csv:3  [talk] All Day
     Coast  Thu 9998-12-31 06:00:10  week.csv:4  [jingle] ID
@@ -225,7 +190,8 @@ test "an advert that's cut is lost, and one that ends on the cut or overlaps isn
     "Coast,2027-01-11 06:01:27,id",
     "Coast,2027-01-11 06:01:30,tyres",
   ]
-  with_group(["Coast,UTC,,,,,,,,cut"], [], tracks, log, () => expect_check(1, """
+  folder = Folder { stations: ["Coast,UTC,,,,,,,,cut"], tracks }
+  with_group(folder, log, () => expect_check(1, """
     Advert lost: Acme Tyres
       Coast  Mon 2027-01-11 06:00:58  week.csv:5  [advert] Acme Tyres [faded for the next playlist after 0:29]
 
@@ -243,30 +209,25 @@ test "lost adverts and then dead air come after a station's other findings" with
     ",,sofa",
     "Coast,2027-01-11 07:00,neon",
   ]
-  with_group(
-    ["Coast,Europe/London,60,,,,,,,drop,30"],
-    hourly_news,
-    library,
-    log,
-    () => expect_check(1, """
-      Artist too soon: Kit Vale back after 23m (the rule is 1h)
-        Coast  Mon 2027-01-11 06:40:00  week.csv:2  Kit Vale - Neon
-        Coast  Mon 2027-01-11 07:03:00  week.csv:7  Kit Vale - Neon
+  folder = Folder { stations: ["Coast,Europe/London,60,,,,,,,drop,30"], breaks: hourly_news }
+  with_group(folder, log, () => expect_check(1, """
+    Artist too soon: Kit Vale back after 23m (the rule is 1h)
+      Coast  Mon 2027-01-11 06:40:00  week.csv:2  Kit Vale - Neon
+      Coast  Mon 2027-01-11 07:03:00  week.csv:7  Kit Vale - Neon
 
-      Advert lost: Acme Tyres
-        Coast  Mon 2027-01-11 06:59:50  week.csv:5  [advert] Acme Tyres [faded for the news after 0:10]
+    Advert lost: Acme Tyres
+      Coast  Mon 2027-01-11 06:59:50  week.csv:5  [advert] Acme Tyres [faded for the news after 0:10]
 
-      Advert lost: Sofa Sale
-        Coast  dropped  week.csv:6  [advert] Sofa Sale
+    Advert lost: Sofa Sale
+      Coast  dropped  week.csv:6  [advert] Sofa Sale
 
-      Dead air: 13m 20s (the limit is 30s)
-        Coast  Mon 2027-01-11 06:40:00  week.csv:2  Kit Vale - Neon
-        Coast  Mon 2027-01-11 06:56:20  week.csv:3  Otto Fenn - Late Rain
+    Dead air: 13m 20s (the limit is 30s)
+      Coast  Mon 2027-01-11 06:40:00  week.csv:2  Kit Vale - Neon
+      Coast  Mon 2027-01-11 06:56:20  week.csv:3  Otto Fenn - Late Rain
 
-      4 findings in 3 plays, with 1 row dropped.
+    4 findings in 3 plays, with 1 row dropped.
 
-      """),
-  )
+    """))
 }
 
 test "dead air is added up on both sides of the news, and the limit itself is allowed"
@@ -277,26 +238,21 @@ test "dead air is added up on both sides of the news, and the limit itself is al
     ",,id",
     "Coast,2027-01-11 07:03:11,rain",
   ]
-  with_group(
-    ["Coast,Europe/London,,,,,,,,,30"],
-    hourly_news,
-    library,
-    log,
-    () => expect_check(1, """
-      Dead air: 31s (the limit is 30s)
-        Coast  Mon 2027-01-11 06:59:30  week.csv:4  [jingle] Station ID
-        Coast  Mon 2027-01-11 07:03:11  week.csv:5  Otto Fenn - Late Rain
+  folder = Folder { stations: ["Coast,Europe/London,,,,,,,,,30"], breaks: hourly_news }
+  with_group(folder, log, () => expect_check(1, """
+    Dead air: 31s (the limit is 30s)
+      Coast  Mon 2027-01-11 06:59:30  week.csv:4  [jingle] Station ID
+      Coast  Mon 2027-01-11 07:03:11  week.csv:5  Otto Fenn - Late Rain
 
-      1 finding in 3 plays.
+    1 finding in 3 plays.
 
-      """),
-  )
+    """))
 }
 
 test "dead air begins when the longest track ends, though a later row is shown" with scenarios {
   tracks: [Str] = ["sea,Open Sea,Ann Reed,,4:00,30,,", "id,Station ID,,,0:10,,,jingle"]
   log: [Str] = ["Coast,2027-01-11 06:10,sea", ",,id", "Coast,2027-01-11 06:14:01,id"]
-  with_group(["Coast,UTC,,,,,,,,,0"], [], tracks, log, () => expect_check(1, """
+  with_group(Folder { stations: ["Coast,UTC,,,,,,,,,0"], tracks }, log, () => expect_check(1, """
     Dead air: 1s (the limit is 0s)
       Coast  Mon 2027-01-11 06:13:30  week.csv:3  [jingle] Station ID
       Coast  Mon 2027-01-11 06:14:01  week.csv:4  [jingle] Station ID
@@ -309,7 +265,8 @@ test "dead air begins when the longest track ends, though a later row is shown" 
 // Two years without a leap day have 17,520 hours, each with 57 minutes that aren't news.
 test "dead air may last for years, through their clock changes" with scenarios {
   log: [Str] = ["Coast,2025-01-11 06:01,id", "Coast,2027-01-11 06:03:10,id"]
-  with_group(["Coast,Europe/London,,,,,,,,,30"], hourly_news, library, log, () => {
+  folder = Folder { stations: ["Coast,Europe/London,,,,,,,,,30"], breaks: hourly_news }
+  with_group(folder, log, () => {
     expect run_command("check g week.csv").stdout.starts_with("Dead air: {17_520 * 57 / 60}h (the")
   })
 }
@@ -321,7 +278,7 @@ test "a break of an hour or more gets a note, if its station has a log" with sce
   ]
   tracks: [Str] = ["sea,Open Sea,Ann Reed,,4:00,5,,", "mix,Night Mix,Jun Sato,,2:00:00,,,"]
   log: [Str] = ["Coast,2027-01-11 12:56,sea", ",,sea", "Gold,2027-01-11 06:00,mix"]
-  with_group(stations, breaks, tracks, log, () => expect_check(0, """
+  with_group(Folder { stations, breaks, tracks }, log, () => expect_check(0, """
     Note: City has no log, so it wasn't checked.
     Note: track mix (Night Mix) is 2:00:00 long. Is that right?
     Note: the break at g/breaks.csv:2 is 1:00:00 long. Is that right?

@@ -1,8 +1,8 @@
-import ./samples { group_of, library_of, log_header, mistakes_of, sheet }
+import ./samples { group_of, library_of, log_sheet, mistakes_of }
 
 fn schedule_of(rows: [Str], breaks: [Str] = []) -> Schedule {
   Schedule.read(group_of(["A,Europe/London"], breaks), library_of(["t,T,Ann,,4:00,5,"]), [
-    sheet("log", log_header, rows),
+    log_sheet(rows),
   ])
 }
 
@@ -49,7 +49,7 @@ test "a day-long break holds up its last second, in the zones furthest from UTC"
   zone = each("Pacific/Kiritimati", "Etc/GMT+12")
   (at, before) = each(("00:00:01", "00:00:00"), ("23:59:59", "23:59:58"))
   group = group_of(["A,{zone}"], ["A,sun,{at},24:00:00"])
-  log = sheet("log", log_header, ["A,2027-01-11 {before},t,"])
+  log = log_sheet(["A,2027-01-11 {before},t,"])
   schedule = Schedule.read(group, library_of(["t,T,Ann,,4:00,5,"]), [log])
   expect schedule.group.stations[0].clock.show(schedule.timelines[0].plays[0].on_air.start)
     == "Mon 2027-01-11 {at}"

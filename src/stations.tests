@@ -49,12 +49,10 @@ test "mistakes in the rules" {
 test "mistakes in the optional columns" {
   cell = each("-1", "0:30", "1.5", "30s")
   rows = ["A,UTC,,,,,,,,fade", "B,UTC,,,,,,,,,{cell}", "C,UTC,,,,,,,,WAIT,9223372036854775807"]
-  sheet = samples.stations_sheet(rows, samples.full_stations_header)
-  expect mistakes_of(() => Group.read(sheet, samples.sheet("breaks", samples.breaks_header, [])))
-    == [
-      `stations:2: overrun: "fade" isn't wait, drop or cut`,
-      "stations:3: silence_seconds: \"{cell}\" isn't a whole number of seconds, such as 30",
-    ]
+  expect mistakes_of(() => group_of(rows)) == [
+    `stations:2: overrun: "fade" isn't wait, drop or cut`,
+    "stations:3: silence_seconds: \"{cell}\" isn't a whole number of seconds, such as 30",
+  ]
 }
 
 test "a count of days is from 2 to 7" {

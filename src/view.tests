@@ -1,17 +1,8 @@
 // Runs the real main with --from.
 import server/scenarios { CommandResult, run_command }
-import ./playout { hourly_news, library, with_group, write_log }
+import ./commands { Folder, expect_check, expect_times, hourly_news, monday, with_group, write_log }
 
-const coast: [Str] = ["Coast,Europe/London,60,180"]
 const coast_dropping: [Str] = ["Coast,Europe/London,60,180,,,,,,drop"]
-
-fn expect_times(stdout: Str, from: Str = "2027-01-11", logs: Str = "week.csv") {
-  expect run_command("times --from {from} g {logs}") == CommandResult { stdout }
-}
-
-fn expect_check(exit_code: u8, stdout: Str, from: Str = "2027-01-11", logs: Str = "week.csv") {
-  expect run_command("check --from {from} g {logs}") == CommandResult { exit_code, stdout }
-}
 
 const overfilled_friday: [Str] = [
   "Coast,2027-01-08 09:58,sea",
@@ -28,7 +19,8 @@ const overfilled_monday: [Str] = [
 ]
 
 test "times leaves out past rows, and its columns fit the rest" with scenarios {
-  with_group(coast_dropping, hourly_news, library, overfilled_monday, () => {
+  folder = Folder { stations: coast_dropping, breaks: hourly_news }
+  with_group(folder, overfilled_monday, () => {
     write_log("last-week.csv", overfilled_friday)
     stdout = """
       Coast  Mon 2027-01-11 06:58:00  week.csv:2  Ann Reed - Open Sea [faded for the news after 2:00]
@@ -37,7 +29,7 @@ test "times leaves out past rows, and its columns fit the rest" with scenarios {
       Coast  Mon 2027-01-11 07:06:00  week.csv:5  [advert] Acme Tyres
 
       """
-    expect_times(stdout, logs: "last-week.csv week.csv")
+    expect_times(stdout, from: monday, logs: "last-week.csv week.csv")
   })
 }
 
@@ -48,38 +40,41 @@ test "each station's own clock says what's past" with scenarios {
     "West,2027-01-10 22:00,sea",
     "West,2027-01-11 06:00,rain",
   ]
-  with_group(["East,Asia/Tokyo", "West,America/New_York"], [], library, log, () => expect_times("""
+  folder = Folder { stations: ["East,Asia/Tokyo", "West,America/New_York"] }
+  stdout = """
     East  Mon 2027-01-11 00:00:00  week.csv:3  Kit Vale - Neon
     West  Mon 2027-01-11 06:00:00  week.csv:5  Otto Fenn - Late Rain
 
-    """))
+    """
+  with_group(folder, log, () => expect_times(stdout, from: monday))
 }
 
 test "times prints nothing if every row is past" with scenarios {
-  with_group(coast, [], library, ["Coast,2027-01-11 06:10,sea"], () => {
+  with_group(Folder {}, ["Coast,2027-01-11 06:10,sea"], () => {
     expect_times("", from: each("2027-01-12", "2027-11-01", "9999-12-31"))
   })
 }
 
 test "a dropped row isn't past if its playlist airs a row of any kind on the date" with scenarios {
   log: [Str] = ["Coast,2027-01-10 23:57,neon", ",,id", ",,rain", "Coast,2027-01-11 00:00:10,sea"]
-  with_group(coast_dropping, [], library, log, () => {
-    expect_times("""
+  with_group(Folder { stations: coast_dropping }, log, () => {
+    stdout = """
       Coast  Mon 2027-01-11 00:00:00  week.csv:3  [jingle] Station ID
       Coast  dropped                  week.csv:4  Otto Fenn - Late Rain
       Coast  Mon 2027-01-11 00:00:10  week.csv:5  Ann Reed - Open Sea
 
-      """)
-    expect_check(0, "0 findings in 1 play, with 1 row dropped.\n")
+      """
+    expect_times(stdout, from: monday)
+    expect_check(0, "0 findings in 1 play, with 1 row dropped.\n", from: monday)
   })
 }
 
 test "a track that plays across midnight is past, and so are the spare rows under it"
     with scenarios {
   log: [Str] = ["Coast,2027-01-10 23:59:59,neon", ",,rain", "Coast,2027-01-11 00:01,sea"]
-  with_group(coast_dropping, [], library, log, () => {
-    expect_times("Coast  Mon 2027-01-11 00:02:59  week.csv:4  Ann Reed - Open Sea\n")
-    expect_check(0, "0 findings in 1 play.\n")
+  with_group(Folder { stations: coast_dropping }, log, () => {
+    expect_times("Coast  Mon 2027-01-11 00:02:59  week.csv:4  Ann Reed - Open Sea\n", from: monday)
+    expect_check(0, "0 findings in 1 play.\n", from: monday)
   })
 }
 
@@ -90,11 +85,12 @@ test "a playlist that's dropped whole goes by its start" with scenarios {
     "Coast,2027-01-11 00:00,kite",
     "Coast,2027-01-11 00:01,sea",
   ]
-  with_group(coast_dropping, [], library, log, () => expect_times("""
+  stdout = """
     Coast  dropped                  week.csv:4  Ann Reed - Paper Kite
     Coast  Mon 2027-01-11 00:02:00  week.csv:5  Ann Reed - Open Sea
 
-    """))
+    """
+  with_group(Folder { stations: coast_dropping }, log, () => expect_times(stdout, from: monday))
 }
 
 test "a date that's miswritten or doesn't exist is refused" with scenarios {
@@ -108,7 +104,7 @@ test "a date that's miswritten or doesn't exist is refused" with scenarios {
     "+027-01-11",
     "",
   )
-  with_group(coast, [], library, ["Coast,2027-01-11 06:10,sea"], () => {
+  with_group(Folder {}, ["Coast,2027-01-11 06:10,sea"], () => {
     run = run_command("{each("check", "times")} --from{each(" ", "=")}{date} g week.csv")
     expect (run.exit_code, run.stdout) == (2, "")
     expect run.stderr.lines()[0].contains("--from")
@@ -116,28 +112,22 @@ test "a date that's miswritten or doesn't exist is refused" with scenarios {
 }
 
 test "a bad row stops the run even if it's past" with scenarios {
-  with_group(
-    coast,
-    [],
-    library,
-    ["Coast,2027-01-08 06:10,see", "Coast,2027-01-11 06:10,sea"],
-    () => {
-      stderr = "rotation: week.csv:2: track: \"see\" isn't in the library\n"
-      expect run_command("check --from 2027-01-11 g week.csv")
-        == CommandResult { exit_code: 2, stderr }
-    },
-  )
+  with_group(Folder {}, ["Coast,2027-01-08 06:10,see", "Coast,2027-01-11 06:10,sea"], () => {
+    stderr = "rotation: week.csv:2: track: \"see\" isn't in the library\n"
+    expect run_command("check --from 2027-01-11 g week.csv")
+      == CommandResult { exit_code: 2, stderr }
+  })
 }
 
 test "the help explains --from" with scenarios {
-  with_group(coast, [], library, [], () => {
+  with_group(Folder {}, [], () => {
     expect run_command(each("--help", "check --help", "times --help")).stdout
       .contains("--from DATE")
   })
 }
 
 test "check reports this week's mistakes, and not last week's" with scenarios {
-  with_group(coast, [], library, ["Coast,2027-01-11 06:10,sea", ",,kite"], () => {
+  with_group(Folder {}, ["Coast,2027-01-11 06:10,sea", ",,kite"], () => {
     write_log("last.csv", ["Coast,2027-01-08 09:10,neon", ",,rain", ",,neon"])
     stdout = """
       Artist too soon: Ann Reed back after 3m 55s (the rule is 1h)
@@ -147,39 +137,39 @@ test "check reports this week's mistakes, and not last week's" with scenarios {
       1 finding in 2 plays.
 
       """
-    expect_check(1, stdout, logs: "last.csv week.csv")
+    expect_check(1, stdout, from: monday, logs: "last.csv week.csv")
   })
 }
 
 test "a clean week exits with 0, though last week lost an advert" with scenarios {
-  with_group(coast_dropping, hourly_news, library, overfilled_monday, () => {
+  folder = Folder { stations: coast_dropping, breaks: hourly_news }
+  with_group(folder, overfilled_monday, () => {
     write_log("last.csv", overfilled_friday)
-    expect_check(0, "0 findings in 2 plays, with 1 row dropped.\n", logs: "last.csv week.csv")
+    stdout = "0 findings in 2 plays, with 1 row dropped.\n"
+    expect_check(0, stdout, from: monday, logs: "last.csv week.csv")
   })
 }
 
 test "a past play still makes a later one too soon" with scenarios {
-  with_group(
-    coast,
-    [],
-    library,
-    ["Coast,2027-01-10 23:58,sea", ",,kite"],
-    () => expect_check(1, """
-      Artist too soon: Ann Reed back after 3m 55s (the rule is 1h)
-        Coast  Sun 2027-01-10 23:58:00  week.csv:2  Ann Reed - Open Sea
-        Coast  Mon 2027-01-11 00:01:55  week.csv:3  Ann Reed - Paper Kite
+  stdout = """
+    Artist too soon: Ann Reed back after 3m 55s (the rule is 1h)
+      Coast  Sun 2027-01-10 23:58:00  week.csv:2  Ann Reed - Open Sea
+      Coast  Mon 2027-01-11 00:01:55  week.csv:3  Ann Reed - Paper Kite
 
-      Note: Coast has no playlist from 2027-01-11, and its last track starts at Mon 2027-01-11 00:01:55.
-      1 finding in 1 play.
+    Note: Coast has no playlist from 2027-01-11, and its last track starts at Mon 2027-01-11 00:01:55.
+    1 finding in 1 play.
 
-      """),
-  )
+    """
+  with_group(Folder {}, ["Coast,2027-01-10 23:58,sea", ",,kite"], () => {
+    expect_check(1, stdout, from: monday)
+  })
 }
 
 test "past days count toward a habit, until its last play is past" with scenarios {
   log: [Str] = ["Coast,2027-01-08 08:10,neon", "Coast,2027-01-11 08:20,neon"]
-  with_group(["Coast,Europe/London,,,2,08:00-09:00,,2"], [], library, log, () => {
-    expect_check(1, """
+  folder = Folder { stations: ["Coast,Europe/London,,,2,08:00-09:00,,2"] }
+  with_group(folder, log, () => {
+    stdout = """
       Same hour: Neon starts in the 08:00 hour on 2 days
         Coast  Fri 2027-01-08 08:10:00  week.csv:2  Kit Vale - Neon
         Coast  Mon 2027-01-11 08:20:00  week.csv:3  Kit Vale - Neon
@@ -190,7 +180,8 @@ test "past days count toward a habit, until its last play is past" with scenario
 
       2 findings in 1 play.
 
-      """)
+      """
+    expect_check(1, stdout, from: monday)
     write_log("next.csv", ["Coast,2027-01-18 08:10,neon"])
     expect_check(0, "0 findings in 1 play.\n", from: "2027-01-12", logs: "week.csv next.csv")
   })
@@ -203,7 +194,7 @@ test "a clash stays if it's past on only one of two sisters, whichever starts fi
     each("Coast,2027-01-10 23:29,neon", "Coast,2027-01-10 23:31,neon"),
     "Seine,2027-01-11 00:30,neon",
   ]
-  with_group(stations, [], library, log, () => {
+  with_group(Folder { stations }, log, () => {
     run = run_command("check --from 2027-01-11 g week.csv")
     expect run.exit_code == 1
     expect run.stdout.starts_with("Simultaneous: Neon is on two stations for 2m\n")
@@ -214,20 +205,23 @@ const coast_with_limit: [Str] = ["Coast,Europe/London,,,,,,,,,30"]
 
 test "dead air that runs into the date is reported whole" with scenarios {
   log: [Str] = ["Coast,2027-01-10 23:50,neon", "Coast,2027-01-11 00:03:01,rain"]
-  with_group(coast_with_limit, hourly_news, library, log, () => expect_check(1, """
+  folder = Folder { stations: coast_with_limit, breaks: hourly_news }
+  stdout = """
     Dead air: 7m 1s (the limit is 30s)
       Coast  Sun 2027-01-10 23:50:00  week.csv:2  Kit Vale - Neon
       Coast  Mon 2027-01-11 00:03:01  week.csv:3  Otto Fenn - Late Rain
 
     1 finding in 1 play.
 
-    """))
+    """
+  with_group(folder, log, () => expect_check(1, stdout, from: monday))
 }
 
 test "dead air that a track or the news ends by midnight is past" with scenarios {
   log: [Str] = ["Coast,2027-01-10 23:50,neon", "Coast,2027-01-11 00:00,rain"]
-  with_group(coast_with_limit, hourly_news[..each(0, 1)], library, log, () => {
-    expect_check(0, "0 findings in 1 play.\n")
+  folder = Folder { stations: coast_with_limit, breaks: hourly_news[..each(0, 1)] }
+  with_group(folder, log, () => {
+    expect_check(0, "0 findings in 1 play.\n", from: monday)
     expect run_command("check --from 2027-01-10 g week.csv").stdout.starts_with("Dead air: 7m (")
   })
 }
@@ -246,24 +240,25 @@ test "a late playlist gets no note if it's past" with scenarios {
     0 findings in 3 plays.
 
     """
-  with_group(coast, [], library, log, () => expect_check(0, stdout, from: "2027-01-13"))
+  with_group(Folder {}, log, () => expect_check(0, stdout, from: "2027-01-13"))
 }
 
 test "a playlist that's delayed into the date keeps its note" with scenarios {
   log: [Str] = ["Coast,2027-01-10 23:54,neon", ",,rain", "Coast,2027-01-10 23:55,sea"]
-  with_group(coast, [], library, log, () => expect_check(0, """
+  stdout = """
     Note: Coast has no playlist from 2027-01-11, and its last track starts at Mon 2027-01-11 00:00:00.
     Note: week.csv:4 starts 5m late, because an earlier playlist overruns.
     0 findings in 1 play.
 
-    """))
+    """
+  with_group(Folder {}, log, () => expect_check(0, stdout, from: monday))
 }
 
 test "a station whose rows are all past gets a note" with scenarios {
   stations: [Str] = [
     "Coast,Europe/London,60,180,,,,,Gold", "Gold,Europe/London,,,,,,,,,30", "City,Europe/London",
   ]
-  with_group(stations, [], library, ["Coast,2027-01-11 06:10,sea"], () => {
+  with_group(Folder { stations }, ["Coast,2027-01-11 06:10,sea"], () => {
     write_log("last.csv", [
       "Coast,2027-01-08 09:10,neon",
       "Gold,2027-01-08 09:11,neon",
@@ -275,23 +270,26 @@ test "a station whose rows are all past gets a note" with scenarios {
       0 findings in 1 play.
 
       """
-    expect_check(0, stdout, logs: "last.csv week.csv")
+    expect_check(0, stdout, from: monday, logs: "last.csv week.csv")
   })
 }
 
 test "a long track keeps its note when it's past" with scenarios {
   tracks: [Str] = ["mix,Night Mix,Jun Sato,,3600,,,"]
-  with_group(coast, [], tracks, ["Coast,2027-01-08 09:10,mix"], () => expect_check(0, """
+  stdout = """
     Note: Coast has no log from 2027-01-11, so it wasn't checked.
     Note: track mix (Night Mix) is 1:00:00 long. Is that right?
     0 findings in 0 plays.
 
-    """))
+    """
+  with_group(Folder { tracks }, ["Coast,2027-01-08 09:10,mix"], () => {
+    expect_check(0, stdout, from: monday)
+  })
 }
 
 test "a forgotten week gets a note, though last week's log runs past midnight" with scenarios {
   stations: [Str] = ["Coast,Europe/London,60,180", "Gold,Europe/London", "City,Europe/London"]
-  with_group(stations, hourly_news, library, ["Gold,2027-01-11 00:00,kite"], () => {
+  with_group(Folder { stations, breaks: hourly_news }, ["Gold,2027-01-11 00:00,kite"], () => {
     write_log("last.csv", [
       "Coast,2027-01-10 23:58,sea",
       ",,rain",
@@ -304,7 +302,7 @@ test "a forgotten week gets a note, though last week's log runs past midnight" w
       0 findings in 3 plays.
 
       """
-    expect_check(0, stdout, logs: "last.csv week.csv")
+    expect_check(0, stdout, from: monday, logs: "last.csv week.csv")
   })
 }
 
@@ -317,7 +315,7 @@ test "a station with no playlist from the date, by its own clock, is still judge
     ",,rain",
     "West,2027-01-10 23:59,kite",
   ]
-  with_group(stations, [], library, log, () => expect_check(1, """
+  stdout = """
     Artist too soon: Ann Reed back after 6m 55s (the rule is 1h)
       West  Sun 2027-01-10 23:58:00  week.csv:4  Ann Reed - Open Sea
       West  Mon 2027-01-11 00:04:55  week.csv:6  Ann Reed - Paper Kite
@@ -326,23 +324,25 @@ test "a station with no playlist from the date, by its own clock, is still judge
     Note: week.csv:6 starts 5m 55s late, because an earlier playlist overruns.
     1 finding in 3 plays.
 
-    """))
+    """
+  with_group(Folder { stations }, log, () => expect_check(1, stdout, from: monday))
 }
 
 test "the last track in that note may be of any kind" with scenarios {
   log: [Str] = ["Coast,2027-01-10 23:58,neon", ",,{each("id", "tyres")}"]
-  with_group(coast, [], library, log, () => expect_check(0, """
+  stdout = """
     Note: Coast has no playlist from 2027-01-11, and its last track starts at Mon 2027-01-11 00:01:00.
     0 findings in 0 plays.
 
-    """))
+    """
+  with_group(Folder {}, log, () => expect_check(0, stdout, from: monday))
 }
 
 // This clock went back from 00:01 to 23:01, so the second playlist airs on the day before its
 // start.
 test "a playlist from the date stops the note, even if its rows are past" with scenarios {
   log: [Str] = ["Rock,2010-11-06 23:59,neon", "Rock,2010-11-07 00:00,rain"]
-  with_group(["Rock,America/St_Johns"], [], library, log, () => {
+  with_group(Folder { stations: ["Rock,America/St_Johns"] }, log, () => {
     expect_check(0, "0 findings in 0 plays.\n", from: "2010-11-07")
   })
 }
@@ -350,10 +350,13 @@ test "a playlist from the date stops the note, even if its rows are past" with s
 test "a long break's row gets one note, however often it airs, even if the log is past"
     with scenarios {
   breaks: [Str] = ["", "Coast,sat; sun,*:30,60:00"]
-  with_group(coast, breaks, library, ["Coast,2027-01-08 09:10,sea"], () => expect_check(0, """
+  stdout = """
     Note: Coast has no log from 2027-01-11, so it wasn't checked.
     Note: the break at g/breaks.csv:3 is 1:00:00 long. Is that right?
     0 findings in 0 plays.
 
-    """))
+    """
+  with_group(Folder { breaks }, ["Coast,2027-01-08 09:10,sea"], () => {
+    expect_check(0, stdout, from: monday)
+  })
 }
