@@ -24,6 +24,18 @@ pub data Folder {
   members: [Str] = [],
 }
 
+// A group with a band, a guest, two versions of a song, and a second station that has no rules.
+pub const two_stations = Folder {
+  stations: ["Coast,UTC,60,180", "Gold,UTC"],
+  breaks: hourly_news,
+  tracks: [
+    "sea,Open Sea,The Tides,,4:00,5,",
+    "live,Open Sea (Live),The Tides,,5:00,,sea",
+    "neon,Neon,Kit Vale,Ann Reed,3:00,2,",
+  ],
+  members: ["The Tides,Ann Reed; Bo Lund"],
+}
+
 // Runs a test's commands on a machine that has this folder as g/, and these rows in week.csv.
 pub fn with_group(folder: Folder, log: [Str], scene: fn()) {
   scenarios.run(main.main, autostart: false, () => {

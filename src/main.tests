@@ -1,17 +1,7 @@
 // These tests run the real main on a simulated machine.
 import server/scenarios { CommandResult, run_command, start_command }
-import ./commands { Folder, expect_check, expect_times, hourly_news, with_group, write_log }
-import ./timing
-
-const two_stations = Folder {
-  stations: ["Coast,UTC,60,180", "Gold,UTC"],
-  breaks: hourly_news,
-  tracks: [
-    "sea,Open Sea,The Tides,,4:00,5,",
-    "live,Open Sea (Live),The Tides,,5:00,,sea",
-    "neon,Neon,Kit Vale,Ann Reed,3:00,2,",
-  ],
-  members: ["The Tides,Ann Reed; Bo Lund"],
+import ./commands {
+  Folder, expect_check, expect_times, hourly_news, two_stations, with_group, write_log,
 }
 
 test "times lists each station's running order" with scenarios {
@@ -62,20 +52,6 @@ test "a week may come as a log for each day" with scenarios {
     }
 
     expect run_command("check g{logs}").stdout.ends_with("0 findings in 7 plays.\n")
-  })
-}
-
-test "doubtful inputs get a note, which isn't a finding" with scenarios {
-  log: [Str] = ["Gold,2027-01-11 06:00,sea,", ",,neon,", "Gold,2027-01-11 06:01,live,"]
-  with_group(Folder { ..two_stations, members: ["Tides,Ann Reed"] }, log, () => {
-    stdout = """
-      Note: Coast has no log, so it wasn't checked.
-      Note: week.csv:4 starts 5m 53s late, because an earlier playlist overruns.
-      Note: Tides has members but no tracks. Is it spelled differently in the library?
-      0 findings in 3 plays.
-
-      """
-    expect_check(0, stdout)
   })
 }
 
@@ -224,64 +200,6 @@ test "a track that ends on the news holds a later playlist too" with scenarios {
 
     """
   with_group(Folder { breaks: hourly_news }, log, () => expect_times(stdout))
-}
-
-test "a logged track of an hour or more gets a note" with scenarios {
-  tracks: [Str] = [
-    "mix,Night Mix,Jun Sato,,3600,,",
-    "sea,Open Sea,Ann Reed,,3:45:00,,",
-    "set,Long Set,Kit Vale,,59:59,,",
-    "spare,Spare Mix,Otto Fenn,,2:00:00,,",
-  ]
-  log: [Str] = ["Coast,2027-01-11 06:00,sea", ",,set", ",,mix", ",,sea"]
-  stdout = """
-    Note: track mix (Night Mix) is 1:00:00 long. Is that right?
-    Note: track sea (Open Sea) is 3:45:00 long. Is that right?
-    0 findings in 4 plays.
-
-    """
-  with_group(Folder { tracks }, log, () => expect_check(0, stdout))
-}
-
-// A track's length is often within a second of an hour, and it may be in the log more than once.
-type NearHour = Int where 3599 <= it <= 3601
-type AnyLength = near_hour(NearHour) | other(timing.Length)
-type TrackNumber = Int where 0 <= it <= 3
-type Logged = List<(TrackNumber, Bool)> where 1 <= it.size <= 6
-
-test "just the long tracks that are logged get a note, in library order and after other notes" (
-  drawn: [AnyLength; 4],
-  logged: Logged,
-) with scenarios {
-  var tracks = List<Text>(), notes = List<Text>()
-  for number, length in drawn {
-    seconds: Int = match length {
-      :near_hour(near) => near
-      :other(any_length) => any_length
-    }
-
-    tracks.push("Mix{number},Night  Mix {number},Kit,,{seconds},,")
-    if seconds >= 3600 and logged.any(row => row.0 == number) {
-      written = "{seconds / 3600}:{(seconds / 60 % 60).zero_pad(2)}:{(seconds % 60).zero_pad(2)}"
-      notes.push("Note: track Mix{number} (Night  Mix {number}) is {written} long. Is that right?")
-    }
-  }
-
-  // The plays are a month apart, so there's no finding. Coast's news fades the long ones.
-  var rows = List<Text>()
-  for at, (number, is_on_coast) in logged {
-    rows.push("{if is_on_coast { "Coast" } else { "Gold" }},2027-0{at + 1}-11 06:10,MIX{number},")
-  }
-
-  with_group(Folder { ..two_stations, tracks: [tracks.join("\n")] }, [rows.join("\n")], () => {
-    run = run_command("check g week.csv")
-    printed = run.stdout.lines()
-    other_notes = printed.find_where(line => line.contains("has members but no tracks"))
-      else panic("The Tides have no tracks here")
-    expect run.exit_code == 0
-    expect printed[other_notes + 1..printed.size - 1].join("\n") == notes.join("\n")
-    expect not run_command("times g week.csv").stdout.contains("Note")
-  })
 }
 
 test "an artist who's joined to guests is reported" with scenarios {

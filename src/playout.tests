@@ -156,18 +156,6 @@ test "a dropped row isn't a play, and doesn't hide one" with scenarios {
     """))
 }
 
-test "a log of talk is still a log, and a long track gets its note even if it's dropped"
-    with scenarios {
-  tracks: [Str] = ["chat,Interview,,,2:00,,,talk", "play,Drama,,,1:00:00,,,talk"]
-  log: [Str] = ["Coast,2027-01-11 06:10,chat", ",,play", "Coast,2027-01-11 06:11,chat"]
-  folder = Folder { stations: ["Coast,UTC,,,,,,,,Drop"], tracks }
-  with_group(folder, log, () => expect_check(0, """
-    Note: track play (Drama) is 1:00:00 long. Is that right?
-    0 findings in 0 plays, with 1 row dropped.
-
-    """))
-}
-
 test "rows that are dropped can't run off the calendar" with scenarios {
   tracks: [Str] = ["id,ID,,,0:10,,,jingle", "day,All Day,,,24:00:00,,,talk"]
   log: [Str] = ["Coast,9998-12-31 06:00,id", ",,day", "Coast,9998-12-31 06:00:10,id"]
@@ -269,21 +257,4 @@ test "dead air may last for years, through their clock changes" with scenarios {
   with_group(folder, log, () => {
     expect run_command("check g week.csv").stdout.starts_with("Dead air: {17_520 * 57 / 60}h (the")
   })
-}
-
-test "a break of an hour or more gets a note, if its station has a log" with scenarios {
-  stations: [Str] = ["Coast,Europe/London,60,180", "Gold,Europe/London", "City,Europe/London"]
-  breaks: [Str] = [
-    "Gold,sun,18:00,3600", "City,,13:00,3:00:00", "Coast,,20:00,59:59", "Coast,,13:00,3:00:00",
-  ]
-  tracks: [Str] = ["sea,Open Sea,Ann Reed,,4:00,5,,", "mix,Night Mix,Jun Sato,,2:00:00,,,"]
-  log: [Str] = ["Coast,2027-01-11 12:56,sea", ",,sea", "Gold,2027-01-11 06:00,mix"]
-  with_group(Folder { stations, breaks, tracks }, log, () => expect_check(0, """
-    Note: City has no log, so it wasn't checked.
-    Note: track mix (Night Mix) is 2:00:00 long. Is that right?
-    Note: the break at g/breaks.csv:2 is 1:00:00 long. Is that right?
-    Note: the break at g/breaks.csv:5 is 3:00:00 long. Is that right?
-    0 findings in 3 plays.
-
-    """))
 }

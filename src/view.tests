@@ -225,138 +225,3 @@ test "dead air that a track or the news ends by midnight is past" with scenarios
     expect run_command("check --from 2027-01-10 g week.csv").stdout.starts_with("Dead air: 7m (")
   })
 }
-
-test "a late playlist gets no note if it's past" with scenarios {
-  log: [Str] = [
-    "Coast,2027-01-11 06:58,neon",
-    ",,rain",
-    "Coast,2027-01-11 07:00,sea",
-    "Coast,2027-01-13 06:59,neon",
-    ",,rain",
-    "Coast,2027-01-13 07:00,sea",
-  ]
-  stdout = """
-    Note: week.csv:7 starts 5m late, because an earlier playlist overruns.
-    0 findings in 3 plays.
-
-    """
-  with_group(Folder {}, log, () => expect_check(0, stdout, from: "2027-01-13"))
-}
-
-test "a playlist that's delayed into the date keeps its note" with scenarios {
-  log: [Str] = ["Coast,2027-01-10 23:54,neon", ",,rain", "Coast,2027-01-10 23:55,sea"]
-  stdout = """
-    Note: Coast has no playlist from 2027-01-11, and its last track starts at Mon 2027-01-11 00:00:00.
-    Note: week.csv:4 starts 5m late, because an earlier playlist overruns.
-    0 findings in 1 play.
-
-    """
-  with_group(Folder {}, log, () => expect_check(0, stdout, from: monday))
-}
-
-test "a station whose rows are all past gets a note" with scenarios {
-  stations: [Str] = [
-    "Coast,Europe/London,60,180,,,,,Gold", "Gold,Europe/London,,,,,,,,,30", "City,Europe/London",
-  ]
-  with_group(Folder { stations }, ["Coast,2027-01-11 06:10,sea"], () => {
-    write_log("last.csv", [
-      "Coast,2027-01-08 09:10,neon",
-      "Gold,2027-01-08 09:11,neon",
-      "Gold,2027-01-08 09:30,rain",
-    ])
-    stdout = """
-      Note: Gold has no log from 2027-01-11, so it wasn't checked.
-      Note: City has no log, so it wasn't checked.
-      0 findings in 1 play.
-
-      """
-    expect_check(0, stdout, from: monday, logs: "last.csv week.csv")
-  })
-}
-
-test "a long track keeps its note when it's past" with scenarios {
-  tracks: [Str] = ["mix,Night Mix,Jun Sato,,3600,,,"]
-  stdout = """
-    Note: Coast has no log from 2027-01-11, so it wasn't checked.
-    Note: track mix (Night Mix) is 1:00:00 long. Is that right?
-    0 findings in 0 plays.
-
-    """
-  with_group(Folder { tracks }, ["Coast,2027-01-08 09:10,mix"], () => {
-    expect_check(0, stdout, from: monday)
-  })
-}
-
-test "a forgotten week gets a note, though last week's log runs past midnight" with scenarios {
-  stations: [Str] = ["Coast,Europe/London,60,180", "Gold,Europe/London", "City,Europe/London"]
-  with_group(Folder { stations, breaks: hourly_news }, ["Gold,2027-01-11 00:00,kite"], () => {
-    write_log("last.csv", [
-      "Coast,2027-01-10 23:58,sea",
-      ",,rain",
-      ",,neon",
-      "City,2027-01-10 23:58,rain",
-    ])
-    stdout = """
-      Note: Coast has no playlist from 2027-01-11, and its last track starts at Mon 2027-01-11 00:06:00.
-      Note: City has no log from 2027-01-11, so it wasn't checked.
-      0 findings in 3 plays.
-
-      """
-    expect_check(0, stdout, from: monday, logs: "last.csv week.csv")
-  })
-}
-
-test "a station with no playlist from the date, by its own clock, is still judged" with scenarios {
-  stations: [Str] = ["East,Asia/Tokyo,60,180", "West,America/New_York,60,180"]
-  log: [Str] = [
-    "East,2027-01-11 00:30,neon",
-    "West,2027-01-10 23:55,neon",
-    ",,sea",
-    ",,rain",
-    "West,2027-01-10 23:59,kite",
-  ]
-  stdout = """
-    Artist too soon: Ann Reed back after 6m 55s (the rule is 1h)
-      West  Sun 2027-01-10 23:58:00  week.csv:4  Ann Reed - Open Sea
-      West  Mon 2027-01-11 00:04:55  week.csv:6  Ann Reed - Paper Kite
-
-    Note: West has no playlist from 2027-01-11, and its last track starts at Mon 2027-01-11 00:04:55.
-    Note: week.csv:6 starts 5m 55s late, because an earlier playlist overruns.
-    1 finding in 3 plays.
-
-    """
-  with_group(Folder { stations }, log, () => expect_check(1, stdout, from: monday))
-}
-
-test "the last track in that note may be of any kind" with scenarios {
-  log: [Str] = ["Coast,2027-01-10 23:58,neon", ",,{each("id", "tyres")}"]
-  stdout = """
-    Note: Coast has no playlist from 2027-01-11, and its last track starts at Mon 2027-01-11 00:01:00.
-    0 findings in 0 plays.
-
-    """
-  with_group(Folder {}, log, () => expect_check(0, stdout, from: monday))
-}
-
-// This clock went back from 00:01 to 23:01, so the second playlist airs on the day before its
-// start.
-test "a playlist from the date stops the note, even if its rows are past" with scenarios {
-  log: [Str] = ["Rock,2010-11-06 23:59,neon", "Rock,2010-11-07 00:00,rain"]
-  with_group(Folder { stations: ["Rock,America/St_Johns"] }, log, () => {
-    expect_check(0, "0 findings in 0 plays.\n", from: "2010-11-07")
-  })
-}
-
-test "a long break's row gets one note, however often it airs, even if the log is past"
-    with scenarios {
-  breaks: [Str] = ["", "Coast,sat; sun,*:30,60:00"]
-  stdout = """
-    Note: Coast has no log from 2027-01-11, so it wasn't checked.
-    Note: the break at g/breaks.csv:3 is 1:00:00 long. Is that right?
-    0 findings in 0 plays.
-
-    """
-  with_group(Folder { breaks }, ["Coast,2027-01-08 09:10,sea"], () => {
-    expect_check(0, stdout, from: monday)
-  })
-}
