@@ -1,4 +1,6 @@
 import random
+import server/scenarios
+import ./commands { Folder, expect_check, expect_times, with_group }
 import ./samples { performers }
 
 test "a guest in an artist's name is split off" {
@@ -175,4 +177,88 @@ test "a title's guest word isn't the end of a longer word, however that's typed"
 
 test "any title's guest lists start with a guest word" (title: Text) {
   expect guest_lists("({title}").all(list => guest_word_size(list) is not none)
+}
+
+test "a guest in a title's brackets appears, and the rest of a title names nobody" with scenarios {
+  tracks: [Str] = [
+    "sea,Open Sea,Ann Reed,,4:00,,",
+    "neon,Neon (feat. Ann Reed),Kit Vale,,3:00,,",
+    "six,Six Ft. Under (Live),Otto Fenn,,3:00,,",
+    "ten,Ten Ft. Under (Live),Mara Osei,,3:00,,",
+  ]
+  log: [Str] = ["Coast,2027-01-11 06:10,sea", ",,neon", ",,six", ",,ten"]
+  stdout = """
+    Artist too soon: Ann Reed back after 4m (the rule is 1h)
+      Coast  Mon 2027-01-11 06:10:00  week.csv:2  Ann Reed - Open Sea
+      Coast  Mon 2027-01-11 06:14:00  week.csv:3  Kit Vale - Neon (feat. Ann Reed)
+
+    1 finding in 4 plays.
+
+    """
+  with_group(Folder { tracks }, log, () => expect_check(1, stdout))
+}
+
+test "a title's guests may follow a remark, and are listed or joined as in any cell"
+    with scenarios {
+  title = "Neon [Edit FT. Ida Moss{each(";", " &")} Bo Lund] (Live)"
+  tracks: [Str] = ["neon,{title},Kit Vale,,3:00,,", "sea,Open Sea,The Tides,,4:00,,"]
+  log: [Str] = ["Coast,2027-01-11 06:10,neon", ",,sea"]
+  stdout = """
+    Artist too soon: Bo Lund back after 3m (the rule is 1h)
+      Coast  Mon 2027-01-11 06:10:00  week.csv:2  Kit Vale - {title}
+      Coast  Mon 2027-01-11 06:13:00  week.csv:3  The Tides - Open Sea
+
+    1 finding in 2 plays.
+
+    """
+  members: [Str] = ["The Tides,Ann Reed; Bo Lund"]
+  with_group(Folder { tracks, members }, log, () => expect_check(1, stdout))
+}
+
+test "an artist who's joined to guests is reported" with scenarios {
+  tracks: [Str] = [
+    "rain,Late Rain,Otto Fenn,,3:00,,",
+    "duel,Duel,Kit Vale (feat. Jun Sato) vs. Otto Fenn,,3:00,,",
+    "half,Halfway,Otto Fenn/feat. Jun Sato,,3:00,,",
+  ]
+  log: [Str] = ["Coast,2027-01-11 06:10,rain", ",,duel", "Coast,2027-01-11 10:10,rain", ",,half"]
+  stdout = """
+    Artist too soon: Otto Fenn back after 3m (the rule is 1h)
+      Coast  Mon 2027-01-11 06:10:00  week.csv:2  Otto Fenn - Late Rain
+      Coast  Mon 2027-01-11 06:13:00  week.csv:3  Kit Vale + Jun Sato + Otto Fenn - Duel
+
+    Artist too soon: Otto Fenn back after 3m (the rule is 1h)
+      Coast  Mon 2027-01-11 10:10:00  week.csv:4  Otto Fenn - Late Rain
+      Coast  Mon 2027-01-11 10:13:00  week.csv:5  Otto Fenn + Jun Sato - Halfway
+
+    2 findings in 4 plays.
+
+    """
+  with_group(Folder { tracks }, log, () => expect_check(1, stdout))
+}
+
+test "a joiner beside guests isn't printed, unless it's part of a name" with scenarios {
+  tracks: [Str] = [
+    "a,One,Kit Vale [ft. Jun Sato] X Otto Fenn,,3:00,,",
+    "b,Two,Kit Vale,Ida Moss (feat. Jun Sato) with Otto Fenn,3:00,,",
+    "c,Three,Kit Vale (feat. Jun Sato)/Otto Fenn,,3:00,,",
+    "d,Four,Otto Fenn&(feat. Jun Sato),,3:00,,",
+    "e,Five,Lil Nas X feat. Jun Sato,,3:00,,",
+    "f,Six,D+ feat. Jun Sato,,3:00,,",
+    "g,Seven,Kit Vale (feat. Jun Sato) & X Ambassadors,,3:00,,",
+    "h,Eight,AC/DC feat. Jun Sato,,3:00,,",
+  ]
+  log: [Str] = ["Coast,2027-01-11 06:10,a", ",,b", ",,c", ",,d", ",,e", ",,f", ",,g", ",,h"]
+  stdout = """
+    Coast  Mon 2027-01-11 06:10:00  week.csv:2  Kit Vale + Jun Sato + Otto Fenn - One
+    Coast  Mon 2027-01-11 06:13:00  week.csv:3  Kit Vale feat. Ida Moss + Jun Sato + Otto Fenn - Two
+    Coast  Mon 2027-01-11 06:16:00  week.csv:4  Kit Vale + Jun Sato + Otto Fenn - Three
+    Coast  Mon 2027-01-11 06:19:00  week.csv:5  Otto Fenn + Jun Sato - Four
+    Coast  Mon 2027-01-11 06:22:00  week.csv:6  Lil Nas X + Jun Sato - Five
+    Coast  Mon 2027-01-11 06:25:00  week.csv:7  D+ + Jun Sato - Six
+    Coast  Mon 2027-01-11 06:28:00  week.csv:8  Kit Vale + Jun Sato + X Ambassadors - Seven
+    Coast  Mon 2027-01-11 06:31:00  week.csv:9  AC/DC + Jun Sato - Eight
+
+    """
+  with_group(Folder { tracks }, log, () => expect_times(stdout))
 }

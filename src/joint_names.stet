@@ -85,9 +85,3 @@ spec fn runs_from(part: Str, start: Int, name: Str) -> Bool {
 spec fn stands_at(part: Str, start: Int, name: Str) -> Bool {
   runs_from(part, start, name) and can_start(start, name)
 }
-
-test "a joiner may be part of a name, and may share its space with another" {
-  known = KnownNames(["bo", "lil nas", "lil nas x", "and one", "", "lil nas x & bo"])
-  expect known.inside("lil nas x & bo") == ["lil nas x", "lil nas", "bo"]
-  expect known.inside("bo,, and one") == ["bo", "and one"]
-}

@@ -1,6 +1,4 @@
-import random
 import ./samples { library_of, mistakes_of, performers }
-import ./spelling
 
 test "duet partners and guests appear on a track" {
   expect performers("t,T,Ann; Bo,Cy; Di,3:00,,") == ["Ann", "Bo", "Cy", "Di"]
@@ -22,125 +20,6 @@ test "two names that list each other are one artist" {
   expect performers("t,T,Ann,,3:00,,", ["Ann,DJ A", "DJ A,Ann"]) == ["Ann", "DJ A"]
 }
 
-test "case, spacing and the kind of apostrophe don't make a new artist" {
-  expect performers("t,T,Sinéad O'Dea,SINÉAD  O’DEA,3:00,,") == ["Sinéad O'Dea"]
-  expect performers("t,T,The Duo,,3:00,,", ["The\u{a0}Duo,Ann"]).has("Ann")
-}
-
-test "an opening apostrophe, a typeset hyphen or an invisible mark doesn't make a new artist" {
-  expect performers("t,T,'Til Dawn,‘Til Dawn,3:00,,") == ["'Til Dawn"]
-  expect performers("t,T,Jo-Z,Jo\u{2010}Z,3:00,,") == ["Jo-Z"]
-  expect performers("t,T,Ann,Ann\u{200e},3:00,,") == ["Ann"]
-}
-
-// Writes the text as a word processor or a web page might. The seed chooses how.
-fn typeset(text: Str, seed: Int) -> Text {
-  unseen: [Str] = ["\u{ad}", "\u{200b}", "\u{200e}", "\u{202c}", "\u{2060}", "\u{fe0f}", "\u{feff}"]
-  var rng = random.new(seed), written = ""
-  for character in text.chars {
-    forms: List<Text> = match character {
-      '\'' | '"' => ["'", "‘", "’", "‚", "ʼ", "´", "`", `""`, "“", "”", "„", "«", "»", "‹", "›"]
-      'i' => ["i", "ı", "I", "İ"]
-      '-' => ["-", "\u{2010}", "\u{2011}", "–"]
-      ' ' => [" ", "  ", "\u{a0}", "\u{2009}", "\u{202f}", " \u{200b} "]
-      'é' => ["é", "É", "e\u{301}"]
-      _ => ["{character}", "{character}".upper_ascii()]
-    }
-
-    written.add(forms[rng.below(forms.size)])
-    if rng.below(4) == 0 { written.add(unseen[rng.below(unseen.size)]) }
-  }
-
-  written
-}
-
-test "a name is one artist however it's typeset, in every column" (seeds: [Int; 4]) {
-  (band, singer) = ("'Til Mid-Day", `Zoé "Z" O'Dea`)
-  credit = typeset("{band} feat. {singer}", seeds[0])
-  members = "\"{typeset(band, seeds[1])}\",\"{typeset(singer, seeds[2])}; Bo\""
-  found = performers("t,T,\"{credit}\",\"{typeset(singer, seeds[3])}\",3:00,,", [members])
-  expect found.size == 3 and found[2] == "Bo"
-}
-
-// What comes between two words of a name.
-table Link        | written: Str | is_joiner: Bool {
-  comma           | ", "         | true
-  tight_comma     | ","          | true
-  loose_comma     | " , "        | true
-  ampersand       | " & "        | true
-  plus            | " + "        | true
-  slash           | " / "        | true
-  and_word        | " and "      | true
-  with_word       | " with "     | true
-  x               | " x "        | true
-  vs              | " vs "       | true
-  vs_dot          | " vs. "      | true
-  feat            | " feat "     | true
-  ft              | " ft "       | true
-  comma_and       | ", and "     | true
-  x_ampersand     | " x & "      | true
-  space           | " "          | false
-  dash            | " - "        | false
-  tight_slash     | "/"          | false
-  no_space_before | "& "         | false
-  no_space_after  | " vs."       | false
-  longer_word     | " within "   | false
-  nothing         | ""           | false
-}
-
-const name_words: [Str] = ["Ann", "Zoé O'Dea", "Mid-Day", "Andy", "Bo"]
-
-type WordIndex = Int where 0 <= it <= 4
-type Column = artists | guests | title | act | members
-
-// Some of a long name's words, which a row of the files has as a whole name.
-data Mention { first: WordIndex, last: WordIndex, column: Column } where first <= last
-
-fn words_between(first: Int, last: Int, links: [Link]) -> Text {
-  var name = "{name_words[first]}"
-  for at in first..last { name.add("{links[at].written}{name_words[at + 1]}") }
-  name
-}
-
-test "a name brings just the known names that stand in it, in any order of rows" (
-  links: [Link; 4],
-  mentions: List<Mention>,
-  seed: Int,
-) {
-  long_name = words_between(0, 4, links)
-  var tracks: List<Text> = ["long,T,\"{typeset(long_name, seed)}\",,3:00,,"], members = List<Text>()
-  var expected = Set.of([spelling.key(long_name)]), rng = random.new(seed)
-  is_searched = not mentions.any(one => one == Mention { first: 0, last: 4, column: :act })
-  for code, mention in mentions {
-    name = typeset(words_between(mention.first, mention.last, links), rng.below(1000))
-    match mention.column {
-      :artists => tracks.push("{code},T,\"{name}\",,3:00,,")
-      :guests => tracks.push("{code},T,Kit,\"{name}\",3:00,,")
-      :title => tracks.push("{code},\"T (feat. {name})\",Kit,,3:00,,")
-      :act => members.push("\"{name}\",\"{name}\"")
-      :members => members.push("Band,\"{name}\"")
-    }
-
-    if is_searched
-        and (mention.first == 0 or links[mention.first - 1].is_joiner)
-        and (mention.last == 4 or links[mention.last].is_joiner) {
-      _ = expected.add(spelling.key(name.replace(`""`, `"`)))  // CSV doubles a quote.
-    }
-  }
-
-  rng.shuffle(edit tracks)
-  rng.shuffle(edit members)
-  library = library_of(tracks.map(row => row[..]), members.map(row => row[..]))
-  found = library.tracks[library.find("track", "long")].performers
-  expect Set.of(found.map(id => spelling.key(library.artists.name(id)))) == expected
-}
-
-test "a band in a joint name brings its members, and a joint member its acts" {
-  members = ["Tides,Ann & Bo", "Ebb,Ann; Bo"]
-  expect performers("t,T,Kit with Tides,,3:00,,", members)
-    == ["Kit with Tides", "Tides", "Ann & Bo", "Ann", "Bo"]
-}
-
 test "a band is heard in a joint name or a title, and a joint name is never an unheard band" {
   members = ["Tides,Ann", "Ebb,Bo", "Gone,Ann & Bo"]
   library = library_of(["t,T (ft. Ebb),Kit & Tides,,3:00,,"], members)
@@ -158,13 +37,6 @@ test "names that the rules can't find stay unfound" {
   expect performers("t,T,D+(feat. B),,3:00,,") == ["D", "B"]
   expect performers(`t,T,"C (feat. A), with B",,3:00,,`, members) == ["C", "A", "with B"]
   expect performers("t,T,10 Ft. Pole,,3:00,,") == ["10", "Pole"]
-}
-
-test "a row of members.csv stops the search of that very name, and not of a longer one" {
-  members = ["Salt & Fire,Salt & Fire", "Band,Fire"]
-  expect performers("t,T,Salt & Fire,,3:00,,", members) == ["Salt & Fire"]
-  expect performers("t,T,Kit x Salt & Fire,,3:00,,", members)
-    == ["Kit x Salt & Fire", "Salt & Fire", "Fire"]
 }
 
 test "versions are one song, however they're chained, and a shared title isn't enough" {

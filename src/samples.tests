@@ -1,5 +1,6 @@
 // Builds inputs for tests from the rows of their sheets, without the headers.
 import csv
+import random
 import ./library { Library }
 import ./sheets { BadSheet, Sheet }
 import ./stations { Group }
@@ -60,6 +61,27 @@ pub fn library_of(tracks: [Str], members: [Str] = []) -> Library {
 pub fn performers(track: Str, members: [Str] = []) -> List<Text> {
   library = library_of([track], members)
   library.tracks[0].performers.map(id => "{library.artists.name(id)}")
+}
+
+// Writes the text as a word processor or a web page might. The seed chooses how.
+pub fn typeset(text: Str, seed: Int) -> Text {
+  unseen: [Str] = ["\u{ad}", "\u{200b}", "\u{200e}", "\u{202c}", "\u{2060}", "\u{fe0f}", "\u{feff}"]
+  var rng = random.new(seed), written = ""
+  for character in text.chars {
+    forms: List<Text> = match character {
+      '\'' | '"' => ["'", "‘", "’", "‚", "ʼ", "´", "`", `""`, "“", "”", "„", "«", "»", "‹", "›"]
+      'i' => ["i", "ı", "I", "İ"]
+      '-' => ["-", "\u{2010}", "\u{2011}", "–"]
+      ' ' => [" ", "  ", "\u{a0}", "\u{2009}", "\u{202f}", " \u{200b} "]
+      'é' => ["é", "É", "e\u{301}"]
+      _ => ["{character}", "{character}".upper_ascii()]
+    }
+
+    written.add(forms[rng.below(forms.size)])
+    if rng.below(4) == 0 { written.add(unseen[rng.below(unseen.size)]) }
+  }
+
+  written
 }
 
 pub fn mistakes_of<T>(read: fn() -> T fails BadSheet) -> List<Text> {
