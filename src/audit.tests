@@ -1,8 +1,10 @@
+import server/scenarios
+import ./commands { Folder, expect_check, hourly_news, with_group }
 import ./report
 import ./samples { group_of, library_of, log_sheet }
 import ./view { View }
 
-const tracks: [Str] = [
+const songs: [Str] = [
   "ann,Alone,Ann,,3:00,,",
   "bo,Blue,Bo,,3:00,,",
   "duet,Both,Ann; Bo,,3:00,,",
@@ -14,7 +16,7 @@ const tracks: [Str] = [
 
 // The report's first line for each finding.
 fn headlines(stations: [Str], rows: [Str], breaks: [Str] = []) -> List<Text> {
-  library = library_of(tracks, ["Tides,Ann; Bo", "Ebb,Bo; Eve"])
+  library = library_of(songs, ["Tides,Ann; Bo", "Ebb,Bo; Eve"])
   schedule = Schedule.read(group_of(stations, breaks), library, [log_sheet(rows)])
   whole = View(schedule, none)
   findings(schedule).map(finding => "{report.findings(whole, [finding]).lines()[0]}")
@@ -148,4 +150,106 @@ test "plays that start together are reported once, across time zones" {
 test "two stations that only share a sister don't clash" {
   stations: [Str] = ["A,UTC", "B,UTC", "C,UTC,,,,,,,A; B"]
   expect headlines(stations, ["A,2027-01-11 06:00,ann,", "B,2027-01-11 06:00,ann,"]).is_empty()
+}
+
+test "adverts, jingles and talk take up time, but aren't plays and name nobody" with scenarios {
+  stations: [Str] = ["Coast,Europe/London,60,180,,,,,Gold", "Gold,Europe/London,60,180"]
+  tracks: [Str] = [
+    "sea,Open Sea,Ann Reed & Sons,,4:00,5,,",
+    "neon,Neon,Kit Vale & Sons,,3:00,,,",
+    "id,Station ID,,,0:10,,,Jingle",
+    "ad,Sale (feat. Sons),Sons,Kit Vale,0:30,,sea,advert",
+    "chat,Interview,Kit Vale,,2:00,,nothing,talk",
+    "kite,Paper Kite,Kit Vale,,3:20,,,",
+  ]
+  log: [Str] = [
+    "Coast,2027-01-11 06:10,id",
+    ",,sea",
+    ",,ad",
+    ",,neon",
+    ",,id",
+    ",,chat",
+    ",,ad",
+    ",,kite",
+    "Gold,2027-01-11 06:10,id",
+  ]
+  with_group(Folder { stations, tracks }, log, () => expect_check(1, """
+    Artist too soon: Kit Vale back after 5m 40s (the rule is 1h)
+      Coast  Mon 2027-01-11 06:14:35  week.csv:5  Kit Vale & Sons - Neon
+      Coast  Mon 2027-01-11 06:20:15  week.csv:9  Kit Vale - Paper Kite
+
+    1 finding in 3 plays.
+
+    """))
+}
+
+test "a dropped row isn't a play, and doesn't hide one" with scenarios {
+  stations: [Str] = ["Coast,Europe/London,60,180,,,,,Gold,drop", "Gold,Europe/London"]
+  log: [Str] = [
+    "Coast,2027-01-11 06:54,sea",
+    ",,neon",
+    ",,rain",
+    ",,sea",
+    "Coast,2027-01-11 07:00,kite",
+    ",,rain",
+    "Gold,2027-01-11 07:03,rain",
+  ]
+  with_group(Folder { stations, breaks: hourly_news }, log, () => expect_check(1, """
+    Artist too soon: Ann Reed back after 9m (the rule is 1h)
+      Coast  Mon 2027-01-11 06:54:00  week.csv:2  Ann Reed - Open Sea
+      Coast  Mon 2027-01-11 07:03:00  week.csv:6  Ann Reed - Paper Kite
+
+    1 finding in 5 plays, with 2 rows dropped.
+
+    """))
+}
+
+test "an advert that's cut is lost, and one that ends on the cut or overlaps isn't" with scenarios {
+  tracks: [Str] = ["tyres,Acme Tyres,,,0:30,2,,ADVERT", "id,Station ID,,,0:10,,,jingle"]
+  log: [Str] = [
+    "Coast,2027-01-11 06:00:00,tyres",
+    ",,tyres",
+    ",,id",
+    "Coast,2027-01-11 06:00:58,tyres",
+    "Coast,2027-01-11 06:01:27,id",
+    "Coast,2027-01-11 06:01:30,tyres",
+  ]
+  folder = Folder { stations: ["Coast,UTC,,,,,,,,cut"], tracks }
+  with_group(folder, log, () => expect_check(1, """
+    Advert lost: Acme Tyres
+      Coast  Mon 2027-01-11 06:00:58  week.csv:5  [advert] Acme Tyres [faded for the next playlist after 0:29]
+
+    1 finding in 0 plays, with 1 row dropped.
+
+    """))
+}
+
+test "lost adverts and then dead air come after a station's other findings" with scenarios {
+  log: [Str] = [
+    "Coast,2027-01-11 06:40,neon",
+    "Coast,2027-01-11 06:56:20,rain",
+    ",,sofa",
+    ",,tyres",
+    ",,sofa",
+    "Coast,2027-01-11 07:00,neon",
+  ]
+  folder = Folder { stations: ["Coast,Europe/London,60,,,,,,,drop,30"], breaks: hourly_news }
+  with_group(folder, log, () => expect_check(1, """
+    Artist too soon: Kit Vale back after 23m (the rule is 1h)
+      Coast  Mon 2027-01-11 06:40:00  week.csv:2  Kit Vale - Neon
+      Coast  Mon 2027-01-11 07:03:00  week.csv:7  Kit Vale - Neon
+
+    Advert lost: Acme Tyres
+      Coast  Mon 2027-01-11 06:59:50  week.csv:5  [advert] Acme Tyres [faded for the news after 0:10]
+
+    Advert lost: Sofa Sale
+      Coast  dropped  week.csv:6  [advert] Sofa Sale
+
+    Dead air: 13m 20s (the limit is 30s)
+      Coast  Mon 2027-01-11 06:40:00  week.csv:2  Kit Vale - Neon
+      Coast  Mon 2027-01-11 06:56:20  week.csv:3  Otto Fenn - Late Rain
+
+    4 findings in 3 plays, with 1 row dropped.
+
+    """))
 }

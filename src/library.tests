@@ -1,3 +1,5 @@
+import server/scenarios { CommandResult, run_command }
+import ./commands { Folder, with_group }
 import ./samples { library_of, mistakes_of, performers }
 
 test "duet partners and guests appear on a track" {
@@ -73,4 +75,12 @@ test "mistakes in the library" {
     == [`library:2: version_of: "z" isn't in the library`]
   expect mistakes_of(() => library_of([], [",Ann", "Duo,"]))
     == ["members:2: act: can't be blank", `members:3: members: "" names nobody`]
+}
+
+test "a song can't be a version of anything but a song" with scenarios {
+  tracks: [Str] = ["id,Station ID,,,0:10,,,jingle", "sea,Open Sea,Ann Reed,,4:00,,id,song"]
+  with_group(Folder { tracks }, ["Coast,2027-01-11 06:10,sea"], () => {
+    stderr = "rotation: g/library.csv:3: version_of: \"id\" isn't a song\n"
+    expect run_command("check g week.csv") == CommandResult { exit_code: 2, stderr }
+  })
 }

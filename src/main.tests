@@ -15,6 +15,16 @@ test "times lists each station's running order" with scenarios {
     """))
 }
 
+test "a track that isn't a song prints with its kind, and fades as a song does" with scenarios {
+  log: [Str] = ["Coast,2027-01-11 06:59:40,id", ",,tyres"]
+  folder = Folder { stations: ["Coast,UTC"], breaks: hourly_news }
+  with_group(folder, log, () => expect_times("""
+    Coast  Mon 2027-01-11 06:59:40  week.csv:2  [jingle] Station ID
+    Coast  Mon 2027-01-11 06:59:50  week.csv:3  [advert] Acme Tyres [faded for the news after 0:10]
+
+    """))
+}
+
 test "check reports close repeats, and exits with 1" with scenarios {
   log: [Str] = ["Coast,2027-01-11 23:55,sea,", ",,neon,", "Coast,2027-01-12 02:00,live,"]
   with_group(two_stations, log, () => {
@@ -77,51 +87,5 @@ test "a reader that goes away ends the tool with 141" with scenarios {
     process = start_command("times g week.csv")
     process.close_output()
     expect process.wait_for_exit(1m) == 141
-  })
-}
-
-test "a track that runs up to the news holds the next one until it's over" with scenarios {
-  log: [Str] = [
-    "Coast,2027-01-11 06:56,sea",
-    ",,neon",
-    ",,rain",
-    "Coast,2027-01-11 07:56:03,sea",
-    ",,neon",
-    "Coast,2027-01-11 08:55:59,sea",
-    ",,neon",
-    ",,rain",
-  ]
-  stdout = """
-    Coast  Mon 2027-01-11 06:56:00  week.csv:2  Ann Reed - Open Sea
-    Coast  Mon 2027-01-11 07:03:00  week.csv:3  Kit Vale - Neon
-    Coast  Mon 2027-01-11 07:06:00  week.csv:4  Otto Fenn - Late Rain
-    Coast  Mon 2027-01-11 07:56:03  week.csv:5  Ann Reed - Open Sea [faded for the news after 3:57]
-    Coast  Mon 2027-01-11 08:03:00  week.csv:6  Kit Vale - Neon
-    Coast  Mon 2027-01-11 08:55:59  week.csv:7  Ann Reed - Open Sea
-    Coast  Mon 2027-01-11 08:59:54  week.csv:8  Kit Vale - Neon [faded for the news after 0:06]
-    Coast  Mon 2027-01-11 09:03:00  week.csv:9  Otto Fenn - Late Rain
-
-    """
-  with_group(Folder { breaks: hourly_news }, log, () => expect_times(stdout))
-}
-
-test "a track that ends on the news holds a later playlist too" with scenarios {
-  log: [Str] = ["Coast,2027-01-11 06:56,sea", "Coast,2027-01-11 06:59:56,neon", ",,rain"]
-  stdout = """
-    Coast  Mon 2027-01-11 06:56:00  week.csv:2  Ann Reed - Open Sea
-    Coast  Mon 2027-01-11 07:03:00  week.csv:3  Kit Vale - Neon
-    Coast  Mon 2027-01-11 07:06:00  week.csv:4  Otto Fenn - Late Rain
-
-    """
-  with_group(Folder { breaks: hourly_news }, log, () => expect_times(stdout))
-}
-
-test "a start at second 60 is refused as one at second 61 is" with scenarios {
-  start = "2027-01-11 06:10:{each(61, 60)}{each("", " +00:00")}"
-  log = "Coast,2027-01-11 05:10:59,neon\nCoast,{start},sea"
-  stderr =
-    "rotation: week.csv:3: start: \"{start}\" isn't a date and a time, such as 2027-01-11 06:00\n"
-  with_group(Folder {}, [log], () => {
-    expect run_command("times g week.csv") == CommandResult { exit_code: 2, stderr }
   })
 }

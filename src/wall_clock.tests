@@ -1,4 +1,6 @@
+import server/scenarios { CommandResult, run_command }
 import ./clocks { Place, Season, hour }
+import ./commands { Folder, with_group }
 
 // Every half hour around a clock change is written with every offset, in steps of half an hour.
 test "a start is the time that's written, by the station's clock, or else is refused" {
@@ -38,4 +40,14 @@ test "any two digits in any part of a start are taken as written, or else are re
       expect clock.read_start(written + offset) fails sheets.BadRow { .. }
     }
   }
+}
+
+test "a start at second 60 is refused as one at second 61 is" with scenarios {
+  start = "2027-01-11 06:10:{each(61, 60)}{each("", " +00:00")}"
+  log = "Coast,2027-01-11 05:10:59,neon\nCoast,{start},sea"
+  stderr =
+    "rotation: week.csv:3: start: \"{start}\" isn't a date and a time, such as 2027-01-11 06:00\n"
+  with_group(Folder {}, [log], () => {
+    expect run_command("times g week.csv") == CommandResult { exit_code: 2, stderr }
+  })
 }
