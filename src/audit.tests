@@ -253,3 +253,54 @@ test "lost adverts and then dead air come after a station's other findings" with
 
     """))
 }
+
+test "a chain of versions is too soon by a second, and a song with the same title isn't"
+    with scenarios {
+  tracks: [Str] = [
+    "remix,Home (Club Mix),Jun Sato,,5:00,,live",
+    "live,Home (Live),Mara Osei,,4:50,,home",
+    "home,Home,Mara Osei,,3:35,4,",
+    "other,Home,Otto Fenn,,3:00,,",
+  ]
+  log: [Str] = [
+    "Coast,2027-01-11 22:10,home",
+    ",,other",
+    "Coast,2027-01-12 01:09:59,remix",
+    "Coast,2027-01-12 04:09:59,live",
+  ]
+  stdout = """
+    Song too soon: Home back after 2h 59m 59s (the rule is 3h)
+      Coast  Mon 2027-01-11 22:10:00  week.csv:2  Mara Osei - Home
+      Coast  Tue 2027-01-12 01:09:59  week.csv:4  Jun Sato - Home (Club Mix)
+
+    1 finding in 4 plays.
+
+    """
+  with_group(Folder { tracks }, log, () => expect_check(1, stdout))
+}
+
+test "a song's hour and its commute each list their own plays" with scenarios {
+  stations: [Str] = ["Coast,Europe/London,,,3,07:30-08:30,,3"]
+  log: [Str] = [
+    "Coast,2027-01-11 07:27:01,neon",
+    "Coast,2027-01-12 07:27,neon",
+    "Coast,2027-01-13 08:29:59,neon",
+    "Coast,2027-01-15 08:00,neon",
+    "Coast,2027-01-16 07:59:59,neon",
+  ]
+  stdout = """
+    Same hour: Neon starts in the 07:00 hour on 3 days
+      Coast  Mon 2027-01-11 07:27:01  week.csv:2  Kit Vale - Neon
+      Coast  Tue 2027-01-12 07:27:00  week.csv:3  Kit Vale - Neon
+      Coast  Sat 2027-01-16 07:59:59  week.csv:6  Kit Vale - Neon
+
+    Commute: Neon is heard on 3 mornings
+      Coast  Mon 2027-01-11 07:27:01  week.csv:2  Kit Vale - Neon
+      Coast  Wed 2027-01-13 08:29:59  week.csv:4  Kit Vale - Neon
+      Coast  Fri 2027-01-15 08:00:00  week.csv:5  Kit Vale - Neon
+
+    2 findings in 5 plays.
+
+    """
+  with_group(Folder { stations }, log, () => expect_check(1, stdout))
+}

@@ -262,3 +262,30 @@ test "a joiner beside guests isn't printed, unless it's part of a name" with sce
     """
   with_group(Folder { tracks }, log, () => expect_times(stdout))
 }
+
+test "remarks and joiners are left out of a printed credit, and a name's own signs aren't"
+    with scenarios {
+  tracks: [Str] = [
+    "a,One,Kit Vale (Live feat. Jun Sato) [Edit] - 2011,,3:00,,",
+    "b,Two,Kit Vale ft.+44,,3:00,,",
+    "c,Three,Kit Vale ft./Jun Sato,,3:00,,",
+    `d,Four,"Kit Vale (feat. Jun Sato), X Ambassadors",,3:00,,`,
+    "e,Five,Kit Vale (feat. Jun Sato) (Live) vs. Otto Fenn,,3:00,,",
+    "f,Six,Kit Vale (feat. Jun Sato) X & Otto Fenn,,3:00,,",
+    `g,Seven,"Kit Vale (feat. Jun Sato), and Otto Fenn",,3:00,,`,
+    "h,Eight,Kit Vale and featuring Jun Sato,,3:00,,",
+  ]
+  log: [Str] = ["Coast,2027-01-11 06:10,a", ",,b", ",,c", ",,d", ",,e", ",,f", ",,g", ",,h"]
+  stdout = """
+    Coast  Mon 2027-01-11 06:10:00  week.csv:2  Kit Vale + Jun Sato - One
+    Coast  Mon 2027-01-11 06:13:00  week.csv:3  Kit Vale + +44 - Two
+    Coast  Mon 2027-01-11 06:16:00  week.csv:4  Kit Vale + Jun Sato - Three
+    Coast  Mon 2027-01-11 06:19:00  week.csv:5  Kit Vale + Jun Sato + X Ambassadors - Four
+    Coast  Mon 2027-01-11 06:22:00  week.csv:6  Kit Vale + Jun Sato + Otto Fenn - Five
+    Coast  Mon 2027-01-11 06:25:00  week.csv:7  Kit Vale + Jun Sato + X & Otto Fenn - Six
+    Coast  Mon 2027-01-11 06:28:00  week.csv:8  Kit Vale + Jun Sato + Otto Fenn - Seven
+    Coast  Mon 2027-01-11 06:31:00  week.csv:9  Kit Vale + Jun Sato - Eight
+
+    """
+  with_group(Folder { tracks }, log, () => expect_times(stdout))
+}

@@ -1,3 +1,5 @@
+import server/scenarios { CommandResult, run_command, write_file }
+import ./commands { Folder, expect_times, hourly_news, with_group }
 import ./samples { group_of, library_of, log_sheet, mistakes_of }
 
 fn playlists_of(rows: [Str]) -> List<Playlist> {
@@ -59,4 +61,42 @@ test "an unknown station is named under a bad start too" {
 
 test "an empty log can't pass for a clean one" {
   expect mistakes_of(() => playlists_of([])) == ["log:1: the log has no tracks"]
+}
+
+test "a spreadsheet's log keeps its lines and overlaps through a repeated hour" with scenarios {
+  lines: [Str] = [
+    "Track;Station;Start;Overlap;Remarks",
+    "sea;Coast;2027-10-31 01:50;20;early, please",
+    "SEA;;;;",
+    ";;;;",
+    "neon;;;;",
+    "rain;;;;",
+    "kite;coast;2027-10-31 01:30 +00:00;;",
+    "neon;Coast;2027-10-31 02:10;;",
+  ]
+  stdout = """
+    Coast  Sun 2027-10-31 01:50:00 BST  week.csv:2  Ann Reed - Open Sea
+    Coast  Sun 2027-10-31 01:53:40 BST  week.csv:3  Ann Reed - Open Sea
+    Coast  Sun 2027-10-31 01:57:35 BST  week.csv:5  Kit Vale - Neon [faded for the news after 2:25]
+    Coast  Sun 2027-10-31 01:03:00 GMT  week.csv:6  Otto Fenn - Late Rain
+    Coast  Sun 2027-10-31 01:30:00 GMT  week.csv:7  Ann Reed - Paper Kite
+    Coast  Sun 2027-10-31 02:10:00      week.csv:8  Kit Vale - Neon
+
+    """
+  with_group(Folder { breaks: hourly_news }, [], () => {
+    write_file("week.csv", "{lines.join("\r\n")}\r\n")
+    expect_times(stdout)
+  })
+}
+
+test "a bad track is named under a start that the clocks skip" with scenarios {
+  log: [Str] = ["Coast,2027-03-28 01:30,sea", ",,neon", ",,snow"]
+  stderr = """
+    rotation: week.csv:2: start: "2027-03-28 01:30" is skipped when the clocks go forward
+    rotation: week.csv:4: track: "snow" isn't in the library
+
+    """
+  with_group(Folder {}, log, () => {
+    expect run_command("check g week.csv") == CommandResult { exit_code: 2, stderr }
+  })
 }

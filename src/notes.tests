@@ -237,3 +237,27 @@ test "a long break's row gets one note, however often it airs, even if the log i
     expect_check(0, stdout, from: monday)
   })
 }
+
+test "notes come by station, and then for bands, tracks and breaks" with scenarios {
+  stations: [Str] = ["Coast,Europe/London,60,180", "Gold,Europe/London,60,180"]
+  breaks: [Str] = ["Coast,,13:00,2:00:00"]
+  tracks: [Str] = [
+    "sea,Open Sea,Ann Reed,,4:00,5,",
+    "neon,Neon,Kit Vale,,3:00,,",
+    "rain,Late Rain,Otto Fenn,,3:00,,",
+    "kite,Paper Kite,Ann Reed,,3:20,,",
+    "mix,Night Mix,Jun Sato,,1:30:00,,",
+  ]
+  members: [Str] = ["The Tides,Ann Reed; Bo Lund"]
+  log: [Str] = ["Coast,2027-01-11 06:00,sea", ",,neon", "Coast,2027-01-11 06:01,mix"]
+  stdout = """
+    Note: week.csv:4 starts 5m 55s late, because an earlier playlist overruns.
+    Note: Gold has no log, so it wasn't checked.
+    Note: The Tides has members but no tracks. Is it spelled differently in the library?
+    Note: track mix (Night Mix) is 1:30:00 long. Is that right?
+    Note: the break at g/breaks.csv:2 is 2:00:00 long. Is that right?
+    0 findings in 3 plays.
+
+    """
+  with_group(Folder { stations, breaks, tracks, members }, log, () => expect_check(0, stdout))
+}

@@ -225,3 +225,48 @@ test "dead air that a track or the news ends by midnight is past" with scenarios
     expect run_command("check --from 2027-01-10 g week.csv").stdout.starts_with("Dead air: 7m (")
   })
 }
+
+test "a past row that's cut clashes with a sister's, though its station has no log from the date"
+    with scenarios {
+  stations: [Str] = ["Coast,Europe/London,,,,,,,,cut", "Seine,Europe/Paris,,,,,,,Coast"]
+  log: [Str] = [
+    "Coast,2027-01-10 23:28,sea",
+    "Coast,2027-01-10 23:30,neon",
+    "Seine,2027-01-11 00:29:15,sea",
+  ]
+  stdout = """
+    Simultaneous: Open Sea is on two stations for 45s
+      Coast  Sun 2027-01-10 23:28:00  week.csv:2  Ann Reed - Open Sea [faded for the next playlist after 2:00]
+      Seine  Mon 2027-01-11 00:29:15  week.csv:4  Ann Reed - Open Sea
+
+    Note: Coast has no log from 2027-01-11, so it wasn't checked.
+    1 finding in 1 play.
+
+    """
+  with_group(Folder { stations }, log, () => expect_check(1, stdout, from: monday))
+}
+
+test "dead air across midnight stays only on the station where it outlasts the news"
+    with scenarios {
+  stations: [Str] = ["Coast,Europe/London,60,180,,,,,,,30", "Gold,Europe/London,60,180,,,,,,,10"]
+  breaks: [Str] = ["Coast,,*:00,3:00", "Gold,,*:00,3:00"]
+  log: [Str] = [
+    "Coast,2027-01-10 23:50,sea",
+    "Coast,2027-01-11 00:04,kite",
+    "Gold,2027-01-10 23:50,neon",
+    "Gold,2027-01-11 00:00,rain",
+  ]
+  stdout = """
+    Artist too soon: Ann Reed back after 14m (the rule is 1h)
+      Coast  Sun 2027-01-10 23:50:00  week.csv:2  Ann Reed - Open Sea
+      Coast  Mon 2027-01-11 00:04:00  week.csv:3  Ann Reed - Paper Kite
+
+    Dead air: 7m (the limit is 30s)
+      Coast  Sun 2027-01-10 23:50:00  week.csv:2  Ann Reed - Open Sea
+      Coast  Mon 2027-01-11 00:04:00  week.csv:3  Ann Reed - Paper Kite
+
+    2 findings in 2 plays.
+
+    """
+  with_group(Folder { stations, breaks }, log, () => expect_check(1, stdout, from: monday))
+}
