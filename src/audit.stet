@@ -23,17 +23,14 @@ pub type Finding =
 // The rows that are printed under the finding.
 pub fn Finding.rows(self, schedule: Schedule) -> List<Item> {
   match self {
-    :artist_repeat(earlier, later, _) | :song_repeat(earlier, later) => [
-      earlier.item(),
-      later.item(),
-    ]
-    :same_hour(_, hearings) | :commute(hearings) => hearings.map(hearing => hearing.play.item())
+    :artist_repeat(earlier, later, _) | :song_repeat(earlier, later) => [earlier.item, later.item]
+    :same_hour(_, hearings) | :commute(hearings) => hearings.map(hearing => hearing.play.item)
     :advert_lost(station, at) => [schedule.timeline(station).items[at]]
     :dead_air(station, silence) => {
       items = schedule.timeline(station).items
       [items[silence.before], items[silence.after]]
     }
-    :simultaneous(clash) => [clash.first.item(), clash.second.item()]
+    :simultaneous(clash) => [clash.first.item, clash.second.item]
   }
 }
 
@@ -145,7 +142,7 @@ fn returning_artists(
 
   claim every earlier in plays {
     every later in plays {
-      every artist in library.performers(later.track) {
+      every artist in library.performers(later.item.track) {
         if artist_returns(artist, earlier, later, plays, station, library) {
           result.has((earlier, later))
         }
@@ -155,7 +152,7 @@ fn returning_artists(
 
   claim every earlier in plays {
     every later in plays {
-      every artist in library.performers(later.track) {
+      every artist in library.performers(later.item.track) {
         if appears(artist, earlier, library)
             and is_within(earlier, later, station.rules.artist_spacing) {
           any pair, _ in result { pair.1 == later }
@@ -179,18 +176,20 @@ fn artist_appearances(plays: [Play], library: Library) -> List<Appearance<Artist
   proved require in_time_order(plays)
   claim repeats.in_time_order(result)
   claim every seen in result {
-    plays.has(seen.play) and library.performers(seen.play.track).has(seen.subject)
+    plays.has(seen.play) and library.performers(seen.play.item.track).has(seen.subject)
   }
 
   claim every play in plays {
-    every subject in library.performers(play.track) { result.has(Appearance { subject, play }) }
+    every subject in library.performers(play.item.track) {
+      result.has(Appearance { subject, play })
+    }
   }
 
   claim result.all_distinct(seen => seen)
 
   var appearances = List<Appearance<ArtistId>>()
   for play in plays {
-    appearances += library.tracks[play.track].performers.map(subject => Appearance {
+    appearances += library.tracks[play.item.track].performers.map(subject => Appearance {
       subject,
       play,
     })

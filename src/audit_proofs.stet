@@ -12,9 +12,9 @@ proof fn joining_keeps_coverage(a: [Finding], b: [Finding], schedule: Schedule) 
 // The station whose rule is broken, or -1 if the finding is about two.
 spec fn station_of(finding: Finding) -> Int {
   match finding {
-    :artist_repeat(_, later, _) | :song_repeat(_, later) => Int(later.station)
+    :artist_repeat(_, later, _) | :song_repeat(_, later) => Int(later.item.station)
     :same_hour(_, hearings) | :commute(hearings) => if hearings.first() is some(first) {
-      Int(first.play.station)
+      Int(first.play.item.station)
     } else {
       -1
     }
@@ -33,13 +33,13 @@ proof fn joining_adds_no_duplicates(a: [Finding], b: [Finding]) {
 }
 
 spec fn stations_of(clash: Clash) -> (StationId, StationId) {
-  (one, other) = (clash.first.station, clash.second.station)
+  (one, other) = (clash.first.item.station, clash.second.item.station)
   if one < other { (one, other) } else { (other, one) }
 }
 
 // A clash's two plays, in an order that doesn't depend on which starts first.
 spec fn plays_by_station(clash: Clash) -> (Play, Play) {
-  if clash.first.station < clash.second.station {
+  if clash.first.item.station < clash.second.item.station {
     (clash.first, clash.second)
   } else {
     (clash.second, clash.first)

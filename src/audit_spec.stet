@@ -11,7 +11,7 @@ spec fn is_between(play: Play, earlier: Play, later: Play) -> Bool {
 }
 
 spec fn appears(artist: ArtistId, play: Play, library: Library) -> Bool {
-  library.performers(play.track).has(artist)
+  library.performers(play.item.track).has(artist)
 }
 
 // Whether `later` is the artist's next play after `earlier`, and comes too soon.
@@ -54,7 +54,7 @@ spec fn has_artist_repeats(
 ) -> Bool {
   every earlier in plays {
     every later in plays {
-      every artist in library.performers(later.track) {
+      every artist in library.performers(later.item.track) {
         if artist_returns(artist, earlier, later, plays, station, library) {
           any finding in found {
             finding is :artist_repeat(a, b, _) and a == earlier and b == later
@@ -98,7 +98,7 @@ spec fn flags_close_artists(
 ) -> Bool {
   every earlier in plays {
     every later in plays {
-      every artist in library.performers(later.track) {
+      every artist in library.performers(later.item.track) {
         if appears(artist, earlier, library)
             and is_within(earlier, later, station.rules.artist_spacing) {
           any finding in found {
@@ -188,7 +188,7 @@ spec fn is_same_song_and_station(a: [Hearing], b: [Hearing]) -> Bool {
   a.first() is some(one)
     and b.first() is some(other)
     and one.play.song == other.play.song
-    and one.play.station == other.play.station
+    and one.play.item.station == other.play.item.station
 }
 
 spec fn breaks_a_rule(finding: Finding, plays: [Play], station: Station, library: Library) -> Bool {
@@ -273,10 +273,10 @@ spec fn is_simultaneous(finding: Finding, schedule: Schedule) -> Bool {
   finding is :simultaneous(clash)
     and sisters.is_heard_together(clash.first, clash.second)
     and clash.first.on_air.start <= clash.second.on_air.start
-    and schedule.plays_on(Int(clash.first.station)).has(clash.first)
-    and schedule.plays_on(Int(clash.second.station)).has(clash.second)
-    and (schedule.group.sisters.has((clash.first.station, clash.second.station))
-      or schedule.group.sisters.has((clash.second.station, clash.first.station)))
+    and schedule.plays_on(Int(clash.first.item.station)).has(clash.first)
+    and schedule.plays_on(Int(clash.second.item.station)).has(clash.second)
+    and (schedule.group.sisters.has((clash.first.item.station, clash.second.item.station))
+      or schedule.group.sisters.has((clash.second.item.station, clash.first.item.station)))
 }
 
 spec fn has_simultaneous_plays(found: [Finding], schedule: Schedule) -> Bool {

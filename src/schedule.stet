@@ -27,41 +27,15 @@ pub fn Item.seconds_heard(self) -> Int {
   if @on_air is some(span) { span.end - span.start } else { 0 }
 }
 
-// A song that airs. The rotation rules see only these.
-pub data Play {
-  station: StationId,
-  track: TrackId,
-  song: SongId,
-  planned: Int,
-  on_air: Span,
-  is_cut: Bool,
-  source: Source,
-}
-
-pub fn Play.item(self) -> Item {
-  Item {
-    station: @station,
-    track: @track,
-    planned: @planned,
-    on_air: @on_air,
-    is_cut: @is_cut,
-    source: @source,
-  }
-}
+// An item that's a song and airs. The rotation rules see only these, and copy one for each of its
+// performers, so the copies share the item.
+pub data Play { item: Frozen<Item>, song: SongId, on_air: Span } where item.on_air == on_air
 
 fn Item.play(self, library: Library) -> Play? {
   claim result == as_play(self, library)
 
   if library.tracks[@track].kind != :song { return none }
-  Play {
-    station: @station,
-    track: @track,
-    song: library.song(@track),
-    planned: @planned,
-    on_air: try @on_air,
-    is_cut: @is_cut,
-    source: @source,
-  }
+  Play { item: Frozen.of(self), song: library.song(@track), on_air: try @on_air }
 }
 
 // A playlist that has to wait, because whole tracks of an earlier one are still to come.
@@ -89,7 +63,7 @@ pub type Schedule {
 }
   claim @timelines.size == @group.stations.size
   claim every at, timeline in @timelines {
-    every play in timeline.plays { Int(play.station) == at }
+    every play in timeline.plays { Int(play.item.station) == at }
   }
   claim every at, timeline in @timelines {
     every item in timeline.items { Int(item.station) == at }
@@ -176,7 +150,7 @@ fn start_of_next(ordered: [Playlist], at: Int) -> Int? {
 pub fn Schedule.timeline(self, station: StationId) -> read Timeline { @timelines[Int(station)] }
 
 pub spec fn Schedule.plays_on(self, station: Int) -> [Play] {
-  claim every play in result { Int(play.station) == station }
+  claim every play in result { Int(play.item.station) == station }
 
   if @timelines.get(station) is some(timeline) { timeline.plays } else { [] }
 }
@@ -212,7 +186,10 @@ fn Timeline.add(
     }
   }
 
-  claim every play in @plays { (old @plays).has(play) or play.station == playlist.station }
+  claim every play in @plays {
+    (old @plays).has(play) or play.item.station == playlist.station
+  }
+
   claim every item in @items { (old @items).has(item) or item.station == playlist.station }
 
   from = max(playlist.start, @handover else playlist.start)

@@ -137,15 +137,7 @@ spec fn is_item_of(item: Item, row: Row, previous: Int?, station: Station) -> Bo
 // The play that an item is, if it's a song that airs.
 spec fn as_play(item: Item, library: Library) -> Play? {
   if library.kind_of(item.track) != :song { return none }
-  Play {
-    station: item.station,
-    track: item.track,
-    song: try library.song_of(item.track),
-    planned: item.planned,
-    on_air: try item.on_air,
-    is_cut: item.is_cut,
-    source: item.source,
-  }
+  Play { item: Frozen.of(item), song: try library.song_of(item.track), on_air: try item.on_air }
 }
 
 // Whether each row has become exactly one item, in order, and airs on time or has to be dropped.

@@ -90,7 +90,7 @@ pub fn View.play_count(self) -> Int {
   claim result
     == @schedule.timelines.sum(timeline => timeline.plays.count(play => not @is_past_play(play)))
 
-  @schedule.timelines.sum(timeline => timeline.plays.count(play => not @is_past(play.item())))
+  @schedule.timelines.sum(timeline => timeline.plays.count(play => not @is_past(play.item)))
 }
 
 pub fn View.dropped_count(self) -> Int {

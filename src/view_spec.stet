@@ -33,7 +33,7 @@ spec fn View.is_past_row(self, item: Item) -> Bool {
 }
 
 spec fn View.is_past_play(self, play: Play) -> Bool {
-  is_on_earlier_date(play.on_air.start, play.station, @schedule, @from)
+  is_on_earlier_date(play.on_air.start, play.item.station, @schedule, @from)
 }
 
 spec fn View.is_past_at(self, station: StationId, at: Int) -> Bool {
