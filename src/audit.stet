@@ -6,30 +6,26 @@ import ./dead_air { Silence }
 import ./habits { Hearing }
 import ./library { Library, SongId }
 import ./repeats { Appearance }
-import ./schedule { Item, Play, Schedule, in_time_order }
+import ./schedule { Item, Play, Schedule, are_numbered, in_time_order }
 import ./sisters { Clash }
 import ./stations { Station, StationId }
 
-// A lost advert is given by its position among its station's items.
 pub type Finding =
   | artist_repeat(earlier: Play, later: Play, artists: List<ArtistId>)
   | song_repeat(earlier: Play, later: Play)
   | same_hour(hour: Int, hearings: List<Hearing>)
   | commute(hearings: List<Hearing>)
-  | advert_lost(station: StationId, at: Size)
-  | dead_air(station: StationId, silence: Silence)
+  | advert_lost(Item)
+  | dead_air(Silence)
   | simultaneous(Clash)
 
 // The rows that are printed under the finding.
-pub fn Finding.rows(self, schedule: Schedule) -> List<Item> {
+pub fn Finding.rows(self) -> List<Item> {
   match self {
     :artist_repeat(earlier, later, _) | :song_repeat(earlier, later) => [earlier.item, later.item]
     :same_hour(_, hearings) | :commute(hearings) => hearings.map(hearing => hearing.play.item)
-    :advert_lost(station, at) => [schedule.timeline(station).items[at]]
-    :dead_air(station, silence) => {
-      items = schedule.timeline(station).items
-      [items[silence.before], items[silence.after]]
-    }
+    :advert_lost(advert) => [advert]
+    :dead_air(silence) => [silence.before, silence.after]
     :simultaneous(clash) => [clash.first.item, clash.second.item]
   }
 }
@@ -39,7 +35,7 @@ pub fn findings(schedule: Schedule) -> List<Finding> {
   claim every finding in result {
     is_simultaneous(finding, schedule) or any at, station in schedule.group.stations {
       breaks_a_rule(finding, schedule.plays_on(at), station, schedule.library)
-        or is_playout_fault(finding, at, schedule.items_on(at), station, schedule.library)
+        or is_playout_fault(finding, schedule.items_on(at), station, schedule.library)
     }
   }
 
@@ -81,7 +77,6 @@ fn station_findings(id: StationId, schedule: Schedule) -> List<Finding> {
       )
         or is_playout_fault(
           finding,
-          Int(id),
           schedule.items_on(Int(id)),
           schedule.group.stations[id],
           schedule.library,
@@ -94,8 +89,8 @@ fn station_findings(id: StationId, schedule: Schedule) -> List<Finding> {
   timeline = schedule.timeline(id)
   station = schedule.group.stations[id]
   broken_rules(timeline.plays, station, schedule.library)
-    + lost_adverts(id, timeline.items, schedule.library)
-    + silences(id, timeline.items, station)
+    + lost_adverts(timeline.items, schedule.library)
+    + silences(timeline.items, station)
 }
 
 fn broken_rules(plays: [Play], station: Station, library: Library) -> List<Finding> {
@@ -279,28 +274,30 @@ fn stuck_in_commute(plays: [Play], station: Station) -> List<Finding> {
   found
 }
 
-fn lost_adverts(id: StationId, items: [Item], library: Library) -> List<Finding> {
-  claim every finding in result { is_lost_advert(finding, Int(id), items, library) }
-  claim has_lost_adverts(result, Int(id), items, library)
+fn lost_adverts(items: [Item], library: Library) -> List<Finding> {
+  proved require are_numbered(items)
+  claim every finding in result { is_lost_advert(finding, items, library) }
+  claim has_lost_adverts(result, items, library)
   claim has_no_duplicates(result)
 
   var found = List<Finding>()
-  for at, item in items {
+  for item in items {
     track = library.tracks[item.track]
     if track.kind == :advert and item.seconds_heard() < track.cue.length {
-      found.push(:advert_lost(id, at))
+      found.push(:advert_lost(item))
     }
   }
 
   found
 }
 
-fn silences(id: StationId, items: [Item], station: Station) -> List<Finding> {
-  claim every finding in result { is_dead_air(finding, Int(id), items, station) }
-  claim has_dead_air(result, Int(id), items, station)
+fn silences(items: [Item], station: Station) -> List<Finding> {
+  proved require are_numbered(items)
+  claim every finding in result { is_dead_air(finding, items, station) }
+  claim has_dead_air(result, items, station)
   claim has_no_duplicates(result)
 
-  dead_air.over_limit(items, station).map(silence => Finding.dead_air(id, silence))
+  dead_air.over_limit(items, station).map(silence => Finding.dead_air(silence))
 }
 
 fn simultaneous_plays(schedule: Schedule) -> List<Finding> {

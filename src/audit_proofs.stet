@@ -18,7 +18,8 @@ spec fn station_of(finding: Finding) -> Int {
     } else {
       -1
     }
-    :advert_lost(station, _) | :dead_air(station, _) => Int(station)
+    :advert_lost(advert) => Int(advert.station)
+    :dead_air(silence) => Int(silence.after.station)
     :simultaneous(_) => -1
   }
 }

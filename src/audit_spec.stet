@@ -219,54 +219,42 @@ spec fn is_lost(item: Item, library: Library) -> Bool {
     and not (item.on_air is some(on_air) and on_air.start + track.cue.length <= on_air.end)
 }
 
-spec fn is_lost_advert(finding: Finding, id: Int, items: [Item], library: Library) -> Bool {
-  finding is :advert_lost(station, at)
-    and Int(station) == id
-    and at < items.size
-    and is_lost(items[at], library)
+spec fn is_lost_advert(finding: Finding, items: [Item], library: Library) -> Bool {
+  finding is :advert_lost(item) and items.has(item) and is_lost(item, library)
 }
 
-spec fn has_lost_adverts(found: [Finding], id: Int, items: [Item], library: Library) -> Bool {
-  every index, item in items {
-    if is_lost(item, library) {
-      any finding in found {
-        finding is :advert_lost(station, at) and Int(station) == id and at == index
-      }
-    }
+spec fn has_lost_adverts(found: [Finding], items: [Item], library: Library) -> Bool {
+  every item in items {
+    if is_lost(item, library) { found.has(:advert_lost(item)) }
   }
 }
 
-spec fn is_dead_air(finding: Finding, id: Int, items: [Item], station: Station) -> Bool {
-  finding is :dead_air(on, silence)
-    and Int(on) == id
-    and dead_air.is_over_limit(silence, items, station)
+spec fn is_dead_air(finding: Finding, items: [Item], station: Station) -> Bool {
+  finding is :dead_air(silence) and dead_air.is_over_limit(silence, items, station)
 }
 
-spec fn has_dead_air(found: [Finding], id: Int, items: [Item], station: Station) -> Bool {
-  every index in 0..items.size {
+spec fn has_dead_air(found: [Finding], items: [Item], station: Station) -> Bool {
+  every index, item in items {
     if dead_air.follows_too_much(index, items, station) {
-      any finding in found {
-        finding is :dead_air(on, silence) and Int(on) == id and silence.after == index
-      }
+      any finding in found { finding is :dead_air(silence) and silence.after == item }
     }
   }
 }
 
 spec fn is_playout_fault(
   finding: Finding,
-  id: Int,
   items: [Item],
   station: Station,
   library: Library,
 ) -> Bool {
-  is_lost_advert(finding, id, items, library) or is_dead_air(finding, id, items, station)
+  is_lost_advert(finding, items, library) or is_dead_air(finding, items, station)
 }
 
 spec fn covers_station(found: [Finding], at: Int, schedule: Schedule) -> Bool {
   schedule.group.stations.get(at) is some(station)
     and has_broken_rules(found, schedule.plays_on(at), station, schedule.library)
-    and has_lost_adverts(found, at, schedule.items_on(at), schedule.library)
-    and has_dead_air(found, at, schedule.items_on(at), station)
+    and has_lost_adverts(found, schedule.items_on(at), schedule.library)
+    and has_dead_air(found, schedule.items_on(at), station)
 }
 
 spec fn is_simultaneous(finding: Finding, schedule: Schedule) -> Bool {
@@ -300,9 +288,8 @@ spec fn is_duplicate(a: Finding, b: Finding) -> Bool {
     (:same_hour(hour, hearings), :same_hour(other_hour, others)) =>
       hour == other_hour and is_same_song_and_station(hearings, others)
     (:commute(hearings), :commute(others)) => is_same_song_and_station(hearings, others)
-    (:advert_lost(_, _), :advert_lost(_, _)) => a == b
-    (:dead_air(station, silence), :dead_air(other_station, other)) =>
-      station == other_station and silence.after == other.after
+    (:advert_lost(_), :advert_lost(_)) => a == b
+    (:dead_air(silence), :dead_air(other)) => silence.after == other.after
     (:simultaneous(clash), :simultaneous(other)) => sisters.is_same_pair(clash, other)
     _ => false
   }

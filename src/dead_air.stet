@@ -4,19 +4,19 @@ import ./schedule { Item }
 import ./stations { Station }
 import ./timing { Span }
 
-// `before` and `after` are positions among a station's items.
-pub data Silence { before: Size, after: Size, seconds: Int }
+pub data Silence { before: Item, after: Item, seconds: Int }
 
 pub fn over_limit(items: [Item], station: Station) -> List<Silence> {
+  proved require schedule.are_numbered(items)
   claim every silence in result { is_over_limit(silence, items, station) }
   claim every after in 0..items.size {
     if follows_too_much(after, items, station) {
-      any silence in result { silence.after == after }
+      any silence in result { silence.after == items[after] }
     }
   }
 
   claim every j in 0..result.size {
-    every i in 0..j { result[i].after < result[j].after }
+    every i in 0..j { result[i].after.position < result[j].after.position }
   }
 
   limit = station.silence_limit else return []
@@ -33,7 +33,9 @@ pub fn over_limit(items: [Item], station: Station) -> List<Silence> {
     if latest is some(before) and ended is some(start) and start < on_air.start {
       seconds =
         breaks.seconds_without(Span { start, end: on_air.start }, station.breaks, station.clock)
-      if seconds > limit { found.push(Silence { before, after, seconds }) }
+      if seconds > limit {
+        found.push(Silence { before: items[before], after: item, seconds })
+      }
     }
 
     latest = after
@@ -66,7 +68,10 @@ pub spec fn follows_too_much(index: Int, items: [Item], station: Station) -> Boo
 }
 
 pub spec fn is_over_limit(silence: Silence, items: [Item], station: Station) -> Bool {
-  is_last_to_air(silence.before, silence.after, items)
-    and follows_too_much(silence.after, items, station)
-    and seconds_before(silence.after, items, station) == silence.seconds
+  (before, after) = (silence.before.position, silence.after.position)
+  items.get(before) == silence.before
+    and items.get(after) == silence.after
+    and is_last_to_air(before, after, items)
+    and follows_too_much(after, items, station)
+    and seconds_before(after, items, station) == silence.seconds
 }

@@ -24,7 +24,7 @@ pub fn findings(view: View, found: [Finding]) -> Text {
   var report = ""
   for finding in found {
     report.add("{printf.replace_control_chars(headline(schedule, finding))}\n")
-    rows = finding.rows(schedule).map(item => cells(schedule, item))
+    rows = finding.rows().map(item => cells(schedule, item))
     for row in table_of(rows).lines() { report.add("  {row}\n") }
     report.add("\n")
   }
@@ -96,29 +96,38 @@ fn missing_note(station: Station, missing: Missing) -> Text {
 }
 
 fn headline(schedule: Schedule, finding: Finding) -> Text {
-  first = finding.rows(schedule)[0]
-  title = schedule.library.tracks[first.track].title
-  rules = schedule.group.stations[first.station].rules
   match finding {
     :artist_repeat(earlier, later, artists) => {
       names = artists.map(id => schedule.library.artists.name(id)).join(" + ")
-      "Artist too soon: {names} {back_after(earlier, later, rules.artist_spacing)}"
+      spacing = schedule.group.stations[earlier.item.station].rules.artist_spacing
+      "Artist too soon: {names} {back_after(earlier, later, spacing)}"
     }
-    :song_repeat(earlier, later) =>
-      "Song too soon: {title} {back_after(earlier, later, rules.song_spacing)}"
-    :same_hour(hour, hearings) =>
+    :song_repeat(earlier, later) => {
+      spacing = schedule.group.stations[earlier.item.station].rules.song_spacing
+      "Song too soon: {title_of(schedule, earlier.item)} {back_after(earlier, later, spacing)}"
+    }
+    :same_hour(hour, hearings) => {
+      title = title_of(schedule, hearings[0].play.item)
       "Same hour: {title} starts in the {hour.zero_pad(2)}:00 hour on {day_count(hearings)} days"
-    :commute(hearings) => "Commute: {title} is heard on {day_count(hearings)} mornings"
-    :advert_lost(_, _) => "Advert lost: {title}"
-    :dead_air(station, silence) => {
-      limit =
-        schedule.group.stations[station].silence_limit else panic("only a limit can be exceeded")
+    }
+    :commute(hearings) => {
+      title = title_of(schedule, hearings[0].play.item)
+      "Commute: {title} is heard on {day_count(hearings)} mornings"
+    }
+    :advert_lost(advert) => "Advert lost: {title_of(schedule, advert)}"
+    :dead_air(silence) => {
+      limit = schedule.group.stations[silence.after.station].silence_limit
+        else panic("only a limit can be exceeded")
       "Dead air: {lengths.show_gap(silence.seconds)} (the limit is {lengths.show_gap(limit)})"
     }
-    :simultaneous(clash) =>
+    :simultaneous(clash) => {
+      title = title_of(schedule, clash.first.item)
       "Simultaneous: {title} is on two stations for {lengths.show_gap(clash.seconds())}"
+    }
   }
 }
+
+fn title_of(schedule: Schedule, item: Item) -> Str { schedule.library.tracks[item.track].title }
 
 fn back_after(earlier: Play, later: Play, spacing: Size) -> Text {
   gap = later.on_air.start - earlier.on_air.start

@@ -16,6 +16,7 @@ const endless_wait = 15 * 86_400
 // What becomes of a row of a log, whatever its kind.
 pub data Item {
   station: StationId,
+  position: Size,  // Among its station's items. Claims tell two rows apart by this.
   track: TrackId,
   planned: Int,   // Its playlist's start, which no other playlist on the station has.
   on_air: Span?,  // This is none if the row is dropped.
@@ -29,7 +30,12 @@ pub fn Item.seconds_heard(self) -> Int {
 
 // An item that's a song and airs. The rotation rules see only these, and copy one for each of its
 // performers, so the copies share the item.
-pub data Play { item: Frozen<Item>, song: SongId, on_air: Span } where item.on_air == on_air
+pub type Play {
+  pub readonly item: Frozen<Item>,
+  pub readonly song: SongId,
+  pub readonly on_air: Span,
+}
+  claim @item.on_air == @on_air
 
 fn Item.play(self, library: Library) -> Play? {
   claim result == as_play(self, library)
@@ -47,8 +53,13 @@ pub type Timeline {
   pub readonly late_starts: List<LateStart> = [],
   handover: Int? = none,  // When the last track lets another start.
 }
+  claim are_numbered(@items)
   claim in_time_order(@plays)
   claim every play in @plays { @handover is some(ready) and play.on_air.start < ready }
+
+pub spec fn are_numbered(items: [Item]) -> Bool {
+  every at, item in items { item.position == at }
+}
 
 pub spec fn in_time_order(plays: [Play]) -> Bool {
   every j in 0..plays.size {
@@ -207,7 +218,7 @@ fn Timeline.add(
   }
 
   spec before = self
-  items = place(playlist, slots)
+  items = place(playlist, slots, first_position: @items.size)
   plays = items.filter_map(item => item.play(library))
   proof placed_plays_are_in_order(items, playlist, slots, from, deadline, station, library)
   prove plays == items.filter_map(item => as_play(item, library))
@@ -225,11 +236,13 @@ fn Timeline.add(
 }
 
 // The rows after the last slot are dropped.
-fn place(playlist: Playlist, slots: [Slot]) -> List<Item> {
+fn place(playlist: Playlist, slots: [Slot], first_position: Size) -> List<Item> {
   claim are_placed(result, playlist, slots)
+  claim every index, item in result { item.position == first_position + index }
 
   List.filled_by(playlist.entries.size, index => Item {
     station: playlist.station,
+    position: first_position + index,
     track: playlist.entries[index].track,
     planned: playlist.start,
     on_air: slots.get(index)?.on_air,

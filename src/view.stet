@@ -153,11 +153,10 @@ fn View.is_over(self, finding: Finding, date: time.Date) -> Bool {
   proved require @from == date
   claim result == @is_past_finding(finding)
 
-  rows = finding.rows(@schedule)
-  if rows.all(row => @is_past(row)) { return true }
+  if finding.rows().all(row => @is_past(row)) { return true }
 
   // Dead air lies between its rows, so it may be over though the second one isn't past.
-  finding is :dead_air(_, _) and @is_past(rows[0]) and @opens_the_day(rows[1], date)
+  finding is :dead_air(silence) and @is_past(silence.before) and @opens_the_day(silence.after, date)
 }
 
 // Whether the row starts at the date's midnight, or as soon after that as the news allows.

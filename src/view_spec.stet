@@ -36,15 +36,11 @@ spec fn View.is_past_play(self, play: Play) -> Bool {
   is_on_earlier_date(play.on_air.start, play.item.station, @schedule, @from)
 }
 
-spec fn View.is_past_at(self, station: StationId, at: Int) -> Bool {
-  @schedule.items_on(Int(station)).get(at) is some(item) and @is_past_row(item)
-}
-
 // Whether every second from the date's midnight until this row starts is in a break.
-spec fn View.is_first_after_midnight(self, id: StationId, at: Int) -> Bool {
+spec fn View.is_first_after_midnight(self, item: Item) -> Bool {
   @from is some(date)
-    and @schedule.group.stations.get(Int(id)) is some(station)
-    and @schedule.items_on(Int(id)).get(at)?.on_air is some(span)
+    and @schedule.group.stations.get(Int(item.station)) is some(station)
+    and item.on_air is some(span)
     and breaks.count_without(
       station.clock.midnight(date.day_number()),
       span.start,
@@ -60,9 +56,9 @@ spec fn View.is_past_finding(self, finding: Finding) -> Bool {
     :same_hour(_, hearings) | :commute(hearings) => every hearing in hearings {
       @is_past_play(hearing.play)
     }
-    :advert_lost(station, at) => @is_past_at(station, at)
-    :dead_air(station, silence) => @is_past_at(station, silence.before)
-      and (@is_past_at(station, silence.after) or @is_first_after_midnight(station, silence.after))
+    :advert_lost(advert) => @is_past_row(advert)
+    :dead_air(silence) => @is_past_row(silence.before)
+      and (@is_past_row(silence.after) or @is_first_after_midnight(silence.after))
     :simultaneous(clash) => @is_past_play(clash.first) and @is_past_play(clash.second)
   }
 }
