@@ -19,7 +19,7 @@ fn headlines(stations: [Str], rows: [Str], breaks: [Str] = []) -> List<Text> {
   library = library_of(songs, ["Tides,Ann; Bo", "Ebb,Bo; Eve"])
   schedule = Schedule.read(group_of(stations, breaks), library, [log_sheet(rows)])
   whole = View(schedule, none)
-  findings(schedule).map(finding => "{report.findings(whole, [finding]).lines()[0]}")
+  findings(schedule).map(finding => "{report.findings(whole, [finding], []).lines()[0]}")
 }
 
 // The tracks play back to back, on a station that keeps artists an hour apart.

@@ -175,12 +175,6 @@ pub spec fn Library.performers(self, track: TrackId) -> [ArtistId] {
   if @tracks.get(Int(track)) is some(found) { found.performers } else { [] }
 }
 
-// The acts that have members but appear on no track, as happens when a name is spelled two ways.
-pub fn Library.unheard_bands(self) -> List<ArtistId> {
-  heard = Set.of(@tracks.flat_map(track => track.performers))
-  @artists.bands().filter(band => not heard.has(band))
-}
-
 // Such as "Ann + Bo feat. Cy".
 pub fn Library.credit(self, track: Track) -> Text {
   leads = track.leads.map(id => @artists.name(id)).join(" + ")

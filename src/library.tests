@@ -22,12 +22,6 @@ test "two names that list each other are one artist" {
   expect performers("t,T,Ann,,3:00,,", ["Ann,DJ A", "DJ A,Ann"]) == ["Ann", "DJ A"]
 }
 
-test "a band is heard in a joint name or a title, and a joint name is never an unheard band" {
-  members = ["Tides,Ann", "Ebb,Bo", "Gone,Ann & Bo"]
-  library = library_of(["t,T (ft. Ebb),Kit & Tides,,3:00,,"], members)
-  expect library.unheard_bands().map(id => library.artists.name(id)) == ["Gone"]
-}
-
 // README.md gives each of these as a limit.
 test "names that the rules can't find stay unfound" {
   members = ["Band,A; B"]

@@ -6,6 +6,7 @@ import system
 import time
 import ./audit
 import ./library { Library }
+import ./notes
 import ./report
 import ./schedule { Schedule }
 import ./sheets { BadSheet, Sheet }
@@ -57,7 +58,8 @@ fn run(command: Command) -> (Text, u8) {
     :check(inputs) => {
       view = inputs.view()
       findings = view.findings(audit.findings(view.schedule))
-      (report.findings(view, findings), if findings.is_empty() { 0 } else { exit_findings })
+      output = report.findings(view, findings, notes.find(view))
+      (output, if findings.is_empty() { 0 } else { exit_findings })
     }
     :times(inputs) => (report.times(inputs.view()), 0)
   }

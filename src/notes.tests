@@ -1,5 +1,6 @@
 import server/scenarios { run_command }
 import ./commands { Folder, expect_check, hourly_news, monday, two_stations, with_group, write_log }
+import ./samples { library_of, schedule_of }
 import ./timing
 
 test "doubtful inputs get a note, which isn't a finding" with scenarios {
@@ -96,6 +97,22 @@ test "a playlist from the date stops the note, even if its rows are past" with s
   })
 }
 
+fn notes_on(log: [Str]) -> List<Note> { find(View(schedule_of(log), none)) }
+
+test "waiting for the end of a track isn't a late start" {
+  expect notes_on(["A,2027-01-12 00:00,t,", "A,2027-01-11 23:58,t,"]).is_empty()
+}
+
+test "waiting for a whole track is a late start" {
+  expect notes_on(["A,2027-01-11 23:58,t,", ",,t,", "A,2027-01-12 00:00,t,"])
+    is [:late_start(Source { line: 4, .. }, 350)]
+}
+
+test "a playlist is late even if the other's last track starts in the same second" {
+  expect notes_on(["A,2027-01-11 23:56:05,t,", ",,t,", "A,2027-01-12 00:00,t,"])
+    is [:late_start(_, 235)]
+}
+
 test "a late playlist gets no note if it's past" with scenarios {
   log: [Str] = [
     "Coast,2027-01-11 06:58,neon",
@@ -122,6 +139,12 @@ test "a playlist that's delayed into the date keeps its note" with scenarios {
 
     """
   with_group(Folder {}, log, () => expect_check(0, stdout, from: monday))
+}
+
+test "a band is heard in a joint name or a title, and a joint name is never an unheard band" {
+  members = ["Tides,Ann", "Ebb,Bo", "Gone,Ann & Bo"]
+  library = library_of(["t,T (ft. Ebb),Kit & Tides,,3:00,,"], members)
+  expect unheard_bands(library) is [:unheard_band(band)] and library.artists.name(band) == "Gone"
 }
 
 test "a logged track of an hour or more gets a note" with scenarios {

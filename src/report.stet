@@ -2,24 +2,19 @@
 import printf
 import unicode
 import ./audit { Finding }
-import ./breaks { FixedBreak }
 import ./habits { Hearing }
 import ./lengths
-import ./library { Track, TrackId }
+import ./library { Track }
+import ./notes { Note }
 import ./schedule { Item, Play, Schedule }
-import ./stations { Station, StationId }
-import ./view { Missing, View }
-
-// A track or a break of this many seconds may be right, or a 3:45 that a spreadsheet saved as
-// 3:45:00.
-const doubtful_length = 3600
+import ./view { View }
 
 // Each station's running order.
 pub fn times(view: View) -> Text {
   table_of(view.rows().map(item => cells(view.schedule, item)))
 }
 
-pub fn findings(view: View, found: [Finding]) -> Text {
+pub fn findings(view: View, found: [Finding], notes: [Note]) -> Text {
   schedule = view.schedule
   var report = ""
   for finding in found {
@@ -29,7 +24,10 @@ pub fn findings(view: View, found: [Finding]) -> Text {
     report.add("\n")
   }
 
-  for note in notes(view) { report.add("Note: {printf.replace_control_chars(note)}\n") }
+  for note in notes {
+    report.add("Note: {printf.replace_control_chars(wording(schedule, note))}\n")
+  }
+
   report + summary(view, found)
 }
 
@@ -40,58 +38,31 @@ fn summary(view: View, found: [Finding]) -> Text {
   if dropped == 0 { "{counts}.\n" } else { "{counts}, with {dropped.with_noun("row")} dropped.\n" }
 }
 
-// Signs that the inputs aren't what the scheduler meant, though they break no rule.
-fn notes(view: View) -> List<Text> {
-  schedule = view.schedule
-  var found = List<Text>()
-  for id: StationId, station in schedule.group.stations {
-    if view.missing(id) is some(missing) { found.push(missing_note(station, missing)) }
-    for late in view.late_starts(id) {
-      delay = lengths.show_gap(late.actual - late.planned)
-      found.push("{late.source.show()} starts {delay} late, because an earlier playlist overruns.")
-    }
-  }
-
-  for band in schedule.library.unheard_bands() {
-    name = schedule.library.artists.name(band)
-    found.push("{name} has members but no tracks. Is it spelled differently in the library?")
-  }
-
-  logged = Set.of(schedule.timelines.flat_map(timeline => timeline.items.map(item => item.track)))
-  for id: TrackId, track in schedule.library.tracks {
-    if track.cue.length >= doubtful_length and logged.has(id) {
-      length = lengths.show(track.cue.length)
-      found.push("track {track.code} ({track.title}) is {length} long. Is that right?")
-    }
-  }
-
-  for fixed in doubtful_breaks(schedule) {
-    length = lengths.show(fixed.length)
-    found.push("the break at {fixed.source.show()} is {length} long. Is that right?")
-  }
-
-  found
-}
-
-// The long breaks of the stations that have a log, in the order of their rows.
-fn doubtful_breaks(schedule: Schedule) -> List<FixedBreak> {
-  var found = List<FixedBreak>()
-  for id: StationId, station in schedule.group.stations {
-    if schedule.timeline(id).items.is_empty() { continue }
-    found += station.breaks.filter(fixed => fixed.length >= doubtful_length)
-  }
-
-  found.sorted_by(fixed => fixed.source.line)
-}
-
-fn missing_note(station: Station, missing: Missing) -> Text {
-  match missing {
-    :any_log => "{station.name} has no log, so it wasn't checked."
-    :log_from(date) => "{station.name} has no log from {date}, so it wasn't checked."
-    :playlist_from(date, last_start) => {
+fn wording(schedule: Schedule, note: Note) -> Text {
+  match note {
+    :no_log(id) => "{schedule.group.stations[id].name} has no log, so it wasn't checked."
+    :no_log_from(id, date) =>
+      "{schedule.group.stations[id].name} has no log from {date}, so it wasn't checked."
+    :no_playlist_from(id, date, last_start) => {
+      station = schedule.group.stations[id]
       start = station.clock.show(last_start)
       "{station.name} has no playlist from {date}, and its last track starts at {start}."
     }
+    :late_start(source, delay) => {
+      gap = lengths.show_gap(delay)
+      "{source.show()} starts {gap} late, because an earlier playlist overruns."
+    }
+    :unheard_band(band) => {
+      name = schedule.library.artists.name(band)
+      "{name} has members but no tracks. Is it spelled differently in the library?"
+    }
+    :long_track(id) => {
+      track = schedule.library.tracks[id]
+      length = lengths.show(track.cue.length)
+      "track {track.code} ({track.title}) is {length} long. Is that right?"
+    }
+    :long_break(fixed) =>
+      "the break at {fixed.source.show()} is {lengths.show(fixed.length)} long. Is that right?"
   }
 }
 

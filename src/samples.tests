@@ -2,6 +2,7 @@
 import csv
 import random
 import ./library { Library }
+import ./schedule { Schedule }
 import ./sheets { BadSheet, Sheet }
 import ./stations { Group }
 
@@ -55,6 +56,12 @@ pub fn group_of(stations: [Str], breaks: [Str] = []) -> Group {
 
 pub fn library_of(tracks: [Str], members: [Str] = []) -> Library {
   Library.read(tracks_sheet(tracks), members_sheet(members))
+}
+
+// The station is A, in London, and its one track is t.
+pub fn schedule_of(log: [Str], breaks: [Str] = []) -> Schedule {
+  group = group_of(["A,Europe/London"], breaks)
+  Schedule.read(group, library_of(["t,T,Ann,,4:00,5,"]), [log_sheet(log)])
 }
 
 // Who appears on the track in this row.

@@ -44,13 +44,9 @@ fn Item.play(self, library: Library) -> Play? {
   Play { item: Frozen.of(self), song: library.song(@track), on_air: try @on_air }
 }
 
-// A playlist that has to wait, because whole tracks of an earlier one are still to come.
-pub data LateStart { planned: Int, actual: Int, source: Source }
-
 pub type Timeline {
   pub readonly items: List<Item> = [],
   pub readonly plays: List<Play> = [],
-  pub readonly late_starts: List<LateStart> = [],
   handover: Int? = none,  // When the last track lets another start.
 }
   claim are_numbered(@items)
@@ -206,16 +202,6 @@ fn Timeline.add(
   from = max(playlist.start, @handover else playlist.start)
   deadline = deadline_of(station.overrun, next_start)
   slots = time_playlist(playlist, from, deadline, station)
-
-  // A playlist with a deadline starts no track that late, so this only happens if the station
-  // waits.
-  if @items.last()?.on_air is some(last) and last.start >= playlist.start {
-    @late_starts.push(LateStart {
-      planned: playlist.start,
-      actual: slots[0].on_air.start,
-      source: playlist.source,
-    })
-  }
 
   spec before = self
   items = place(playlist, slots, first_position: @items.size)

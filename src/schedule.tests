@@ -1,12 +1,6 @@
 import server/scenarios
 import ./commands { Folder, expect_times, hourly_news, with_group, write_log }
-import ./samples { group_of, library_of, log_sheet, mistakes_of }
-
-fn schedule_of(rows: [Str], breaks: [Str] = []) -> Schedule {
-  Schedule.read(group_of(["A,Europe/London"], breaks), library_of(["t,T,Ann,,4:00,5,"]), [
-    log_sheet(rows),
-  ])
-}
+import ./samples { group_of, library_of, log_sheet, mistakes_of, schedule_of }
 
 fn starts(rows: [Str], breaks: [Str] = []) -> List<Text> {
   schedule = schedule_of(rows, breaks)
@@ -25,19 +19,6 @@ test "a playlist runs on through a clock change" {
 test "playlists air in time order, and one waits for the last track of another" {
   rows = ["A,2027-01-12 00:00,t,", "A,2027-01-11 23:58,t,"]
   expect starts(rows) == ["Mon 2027-01-11 23:58:00", "Tue 2027-01-12 00:01:55"]
-  expect schedule_of(rows).timelines[0].late_starts.is_empty()
-}
-
-test "waiting for a whole track is a late start" {
-  schedule = schedule_of(["A,2027-01-11 23:58,t,", ",,t,", "A,2027-01-12 00:00,t,"])
-  expect schedule.timelines[0].late_starts.map(
-    late => (late.source.line, late.actual - late.planned)
-  ) == [(4, 350)]
-}
-
-test "a playlist is late even if the other's last track starts in the same second" {
-  schedule = schedule_of(["A,2027-01-11 23:56:05,t,", ",,t,", "A,2027-01-12 00:00,t,"])
-  expect schedule.timelines[0].late_starts.map(late => late.actual - late.planned) == [235]
 }
 
 test "breaks can hold a playlist up for days" {

@@ -5,7 +5,7 @@ part view_spec
 import time
 import ./audit { Finding }
 import ./breaks
-import ./schedule { Item, LateStart, Play, Schedule }
+import ./schedule { Item, Play, Schedule }
 import ./stations { StationId }
 import ./timing { Span }
 
@@ -43,7 +43,11 @@ fn is_earlier(instant: Int, station: StationId, schedule: Schedule, from: time.D
   from is some(date) and schedule.group.stations[station].clock.day(instant) < date.day_number()
 }
 
-fn View.is_past(self, item: Item) -> Bool {
+pub fn View.is_before_date(self, instant: Int, station: StationId) -> Bool {
+  is_earlier(instant, station, @schedule, @from)
+}
+
+pub fn View.is_past(self, item: Item) -> Bool {
   claim result == @is_past_row(item)
   claim if @from is none { not result }
 
@@ -101,29 +105,6 @@ pub fn View.dropped_count(self) -> Int {
   @schedule.timelines.sum(
     timeline => timeline.items.count(item => item.on_air is none and not @is_past(item))
   )
-}
-
-// What a scheduler may have forgotten to give for a station.
-pub type Missing = any_log | log_from(time.Date) | playlist_from(time.Date, last_start: Int)
-
-pub fn View.missing(self, station: StationId) -> Missing? {
-  // However late earlier playlists run, only one that starts from the date stops the warning.
-  claim (result is none) == any item in @schedule.items_on(Int(station)) {
-    not is_on_earlier_date(item.planned, station, @schedule, @from)
-  }
-
-  items = @schedule.timeline(station).items
-  if items.is_empty() { return :any_log }
-  date = try @from
-  if not items.all(item => is_earlier(item.planned, station, @schedule, @from)) { return none }
-  if items.all(item => @is_past(item)) { return :log_from(date) }
-  last = items[items.size - 1].on_air else panic("a station's last playlist drops nothing")
-  :playlist_from(date, last.start)
-}
-
-pub fn View.late_starts(self, station: StationId) -> List<LateStart> {
-  @schedule.timeline(station).late_starts
-    .filter(late => not is_earlier(late.actual, station, @schedule, @from))
 }
 
 // Keeps the findings that a scheduler can still mend, each with all of its rows.

@@ -2,7 +2,7 @@
 // them out must never share them.
 part of view
 
-spec fn is_on_earlier_date(
+pub spec fn is_on_earlier_date(
   second: Int,
   id: StationId,
   schedule: Schedule,
