@@ -1,12 +1,9 @@
 // Finds the names in a cell. Libraries often write guests into an artist's name, as in
 // "Calvin Harris (feat. Rihanna)", or into a title.
 import unicode
-import ./joint_names
+import ./joiners
 import ./spelling { tidy }
 
-// These join names only as whole words, or where they touch a guest word or its bracket, since
-// "&ME", "+44" and "D+" are acts.
-const signs = ascii_set("&+/")
 const dashes: [Str] = ["-", "–", "—"]
 
 // Where a credit is cut. Its two ends count as semicolons.
@@ -88,14 +85,16 @@ fn pieces(credit: Str) -> List<Piece> {
   found
 }
 
-fn can_precede_guest_word(byte: u8) -> Bool { byte is ' ' | ',' | '(' | '[' or signs.has(byte) }
+fn can_precede_guest_word(byte: u8) -> Bool {
+  byte is ' ' | ',' | '(' | '[' or joiners.sign_bytes.has(byte)
+}
 
 // The size of the "feat.", "ft." or "featuring" that the text starts with, and of what joins it to
-// the first guest. The sign in "ft.&ME" or "ft.+44" is the guest's own.
+// the first guest.
 fn guest_word_size(text: [u8]) -> Size? {
   for word in ["feat.", "ft.", "featuring"] {
     if not text.first_items(word.size).equals_no_case_ascii(word) { continue }
-    for link in [" ", ":", "/", "& ", "+ "] {
+    for link in joiners.after_guest_word {
       if text[word.size..].starts_with(link) { return word.size + link.size }
     }
 
@@ -114,9 +113,9 @@ fn Piece.name(self) -> Text {
 // Finds "Ann" in "Ann, ", "Ann - " or "Ann/".
 fn name_before_guests(text: Str) -> Str {
   (rest, last_word) = text.trim().cut_last(' ')
-  name = if text.bytes.last() is some(last) and signs.has(last) {
+  name = if text.bytes.last() is some(last) and joiners.sign_bytes.has(last) {
     text[..text.size - 1]
-  } else if last_word is some(word) and (means_and(word) or dashes.has(word)) {
+  } else if last_word is some(word) and (joiners.is_certain(word) or dashes.has(word)) {
     rest
   } else {
     text
@@ -130,20 +129,18 @@ fn name_after_guests(text: Str) -> Str {
   name = past_remarks(text).trim_start()
   skipped = text[..text.size - name.size]
   touches_bracket = skipped.bytes.last() is none | some(')' | ']')
-  if touches_bracket and name.get(0) is some(first) and signs.has(first) { return name[1..] }
+  if touches_bracket and name.get(0) is some(first) and joiners.sign_bytes.has(first) {
+    return name[1..]
+  }
 
   (first_word, rest) = name.cut(' ')
   if dashes.has(first_word) { return "" }
-  if means_and(first_word) { return rest else "" }
+  if joiners.is_certain(first_word) { return rest else "" }
 
   // The X isn't a joiner in " X", ", X Ambassadors" or " X & Cy".
   partner = rest else return name
-  has_other_joiner = skipped.trim().ends_with(",") or is_sign(partner.cut(' ').0)
-  if joint_names.is_joiner(spelling.key(first_word)) and not has_other_joiner {
-    partner
-  } else {
-    name
-  }
+  has_other_joiner = skipped.trim().ends_with(",") or joiners.is_sign(partner.cut(' ').0)
+  if joiners.is_ambiguous(first_word) and not has_other_joiner { partner } else { name }
 }
 
 // Skips the brackets and the punctuation that the text starts with. A name that follows a comma
@@ -162,7 +159,3 @@ fn past_remarks(text: Str) -> Str {
 
   ""
 }
-
-fn is_sign(word: Str) -> Bool { word.size == 1 and signs.has(word[0]) }
-
-fn means_and(word: Str) -> Bool { is_sign(word) or word.equals_no_case_ascii("and") }

@@ -86,7 +86,7 @@ fn credit_of(leads: Str, guests: Str, partner: Str?, seed: Int) -> Text {
     pick(edit rng, ["", " ", ", ", sign, " {sign}"]) + pick(edit rng, ["({inside})", "[{inside}]"])
   remark = pick(edit rng, ["", " (Live)", "[Edit]", " (Live (2011)) [Edit]"])
   ending = if partner is some(name) {
-    joiner = pick(edit rng, joint_names.joiners.map(one => "{one}"))
+    joiner = pick(edit rng, joiners.in_joint_name)
     pick(edit rng, [
       "; ",
       ", And ",
@@ -119,7 +119,7 @@ test "a credit gives the acts that it was written for, and no others" (
 }
 
 test "whatever joins two names can follow bracketed guests, and leaves any name whole" {
-  joiner = each(joint_names.joiners + ["/", "&", "+"])
+  joiner = each(joiners.in_joint_name + ["/", "&", "+"])
   for guests in ["(feat. B)", "[ft. B]"] {
     for act in Performer.all {
       expect names("A {guests}{joiner}{act.written}") == ["A", "B", act.written]

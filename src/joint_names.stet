@@ -1,13 +1,6 @@
 // Finds the names that stand inside a longer one, as "Ann Reed" does in "Kit Vale & Ann Reed". Text
 // alone can't tell that from "Earth, Wind & Fire", so only a name that's already known counts.
-
-// A comma needs no space, but one beside it is no part of a name.
-pub const joiners: [Str] = [
-  ",", ", ", " ,", " & ", " + ", " / ", " and ", " with ", " x ", " vs ", " vs. ", " feat ", " ft ",
-]
-
-// `word` is a `spelling.key`.
-pub fn is_joiner(word: Str) -> Bool { joiners.has(" {word} ") }
+import ./joiners
 
 // Every name here is a `spelling.key`.
 pub type KnownNames {
@@ -68,11 +61,11 @@ fn KnownNames.starting_at(self, start: Size, name: Str) -> List<Text> {
 
 // Each side of a name is judged alone, as two joiners may share a space, in "Lil Nas X & Bo".
 fn can_start(at: Size, name: Str) -> Bool {
-  at == 0 or joiners.any(joiner => name.bytes[..at].ends_with(joiner))
+  at == 0 or joiners.in_joint_name.any(joiner => name.bytes[..at].ends_with(joiner))
 }
 
 fn can_end(at: Size, name: Str) -> Bool {
-  at == name.size or joiners.any(joiner => name.bytes[at..].starts_with(joiner))
+  at == name.size or joiners.in_joint_name.any(joiner => name.bytes[at..].starts_with(joiner))
 }
 
 spec fn runs_from(part: Str, start: Int, name: Str) -> Bool {
