@@ -1,6 +1,13 @@
 // Finds the names in a cell. Libraries often write guests into an artist's name, as in
 // "Calvin Harris (feat. Rihanna)", or into a title.
+//
+// A credit is mostly names and a title mostly isn't, so their brackets are meant to differ:
+// - A credit's guest word counts anywhere, but a title's only in brackets.
+// - A credit is cut where any bracket around a guest word closes, since more names may follow. A
+//   title's guests end with the innermost one, and the text after that names nobody.
+// - Either kind of bracket closes a credit's, but a title's waits for its own kind if that comes.
 import unicode
+import ./brackets { Brackets }
 import ./joiners
 import ./spelling { tidy }
 
@@ -19,25 +26,18 @@ pub fn names(cell: Str) -> List<Text> {
 // The text from each guest word in a title's brackets to that bracket's close, if it has one.
 pub fn guest_lists(written: Str) -> List<Text> {
   title = tidy(written)
-  var found = List<Text>(), closers = List<Char>(), is_in_word = false
+  var found = List<Text>(), brackets = Brackets(title, :own_kind_first), is_in_word = false
 
   // Where the list that's being read starts, and how many brackets were open there.
   var list: (Int, Int)? = none
   for (at, character) in unicode.char_indices(title) {
-    match character {
-      '(' => closers.push(')')
-      '[' => closers.push(']')
-
-      // The wrong kind of bracket is a slip in "(feat. Bo]", but not in "[feat. Sunn O)))]".
-      ')' | ']' => if closers.last() is some(closer)
-          and (character == closer or not title[at..].chars.has(closer)) {
-        _ = closers.pop()
-      }
-      _ if list is not none or closers.is_empty() or is_in_word => {}
-      _ => if guest_word_size(title.bytes[at..]) is not none { list = (at, closers.size) }
+    brackets.step(at)
+    can_start_list = list is none and brackets.depth() > 0 and not is_in_word
+    if can_start_list and guest_word_size(title.bytes[at..]) is not none {
+      list = (at, brackets.depth())
     }
 
-    if list is some((start, depth)) and closers.size < depth {
+    if list is some((start, depth)) and brackets.depth() < depth {
       found.push(title[start..at])
       list = none
     }
@@ -52,26 +52,23 @@ pub fn guest_lists(written: Str) -> List<Text> {
 fn pieces(credit: Str) -> List<Piece> {
   var found = List<Piece>(), before = Cut.semicolon, start = 0, at = 0
 
-  // Of the brackets that are open: how many hold guests, and where the others are.
-  var guest_brackets = 0, other_brackets = List<Int>()
+  // The outermost `guest_depth` of the open brackets hold guests.
+  var brackets = Brackets(credit, :either_kind), guest_depth = 0
   while at < credit.size {
     var cut: Cut? = none, end = at, size = 1
-    match credit[at] {
-      ';' => cut = :semicolon
-      '(' | '[' => other_brackets.push(at)
-      ')' | ']' => if other_brackets.pop() is none and guest_brackets > 0 {
-        guest_brackets -= 1
-        cut = :end_of_guests
-      }
-      _ if at > start and not can_precede_guest_word(credit[at - 1]) => {}
-      _ => if guest_word_size(credit.bytes[at..]) is some(word_size) {
-        // The name ends at the bracket, which leaves out the remark in "Ann (Live feat. Bo)".
-        end = other_brackets.first_where(opened => opened >= start) else at
-        guest_brackets += other_brackets.size
-        other_brackets.clear()
-        cut = :guest_word
-        size = word_size
-      }
+    brackets.step(at)
+    starts_word = at == start or can_precede_guest_word(credit[at - 1])
+    if credit[at] == ';' {
+      cut = :semicolon
+    } else if brackets.depth() < guest_depth {
+      guest_depth = brackets.depth()
+      cut = :end_of_guests
+    } else if starts_word and guest_word_size(credit.bytes[at..]) is some(word_size) {
+      // The name ends at the bracket, which leaves out the remark in "Ann (Live feat. Bo)".
+      end = brackets.open[guest_depth..].first_where(opened => opened >= start) else at
+      guest_depth = brackets.depth()
+      cut = :guest_word
+      size = word_size
     }
 
     at += size
@@ -146,14 +143,14 @@ fn name_after_guests(text: Str) -> Str {
 // Skips the brackets and the punctuation that the text starts with. A name that follows a comma
 // keeps a bracket of its own, as "(hed) p.e." does.
 fn past_remarks(text: Str) -> Str {
-  var depth = 0, after_comma: Int? = none
+  var brackets = Brackets(text, :either_kind), after_comma: Int? = none
   for at, byte in text.bytes {
+    brackets.step(at)
+    if brackets.depth() > 0 { continue }
     match byte {
-      '(' | '[' => depth += 1
-      ')' | ']' => if depth > 0 { depth -= 1 }
-      ',' => if depth == 0 { after_comma = at + 1 }
-      ' ' | '.' => {}
-      _ => if depth == 0 { return text[(after_comma else at)..] }
+      ',' => after_comma = at + 1
+      ' ' | '.' | ')' | ']' => {}
+      _ => return text[(after_comma else at)..]
     }
   }
 

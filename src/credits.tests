@@ -171,6 +171,16 @@ test "a title's bracket is closed by the other kind only if its own never comes"
   expect performers("t,{title},Kit,,3:00,,") == ["Kit", "Bo"]
 }
 
+test "a credit's bracket, or a remark's after it, is closed by either kind" {
+  expect names("A [feat. B) C]") == ["A", "B", "C]"]
+  expect names("A (feat. B) [Live) C]") == ["A", "B", "C]"]
+}
+
+test "text in an outer bracket after guests is a name in a credit, but not in a title" {
+  expect names("A [Mix (feat. B) C] D") == ["A", "B", "C", "D"]
+  expect guest_lists("A [Mix (feat. B) C] D") == ["feat. B"]
+}
+
 test "a title's guest word isn't the end of a longer word, however that's typed" {
   expect performers("t,Neon (Kra\u{308}ft. Mix),Kit,,3:00,,") == ["Kit"]
 }
