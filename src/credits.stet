@@ -121,38 +121,58 @@ fn name_before_guests(text: Str) -> Str {
   name.trim().trim_suffix(",").trim()
 }
 
+// How the first word after bracketed guests is set off from the last bracket.
+type Gap = touching | apart | comma
+
+// What that word is. No word is of two kinds, and a signed one is such as "/Cy" or "+44".
+type FirstWord = dash | certain_joiner | ambiguous_joiner | signed | plain
+
 // Finds "Cy" in " (Live) & Cy", " vs. Cy" or "/Cy", and nobody in " - Live".
 fn name_after_guests(text: Str) -> Str {
-  name = past_remarks(text).trim_start()
-  skipped = text[..text.size - name.size]
-  touches_bracket = skipped.bytes.last() is none | some(')' | ']')
-  if touches_bracket and name.get(0) is some(first) and joiners.sign_bytes.has(first) {
-    return name[1..]
+  (gap, words) = past_remarks(text) else return ""
+  (first, rest) = words.cut(' ')
+  match FirstWord.of(first) {
+    :dash => ""
+    :certain_joiner => rest else ""
+    :ambiguous_joiner => {
+      partner = rest else return words
+      if needs_joiner(gap, partner) { partner } else { words }
+    }
+    :signed => if gap == :touching { words[1..] } else { words }
+    :plain => words
   }
-
-  (first_word, rest) = name.cut(' ')
-  if dashes.has(first_word) { return "" }
-  if joiners.is_certain(first_word) { return rest else "" }
-
-  // The X isn't a joiner in " X", ", X Ambassadors" or " X & Cy".
-  partner = rest else return name
-  has_other_joiner = skipped.trim().ends_with(",") or joiners.is_sign(partner.cut(' ').0)
-  if joiners.is_ambiguous(first_word) and not has_other_joiner { partner } else { name }
 }
 
-// Skips the brackets and the punctuation that the text starts with. A name that follows a comma
-// keeps a bracket of its own, as "(hed) p.e." does.
-fn past_remarks(text: Str) -> Str {
-  var brackets = Brackets(text, :either_kind), after_comma: Int? = none
+fn FirstWord.of(word: Str) -> FirstWord {
+  if dashes.has(word) { return :dash }
+  if joiners.is_certain(word) { return :certain_joiner }
+  if word.size > 1 and joiners.sign_bytes.has(word[0]) { return :signed }
+  if joiners.is_ambiguous(word) { return :ambiguous_joiner }
+  :plain
+}
+
+// The X is part of a name in ", X Ambassadors" and " X & Cy", which have a joiner without it.
+fn needs_joiner(gap: Gap, partner: Str) -> Bool {
+  gap != :comma and not joiners.is_sign(partner.cut(' ').0)
+}
+
+// Skips the brackets and the punctuation that the text starts with, and returns none if that's all.
+// A name that follows a comma keeps a bracket of its own, as "(hed) p.e." does.
+fn past_remarks(text: Str) -> (Gap, Str)? {
+  var brackets = Brackets(text, :either_kind), gap = Gap.touching, after_comma: Int? = none
   for at, byte in text.bytes {
     brackets.step(at)
     if brackets.depth() > 0 { continue }
     match byte {
+      ')' | ']' => gap = :touching
+      ' ' | '.' => gap = :apart
       ',' => after_comma = at + 1
-      ' ' | '.' | ')' | ']' => {}
-      _ => return text[(after_comma else at)..]
+      _ => {
+        start = after_comma else return (gap, text[at..])
+        return (:comma, text[start..].trim_start())
+      }
     }
   }
 
-  ""
+  none
 }
