@@ -14,24 +14,30 @@ pub data Playlist { station: StationId, start: Int, source: Source, entries: Lis
 
 data LogRow is csv.Csv { station: Text, start: Text, track: Text, overlap: Text = "" }
 
+// What a row with no start would follow on from.
+type Above = header | playlist(StationId) | bad_start
+
 pub fn read(log: Sheet, group: Group, library: Library) -> List<Playlist> {
   name = Frozen.of(log.name)
-  var playlists = List<Playlist>()
-
-  // The rows under a bad start belong to no playlist, which isn't a mistake of their own.
-  var is_under_bad_start = false
-
+  var playlists = List<Playlist>(), above = Above.header
   log.each_row<LogRow>(["overlap"], (row, line) => {
     source = Source { file: name, line }
-    if not row.start.is_empty() or not (is_under_bad_start or follows_on(row, playlists, group)) {
-      is_under_bad_start = true
-      playlists.push(begin_playlist(row, source, group))
-      is_under_bad_start = false
+    if above == :bad_start and row.start.is_empty() {
+      check_stray_row(row, source, group, library)
+      return
     }
 
-    if is_under_bad_start and not row.station.is_empty() { _ = group.find("station", row.station) }
-    entry = read_entry(row, source, library)
-    if not is_under_bad_start { playlists[playlists.size - 1].entries.push(entry) }
+    if not follows_on(row, above, group) {
+      playlist = begin_playlist(row, source, group) catch mistake {
+        above = :bad_start
+        fail mistake
+      }
+
+      above = :playlist(playlist.station)
+      playlists.push(playlist)
+    }
+
+    playlists[playlists.size - 1].entries.push(read_entry(row, source, library))
   })
 
   if playlists.is_empty() {
@@ -41,9 +47,17 @@ pub fn read(log: Sheet, group: Group, library: Library) -> List<Playlist> {
   playlists
 }
 
-fn follows_on(row: LogRow, playlists: [Playlist], group: Group) -> Bool {
-  above = playlists.last() else return false
-  row.station.is_empty() or group.find("station", row.station) == above.station
+// A row under a bad start belongs to no playlist. That isn't a mistake of its own, but a bad cell
+// is.
+fn check_stray_row(row: LogRow, source: Source, group: Group, library: Library) {
+  if not row.station.is_empty() { _ = group.find("station", row.station) }
+  _ = read_entry(row, source, library)
+}
+
+fn follows_on(row: LogRow, above: Above, group: Group) -> Bool {
+  row.start.is_empty()
+    and above is :playlist(station)
+    and (row.station.is_empty() or group.find("station", row.station) == station)
 }
 
 fn begin_playlist(row: LogRow, source: Source, group: Group) -> Playlist {
