@@ -50,9 +50,27 @@ data TrackRow is csv.Csv {
   kind: Text,
 }
 
+const optional_columns: [Str] = ["kind"]
+
 pub fn Library.read(sheet: Sheet, members: Sheet) -> Library {
-  var artists = Artists.read(members), tracks = List<Track>(), positions = Map<Text, Size>()
-  sheet.each_row<TrackRow>(["kind"], (row, _) => {
+  var artists = Artists.read(members)
+  var (tracks, positions) = read_tracks(sheet, edit artists)
+
+  // A name prints as it's first spelled, so titles come last, where they can't respell a credit.
+  add_title_guests(edit tracks, edit artists)
+  artists.link_joint_names()
+  add_performers(edit tracks, artists)
+
+  // Links take a second pass, since a version may be listed above its original.
+  var library = Library { artists, tracks, positions }
+  library.songs = link_versions(library.tracks.size, read_version_links(sheet, library))
+  library
+}
+
+// Returns the tracks, and the position of each by its code.
+fn read_tracks(sheet: Sheet, edit artists: Artists) -> (List<Track>, Map<Text, Size>) {
+  var tracks = List<Track>(), positions = Map<Text, Size>()
+  sheet.each_row<TrackRow>(optional_columns, (row, _) => {
     sheets.refuse_blank("track", row.track)
     sheets.refuse_blank("title", row.title)
     key = unicode.name_key(row.track)
@@ -61,22 +79,25 @@ pub fn Library.read(sheet: Sheet, members: Sheet) -> Library {
     positions[key] = tracks.size - 1
   })
 
-  // A name prints as it's first spelled, so titles come last, where they can't respell a credit.
+  (tracks, positions)
+}
+
+fn add_title_guests(edit tracks: List<Track>, edit artists: Artists) {
   for edit track in tracks {
     if track.kind != :song { continue }
     for list in credits.guest_lists(track.title) { track.title_guests += artists.add_all(list) }
   }
+}
 
-  artists.link_joint_names()
+fn add_performers(edit tracks: List<Track>, artists: Artists) {
   for edit track in tracks {
     track.performers = artists.with_members(track.leads + track.guests + track.title_guests)
   }
+}
 
-  var library = Library { artists, tracks, positions }
-
-  // This takes a second pass, since a version may be listed above its original.
+fn read_version_links(sheet: Sheet, library: Library) -> List<VersionLink> {
   var links = List<VersionLink>()
-  sheet.each_row<TrackRow>(["kind"], (row, _) => {
+  sheet.each_row<TrackRow>(optional_columns, (row, _) => {
     if row.version_of.is_empty() { return }
     version = library.find("track", row.track)
     if library.tracks[version].kind != :song { return }
@@ -88,8 +109,7 @@ pub fn Library.read(sheet: Sheet, members: Sheet) -> Library {
     links.push(VersionLink { version, original })
   })
 
-  library.songs = link_versions(library.tracks.size, links)
-  library
+  links
 }
 
 // Returns each track's song.
