@@ -26,13 +26,12 @@ pub fn names(cell: Str) -> List<Text> {
 // The text from each guest word in a title's brackets to that bracket's close, if it has one.
 pub fn guest_lists(written: Str) -> List<Text> {
   title = tidy(written)
-  var found = List<Text>(), brackets = Brackets(title, :own_kind_first), is_in_word = false
+  var found = List<Text>(), brackets = Brackets(title, :own_kind_first), can_start_list = false
 
   // Where the list that's being read starts, and how many brackets were open there.
   var list: (Int, Int)? = none
   for (at, character) in unicode.char_indices(title) {
     brackets.step(at)
-    can_start_list = list is none and brackets.depth() > 0 and not is_in_word
     if can_start_list and guest_word_size(title.bytes[at..]) is not none {
       list = (at, brackets.depth())
     }
@@ -42,7 +41,9 @@ pub fn guest_lists(written: Str) -> List<Text> {
       list = none
     }
 
-    is_in_word = character != ' ' and not unicode.is_punctuation_or_symbol(character)
+    can_start_list = list is none
+      and brackets.depth() > 0
+      and (character == ' ' or unicode.is_punctuation_or_symbol(character))
   }
 
   if list is some((start, _)) { found.push(title[start..]) }
