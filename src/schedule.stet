@@ -13,8 +13,11 @@ import ./wall_clock
 // waits this many seconds would wait forever.
 const endless_wait = 15 * 86_400
 
-// What becomes of a row of a log, whatever its kind.
-pub data Item {
+// What becomes of a row of a log, whatever its kind. Its timeline, its play and its findings all
+// share one copy.
+pub type Item = Frozen<ItemData>
+
+pub data ItemData {
   station: StationId,
   position: Size,  // Among its station's items. Claims tell two rows apart by this.
   track: TrackId,
@@ -24,24 +27,19 @@ pub data Item {
   source: Source,
 }
 
-pub fn Item.seconds_heard(self) -> Int {
+pub fn ItemData.seconds_heard(self) -> Int {
   if @on_air is some(span) { span.end - span.start } else { 0 }
 }
 
-// An item that's a song and airs. The rotation rules see only these, and copy one for each of its
-// performers, so the copies share the item.
-pub type Play {
-  pub readonly item: Frozen<Item>,
-  pub readonly song: SongId,
-  pub readonly on_air: Span,
-}
+// An item that's a song and airs. The rotation rules see only these.
+pub type Play { pub readonly item: Item, pub readonly song: SongId, pub readonly on_air: Span }
   claim @item.on_air == @on_air
 
-fn Item.play(self, library: Library) -> Play? {
-  claim result == as_play(self, library)
+fn play_of(item: Item, library: Library) -> Play? {
+  claim result == as_play(item, library)
 
-  if library.tracks[@track].kind != :song { return none }
-  Play { item: Frozen.of(self), song: library.song(@track), on_air: try @on_air }
+  if library.tracks[item.track].kind != :song { return none }
+  Play { item, song: library.song(item.track), on_air: try item.on_air }
 }
 
 pub type Timeline {
@@ -205,7 +203,7 @@ fn Timeline.add(
 
   spec before = self
   items = place(playlist, slots, first_position: @items.size)
-  plays = items.filter_map(item => item.play(library))
+  plays = items.filter_map(item => play_of(item, library))
   proof placed_plays_are_in_order(items, playlist, slots, from, deadline, station, library)
   prove plays == items.filter_map(item => as_play(item, library))
   @plays += plays
@@ -226,7 +224,7 @@ fn place(playlist: Playlist, slots: [Slot], first_position: Size) -> List<Item> 
   claim are_placed(result, playlist, slots)
   claim every index, item in result { item.position == first_position + index }
 
-  List.filled_by(playlist.entries.size, index => Item {
+  List.filled_by(playlist.entries.size, index => Frozen.of(ItemData {
     station: playlist.station,
     position: first_position + index,
     track: playlist.entries[index].track,
@@ -234,7 +232,7 @@ fn place(playlist: Playlist, slots: [Slot], first_position: Size) -> List<Item> 
     on_air: slots.get(index)?.on_air,
     is_cut: slots.get(index)?.is_cut else false,
     source: playlist.entries[index].source,
-  })
+  }))
 }
 
 fn deadline_of(overrun: Overrun, next_start: Int?) -> Deadline? {

@@ -137,7 +137,7 @@ spec fn is_item_of(item: Item, row: Row, previous: Int?, station: Station) -> Bo
 // The play that an item is, if it's a song that airs.
 spec fn as_play(item: Item, library: Library) -> Play? {
   if library.kind_of(item.track) != :song { return none }
-  Play { item: Frozen.of(item), song: try library.song_of(item.track), on_air: try item.on_air }
+  Play { item, song: try library.song_of(item.track), on_air: try item.on_air }
 }
 
 // Whether each row has become exactly one item, in order, and airs on time or has to be dropped.
