@@ -35,7 +35,7 @@
   Two bands that share a member do. Two acts that list each other are one artist under two names.
 - Codes and names match in any case. Artists' names also ignore extra or no-break spaces, invisible
   marks, and the style of hyphens. In them, ``' ‘ ’ ‚ ʼ ´ ` " “ ” „ « » ‹ ›`` are one mark, and
-  i, ı, I and İ are one letter. Other accents, spaces inside quotes and a leading "The" count.
+  i, ı, I and İ are one letter. Spaces inside quotes and a leading "The" count.
 - A name is split at `;`, `feat.`, `ft.` and `featuring`, and after guests in round or square
   brackets. A comma, `&`, `+`, `/` or "and" before the guest word is dropped.
 - A `/`, `&` or `+` that touches the guest word or the outside of its bracket is dropped, but

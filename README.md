@@ -51,7 +51,7 @@ A date that's written any other way, or doesn't exist, gives exit code 2.
 ## The files
 They're CSV in UTF-8, with a header row, and example/ has one of each. Every column below has to be
 there, except `overrun`, `silence_seconds`, `kind` and a log's `overlap`, which are blank if they're
-missing. Other columns are ignored, and so are those four if they're misspelled.
+missing. Other columns are ignored.
 
 A list in a cell has semicolons, as in `Jun Sato; Ida Moss`. A length is written `225`, `3:45` or
 `0:03:45`. It's taken as written, but a spreadsheet may turn `3:45` into `3:45:00`, so `check` adds
@@ -166,19 +166,34 @@ closed. They're read as a `guests` cell is, and aren't added to the printed cred
 **An artist beside guests** appears too, as C does in `A (feat. B) vs. C`, `A [feat. B]/C` and
 `C/feat. B`. NOTES.md says exactly when a joiner there is dropped, and when it's part of a name.
 
-These rules have limits:
+## Limits
+The program gives no warning in these cases, so each can hide a finding or make a false one.
 
-| Written | Is read as | To mend it |
+| Written | Is read as | What to do |
 |-|-|-|
-| `A (with B)` | One name, in which neither A nor B is found. | Write `A; B`. |
+| `A (with B)` or `A (feat B)` | One name, in which neither A nor B is found. | Write `A; B`, or `A (feat. B)` with its dot. |
+| `A/B` or `A × B` | One name, in which neither A nor B is found. | Write `A; B`. |
+| `A (feat. C) /B` | A, C and an act called `/B`. | Put a space after the slash. |
 | `A feat. B (Live)` | A, and an act called `B (Live)`. | Write `A (feat. B) (Live)`. |
-| The title `Neon feat. B` | No guest, since it's outside brackets. | Put B in `guests`. |
+| The title `Neon feat. B` or `Neon (with B)` | A title with no guest. | Put B in `guests`. |
 | `A & B` and `C & B`, where B is never named alone | Two acts that don't share B. | Name B alone once, as in `A; B`. |
 | `A (feat. B) X Ambassadors` | A, B and `Ambassadors`. | Write `A (feat. B) & X Ambassadors`. |
 | `D+(feat. B)` | D and B. | Write `D+ (feat. B)`. |
 | `A (feat. B), with C` | A, B and an act called `with C`. | Leave out the comma. |
+| `Beyoncé` and `Beyonce`, `A & B` and `A and B`, or `Ann Reed` and `Reed, Ann` | Two artists. | Spell the name one way in every row. |
 | `10 Ft. Pole` | Two acts, `10` and `Pole`. | Write `10 Ft Pole`. |
+| The title `Neon (Live at Ft. Worth)` | A title with a guest called Worth. | Write `Fort Worth`. |
+| `Hank Williams, Jr.`, where another act is called `Hank Williams` | An appearance by Hank Williams too. | Leave out the comma. |
 | `Earth, Wind & Fire`, where another act is called `Fire` | A band with Fire in it. | Give the band a row in members.csv. |
+| `Halo` and `Halo (Live)`, with no link | Two songs. | Put one's code in the other's `version_of`. |
+| Members one to a line in their cell | One long name, so they're all lost. | Put semicolons between them. |
+| A member in another column | Nobody. | List them all in `members`. Quote that cell if the file's columns are separated by semicolons. |
+| A misspelled optional heading, such as `overun` | A column to ignore, so the real one is blank. | Check the spelling of `overrun`, `silence_seconds`, `kind` and a log's `overlap`. |
+| A bare `"` as a ditto mark in two rows | One quoted cell, which can hide the second row. | Write the text out again, or leave it blank. |
+| A playlist with last year's date | One that aired a year ago. It gets no note, and `--from` hides it. | Look over the dates that `times` lists without `--from`. |
+| The time zone `GMT` | A clock with no summer time. | Write `Europe/London`. |
+| An overlap of `0:02:00`, as a spreadsheet may save `0:02` | Two minutes. | Write the seconds alone, as `2`. |
+| A break of `3` | Three seconds. | Write `3:00` or `180`. |
 
 ## What's proved, and what's tested
 These rules are proved for any stations, tracks and playlists, once they've been read from the
@@ -198,7 +213,7 @@ files. Reading the files and printing the report are only tested.
   seconds, and with the last row that aired before it.
 - **Who appears.** A track counts for the artists and guests that were found in its row, for their
   members at any depth, and for nobody else. Finding those names and members is only tested, and
-  some credits do hide an artist, whose repeats are then missed. REVIEWS.md has examples.
+  some credits do hide an artist, whose repeats are then missed. See "Limits".
 - **Joint names.** When a name is searched, exactly the known names that stand in it are found.
   Where a joiner lets a name start or end is only tested.
 - **Versions.** Given the `version_of` links, two tracks are one song exactly when a chain of links

@@ -33,6 +33,15 @@ test "names that the rules can't find stay unfound" {
   expect performers("t,T,D+(feat. B),,3:00,,") == ["D", "B"]
   expect performers(`t,T,"C (feat. A), with B",,3:00,,`, members) == ["C", "A", "with B"]
   expect performers("t,T,10 Ft. Pole,,3:00,,") == ["10", "Pole"]
+  for credit in ["A (feat B)", "A/B", "A × B"] {
+    expect performers("t,T,{credit},,3:00,,", members) == [credit]
+  }
+
+  expect performers("t,T,A (feat. C) /B,,3:00,,", members) == ["A", "C", "/B"]
+  expect performers("t,T (with B),A,,3:00,,", members) == ["A"]
+  expect performers(`t,T,"A & B; A and B; Ann Reed; Reed, Ann",,3:00,,`).size == 4
+  expect performers("t,T (Live at Ft. Worth),A,,3:00,,") == ["A", "Worth"]
+  expect performers(`t,T,"A, Jr.",,3:00,,`, members) == ["A, Jr.", "A"]
 }
 
 test "versions are one song, however they're chained, and a shared title isn't enough" {
