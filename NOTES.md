@@ -75,8 +75,6 @@
   the note that it has no log from that date.
 - An artist prints as first spelled in members.csv, or else in a credit, or else in a title.
 - `A feat. B` in an `artists` cell prints as `A + B`. Only the `guests` column prints after "feat.".
-- `check` adds a note, which doesn't change the exit code, for a station with no log, an act with
-  members but no tracks, and a playlist that waits for a whole track of an earlier one.
 - A track of any kind counts for the notes, but only a song is an act's track.
 - The notes on long tracks and then on long breaks come last, each in the order of its file's rows.
   A track gets one even if it's faded or dropped, and a break's row gets one even if the break falls

@@ -1,64 +1,148 @@
 # rotation
 
-Audits a radio group's planned music logs. It works out when each track really starts, and reports
-artists and songs that return too soon, songs stuck in one hour, songs that a commuter would hear
-every morning, and songs that are on sister stations at once. It also reports lost adverts and dead
-air.
+This command is for the music schedulers at a radio group, who edit next week's playlists by hand.
+It reads their planned logs, works out when each track really starts, and applies each station's
+rules. It reports artists and songs that return too soon, songs stuck in one hour, songs that a
+commuter would hear every morning, and songs that are on sister stations at once. It also reports
+lost adverts and dead air.
 
 ## Running it
-Build it with `stet release -o out/rotation`. Give it the group's folder, and one or more logs:
+Run these commands from the project's top folder. First build the program:
 
-    out/rotation check example example/week.csv    # reports what breaks a rule
-    out/rotation times example example/week.csv    # lists when each track starts
+    stet release -o out/rotation
 
-Each finding names the rows to edit:
+Then give `check` the folder that describes the group, and one or more logs. Each finding names the
+rows to edit. This is the whole report for the group in example/:
 
+    $ out/rotation check example example/week.csv
     Artist too soon: Ann Reed back after 11m (the rule is 1h)
       Coast  Mon 2027-01-11 23:52:00  example/week.csv:3  The Tides - Open Sea
       Coast  Tue 2027-01-12 00:03:00  example/week.csv:6  Kit Vale feat. Ann Reed - Neon
 
-To check Monday against the days before it, name last week's log too. The exit code is 0 if nothing
-is found, 1 for findings, 2 for a mistake in the input, and 3 if the output couldn't be written. A
-pipe that's closed early, as by `| head`, gives 141.
+    Same hour: Long Way Home starts in the 07:00 hour on 3 days
+      Coast  Mon 2027-01-11 07:40:00  example/week.csv:2   Mara Osei - Long Way Home
+      Coast  Tue 2027-01-12 07:57:55  example/week.csv:8   Mara Osei - Long Way Home [faded for the news after 2:05]
+      Coast  Fri 2027-01-15 07:28:00  example/week.csv:11  Mara Osei - Long Way Home
 
-### Starting at a date
-To leave out what has already aired, give either command `--from` and a date:
+    Commute: Long Way Home is heard on 5 mornings
+      Coast  Mon 2027-01-11 07:40:00  example/week.csv:2   Mara Osei - Long Way Home
+      Coast  Tue 2027-01-12 07:57:55  example/week.csv:8   Mara Osei - Long Way Home [faded for the news after 2:05]
+      Coast  Wed 2027-01-13 08:03:00  example/week.csv:9   Mara Osei - Long Way Home (Live)
+      Coast  Thu 2027-01-14 08:20:00  example/week.csv:10  Mara Osei - Long Way Home
+      Coast  Fri 2027-01-15 07:28:00  example/week.csv:11  Mara Osei - Long Way Home
 
-    out/rotation check --from 2027-01-11 group last.csv week.csv
+    Song too soon: Paper Kite back after 5h 17m (the rule is 12h)
+      Gold  Tue 2027-01-12 07:53:00  example/week.csv:12  Jun Sato + Ida Moss - Paper Kite
+      Gold  Tue 2027-01-12 13:10:00  example/week.csv:14  Jun Sato + Ida Moss - Paper Kite
 
-A row is *past* if it starts on an earlier date, by its station's clock. A dropped row is past if
-its playlist's `start` is on an earlier date, and every row of that playlist that airs is past.
+    Simultaneous: Late Rain is on two stations for 1m 38s
+      Coast  Tue 2027-01-12 07:55:00  example/week.csv:7   Otto Fenn - Late Rain
+      Gold   Tue 2027-01-12 07:56:17  example/week.csv:13  Otto Fenn - Late Rain
 
-- `times` doesn't list past rows, and the last line of `check` doesn't count them.
-- Past rows still count for the rules, so Sunday's last play can make Monday's first too soon.
-- A finding is past if all of its rows are, or if it's dead air that's over by the time the date
-  begins. `check` leaves those out, and its exit code goes by the rest. They're printed whole, with
-  any past rows, even a habit's from an earlier week. Dead air that runs into the date counts all of
-  its seconds.
-- A late playlist gets no note if its first row is past.
-- A station whose rows are all past gets a note, so that a mistyped date is noticed:
+    5 findings in 13 plays.
 
-      Note: Gold has no log from 2027-01-11, so it wasn't checked.
+To check Monday against the days before it, name last week's log too. To leave out what has already
+aired, add `--from` and a date.
 
-- So does one that has rows to come, but no playlist whose `start` is on or after the date, as when
-  last week's log runs past midnight and this week's is forgotten. Its rows are still checked, and
-  the time is that of its last row of any kind:
+The other command, `times`, takes the same arguments and lists when each track starts:
 
-      Note: Coast has no playlist from 2027-01-11, and its last track starts at Mon 2027-01-11 00:06:00.
+    $ out/rotation times --from 2027-01-13 example example/week.csv
+    Coast  Wed 2027-01-13 08:03:00  example/week.csv:9   Mara Osei - Long Way Home (Live)
+    Coast  Thu 2027-01-14 08:20:00  example/week.csv:10  Mara Osei - Long Way Home
+    Coast  Fri 2027-01-15 07:28:00  example/week.csv:11  Mara Osei - Long Way Home
 
-A date that's written any other way, or doesn't exist, gives exit code 2.
+The exit code is 0 if nothing is found, 1 for findings, 2 for a mistake in the input, and 3 if the
+output couldn't be written. A pipe that's closed early, as by `| head`, gives 141.
+
+For your own group, copy example/ and edit it as "The files" describes. Read "Limits" too, since
+some ways of writing a name can hide a repeat.
+
+## What's proved, and what's tested
+These rules are proved for any stations, tracks and playlists, once they've been read from the
+files. Reading the files and printing the report are only tested.
+- **Start times.** Each row either airs once on its station, in order, or is dropped. Playlists air
+  in order of their starts. A track starts when the last one that aired ends, less that one's
+  overlap, or at its playlist's start if that's later. Beyond that, it waits only for the news.
+- **Fades.** No track is timed over the news. Only the news or a `cut` ends a track early, and one
+  that runs up to either has no overlap. If it runs up to the news, no later track starts under its
+  end, from any playlist.
+- **Spare tracks.** A row is dropped exactly when its station drops or cuts, and it can't start
+  before that station's next playlist is due. A station that waits drops and cuts nothing, and one
+  that cuts has no track on air across the start of any of its playlists.
+- **Plays.** The plays that the repeat, habit and sister rules judge are exactly the songs that air.
+- **Adverts.** An advert is found exactly when it's dropped, or is on air for less than its length.
+- **Dead air.** It's found exactly when it's over the station's limit, with the right number of
+  seconds, and with the last row that aired before it.
+- **Who appears.** A track counts for the artists and guests that were found in its row, for their
+  members at any depth, and for nobody else. Finding those names and members is only tested, and
+  some credits do hide an artist, whose repeats are then missed. See "Limits".
+- **Joint names.** When a name is searched, exactly the known names that stand in it are found.
+  Where a joiner lets a name start or end is only tested.
+- **Versions.** Given the `version_of` links, two tracks are one song exactly when a chain of links
+  joins them.
+- **Repeats.** An artist or a song that comes back within its station's spacing is always found,
+  against its latest earlier play. One that keeps the spacing never is. An artist finding names at
+  least one artist, and only ones who came back too soon.
+- **Habits.** A play is in a same-hour or commute finding exactly when its song is in that hour or
+  commute on as many days as the station's rule says, within seven days in a row that include the
+  play. Any second of a song in the commute counts.
+- **Sister stations.** Two plays are found exactly when their stations share an audience, and have
+  one song on air in the same second.
+- **No finding comes twice.**
+- **Starting at a date.** `--from` leaves out exactly the past rows and the past findings. The other
+  rows keep their order, and the counts are of those. Without it, nothing is left out.
+- **A forgotten log.** With `--from`, a station is found to lack a log or a playlist exactly when
+  none of its rows is in a playlist that starts on or after the date. Which note it then gets, and
+  the time in it, are only tested.
+
+One thing is proved about reading a CSV file: if a row is refused, or reading stops before the
+file's end, a mistake is recorded.
+
+The proofs trust a station's clock for the day and the hour, and for when midnight, a break or a
+commute comes. They also need it to be less than a day from UTC, which is checked whenever a break
+is placed, and tested for every time zone. They cover only runs that give an answer, so they don't
+show that good logs are accepted, or that the program can't crash.
+
+These are only tested:
+- Finding a file's header and columns, and that every row that isn't blank is used.
+- That a row that isn't a song names nobody and links no versions.
+- Which spellings are one artist.
+- Finding a title's guests, which names are known and which are searched, that a name found in a
+  joint name then counts as its member, and that the order of the rows doesn't change who appears.
+- Reading cells: names and guests, members, links, kinds, lengths, times, rules and sisters, and
+  sorting a log's rows into playlists.
+- Clocks, days of the week and clock changes.
+- Which inputs are refused, and the file and line that are named. That includes a bad `--from`, and
+  two playlists with the same station and start.
+- That each command joins the proved steps together: timing the rows, applying the rules, and
+  leaving out what's past.
+- The printed report: its order, the rows under each finding, the gaps and counts that it shows, its
+  notes and the exit code. Also that an artist finding names every artist who came back, or their
+  band.
+
+Besides examples, there are two tests on generated groups. A group has five tracks, of any kinds, up
+to two logs, and three stations with their own rules, overrun, breaks and sisters. Each station is
+in one of five time zones, and the logs may run across either of a year's clock changes.
+- src/model.tests compares what both commands print with a model that plays each station a second
+  at a time. It also crowds a group's playlists and breaks into five minutes, so that they often
+  meet in one second. Both are run with `--from` too, with the five minutes across its midnight.
+- src/mistakes.tests spoils rows in each of the files, and expects the run to stop and name them.
+
+Smaller tests generate credits, titles, joint names, ways to typeset a name, long tracks, and
+layouts of a CSV file. Others try every joiner after bracketed guests, every letter in either case,
+and every two digits in each part of a `start`'s date and time.
+
+Scripts run 200,000 plays on 20 stations, as many rows with spare tracks, adverts and dead air, and
+a library of 20,000 joint names. Each run takes about a second. Another script runs the `check` and
+`times` commands on this page, and compares their output with what's shown.
 
 ## The files
-They're CSV in UTF-8, with a header row, and example/ has one of each. Every column below has to be
-there, except `overrun`, `silence_seconds`, `kind` and a log's `overlap`, which are blank if they're
-missing. Other columns are ignored.
+The files are CSV in UTF-8, with a header row, and example/ has one of each. Every column below has
+to be there, except `overrun`, `silence_seconds`, `kind` and a log's `overlap`, which are blank if
+they're missing. Other columns are ignored.
 
 A list in a cell has semicolons, as in `Jun Sato; Ida Moss`. A length is written `225`, `3:45` or
-`0:03:45`. It's taken as written, but a spreadsheet may turn `3:45` into `3:45:00`, so `check` adds
-a note for each track of an hour or more that's in a log, and for each such break on a station that
-has a row in one, even a past row. That doesn't change the exit code.
-
-    Note: the break at group/breaks.csv:2 is 3:00:00 long. Is that right?
+`0:03:45`.
 
 **A log** has a row for each track, in order.
 
@@ -108,6 +192,60 @@ The group's folder has the other four files.
 
 **members.csv** has an `act`, such as a band or a duo, and a list of its `members`. Each of them
 appears whenever the act does.
+
+## The rules in detail
+
+### Starting at a date
+With `--from`, either command leaves out what's past by that date:
+
+    $ out/rotation check --from 2027-01-13 example example/week.csv
+    Same hour: Long Way Home starts in the 07:00 hour on 3 days
+      Coast  Mon 2027-01-11 07:40:00  example/week.csv:2   Mara Osei - Long Way Home
+      Coast  Tue 2027-01-12 07:57:55  example/week.csv:8   Mara Osei - Long Way Home [faded for the news after 2:05]
+      Coast  Fri 2027-01-15 07:28:00  example/week.csv:11  Mara Osei - Long Way Home
+
+    Commute: Long Way Home is heard on 5 mornings
+      Coast  Mon 2027-01-11 07:40:00  example/week.csv:2   Mara Osei - Long Way Home
+      Coast  Tue 2027-01-12 07:57:55  example/week.csv:8   Mara Osei - Long Way Home [faded for the news after 2:05]
+      Coast  Wed 2027-01-13 08:03:00  example/week.csv:9   Mara Osei - Long Way Home (Live)
+      Coast  Thu 2027-01-14 08:20:00  example/week.csv:10  Mara Osei - Long Way Home
+      Coast  Fri 2027-01-15 07:28:00  example/week.csv:11  Mara Osei - Long Way Home
+
+    Note: Gold has no log from 2027-01-13, so it wasn't checked.
+    2 findings in 3 plays.
+
+The other samples of output below are excerpts, from runs on other logs.
+
+A row is *past* if it starts on an earlier date, by its station's clock. A dropped row is past if
+its playlist's `start` is on an earlier date, and every row of that playlist that airs is past.
+
+- `times` doesn't list past rows, and the last line of `check` doesn't count them.
+- Past rows still count for the rules, so Sunday's last play can make Monday's first too soon.
+- A finding is past if all of its rows are, or if it's dead air that's over by the time the date
+  begins. `check` leaves those out, and its exit code goes by the rest. They're printed whole, with
+  any past rows, even a habit's from an earlier week. Dead air that runs into the date counts all of
+  its seconds.
+- A late playlist gets no note if its first row is past.
+- A station whose rows are all past gets a note, so that a mistyped date is noticed.
+- So does one that has rows to come, but no playlist whose `start` is on or after the date, as when
+  last week's log runs past midnight and this week's is forgotten. Its rows are still checked, and
+  the time is that of its last row of any kind:
+
+      Note: Coast has no playlist from 2027-01-11, and its last track starts at Mon 2027-01-11 00:06:00.
+
+A date that's written any other way, or doesn't exist, gives exit code 2.
+
+### Notes
+`check` adds a note where the input breaks no rule, but may not be what was meant. Notes don't
+change the exit code. Besides those for `--from`, there's one for each of these:
+- A station has no log.
+- A playlist waits for a whole track of an earlier one.
+- An act has members but no tracks.
+- A track in a log lasts an hour or more, as when a spreadsheet turns `3:45` into `3:45:00`. The
+  length is still taken as written.
+- A break lasts an hour or more, on a station that has a row in a log, even a past row:
+
+      Note: the break at group/breaks.csv:2 is 3:00:00 long. Is that right?
 
 ### Spare tracks
 `overrun` says what happens at the `start` of the station's next playlist, whichever log that's in.
@@ -194,81 +332,3 @@ The program gives no warning in these cases, so each can hide a finding or make 
 | The time zone `GMT` | A clock with no summer time. | Write `Europe/London`. |
 | An overlap of `0:02:00`, as a spreadsheet may save `0:02` | Two minutes. | Write the seconds alone, as `2`. |
 | A break of `3` | Three seconds. | Write `3:00` or `180`. |
-
-## What's proved, and what's tested
-These rules are proved for any stations, tracks and playlists, once they've been read from the
-files. Reading the files and printing the report are only tested.
-- **Start times.** Each row either airs once on its station, in order, or is dropped. Playlists air
-  in order of their starts. A track starts when the last one that aired ends, less that one's
-  overlap, or at its playlist's start if that's later. Beyond that, it waits only for the news.
-- **Fades.** No track is timed over the news. Only the news or a `cut` ends a track early, and one
-  that runs up to either has no overlap. If it runs up to the news, no later track starts under its
-  end, from any playlist.
-- **Spare tracks.** A row is dropped exactly when its station drops or cuts, and it can't start
-  before that station's next playlist is due. A station that waits drops and cuts nothing, and one
-  that cuts has no track on air across the start of any of its playlists.
-- **Plays.** The plays that the repeat, habit and sister rules judge are exactly the songs that air.
-- **Adverts.** An advert is found exactly when it's dropped, or is on air for less than its length.
-- **Dead air.** It's found exactly when it's over the station's limit, with the right number of
-  seconds, and with the last row that aired before it.
-- **Who appears.** A track counts for the artists and guests that were found in its row, for their
-  members at any depth, and for nobody else. Finding those names and members is only tested, and
-  some credits do hide an artist, whose repeats are then missed. See "Limits".
-- **Joint names.** When a name is searched, exactly the known names that stand in it are found.
-  Where a joiner lets a name start or end is only tested.
-- **Versions.** Given the `version_of` links, two tracks are one song exactly when a chain of links
-  joins them.
-- **Repeats.** An artist or a song that comes back within its station's spacing is always found,
-  against its latest earlier play. One that keeps the spacing never is. An artist finding names at
-  least one artist, and only ones who came back too soon.
-- **Habits.** A play is in a same-hour or commute finding exactly when its song is in that hour or
-  commute on as many days as the station's rule says, within seven days in a row that include the
-  play. Any second of a song in the commute counts.
-- **Sister stations.** Two plays are found exactly when their stations share an audience, and have
-  one song on air in the same second.
-- **No finding comes twice.**
-- **Starting at a date.** `--from` leaves out exactly the past rows and the past findings. The other
-  rows keep their order, and the counts are of those. Without it, nothing is left out.
-- **A forgotten log.** With `--from`, a station is found to lack a log or a playlist exactly when
-  none of its rows is in a playlist that starts on or after the date. Which note it then gets, and
-  the time in it, are only tested.
-
-One thing is proved about reading a CSV file: if a row is refused, or reading stops before the
-file's end, a mistake is recorded.
-
-The proofs trust a station's clock for the day and the hour, and for when midnight, a break or a
-commute comes. They also need it to be less than a day from UTC, which is checked whenever a break
-is placed, and tested for every time zone. They cover only runs that give an answer, so they don't
-show that good logs are accepted, or that the program can't crash.
-
-These are only tested:
-- Finding a file's header and columns, and that every row that isn't blank is used.
-- That a row that isn't a song names nobody and links no versions.
-- Which spellings are one artist.
-- Finding a title's guests, which names are known and which are searched, that a name found in a
-  joint name then counts as its member, and that the order of the rows doesn't change who appears.
-- Reading cells: names and guests, members, links, kinds, lengths, times, rules and sisters, and
-  sorting a log's rows into playlists.
-- Clocks, days of the week and clock changes.
-- Which inputs are refused, and the file and line that are named. That includes a bad `--from`, and
-  two playlists with the same station and start.
-- That each command joins the proved steps together: timing the rows, applying the rules, and
-  leaving out what's past.
-- The printed report: its order, the rows under each finding, the gaps and counts that it shows, its
-  notes and the exit code. Also that an artist finding names every artist who came back, or their
-  band.
-
-Besides examples, there are two tests on generated groups. A group has five tracks, of any kinds, up
-to two logs, and three stations with their own rules, overrun, breaks and sisters. Each station is
-in one of five time zones, and the logs may run across either of a year's clock changes.
-- src/model.tests compares what both commands print with a model that plays each station a second
-  at a time. It also crowds a group's playlists and breaks into five minutes, so that they often
-  meet in one second. Both are run with `--from` too, with the five minutes across its midnight.
-- src/mistakes.tests spoils rows in each of the files, and expects the run to stop and name them.
-
-Smaller tests generate credits, titles, joint names, ways to typeset a name, long tracks, and
-layouts of a CSV file. Others try every joiner after bracketed guests, every letter in either case,
-and every two digits in each part of a `start`'s date and time.
-
-Scripts run 200,000 plays on 20 stations, as many rows with spare tracks, adverts and dead air, and
-a library of 20,000 joint names. Each run takes under a second.
