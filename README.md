@@ -222,9 +222,9 @@ its playlist's `start` is on an earlier date, and every row of that playlist tha
 - `times` doesn't list past rows, and the last line of `check` doesn't count them.
 - Past rows still count for the rules, so Sunday's last play can make Monday's first too soon.
 - A finding is past if all of its rows are, or if it's dead air that's over by the time the date
-  begins. `check` leaves those out, and its exit code goes by the rest. They're printed whole, with
-  any past rows, even a habit's from an earlier week. Dead air that runs into the date counts all of
-  its seconds.
+  begins. `check` leaves those out, and its exit code goes by the rest. The rest are printed whole,
+  with any past rows, even a habit's from an earlier week. Dead air that runs into the date counts
+  all of its seconds.
 - A late playlist gets no note if its first row is past.
 - A station whose rows are all past gets a note, so that a mistyped date is noticed.
 - So does one that has rows to come, but no playlist whose `start` is on or after the date, as when
@@ -233,7 +233,7 @@ its playlist's `start` is on an earlier date, and every row of that playlist tha
 
       Note: Coast has no playlist from 2027-01-11, and its last track starts at Mon 2027-01-11 00:06:00.
 
-A date that's written any other way, or doesn't exist, gives exit code 2.
+A date that isn't written as YYYY-MM-DD, or doesn't exist, gives exit code 2.
 
 ### Notes
 `check` adds a note where the input breaks no rule, but may not be what was meant. Notes don't
